@@ -1,0 +1,188 @@
+// The four kinds of record, and what makes their values good or bad. Reading a record never fails:
+// whatever is wrong with it comes back as a list of problems, so that it can be held and repaired.
+import json { Json, Node }
+import sql { Row }
+import time { Date }
+import unicode
+import uuid { Uuid }
+import ./tap_site { Degrees, Site }
+
+// A record only refers to kinds that come before its own, so references can't form a cycle.
+pub type Kind = village | water_system | tap | inspection
+pub Kind is Json
+pub Kind is Row
+
+pub type TempId = Text where is_temp_id(it)
+
+// These characters need no escaping in a path.
+const temp_id_characters =
+  ascii_set_where(c => c is 'a'..='z' | 'A'..='Z' | '0'..='9' | '-' | '_' | ':')
+
+pub fn is_temp_id(text: Str) -> Bool {
+  1 <= text.size <= 100 and text.bytes.all(byte => temp_id_characters.has(byte))
+}
+
+// A temporary id means nothing without the device that made it up, so they travel together.
+pub data RecordKey { device: Int, temp_id: Text }
+
+pub type Target = temporary(RecordKey) | permanent(Uuid)
+
+// A record's field that refers to another is named for the kind that it needs.
+pub data Reference { kind: Kind, target: Target }
+
+pub type Source = spring | stream | well | borehole | rainwater
+pub Source is Json
+pub Source is Row
+
+pub type Condition = working | leaking | dry | broken
+pub Condition is Json
+pub Condition is Row
+
+pub data Village { name: Text, district: Text, households: Int? }
+pub data WaterSystem { name: Text, source: Source }
+pub data Inspection { inspected_on: Date, condition: Condition, notes: Text? }
+
+pub type Values = village(Village) | water_system(WaterSystem) | tap(Site) | inspection(Inspection)
+
+pub data Problem is Json { field: Text, message: Text }
+
+// A record as far as it could be read. `values` is none if any of them is bad, and a reference that
+// can't be read is a problem instead of being in `references`.
+pub data Draft {
+  kind: Kind?,
+  values: Values?,
+  references: List<Reference>,
+  problems: List<Problem>,
+}
+
+// A tap has a village of its own, since one system may serve several.
+pub fn Kind.parents(self) -> List<Kind> {
+  match self {
+    :village => []
+    :water_system => [:village]
+    :tap => [:village, :water_system]
+    :inspection => [:tap]
+  }
+}
+
+// Reads a record that belongs to `device`. It's judged as of `written_at`, when it was uploaded or
+// last repaired, so a bad date doesn't turn good by waiting.
+pub fn read(record: Node, device: Int, written_at: Moment) -> Draft {
+  var form = Form { record }
+  message = "must be village, water_system, tap or inspection"
+  kind = form.required("kind", message, value => Kind.from_name(try value.as_text()))
+    else return Draft { kind: none, values: none, references: [], problems: form.problems }
+
+  values = match kind {
+    :village => form.village()
+    :water_system => form.water_system()
+    :tap => form.tap()
+    :inspection => form.inspection(date_in_nepal(written_at))
+  }
+
+  var references = List<Reference>()
+  for parent in kind.parents() {
+    if form.target(parent, device) is some(target) {
+      references.push(Reference { kind: parent, target })
+    }
+  }
+
+  Draft { kind, values, references, problems: form.problems }
+}
+
+// Nepal is 5 h 45 min ahead of UTC all year.
+fn date_in_nepal(moment: Moment) -> Date { time.date(moment + 5h + 45m) }
+
+// ## Reading fields
+// Each kind reads all of its fields before it gives up, so that every problem is reported at once.
+
+type Form { record: Node, problems: List<Problem> = [] }
+
+fn Form.required<T: Owned>(edit self, field: Str, message: Str, parse: fn(Node) -> T?) -> T? {
+  value = parse(@record.at(field))
+  if value is none { @problems.push(Problem { field, message }) }
+  value
+}
+
+// Returns `some(none)` if the field is null or left out, and none if it's bad.
+fn Form.optional<T: Owned>(edit self, field: Str, message: Str, parse: fn(Node) -> T?) -> T?? {
+  if not @record.at(field).has_value() { return some(none) }
+  some(some(try @required(field, message, parse)))
+}
+
+fn Form.village(edit self) -> Values? {
+  name = @name("name")
+  district = @name("district")
+  households = @optional("households", "must be a whole number from 0 to 100000", value => {
+    count = try value.as_int()
+    if 0 <= count <= 100_000 { some(count) } else { none }
+  })
+
+  :village(Village { name: try name, district: try district, households: try households })
+}
+
+fn Form.water_system(edit self) -> Values? {
+  name = @name("name")
+  message = "must be spring, stream, well, borehole or rainwater"
+  source = @required("source", message, value => Source.from_name(try value.as_text()))
+  :water_system(WaterSystem { name: try name, source: try source })
+}
+
+// The bounds are a box around Nepal. They catch swapped coordinates, and the 0, 0 of a GPS that had
+// no fix.
+fn Form.tap(edit self) -> Values? {
+  message = "must have 1 to 32 letters and digits, and otherwise only spaces and hyphens"
+  code = @required("code", message, value => tap_site.normalize_code(try value.as_text()))
+  latitude = @degrees("latitude", 26.3, 30.5)
+  longitude = @degrees("longitude", 80.0, 88.3)
+  :tap(Site { code: try code, latitude: try latitude, longitude: try longitude })
+}
+
+// The bounds catch a phone whose clock was reset, and a Bikram Sambat year.
+fn Form.inspection(edit self, today: Date) -> Values? {
+  dates = "must be a date from 2000-01-01 to {today}"
+  inspected_on = @required("inspected_on", dates, value => {
+    date = try Date.parse(try value.as_text())
+    if date.year >= 2000 and date <= today { some(date) } else { none }
+  })
+
+  conditions = "must be working, leaking, dry or broken"
+  condition = @required("condition", conditions, value => Condition.from_name(try value.as_text()))
+  notes = @optional("notes", "must be text of at most 2000 characters, with no NUL", value => {
+    text = try value.as_text()
+    if text.char_count() <= 2000 and not text.has(0) { some(Text(text)) } else { none }
+  })
+
+  :inspection(Inspection {
+    inspected_on: try inspected_on,
+    condition: try condition,
+    notes: try notes,
+  })
+}
+
+fn Form.name(edit self, field: Str) -> Text? {
+  @required(field, "must be one line of 1 to 200 characters", value => {
+    name = unicode.trim(try value.as_text())
+    is_good = 1 <= name.char_count() <= 200 and name.bytes.all(byte => byte >= ' ')
+    if is_good { some(Text(name)) } else { none }
+  })
+}
+
+fn Form.degrees(edit self, field: Str, low: Degrees, high: Degrees) -> Degrees? {
+  @required(field, "must be a number from {low} to {high}, to be in Nepal", value => {
+    degrees = try Degrees.from_float(try value.as_float(), :half_even)
+    if low <= degrees <= high { some(degrees) } else { none }
+  })
+}
+
+fn Form.target(edit self, kind: Kind, device: Int) -> Target? {
+  @required(kind.name, "must be an object with either a temp_id or a permanent id", value => {
+    (temp_id, id) = (value.at("temp_id"), value.at("id"))
+    if temp_id.has_value() == id.has_value() { return none }
+    if id.has_value() {
+      return some(Target.permanent(try uuid.parse(try id.as_text())))
+    }
+
+    some(Target.temporary(RecordKey { device, temp_id: try TempId.of(try temp_id.as_text()) }))
+  })
+}
