@@ -7,7 +7,6 @@ import unicode
 import uuid { Uuid }
 import ./tap_site { Degrees, Site }
 
-// A record only refers to kinds that come before its own, so references can't form a cycle.
 pub type Kind = village | water_system | tap | inspection
 pub Kind is Json
 pub Kind is Row
@@ -54,6 +53,8 @@ pub data Draft {
   references: List<Reference>,
   problems: List<Problem>,
 }
+  // A record only refers to kinds that come before its own, so references can't form a cycle.
+  where references.all(reference => kind is some(own) and Int(reference.kind) < Int(own))
 
 // A tap has a village of its own, since one system may serve several.
 pub fn Kind.parents(self) -> List<Kind> {
