@@ -1,12 +1,14 @@
 // Who is calling, and which rows they may reach. A statement takes each table from one of these
 // functions, and the library adds the owner's condition, so a handler can't forget it.
 
+import error
 import json { Json }
 import keys
 import sql { Row }
 import server/auth
-import server/http { Staff }
+import server/http { SignedIn, Staff }
 import server/tables
+import server/verbs
 
 // ## Callers
 
@@ -19,6 +21,18 @@ pub Role is Row
 const admin_id: Str = "1"
 
 pub type Coordinator = Staff<Text>
+
+// Each device has an account of its own, which keeps its temporary ids apart from the others'.
+pub check Device { pub id: Int }
+
+pub Device is verbs.Caller<Text> {
+  checks = ["device"]
+
+  fn admit(take by: SignedIn<Text>, _given: (), edit _tx: verbs.NoDatabase) -> Device {
+    if by.role != Int(Role.device) { fail error.forbidden("only a device can upload") }
+    Device { id: by.id.to_int() else panic("sign_in gives an account's number") }
+  }
+}
 
 data TokenOwner is Row { id: Int, role: Role }
 
@@ -50,3 +64,19 @@ Accounts is tables.OfMember {
 pub fn accounts(coordinator: Coordinator) -> sql.Writable<Accounts, sql.Everyone> {
   Accounts.whole().for_staff(coordinator)
 }
+
+pub type Records {}
+
+Records is tables.Shared {
+  name = "record"
+  fixed = ["device_id", "temp_id", "sent"]
+}
+
+pub fn records_of(device: Device) -> sql.Writable<Records, sql.Everyone> {
+  Records.rows().restrict_to("device_id = {device.id}")
+}
+
+pub type IntakeLock {}
+IntakeLock is tables.Shared { name = "intake_lock" }
+
+pub fn intake_lock() -> sql.Writable<IntakeLock, sql.Everyone> { IntakeLock.rows() }

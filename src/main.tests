@@ -2,8 +2,9 @@
 import json
 import keys { FakeKeys }
 import server/db { Schema }
-import server/scenarios { TestClient, anonymous, as_user }
+import server/scenarios { Reply, TestClient, anonymous, as_user }
 import server/test_db
+import ./samples { inspection, tap, village, water_system }
 
 with scenarios
 
@@ -30,6 +31,22 @@ fn add_account(name: Str, role: Str) -> TestClient {
 
 fn add_device(name: Str) -> TestClient { add_account(name, "device") }
 
+fn upload(device: TestClient, records: [Text]) -> Reply {
+  device.post("/batches", "\{\"records\": [{records.join(", ")}]}")
+}
+
+// Joins one field from each item of a list in a reply, as in "held accepted".
+fn column(reply: Reply, list: Str, field: Str) -> Text {
+  var values = List<Text>()
+  for index in 0..reply.int_at("{list}.size") {
+    values.push(reply.text_at("{list}.{index}.{field}"))
+  }
+
+  values.join(" ")
+}
+
+fn statuses(reply: Reply) -> Text { column(reply, "records", "status") }
+
 // ## Accounts
 
 test "only coordinators hand out tokens, and a new token ends the last one" {
@@ -39,5 +56,68 @@ test "only coordinators hand out tokens, and a new token ends the last one" {
     expect phone.post("/accounts/2/token", "").status() == 403
     expect sita.post("/accounts/2/token", "").status() == 201
     expect phone.post("/accounts/2/token", "").status() == 401
+  })
+}
+
+// ## Uploads
+
+// A village, its system, a tap and an inspection, with the children first.
+fn survey_of(code: Str, name: Str = "Sikles") -> List<Text> {
+  [inspection("i", "t"), tap("t", "v", "s", code), water_system("s", "v"), village("v", name)]
+}
+
+test "a batch's sound records are accepted, and its faulty ones held with their dependents" {
+  with_server(() => {
+    records = survey_of("K1", name: "\u{0}") + [village("v2"), `{"kind":"village"}`]
+    reply = upload(add_device("phone"), records)
+    expect statuses(reply) == "held held held held accepted"
+    expect reply.text_at("records.4.id").size == 36
+    expect column(reply, "rejected", "index") == "5"
+    expect upload(admin(), []).status() == 403
+  })
+}
+
+test "a parent that comes late releases what was waiting for it" {
+  with_server(() => {
+    phone = add_device("phone")
+    expect statuses(upload(phone, survey_of("K1")[..3])) == "held held held"
+    expect column(upload(phone, [village("v")]), "released", "temp_id") == "s t i"
+  })
+}
+
+test "a batch that's uploaded twice creates nothing new" {
+  with_server(() => {
+    (phone, records) = (add_device("phone"), survey_of("K1") + [village("v")])
+    first = upload(phone, records)
+    expect column(first, "records", "upload") == "new new new new repeat"
+
+    before = test_db.rows("select * from record order by arrival")
+    again = upload(phone, records)
+    expect column(again, "records", "upload") == "repeat repeat repeat repeat repeat"
+    expect column(again, "records", "id") == column(first, "records", "id")
+    expect test_db.rows("select * from record order by arrival") == before
+  })
+}
+
+test "other content under a used temporary id is a conflict, and the first record stands" {
+  with_server(() => {
+    phone = add_device("phone")
+    id = upload(phone, [village("v")]).text_at("records.0.id")
+    reply = upload(phone, [village("v", name: "Tangting")])
+    expect reply.text_at("records.0.upload") == "conflict" and reply.text_at("records.0.id") == id
+  })
+}
+
+test "two devices can use the same temporary id" {
+  with_server(() => {
+    (phone, tablet) = (add_device("phone"), add_device("tablet"))
+    expect statuses(upload(tablet, [water_system("s", "v")])) == "held"
+
+    on_phone = upload(phone, [village("v")])
+    expect on_phone.int_at("released.size") == 0
+
+    on_tablet = upload(tablet, [village("v")])
+    expect column(on_tablet, "released", "temp_id") == "s"
+    expect on_tablet.text_at("records.0.id") != on_phone.text_at("records.0.id")
   })
 }

@@ -66,12 +66,14 @@ pub fn Kind.parents(self) -> List<Kind> {
   }
 }
 
+pub fn kind_of(record: Node) -> Kind? { Kind.from_name(try record.at("kind").as_text()) }
+
 // Reads a record that belongs to `device`. It's judged as of `written_at`, when it was uploaded or
 // last repaired, so a bad date doesn't turn good by waiting.
 pub fn read(record: Node, device: Int, written_at: Moment) -> Draft {
   var form = Form { record }
   message = "must be village, water_system, tap or inspection"
-  kind = form.required("kind", message, value => Kind.from_name(try value.as_text()))
+  kind = form.required("kind", message, _ => kind_of(record))
     else return Draft { kind: none, values: none, references: [], problems: form.problems }
 
   values = match kind {

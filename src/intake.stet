@@ -1,0 +1,120 @@
+// Stores records, and accepts those that are ready. Every write to a record goes through here.
+import json
+import sql { Row }
+import uuid { Uuid }
+import server/db { Tx }
+import server/row
+import ./access { Device, Records }
+import ./batch { Entry }
+import ./release { Held, Identity, Known }
+import ./survey { Draft, Kind, RecordKey }
+
+// A record is held until it has a permanent id.
+pub data Stored is Row {
+  device_id: Int,
+  temp_id: Text,
+  sent: Text,  // What the device first uploaded, which a repeat is compared with.
+  content: Text,
+  written_at: Moment,
+  kind: Kind?,
+  permanent_id: Uuid? = none,
+}
+
+pub fn new_record(device: Device, entry: Entry, now: Moment) -> Stored {
+  Stored {
+    device_id: device.id,
+    temp_id: entry.temp_id,
+    sent: entry.content,
+    content: entry.content,
+    written_at: now,
+    kind: entry.kind,
+  }
+}
+
+pub fn Stored.key(self) -> RecordKey { RecordKey { device: @device_id, temp_id: @temp_id } }
+
+pub fn Stored.tree(self) -> json.Tree {
+  json.Tree.read_json(@content) else panic("a record's content is stored as JSON")
+}
+
+pub fn Stored.draft(self) -> Draft { survey.read(@tree().root(), @device_id, @written_at) }
+
+// The right to change a device's records. Only one transaction has a Turn at a time, across all
+// copies of the server. Otherwise a parent and its child could arrive together and each miss the
+// other, and the child would stay held.
+pub check Turn { pub device: Device }
+
+pub fn take_turn(edit tx: Tx, take device: Device) -> Turn {
+  _ = row.required(tx.one<Int>("select id from {access.intake_lock()} for update"))
+  Turn { device }
+}
+
+pub fn find_all(edit tx: Tx, device: Device, temp_ids: [Text]) -> List<Stored> {
+  tx.all<Stored>("select * from {access.records_of(device)} where temp_id = any({temp_ids})")
+}
+
+// Stores `records` as held, and then accepts each of the device's records that's ready. Returns
+// those, with parents before their children.
+pub fn submit(edit tx: Tx, turn: Turn, records: [Stored]) -> List<Stored> {
+  _ = tx.insert_all(access.records_of(turn.device), records)
+
+  // A held record can only be waiting for one from its own device.
+  rows = held_by(edit tx, turn.device)
+  held = read_held(rows)
+  var known = load_known(edit tx, access.records_of(turn.device).read_only(), held)
+  release.release(edit known, held)
+
+  var accepted = rows.filter_map(stored => {
+    some(Stored { ..copy stored, permanent_id: (try known.identity(stored.key())).id })
+  })
+
+  accepted.sort_by(stored => Int(stored.kind else panic("an accepted record has a kind")))
+  _ = tx.insert_all(
+    access.records_of(turn.device),
+    accepted,
+    on_conflict: "(device_id, temp_id) do update set permanent_id = excluded.permanent_id",
+  )
+
+  accepted
+}
+
+// They're in the order in which they arrived.
+pub fn held_by(edit tx: Tx, device: Device) -> List<Stored> {
+  tx.all<Stored>(
+    "select * from {access.records_of(device)} where permanent_id is null order by arrival"
+  )
+}
+
+pub fn read_held(rows: [Stored]) -> Map<RecordKey, Held> {
+  Map.of(rows, stored => {
+    (stored.key(), Held { draft: stored.draft(), new_id: uuid.v4(Random.bytes(16)) })
+  })
+}
+
+data AcceptedRow is Row { device_id: Int, temp_id: Text, permanent_id: Uuid?, kind: Kind? }
+
+// Looks up everything that `held` refers to.
+pub fn load_known(edit tx: Tx, records: sql.Rows<Records>, held: Map<RecordKey, Held>) -> Known {
+  var keys = Set<RecordKey>()
+  for _, record in held {
+    for reference in record.draft.references {
+      if reference.target is :temporary(key) { keys.add(key) }
+    }
+  }
+
+  (devices, temp_ids) = (keys.map(key => key.device), keys.map(key => copy key.temp_id))
+  parents = tx.all<AcceptedRow>("""
+    select device_id, temp_id, permanent_id, kind from {records}
+    where (device_id, temp_id) in (select * from unnest({devices}::bigint[], {temp_ids}::text[]))
+    """)
+
+  var known = Known {}
+  for parent in parents {
+    if parent.permanent_id is some(id) and parent.kind is some(kind) {
+      key = RecordKey { device: parent.device_id, temp_id: parent.temp_id }
+      known.accepted[:temporary(key)] = Identity { id, kind }
+    }
+  }
+
+  known
+}
