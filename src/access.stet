@@ -80,3 +80,21 @@ pub type IntakeLock {}
 IntakeLock is tables.Shared { name = "intake_lock" }
 
 pub fn intake_lock() -> sql.Writable<IntakeLock, sql.Everyone> { IntakeLock.rows() }
+
+// ## The registry, which all accounts share
+
+pub type Villages {}
+Villages is tables.Shared { name = "village" }
+pub fn villages() -> sql.Writable<Villages, sql.Everyone> { Villages.rows() }
+
+pub type WaterSystems {}
+WaterSystems is tables.Shared { name = "water_system" }
+pub fn water_systems() -> sql.Writable<WaterSystems, sql.Everyone> { WaterSystems.rows() }
+
+pub type Taps {}
+Taps is tables.Shared { name = "tap" }
+pub fn taps() -> sql.Writable<Taps, sql.Everyone> { Taps.rows() }
+
+pub type Inspections {}
+Inspections is tables.Shared { name = "inspection" }
+pub fn inspections() -> sql.Writable<Inspections, sql.Everyone> { Inspections.rows() }

@@ -42,5 +42,36 @@ pub Migrations is db.Schema {
         """,
     ),
     db_rules.on_update("accepted_record_is_final", "record", "old.permanent_id is null"),
+    db.step(
+      "create_registry",
+      """
+        create table village (
+          id uuid primary key,
+          name text not null,
+          district text not null,
+          households int);
+        create table water_system (
+          id uuid primary key,
+          village_id uuid not null references village,
+          name text not null,
+          source text not null);
+        create index water_system_by_village on water_system (village_id, id);
+        create table tap (
+          id uuid primary key,
+          village_id uuid not null references village,
+          water_system_id uuid not null references water_system,
+          code text not null,
+          latitude numeric(8, 6) not null,
+          longitude numeric(8, 6) not null);
+        create index tap_by_village on tap (village_id, id);
+        create table inspection (
+          id uuid primary key,
+          tap_id uuid not null references tap,
+          inspected_on date not null,
+          condition text not null,
+          notes text);
+        create index inspection_by_tap on inspection (tap_id, id)
+        """,
+    ),
   ]
 }

@@ -6,6 +6,7 @@ import server/db { Tx }
 import server/row
 import ./access { Device, Records }
 import ./batch { Entry }
+import ./registry
 import ./release { Held, Identity, Known }
 import ./survey { Draft, Kind, RecordKey }
 
@@ -63,6 +64,7 @@ pub fn submit(edit tx: Tx, turn: Turn, records: [Stored]) -> List<Stored> {
   held = read_held(rows)
   var known = load_known(edit tx, access.records_of(turn.device).read_only(), held)
   release.release(edit known, held)
+  registry.add(edit tx, known, held)
 
   var accepted = rows.filter_map(stored => {
     some(Stored { ..copy stored, permanent_id: (try known.identity(stored.key())).id })
@@ -95,10 +97,13 @@ data AcceptedRow is Row { device_id: Int, temp_id: Text, permanent_id: Uuid?, ki
 
 // Looks up everything that `held` refers to.
 pub fn load_known(edit tx: Tx, records: sql.Rows<Records>, held: Map<RecordKey, Held>) -> Known {
-  var keys = Set<RecordKey>()
+  var keys = Set<RecordKey>(), ids = Set<Uuid>()
   for _, record in held {
     for reference in record.draft.references {
-      if reference.target is :temporary(key) { keys.add(key) }
+      match reference.target {
+        :temporary(key) => keys.add(key)
+        :permanent(id) => ids.add(id)
+      }
     }
   }
 
@@ -114,6 +119,10 @@ pub fn load_known(edit tx: Tx, records: sql.Rows<Records>, held: Map<RecordKey, 
       key = RecordKey { device: parent.device_id, temp_id: parent.temp_id }
       known.accepted[:temporary(key)] = Identity { id, kind }
     }
+  }
+
+  for identity in registry.identities(edit tx, ids.keys()) {
+    known.accepted[:permanent(identity.id)] = identity
   }
 
   known

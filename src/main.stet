@@ -11,11 +11,13 @@ import server/http
 import ./access { Role }
 import ./accounts
 import ./database
+import ./registry
 import ./uploads
 
 fn add_routes(edit router: http.Router<Text>) {
   accounts.add_routes(edit router)
   uploads.add_routes(edit router)
+  registry.add_routes(edit router)
   router.health("/healthz", () => true)
 }
 

@@ -45,6 +45,12 @@ fn column(reply: Reply, list: Str, field: Str) -> Text {
   values.join(" ")
 }
 
+// How many villages, systems, taps and inspections are registered.
+fn registered() -> List<Int> {
+  lists = ["villages", "water-systems", "taps", "inspections"]
+  lists.map(list => admin().get("/{list}").int_at("items.size"))
+}
+
 fn statuses(reply: Reply) -> Text { column(reply, "records", "status") }
 
 // ## Accounts
@@ -96,6 +102,7 @@ test "a batch that's uploaded twice creates nothing new" {
     expect column(again, "records", "upload") == "repeat repeat repeat repeat repeat"
     expect column(again, "records", "id") == column(first, "records", "id")
     expect test_db.rows("select * from record order by arrival") == before
+    expect registered() == [1, 1, 1, 1]
   })
 }
 
@@ -119,5 +126,40 @@ test "two devices can use the same temporary id" {
     on_tablet = upload(tablet, [village("v")])
     expect column(on_tablet, "released", "temp_id") == "s"
     expect on_tablet.text_at("records.0.id") != on_phone.text_at("records.0.id")
+  })
+}
+
+// ## The registry
+
+test "accepted records are registered, and point to each other by permanent ids" {
+  with_server(() => {
+    phone = add_device("phone")
+    reply = upload(phone, survey_of("k-1") + [village("v2"), water_system("s2", "v3")])
+    [_, tap_id, system_id, village_id, other_id] =
+      [0, 1, 2, 3, 4].map(index => reply.text_at("records.{index}.id")) else panic("five ids")
+    expect registered() == [2, 1, 1, 1]
+
+    expect phone.get("/taps?village_id={village_id}").json_at("items.0")
+      == """
+        \{"id":"{tap_id}","village_id":"{village_id}","water_system_id":"{system_id}",
+        "code":"K1","latitude":28.000000,"longitude":84.000000}
+        """.replace("\n", "")
+    expect phone.get("/water-systems?village_id={village_id}").text_at("items.0.id") == system_id
+    expect phone.get("/inspections?tap_id={tap_id}").text_at("items.0.condition") == "working"
+    expect phone.get("/taps?village_id={other_id}").int_at("items.size") == 0
+    expect phone.get("/water-systems?village_id={other_id}").int_at("items.size") == 0
+    expect phone.get("/inspections?tap_id={other_id}").int_at("items.size") == 0
+  })
+}
+
+test "any device can refer to a permanent id, if it's registered as the right kind" {
+  with_server(() => {
+    village_id = upload(add_device("phone"), [village("v")]).text_at("records.0.id")
+    reply = upload(add_device("tablet"), [
+      water_system("good", village_id),
+      water_system("unknown", "7b0c3a1e-52f4-4c8e-9d67-0a1b2c3d4e5f"),
+      inspection("wrong-kind", village_id),
+    ])
+    expect statuses(reply) == "accepted held held"
   })
 }

@@ -1,10 +1,11 @@
 // Decides which held records can be accepted. A new record is held first too, so uploads and
 // repairs both come through `release`.
+import sql { Row }
 import uuid { Uuid }
 import ./survey { Draft, Kind, RecordKey, Reference, Target }
 
 // What an accepted record became.
-pub data Identity { id: Uuid, kind: Kind }
+pub data Identity is Row { id: Uuid, kind: Kind }
 
 // As much of what has been accepted as the records in hand refer to.
 pub data Known { accepted: Map<Target, Identity> = Map() }

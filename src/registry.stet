@@ -1,0 +1,116 @@
+// The villages, systems, taps and inspections that have been accepted. Held records aren't in these
+// tables, so their foreign keys can't point to one.
+import json { Json }
+import sql { Row }
+import time { Date }
+import uuid { Uuid }
+import server/db { Page, Tx }
+import server/http { SignedIn }
+import server/owned
+import server/verbs { Verbs }
+import ./access
+import ./release { Held, Identity, Known }
+import ./survey { Condition, Draft, Kind, RecordKey, Source }
+import ./tap_site { Degrees }
+
+data Village is Json, Row { id: Uuid, name: Text, district: Text, households: Int? }
+data WaterSystem is Json, Row { id: Uuid, village_id: Uuid, name: Text, source: Source }
+
+data Tap is Json, Row {
+  id: Uuid,
+  village_id: Uuid,
+  water_system_id: Uuid,
+  code: Text,
+  latitude: Degrees,
+  longitude: Degrees,
+}
+
+data Inspection is Json, Row {
+  id: Uuid,
+  tap_id: Uuid,
+  inspected_on: Date,
+  condition: Condition,
+  notes: Text?,
+}
+
+// Registers those of `records` that `known` says were accepted under their new ids.
+pub fn add(edit tx: Tx, known: Known, records: Map<RecordKey, Held>) {
+  var villages = List<Village>(), systems = List<WaterSystem>()
+  var taps = List<Tap>(), inspections = List<Inspection>()
+  for key, Held { draft, new_id: id } in records {
+    if known.identity(key)?.id != id { continue }
+
+    match draft.values else panic("an accepted record's values are good") {
+      :village(survey.Village { name, district, households }) =>
+        villages.push(Village { id, name, district, households })
+      :water_system(survey.WaterSystem { name, source }) =>
+        systems.push(WaterSystem { id, village_id: parent(known, draft, :village), name, source })
+      :tap(tap_site.Site { code, latitude, longitude }) => {
+        village_id = parent(known, draft, :village)
+        water_system_id = parent(known, draft, :water_system)
+        taps.push(Tap { id, village_id, water_system_id, code, latitude, longitude })
+      }
+      :inspection(survey.Inspection { inspected_on, condition, notes }) => {
+        tap_id = parent(known, draft, :tap)
+        inspections.push(Inspection { id, tap_id, inspected_on, condition, notes })
+      }
+    }
+  }
+
+  _ = tx.insert_all(access.villages(), villages)
+  _ = tx.insert_all(access.water_systems(), systems)
+  _ = tx.insert_all(access.taps(), taps)
+  _ = tx.insert_all(access.inspections(), inspections)
+}
+
+fn parent(known: Known, draft: Draft, kind: Kind) -> Uuid {
+  reference = draft.references.first_where(each => each.kind == kind)
+    else panic("an accepted record has all of its references")
+  (known.accepted.get(reference.target) else panic("an accepted record's parents are accepted")).id
+}
+
+// Returns those of `ids` that are registered.
+pub fn identities(edit tx: Tx, ids: [Uuid]) -> List<Identity> {
+  tx.all<Identity>("""
+    select id, 'village' as kind from {access.villages()} where id = any({ids})
+    union all select id, 'water_system' from {access.water_systems()} where id = any({ids})
+    union all select id, 'tap' from {access.taps()} where id = any({ids})
+    union all select id, 'inspection' from {access.inspections()} where id = any({ids})
+    """)
+}
+
+// ## Routes
+// Every account can read the registry, which is how a device learns ids before it goes offline.
+
+pub fn add_routes(edit router: http.Router<Text>) {
+  router.read("GET /villages", list_villages)
+  router.read("GET /water-systems", list_water_systems)
+  router.read("GET /taps", list_taps)
+  router.read("GET /inspections", list_inspections)
+}
+
+type Paging = owned.Wanted<500>
+data InVillage is http.Query { village_id: Uuid? = none }
+data OfTap is http.Query { tap_id: Uuid? = none }
+
+fn list_villages(_: SignedIn<Text>, paging: Paging) -> Page<Village> {
+  db.page<Village>(access.villages(), "id", paging.page())
+}
+
+fn list_water_systems(_: SignedIn<Text>, filter: InVillage, paging: Paging) -> Page<WaterSystem> {
+  var rows = access.water_systems()
+  if filter.village_id is some(id) { rows = rows.where("village_id = {id}") }
+  db.page<WaterSystem>(rows, "id", paging.page())
+}
+
+fn list_taps(_: SignedIn<Text>, filter: InVillage, paging: Paging) -> Page<Tap> {
+  var rows = access.taps()
+  if filter.village_id is some(id) { rows = rows.where("village_id = {id}") }
+  db.page<Tap>(rows, "id", paging.page())
+}
+
+fn list_inspections(_: SignedIn<Text>, filter: OfTap, paging: Paging) -> Page<Inspection> {
+  var rows = access.inspections()
+  if filter.tap_id is some(id) { rows = rows.where("tap_id = {id}") }
+  db.page<Inspection>(rows, "id", paging.page())
+}
