@@ -73,5 +73,12 @@ pub Migrations is db.Schema {
         create index inspection_by_tap on inspection (tap_id, id)
         """,
     ),
+    db.step(
+      "recognize_taps",
+      """
+        alter table tap add constraint tap_registered_once unique (code);
+        alter table record add column is_recognized boolean not null default false
+        """,
+    ),
   ]
 }

@@ -19,6 +19,7 @@ pub data Stored is Row {
   written_at: Moment,
   kind: Kind?,
   permanent_id: Uuid? = none,
+  is_recognized: Bool = false,  // It's a tap that another record had already registered.
 }
 
 pub fn new_record(device: Device, entry: Entry, now: Moment) -> Stored {
@@ -59,7 +60,8 @@ pub fn find_all(edit tx: Tx, device: Device, temp_ids: [Text]) -> List<Stored> {
 pub fn submit(edit tx: Tx, turn: Turn, records: [Stored]) -> List<Stored> {
   _ = tx.insert_all(access.records_of(turn.device), records)
 
-  // A held record can only be waiting for one from its own device.
+  // A held record can only be waiting for one from its own device. A new tap may clash with another
+  // device's, but can't release it.
   rows = held_by(edit tx, turn.device)
   held = read_held(rows)
   var known = load_known(edit tx, access.records_of(turn.device).read_only(), held)
@@ -67,15 +69,15 @@ pub fn submit(edit tx: Tx, turn: Turn, records: [Stored]) -> List<Stored> {
   registry.add(edit tx, known, held)
 
   var accepted = rows.filter_map(stored => {
-    some(Stored { ..copy stored, permanent_id: (try known.identity(stored.key())).id })
+    id = (try known.identity(stored.key())).id
+    some(Stored { ..copy stored, permanent_id: id, is_recognized: id != held[stored.key()].new_id })
   })
 
   accepted.sort_by(stored => Int(stored.kind else panic("an accepted record has a kind")))
-  _ = tx.insert_all(
-    access.records_of(turn.device),
-    accepted,
-    on_conflict: "(device_id, temp_id) do update set permanent_id = excluded.permanent_id",
-  )
+  _ = tx.insert_all(access.records_of(turn.device), accepted, on_conflict: """
+    (device_id, temp_id) do update
+    set permanent_id = excluded.permanent_id, is_recognized = excluded.is_recognized
+    """)
 
   accepted
 }
@@ -95,7 +97,7 @@ pub fn read_held(rows: [Stored]) -> Map<RecordKey, Held> {
 
 data AcceptedRow is Row { device_id: Int, temp_id: Text, permanent_id: Uuid?, kind: Kind? }
 
-// Looks up everything that `held` refers to.
+// Looks up everything that `held` refers to, and the taps that have its codes.
 pub fn load_known(edit tx: Tx, records: sql.Rows<Records>, held: Map<RecordKey, Held>) -> Known {
   var keys = Set<RecordKey>(), ids = Set<Uuid>()
   for _, record in held {
@@ -125,5 +127,7 @@ pub fn load_known(edit tx: Tx, records: sql.Rows<Records>, held: Map<RecordKey, 
     known.accepted[:permanent(identity.id)] = identity
   }
 
+  codes = held.filter_map((_, record) => record.draft.site().map(site => copy site.code))
+  for tap in registry.taps_with(edit tx, codes) { known.taps[tap.site.code] = tap }
   known
 }

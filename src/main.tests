@@ -163,3 +163,25 @@ test "any device can refer to a permanent id, if it's registered as the right ki
     expect statuses(reply) == "accepted held held"
   })
 }
+
+test "a tap that two devices record is registered once, with both inspections" {
+  with_server(() => {
+    first = upload(add_device("phone"), survey_of("KV-17"))
+    second = upload(add_device("tablet"), survey_of("kv १७"))
+    id = first.text_at("records.1.id")
+    expect second.text_at("records.1.id") == id
+    expect column(first, "records", "recognized") == "false false false false"
+    expect column(second, "records", "recognized") == "false true false false"
+    expect registered() == [2, 2, 1, 2]
+    expect admin().get("/inspections?tap_id={id}").int_at("items.size") == 2
+  })
+}
+
+test "a registered code at another place is held, and isn't merged" {
+  with_server(() => {
+    phone = add_device("phone")
+    _ = upload(phone, survey_of("K1"))
+    reply = upload(phone, [tap("far", "v", "s", "K1", latitude: 28.1), inspection("i2", "far")])
+    expect statuses(reply) == "held held"
+  })
+}

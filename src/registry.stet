@@ -9,7 +9,7 @@ import server/http { SignedIn }
 import server/owned
 import server/verbs { Verbs }
 import ./access
-import ./release { Held, Identity, Known }
+import ./release { Held, Identity, Known, RegisteredTap }
 import ./survey { Condition, Draft, Kind, RecordKey, Source }
 import ./tap_site { Degrees }
 
@@ -33,7 +33,8 @@ data Inspection is Json, Row {
   notes: Text?,
 }
 
-// Registers those of `records` that `known` says were accepted under their new ids.
+// Registers those of `records` that `known` says were accepted under their new ids. A tap that was
+// recognized has another id, and its registered row stays as it is.
 pub fn add(edit tx: Tx, known: Known, records: Map<RecordKey, Held>) {
   var villages = List<Village>(), systems = List<WaterSystem>()
   var taps = List<Tap>(), inspections = List<Inspection>()
@@ -77,6 +78,10 @@ pub fn identities(edit tx: Tx, ids: [Uuid]) -> List<Identity> {
     union all select id, 'tap' from {access.taps()} where id = any({ids})
     union all select id, 'inspection' from {access.inspections()} where id = any({ids})
     """)
+}
+
+pub fn taps_with(edit tx: Tx, codes: [Text]) -> List<RegisteredTap> {
+  tx.all<RegisteredTap>("select * from {access.taps()} where code = any({codes})")
 }
 
 // ## Routes

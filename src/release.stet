@@ -3,12 +3,16 @@
 import sql { Row }
 import uuid { Uuid }
 import ./survey { Draft, Kind, RecordKey, Reference, Target }
+import ./tap_site { Site }
 
 // What an accepted record became.
 pub data Identity is Row { id: Uuid, kind: Kind }
 
-// As much of what has been accepted as the records in hand refer to.
-pub data Known { accepted: Map<Target, Identity> = Map() }
+pub data RegisteredTap is Row { id: Uuid, site: Site }
+
+// As much of what has been accepted as matters to the records in hand: what they refer to, and the
+// taps that have their codes.
+pub data Known { accepted: Map<Target, Identity> = Map(), taps: Map<Text, RegisteredTap> = Map() }
 
 // `new_id` is drawn beforehand, in case the record is accepted.
 pub data Held { draft: Draft, new_id: Uuid }
@@ -19,11 +23,28 @@ pub fn Known.resolves(self, reference: Reference) -> Bool {
   @accepted.get(reference.target) is some(parent) and parent.kind == reference.kind
 }
 
-fn Known.can_accept(self, draft: Draft) -> Bool {
-  draft.problems.is_empty() and draft.references.all(reference => @resolves(reference))
+// Returns the tap that has this record's code but stands somewhere else. One of the two probably
+// has a typo, and merging them would put inspections on the wrong tap.
+pub fn Known.clash(self, draft: Draft) -> read RegisteredTap? {
+  site = try draft.site()
+  tap = try @taps.get(site.code)
+  if tap_site.is_near(tap.site, site) { none } else { tap }
 }
 
-// Adds to `known` each of the records that can be accepted, in whatever order they're listed.
+fn Known.can_accept(self, draft: Draft) -> Bool {
+  draft.problems.is_empty()
+    and @clash(draft) is none
+    and draft.references.all(reference => @resolves(reference))
+}
+
+// A tap that's already registered keeps its id, and anything else gets a new one.
+fn Known.assign_id(edit self, held: Held) -> Uuid {
+  site = held.draft.site() else return held.new_id
+  @taps.get_or_insert(site.code, RegisteredTap { id: held.new_id, site }).id
+}
+
+// Adds to `known` each of the records that can be accepted, in whatever order they're listed. If
+// two new taps have one code, the first is registered.
 pub fn release(edit known: Known, records: Map<RecordKey, Held>) {
   claim keeps_identities(old known, known)
 
@@ -42,10 +63,41 @@ pub fn release(edit known: Known, records: Map<RecordKey, Held>) {
     (old known).accepted.has(target) or target is :temporary(key) and records.has(key)
   }
 
-  release_kind(edit known, records, :village)
-  release_kind(edit known, records, :water_system)
-  release_kind(edit known, records, :tap)
-  release_kind(edit known, records, :inspection)
+  // All the records of one tap get one id, and any other record gets its own new id.
+  claim every key, held in records {
+    if is_newly_accepted(old known, known, key) { has_right_identity(known, key, held) }
+  }
+
+  // A tap that stays held doesn't take its code, or others would be matched to a held record.
+  claim every code, tap in known.taps {
+    (old known).taps.has(code) or is_from_accepted_record(known, records, code, tap)
+  }
+
+  // Parents are of earlier kinds than their children, so one pass for each kind is enough.
+  for done, kind in Kind.all {
+    invariant keeps_identities(old known, known)
+    invariant every target, _ in known.accepted {
+      (old known).accepted.has(target) or target is :temporary(key) and records.has(key)
+    }
+
+    invariant every key, held in records {
+      if is_newly_accepted(old known, known, key) {
+        is_ready(known, held.draft) and has_right_identity(known, key, held)
+      }
+    }
+
+    invariant every key, held in records {
+      if held.draft.kind is some(own) and Int(own) < done and is_ready(known, held.draft) {
+        known.accepted.has(:temporary(key))
+      }
+    }
+
+    invariant every code, tap in known.taps {
+      (old known).taps.has(code) or is_from_accepted_record(known, records, code, tap)
+    }
+
+    release_kind(edit known, records, kind)
+  }
 }
 
 fn release_kind(edit known: Known, records: Map<RecordKey, Held>, kind: Kind) {
@@ -55,7 +107,8 @@ fn release_kind(edit known: Known, records: Map<RecordKey, Held>, kind: Kind) {
       or identity.kind == kind
         and target is :temporary(key)
         and records.get(key) is some(held)
-        and is_ready(old known, held.draft)
+        and is_ready(known, held.draft)
+        and has_right_identity(known, key, held)
   }
 
   claim every key, held in records {
@@ -64,18 +117,32 @@ fn release_kind(edit known: Known, records: Map<RecordKey, Held>, kind: Kind) {
     }
   }
 
+  claim every code, tap in known.taps {
+    (old known).taps.has(code) or is_from_accepted_record(known, records, code, tap)
+  }
+
   for key, held in records {
     if held.draft.kind == kind and known.identity(key) is none and known.can_accept(held.draft) {
-      known.accepted[:temporary(key)] = Identity { id: held.new_id, kind }
+      id = known.assign_id(held)
+      known.accepted[:temporary(key)] = Identity { id, kind }
     }
   }
 }
 
 // ## The terms that the claims use
 
+// It has no bad values, and if it's a tap, no tap that's far away has its code.
+spec fn is_valid(known: Known, draft: Draft) -> Bool {
+  draft.kind is not none
+    and draft.problems.size == 0
+    and if draft.values is some(:tap(site)) and known.taps.get(site.code) is some(tap) {
+      tap_site.is_near(tap.site, site)
+    }
+}
+
 // It's valid, and everything it refers to has been accepted as the kind that it needs.
 spec fn is_ready(known: Known, draft: Draft) -> Bool {
-  draft.kind is not none and draft.problems.size == 0 and every reference in draft.references {
+  is_valid(known, draft) and every reference in draft.references {
     known.accepted.get(reference.target) is some(parent) and parent.kind == reference.kind
   }
 }
@@ -87,4 +154,28 @@ spec fn is_newly_accepted(before: Known, after: Known, key: RecordKey) -> Bool {
 // What was accepted stays accepted, under the same permanent id.
 spec fn keeps_identities(before: Known, after: Known) -> Bool {
   every target, identity in before.accepted { after.accepted.get(target) == identity }
+    and every code, tap in before.taps { after.taps.get(code) == tap }
+}
+
+spec fn has_right_identity(known: Known, key: RecordKey, held: Held) -> Bool {
+  identity = known.accepted.get(:temporary(key)) else return false
+  held.draft.kind == identity.kind
+    and if held.draft.values is some(:tap(site)) {
+      known.taps.get(site.code) is some(tap) and identity.id == tap.id
+    } else {
+      identity.id == held.new_id
+    }
+}
+
+spec fn is_from_accepted_record(
+  known: Known,
+  records: Map<RecordKey, Held>,
+  code: Str,
+  tap: RegisteredTap,
+) -> Bool {
+  tap.site.code == code and any key, held in records {
+    known.accepted.has(:temporary(key))
+      and held.new_id == tap.id
+      and held.draft.values == :tap(tap.site)
+  }
 }

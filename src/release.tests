@@ -45,3 +45,20 @@ test "a parent from an earlier batch counts only if it's from the same device" {
   known.accepted[:temporary(key_of("v", device))] = Identity { id: uuid.max_value, kind: :village }
   expect accepted_of([water_system("s", "v")], known).size == if device == 1 { 1 } else { 0 }
 }
+
+test "taps with one code are one tap if they're near, and otherwise the later one is held" {
+  held = held_records([
+    tap("waits", "v", "missing", "K1", latitude: 29.0),
+    tap("first", "v", "s", "K1"),
+    tap("near", "v", "s", "k-१", latitude: 28.0005),
+    tap("far", "v", "s", "K1", latitude: 28.001),
+    tap("other", "v", "s", "K2"),
+    water_system("s", "v"),
+    village("v"),
+  ])
+
+  var known = Known {}
+  release(edit known, held)
+  ids = held.map((key, _) => known.identity(key)?.id.low)
+  expect ids == [none, some(1), some(1), none, some(4), some(5), some(6)]
+}

@@ -5,7 +5,7 @@ import sql { Row }
 import time { Date }
 import unicode
 import uuid { Uuid }
-import ./tap_site { Degrees, Site }
+import ./tap_site { Degrees, Latitude, Longitude, Site }
 
 pub type Kind = village | water_system | tap | inspection
 pub Kind is Json
@@ -55,6 +55,10 @@ pub data Draft {
 }
   // A record only refers to kinds that come before its own, so references can't form a cycle.
   where references.all(reference => kind is some(own) and Int(reference.kind) < Int(own))
+
+pub fn Draft.site(self) -> read Site? {
+  if @values is some(:tap(site)) { site } else { none }
+}
 
 // A tap has a village of its own, since one system may serve several.
 pub fn Kind.parents(self) -> List<Kind> {
@@ -131,13 +135,17 @@ fn Form.water_system(edit self) -> Values? {
   :water_system(WaterSystem { name: try name, source: try source })
 }
 
-// The bounds are a box around Nepal. They catch swapped coordinates, and the 0, 0 of a GPS that had
-// no fix.
 fn Form.tap(edit self) -> Values? {
   message = "must have 1 to 32 letters and digits, and otherwise only spaces and hyphens"
   code = @required("code", message, value => tap_site.normalize_code(try value.as_text()))
-  latitude = @degrees("latitude", 26.3, 30.5)
-  longitude = @degrees("longitude", 80.0, 88.3)
+  latitude = @required("latitude", "must be a number from 26.3 to 30.5, to be in Nepal", value => {
+    Latitude.of(try degrees(value))
+  })
+
+  longitude = @required("longitude", "must be a number from 80 to 88.3, to be in Nepal", value => {
+    Longitude.of(try degrees(value))
+  })
+
   :tap(Site { code: try code, latitude: try latitude, longitude: try longitude })
 }
 
@@ -171,12 +179,7 @@ fn Form.name(edit self, field: Str) -> Text? {
   })
 }
 
-fn Form.degrees(edit self, field: Str, low: Degrees, high: Degrees) -> Degrees? {
-  @required(field, "must be a number from {low} to {high}, to be in Nepal", value => {
-    degrees = try Degrees.from_float(try value.as_float(), :half_even)
-    if low <= degrees <= high { some(degrees) } else { none }
-  })
-}
+fn degrees(value: Node) -> Degrees? { Degrees.from_float(try value.as_float(), :half_even) }
 
 fn Form.target(edit self, kind: Kind, device: Int) -> Target? {
   @required(kind.name, "must be an object with either a temp_id or a permanent id", value => {

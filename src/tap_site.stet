@@ -1,9 +1,39 @@
 // What identifies a tap: the code on its plate, and where it stands.
+import sql { Row }
 
 // Six places is about 10 cm.
 pub type Degrees = Decimal(6)
 
-pub data Site { code: Text, latitude: Degrees, longitude: Degrees }
+// These are a box around Nepal. They catch swapped coordinates, and the 0, 0 of a GPS with no fix.
+pub type Latitude = Degrees where 26.3 <= it <= 30.5
+pub type Longitude = Degrees where 80.0 <= it <= 88.3
+
+pub data Site is Row { code: Text, latitude: Latitude, longitude: Longitude }
+
+// Two phones' readings at one tap can be this far apart in a steep valley.
+const tolerance_mm = 100_000
+
+// Whether the sites are within about 100 m. Across Nepal, a millionth of a degree is 111 mm from
+// north to south, and within 3% of 98 mm from east to west.
+pub fn is_near(a: Site, b: Site) -> Bool {
+  claim if a.latitude == b.latitude and a.longitude == b.longitude { result }
+  claim if result {
+    -0.0011 < a.latitude - b.latitude < 0.0011 and -0.0011 < a.longitude - b.longitude < 0.0011
+  }
+
+  north = (a.latitude.units - b.latitude.units) * 111
+  east = (a.longitude.units - b.longitude.units) * 98
+  north * north + east * east <= tolerance_mm * tolerance_mm
+}
+
+test "sites are near up to about 100 m apart, in any direction" {
+  here = Site { code: "A", latitude: 28.0, longitude: 84.0 }
+  expect is_near(here, Site { ..here, latitude: 28.0009 })
+  expect not is_near(here, Site { ..here, latitude: 27.99909 })
+  expect is_near(here, Site { ..here, longitude: 83.999 })
+  expect not is_near(here, Site { ..here, longitude: 84.00103 })
+  expect not is_near(here, Site { ..here, latitude: 28.0007, longitude: 84.0008 })
+}
 
 const max_code_size = 32
 

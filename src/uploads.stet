@@ -21,7 +21,7 @@ pub fn add_routes(edit router: http.Router<Text>) {
 type Arrival = new | repeat | conflict
 
 type Status = held | accepted
-data Summary { temp_id: Text, kind: Kind?, status: Status, id: Uuid? }
+data Summary { temp_id: Text, kind: Kind?, status: Status, id: Uuid?, recognized: Bool }
 data Outcome { upload: Arrival, record: format.Flat<Summary> }
 
 // `released` has the records from earlier batches that were waiting for this one.
@@ -29,7 +29,13 @@ data Receipt is Json { records: List<Outcome>, rejected: List<Rejected>, release
 
 fn summary(stored: Stored) -> Summary {
   status: Status = if stored.permanent_id is none { :held } else { :accepted }
-  Summary { temp_id: stored.temp_id, kind: stored.kind, status, id: stored.permanent_id }
+  Summary {
+    temp_id: stored.temp_id,
+    kind: stored.kind,
+    status,
+    id: stored.permanent_id,
+    recognized: stored.is_recognized,
+  }
 }
 
 // `stored` is what the device already has under the entry's temporary id.
