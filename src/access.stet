@@ -6,7 +6,7 @@ import json { Json }
 import keys
 import sql { Row }
 import server/auth
-import server/http { SignedIn, Staff }
+import server/http { MaybeStaff, SignedIn, Staff }
 import server/tables
 import server/verbs
 
@@ -30,8 +30,12 @@ pub Device is verbs.Caller<Text> {
 
   fn admit(take by: SignedIn<Text>, _given: (), edit _tx: verbs.NoDatabase) -> Device {
     if by.role != Int(Role.device) { fail error.forbidden("only a device can upload") }
-    Device { id: by.id.to_int() else panic("sign_in gives an account's number") }
+    Device { id: account_number(by) }
   }
+}
+
+fn account_number(caller: SignedIn<Text>) -> Int {
+  caller.id.to_int() else panic("sign_in gives an account's number")
 }
 
 data TokenOwner is Row { id: Int, role: Role }
@@ -74,6 +78,11 @@ Records is tables.Shared {
 
 pub fn records_of(device: Device) -> sql.Writable<Records, sql.Everyone> {
   Records.rows().restrict_to("device_id = {device.id}")
+}
+
+pub fn visible_records(user: MaybeStaff<Text>) -> sql.Rows<Records> {
+  if user.staff is not none { return Records.rows().read_only() }
+  Records.rows().where("device_id = {account_number(user.caller)}").read_only()
 }
 
 pub type IntakeLock {}

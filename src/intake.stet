@@ -95,7 +95,7 @@ pub fn read_held(rows: [Stored]) -> Map<RecordKey, Held> {
   })
 }
 
-data AcceptedRow is Row { device_id: Int, temp_id: Text, permanent_id: Uuid?, kind: Kind? }
+data Parent is Row { device_id: Int, temp_id: Text, permanent_id: Uuid?, kind: Kind? }
 
 // Looks up everything that `held` refers to, and the taps that have its codes.
 pub fn load_known(edit tx: Tx, records: sql.Rows<Records>, held: Map<RecordKey, Held>) -> Known {
@@ -110,16 +110,19 @@ pub fn load_known(edit tx: Tx, records: sql.Rows<Records>, held: Map<RecordKey, 
   }
 
   (devices, temp_ids) = (keys.map(key => key.device), keys.map(key => copy key.temp_id))
-  parents = tx.all<AcceptedRow>("""
+  parents = tx.all<Parent>("""
     select device_id, temp_id, permanent_id, kind from {records}
     where (device_id, temp_id) in (select * from unnest({devices}::bigint[], {temp_ids}::text[]))
     """)
 
   var known = Known {}
   for parent in parents {
-    if parent.permanent_id is some(id) and parent.kind is some(kind) {
-      key = RecordKey { device: parent.device_id, temp_id: parent.temp_id }
+    key = RecordKey { device: parent.device_id, temp_id: parent.temp_id }
+    if parent.permanent_id is some(id) {
+      kind = parent.kind else panic("an accepted record has a kind")
       known.accepted[:temporary(key)] = Identity { id, kind }
+    } else {
+      known.held_kinds[key] = parent.kind
     }
   }
 

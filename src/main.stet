@@ -11,12 +11,14 @@ import server/http
 import ./access { Role }
 import ./accounts
 import ./database
+import ./records
 import ./registry
 import ./uploads
 
 fn add_routes(edit router: http.Router<Text>) {
   accounts.add_routes(edit router)
   uploads.add_routes(edit router)
+  records.add_routes(edit router)
   registry.add_routes(edit router)
   router.health("/healthz", () => true)
 }

@@ -161,6 +161,8 @@ test "any device can refer to a permanent id, if it's registered as the right ki
       inspection("wrong-kind", village_id),
     ])
     expect statuses(reply) == "accepted held held"
+    expect reply.text_at("records.1.problems.0.message") == "isn't a registered id"
+    expect reply.text_at("records.2.problems.0.message") == "refers to a record of kind village"
   })
 }
 
@@ -183,5 +185,41 @@ test "a registered code at another place is held, and isn't merged" {
     _ = upload(phone, survey_of("K1"))
     reply = upload(phone, [tap("far", "v", "s", "K1", latitude: 28.1), inspection("i2", "far")])
     expect statuses(reply) == "held held"
+    expect reply.text_at("records.0.problems.0.message").contains("over 100 m away at 28.0")
+  })
+}
+
+// ## Held records
+
+test "a held record says what's wrong with it, and what it's waiting for" {
+  with_server(() => {
+    records = [tap("t", "v", "s", "?"), village("v", name: ""), water_system("self", "self")]
+    reply = upload(add_device("phone"), records)
+    expect column(reply, "records.0.problems", "field") == "code"
+    expect column(reply, "records.0.waiting_for", "temp_id") == "v s"
+    expect column(reply, "records.0.waiting_for", "state") == "held missing"
+    expect column(reply, "records.2.problems", "field") == "village"
+
+    shown = admin().get("/devices/2/records/t")
+    expect shown.json_at("waiting_for") == reply.json_at("records.0.waiting_for")
+    expect shown.text_at("content.code") == "?"
+  })
+}
+
+test "a coordinator sees every device's records, and a device only its own" {
+  with_server(() => {
+    (phone, tablet) = (add_device("phone"), add_device("tablet"))
+    _ = upload(phone, [village("a"), village("b", name: "")])
+    _ = upload(tablet, [water_system("c", "a")])
+    expect column(admin().get("/records?status=held"), "items", "temp_id") == "b c"
+    expect column(admin().get("/records?status=accepted"), "items", "temp_id") == "a"
+    expect column(admin().get("/records?device_id=2"), "items", "temp_id") == "a b"
+    next = admin().get("/records?limit=2").text_at("next")
+    expect admin().get("/records?after={next}").text_at("items.0.waiting_for.0.state") == "missing"
+
+    expect column(tablet.get("/records"), "items", "temp_id") == "c"
+    expect tablet.get("/records?device_id=2").int_at("items.size") == 0
+    expect tablet.get("/devices/2/records/a").status() == 404
+    expect phone.get("/devices/2/records/a").status() == 200
   })
 }

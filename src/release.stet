@@ -10,9 +10,13 @@ pub data Identity is Row { id: Uuid, kind: Kind }
 
 pub data RegisteredTap is Row { id: Uuid, site: Site }
 
-// As much of what has been accepted as matters to the records in hand: what they refer to, and the
+// As much of the database as matters to the records in hand: what they refer to, and the
 // taps that have their codes.
-pub data Known { accepted: Map<Target, Identity> = Map(), taps: Map<Text, RegisteredTap> = Map() }
+pub data Known {
+  accepted: Map<Target, Identity> = Map(),
+  taps: Map<Text, RegisteredTap> = Map(),
+  held_kinds: Map<RecordKey, Kind?> = Map(),  // The parents that were held when this was loaded.
+}
 
 // `new_id` is drawn beforehand, in case the record is accepted.
 pub data Held { draft: Draft, new_id: Uuid }
@@ -31,7 +35,7 @@ pub fn Known.clash(self, draft: Draft) -> read RegisteredTap? {
   if tap_site.is_near(tap.site, site) { none } else { tap }
 }
 
-fn Known.can_accept(self, draft: Draft) -> Bool {
+pub fn Known.can_accept(self, draft: Draft) -> Bool {
   draft.problems.is_empty()
     and @clash(draft) is none
     and draft.references.all(reference => @resolves(reference))

@@ -1,14 +1,13 @@
 // Devices upload batches.
 import format
 import json { Json }
-import uuid { Uuid }
 import server/db { Tx }
 import server/http
 import server/verbs { Verbs }
 import ./access { Device }
 import ./batch { Batch, Entry, Rejected }
 import ./intake { Stored }
-import ./survey { Kind }
+import ./records { Summary }
 
 pub fn add_routes(edit router: http.Router<Text>) {
   // A batch needs no idempotency key, and a repeat should show its records as they are now.
@@ -20,23 +19,10 @@ pub fn add_routes(edit router: http.Router<Text>) {
 // A `conflict` has a temporary id that already names a record with other content, which stands.
 type Arrival = new | repeat | conflict
 
-type Status = held | accepted
-data Summary { temp_id: Text, kind: Kind?, status: Status, id: Uuid?, recognized: Bool }
 data Outcome { upload: Arrival, record: format.Flat<Summary> }
 
 // `released` has the records from earlier batches that were waiting for this one.
 data Receipt is Json { records: List<Outcome>, rejected: List<Rejected>, released: List<Summary> }
-
-fn summary(stored: Stored) -> Summary {
-  status: Status = if stored.permanent_id is none { :held } else { :accepted }
-  Summary {
-    temp_id: stored.temp_id,
-    kind: stored.kind,
-    status,
-    id: stored.permanent_id,
-    recognized: stored.is_recognized,
-  }
-}
 
 // `stored` is what the device already has under the entry's temporary id.
 fn arrival(entry: Entry, stored: Stored?) -> Arrival {
@@ -51,36 +37,45 @@ fn upload(device: Device, edit tx: Tx, sent: Batch) -> http.Response {
   (entries, rejected) = sent.split()
   turn = intake.take_turn(edit tx, device)
   earlier = intake.find_all(edit tx, turn.device, entries.map(entry => copy entry.temp_id))
-  var records = Map.of(earlier, stored => (copy stored.temp_id, copy stored))
+  var named = Map.of(earlier, stored => (copy stored.temp_id, copy stored))
 
   var arrivals = List<Arrival>(), added = List<Stored>()
   now = Clock.now()
   for entry in entries {
-    arrived = arrival(entry, records.get(entry.temp_id))
+    arrived = arrival(entry, named.get(entry.temp_id))
     arrivals.push(arrived)
     if arrived == :new {
       stored = intake.new_record(turn.device, entry, now)
-      records[entry.temp_id] = stored
+      named[entry.temp_id] = stored
       added.push(stored)
     }
   }
 
-  var released = List<Summary>()
+  var released = List<Stored>()
   if not added.is_empty() {
     for stored in intake.submit(edit tx, turn, added) {
-      if records.has(stored.temp_id) {
-        records[stored.temp_id] = stored
-      } else {
-        released.push(summary(stored))
-      }
+      if named.has(stored.temp_id) { named[stored.temp_id] = stored } else { released.push(stored) }
     }
   }
 
+  own = access.records_of(turn.device).read_only()
+  summaries = Map.of(records.summarize(edit tx, own, named.values()), summary => {
+    (copy summary.temp_id, copy summary)
+  })
+
   var outcomes = List<Outcome>()
   for index, entry in entries {
-    record = format.Flat(summary(records[entry.temp_id]))
-    outcomes.push(Outcome { upload: arrivals[index], record })
+    outcomes.push(Outcome {
+      upload: arrivals[index],
+      record: format.Flat(summaries[entry.temp_id]),
+    })
   }
 
-  http.json(200, json.encode(Receipt { records: outcomes, rejected, released }))
+  receipt = Receipt {
+    records: outcomes,
+    rejected,
+    released: records.summarize(edit tx, own, released),
+  }
+
+  http.json(200, json.encode(receipt))
 }

@@ -1,0 +1,90 @@
+// Shows records as they were uploaded, with what became of each. A device sees its own, and a
+// coordinator sees everyone's.
+import error
+import format { Flat }
+import json { Json }
+import sql
+import uuid { Uuid }
+import server/db { Page, Tx }
+import server/http { MaybeStaff }
+import server/owned
+import server/verbs { Verbs }
+import ./access { Records }
+import ./intake { Stored }
+import ./reasons { Reasons }
+import ./survey { Kind }
+
+pub type Status = held | accepted
+pub Status is Json
+
+pub data Summary is Json {
+  device_id: Int,
+  temp_id: Text,
+  kind: Kind?,
+  status: Status,
+  id: Uuid?,
+  recognized: Bool,
+  reasons: Flat<Reasons>,
+}
+
+// `visible` has to include the records of each device that's in `rows`.
+pub fn summarize(edit tx: Tx, visible: sql.Rows<Records>, rows: [Stored]) -> List<Summary> {
+  held = intake.read_held(rows.filter(stored => stored.permanent_id is none))
+  known = intake.load_known(edit tx, visible, held)
+  rows.map(stored => {
+    why = held.get(stored.key()).map(record => reasons.explain(known, record.draft))
+    Summary {
+      device_id: stored.device_id,
+      temp_id: stored.temp_id,
+      kind: stored.kind,
+      status: if stored.permanent_id is none { :held } else { :accepted },
+      id: stored.permanent_id,
+      recognized: stored.is_recognized,
+      reasons: Flat(why else Reasons {}),
+    }
+  })
+}
+
+pub fn add_routes(edit router: http.Router<Text>) {
+  router.query("GET /records", list_records)
+  router.query("GET /devices/:device_id/records/:temp_id", show_record)
+}
+
+data Filter is http.Query { device_id: Int? = none, status: Status? = none }
+
+fn list_records(
+  user: MaybeStaff<Text>,
+  edit tx: Tx,
+  filter: Filter,
+  paging: owned.Wanted<500>,
+) -> Page<Summary> {
+  visible = access.visible_records(user)
+  var rows = copy visible
+  if filter.device_id is some(id) { rows = rows.where("device_id = {id}") }
+  if filter.status is some(status) {
+    rows = rows.where(match status {
+      :held => "permanent_id is null"
+      :accepted => "permanent_id is not null"
+    })
+  }
+
+  page = tx.page<Stored>(rows, "device_id, temp_id", paging.page())
+  Page { items: summarize(edit tx, visible, page.items), next: page.next }
+}
+
+data Detail is Json { summary: Flat<Summary>, content: json.Tree, written_at: Moment }
+
+fn show_record(
+  user: MaybeStaff<Text>,
+  edit tx: Tx,
+  device_id: Int,
+  temp_id: survey.TempId,
+) -> Detail {
+  visible = access.visible_records(user)
+  stored = error.found(
+    tx.one<Stored>("select * from {visible} where device_id = {device_id} and temp_id = {temp_id}")
+  )
+
+  summary = Flat(summarize(edit tx, visible, [copy stored])[0])
+  Detail { summary, content: stored.tree(), written_at: stored.written_at }
+}
