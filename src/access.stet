@@ -6,6 +6,7 @@ import json { Json }
 import keys
 import sql { Row }
 import server/auth
+import server/db { Tx }
 import server/http { MaybeStaff, SignedIn, Staff }
 import server/tables
 import server/verbs
@@ -30,12 +31,23 @@ pub Device is verbs.Caller<Text> {
 
   fn admit(take by: SignedIn<Text>, _given: (), edit _tx: verbs.NoDatabase) -> Device {
     if by.role != Int(Role.device) { fail error.forbidden("only a device can upload") }
-    Device { id: account_number(by) }
+    Device { id: account_number(by.id) }
   }
 }
 
-fn account_number(caller: SignedIn<Text>) -> Int {
-  caller.id.to_int() else panic("sign_in gives an account's number")
+// A coordinator may change any device's records. Fails with 404 if there's no such device.
+pub fn act_for(coordinator: Coordinator, edit tx: Tx, device_id: Int) -> Device {
+  id = error.found(
+    tx.one<Int>(
+      "select id from {accounts(coordinator)} where id = {device_id} and role = {Role.device}"
+    )
+  )
+
+  Device { id }
+}
+
+pub fn account_number(caller_id: Str) -> Int {
+  caller_id.to_int() else panic("sign_in gives an account's number")
 }
 
 data TokenOwner is Row { id: Int, role: Role }
@@ -82,7 +94,7 @@ pub fn records_of(device: Device) -> sql.Writable<Records, sql.Everyone> {
 
 pub fn visible_records(user: MaybeStaff<Text>) -> sql.Rows<Records> {
   if user.staff is not none { return Records.rows().read_only() }
-  Records.rows().where("device_id = {account_number(user.caller)}").read_only()
+  Records.rows().where("device_id = {account_number(user.caller.id)}").read_only()
 }
 
 pub type IntakeLock {}

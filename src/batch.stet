@@ -11,6 +11,12 @@ pub data Batch is Json { records: Records }
 // compares equal however it's laid out.
 pub data Entry { temp_id: Text, kind: Kind?, content: Text }
 
+pub fn Entry.new(temp_id: Str, record: json.Tree) -> Entry {
+  var content = ""
+  record.root().write_sorted_json(edit content)
+  Entry { temp_id, kind: survey.kind_of(record.root()), content }
+}
+
 // A record that has no usable temporary id can't even be held, since nothing could refer to it.
 pub data Rejected is Json { index: Int, reason: Literal }
 
@@ -23,7 +29,7 @@ pub fn Batch.split(self) -> (List<Entry>, List<Rejected>) {
     }
 
     if tree.remove("temp_id") is some(:text(temp_id)) and survey.is_temp_id(temp_id) {
-      entries.push(Entry { temp_id, kind: survey.kind_of(tree.root()), content: content_of(tree) })
+      entries.push(Entry(temp_id, tree))
     } else {
       reason: Literal = "it needs a temp_id of 1 to 100 ASCII letters, digits, '-', '_' or ':'"
       rejected.push(Rejected { index, reason })
@@ -31,12 +37,6 @@ pub fn Batch.split(self) -> (List<Entry>, List<Rejected>) {
   }
 
   (entries, rejected)
-}
-
-pub fn content_of(record: json.Tree) -> Text {
-  var content = ""
-  record.root().write_sorted_json(edit content)
-  content
 }
 
 test "records that can't be identified are set apart from the rest" {

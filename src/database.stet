@@ -80,5 +80,6 @@ pub Migrations is db.Schema {
         alter table record add column is_recognized boolean not null default false
         """,
     ),
+    db.step("note_repairs", "alter table record add column repaired_by bigint references account"),
   ]
 }

@@ -17,6 +17,7 @@ pub data Stored is Row {
   sent: Text,  // What the device first uploaded, which a repeat is compared with.
   content: Text,
   written_at: Moment,
+  repaired_by: Int? = none,  // The coordinator who last changed it, or who supplied it.
   kind: Kind?,
   permanent_id: Uuid? = none,
   is_recognized: Bool = false,  // It's a tap that another record had already registered.
@@ -35,9 +36,11 @@ pub fn new_record(device: Device, entry: Entry, now: Moment) -> Stored {
 
 pub fn Stored.key(self) -> RecordKey { RecordKey { device: @device_id, temp_id: @temp_id } }
 
-pub fn Stored.tree(self) -> json.Tree {
-  json.Tree.read_json(@content) else panic("a record's content is stored as JSON")
+pub fn parse(content: Str) -> json.Tree {
+  json.Tree.read_json(content) else panic("a record's content is stored as JSON")
 }
+
+pub fn Stored.tree(self) -> json.Tree { parse(@content) }
 
 pub fn Stored.draft(self) -> Draft { survey.read(@tree().root(), @device_id, @written_at) }
 
@@ -55,11 +58,29 @@ pub fn find_all(edit tx: Tx, device: Device, temp_ids: [Text]) -> List<Stored> {
   tx.all<Stored>("select * from {access.records_of(device)} where temp_id = any({temp_ids})")
 }
 
-// Stores `records` as held, and then accepts each of the device's records that's ready. Returns
-// those, with parents before their children.
+pub fn find(edit tx: Tx, device: Device, temp_id: Str) -> Stored? {
+  tx.one<Stored>("select * from {access.records_of(device)} where temp_id = {temp_id}")
+}
+
+// Stores `records` as held, and then settles.
 pub fn submit(edit tx: Tx, turn: Turn, records: [Stored]) -> List<Stored> {
   _ = tx.insert_all(access.records_of(turn.device), records)
+  settle(edit tx, turn)
+}
 
+// Gives a held record its repaired content, and then settles.
+pub fn replace_held(edit tx: Tx, turn: Turn, repaired: Stored) -> List<Stored> {
+  tx.must_change("""
+    update {access.records_of(turn.device)}
+    set kind = {repaired.kind}, content = {repaired.content}, written_at = {repaired.written_at},
+      repaired_by = {repaired.repaired_by}
+    where temp_id = {repaired.temp_id}
+    """)
+  settle(edit tx, turn)
+}
+
+// Accepts each of the device's records that's ready. Returns those, with parents before children.
+fn settle(edit tx: Tx, turn: Turn) -> List<Stored> {
   // A held record can only be waiting for one from its own device. A new tap may clash with another
   // device's, but can't release it.
   rows = held_by(edit tx, turn.device)

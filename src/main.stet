@@ -13,11 +13,13 @@ import ./accounts
 import ./database
 import ./records
 import ./registry
+import ./repairs
 import ./uploads
 
 fn add_routes(edit router: http.Router<Text>) {
   accounts.add_routes(edit router)
   uploads.add_routes(edit router)
+  repairs.add_routes(edit router)
   records.add_routes(edit router)
   registry.add_routes(edit router)
   router.health("/healthz", () => true)

@@ -2,7 +2,7 @@
 import json
 import keys { FakeKeys }
 import server/db { Schema }
-import server/scenarios { Reply, TestClient, anonymous, as_user }
+import server/scenarios { Reply, TestClient, anonymous, as_user, move_clock }
 import server/test_db
 import ./samples { inspection, tap, village, water_system }
 
@@ -221,5 +221,81 @@ test "a coordinator sees every device's records, and a device only its own" {
     expect tablet.get("/records?device_id=2").int_at("items.size") == 0
     expect tablet.get("/devices/2/records/a").status() == 404
     expect phone.get("/devices/2/records/a").status() == 200
+  })
+}
+
+// ## Repairs
+
+test "a repair releases the record's dependents, and a repeat of the batch doesn't undo it" {
+  with_server(() => {
+    (phone, records) = (add_device("phone"), survey_of("K1", name: ""))
+    _ = upload(phone, records + [inspection("late", "t", on_day: "2083-11-17")])
+    reply = admin().patch("/devices/2/records/v", `{"name":"Sikles"}`)
+    expect reply.text_at("record.status") == "accepted"
+    expect column(reply, "released", "temp_id") == "v s t i"
+
+    again = upload(phone, records)
+    expect column(again, "records", "upload") == "repeat repeat repeat repeat"
+    expect statuses(again) == "accepted accepted accepted accepted"
+
+    shown = phone.get("/devices/2/records/v")
+    expect shown.text_at("content.name") == "Sikles" and shown.text_at("sent.name") == ""
+    expect shown.int_at("repaired_by") == 1
+  })
+}
+
+test "a record can be repaired a step at a time, including its kind and its references" {
+  with_server(() => {
+    id = upload(add_device("phone"), [village("v")]).text_at("records.0.id")
+    _ = upload(add_device("tablet"), [`{"temp_id":"s","kind":"system","name":"A","note":1}`])
+    path = "/devices/3/records/s"
+    first = admin().patch(path, `{"kind":"water_system","note":null}`)
+    expect column(first, "record.problems", "field") == "source village"
+    expect admin().get(path).json_at("content") == `{"kind":"water_system","name":"A"}`
+
+    changes = json.object().text("source", "well").put("village", samples.reference(id)).finish()
+    expect column(admin().patch(path, changes), "released", "kind") == "water_system"
+  })
+}
+
+test "only a coordinator repairs, and only a held record" {
+  with_server(() => {
+    phone = add_device("phone")
+    _ = upload(phone, [village("good"), village("bad", name: "")])
+    name = `{"name":"Tangting"}`
+    expect phone.patch("/devices/2/records/bad", name).status() == 403
+    expect admin().patch("/devices/2/records/good", name).status() == 409
+    expect admin().patch("/devices/2/records/none", name).status() == 404
+    expect admin().patch("/devices/9/records/bad", name).status() == 404
+    expect admin().patch("/devices/2/records/bad", "[]").status() == 400
+    expect admin().patch("/devices/2/records/bad", `{"temp_id":"other"}`).status() == 400
+  })
+}
+
+test "a future date stays bad until a coordinator confirms it" {
+  with_server(() => {
+    phone = add_device("phone")
+    _ = upload(phone, survey_of("K1") + [inspection("early", "t", on_day: "2027-03-02")])
+    move_clock(48h)
+    expect upload(phone, [village("v2")]).int_at("released.size") == 0
+    expect column(admin().patch("/devices/2/records/early", `{}`), "released", "temp_id") == "early"
+  })
+}
+
+test "a coordinator can supply a parent that's being waited for" {
+  with_server(() => {
+    phone = add_device("phone")
+    _ = upload(phone, survey_of("K1")[..3])
+    expect phone.post("/devices/2/records/v", village("v")).status() == 403
+    expect admin().post("/devices/2/records/s", village("s")).status() == 409
+    expect admin().post("/devices/2/records/other", village("other")).status() == 409
+
+    reply = admin().post("/devices/2/records/v", village("v"))
+    expect reply.status() == 201 and column(reply, "released", "temp_id") == "v s t i"
+
+    // The device's own copy turns up after all.
+    late = upload(phone, [village("v", name: "Siklis")])
+    expect late.text_at("records.0.id") == reply.text_at("record.id")
+    expect registered() == [1, 1, 1, 1]
   })
 }

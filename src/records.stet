@@ -45,6 +45,10 @@ pub fn summarize(edit tx: Tx, visible: sql.Rows<Records>, rows: [Stored]) -> Lis
   })
 }
 
+pub fn summarize_one(edit tx: Tx, visible: sql.Rows<Records>, stored: Stored) -> Summary {
+  summarize(edit tx, visible, [copy stored])[0]
+}
+
 pub fn add_routes(edit router: http.Router<Text>) {
   router.query("GET /records", list_records)
   router.query("GET /devices/:device_id/records/:temp_id", show_record)
@@ -72,7 +76,13 @@ fn list_records(
   Page { items: summarize(edit tx, visible, page.items), next: page.next }
 }
 
-data Detail is Json { summary: Flat<Summary>, content: json.Tree, written_at: Moment }
+data Detail is Json {
+  summary: Flat<Summary>,
+  content: json.Tree,
+  sent: json.Tree,
+  written_at: Moment,
+  repaired_by: Int?,
+}
 
 fn show_record(
   user: MaybeStaff<Text>,
@@ -85,6 +95,12 @@ fn show_record(
     tx.one<Stored>("select * from {visible} where device_id = {device_id} and temp_id = {temp_id}")
   )
 
-  summary = Flat(summarize(edit tx, visible, [copy stored])[0])
-  Detail { summary, content: stored.tree(), written_at: stored.written_at }
+  summary = Flat(summarize_one(edit tx, visible, stored))
+  Detail {
+    summary,
+    content: stored.tree(),
+    sent: intake.parse(stored.sent),
+    written_at: stored.written_at,
+    repaired_by: stored.repaired_by,
+  }
 }

@@ -1,0 +1,112 @@
+// Coordinators repair held records, and supply parents that never arrived.
+import error
+import json { Json, Tree }
+import server/db { Tx }
+import server/http { Created }
+import server/row_ids
+import server/verbs { Verbs }
+import ./access { Coordinator }
+import ./batch { Entry }
+import ./intake { Stored, Turn }
+import ./records { Summary }
+import ./survey { TempId }
+
+pub fn add_routes(edit router: http.Router<Text>) {
+  router.with(http.Options { time_limit: 2m, cpu: 5s }, group => {
+    group.change("PATCH /devices/:device_id/records/:temp_id", repair)
+    group.change("POST /devices/:device_id/records/:temp_id", supply)
+  })
+}
+
+// `released` has everything that the change let in, including the record itself.
+data Outcome is Json { record: Summary, released: List<Summary> }
+
+// Records are never deleted, so a repeated request can always be shown the first reply.
+Outcome is row_ids.Searchable {
+  skip record
+  skip released
+}
+
+// Sets the members that `changes` has, and removes those that are null. The change is saved even if
+// the record still has problems, so it can be repaired a step at a time.
+fn repair(
+  coordinator: Coordinator,
+  edit tx: Tx,
+  device_id: Int,
+  temp_id: TempId,
+  changes: Tree,
+) -> Outcome {
+  turn = intake.take_turn(edit tx, access.act_for(coordinator, edit tx, device_id))
+  stored = error.found(intake.find(edit tx, turn.device, temp_id))
+  if stored.permanent_id is not none {
+    fail error.conflict("that record has already been accepted", code: "already_accepted")
+  }
+
+  entry = entry_of(temp_id, stored.tree(), changes)
+  repaired = Stored {
+    ..stored,
+    kind: entry.kind,
+    content: entry.content,
+    written_at: Clock.now(),
+    repaired_by: access.account_number(coordinator.id),
+  }
+
+  outcome(edit tx, turn, temp_id, intake.replace_held(edit tx, turn, repaired))
+}
+
+// Only a temporary id that's being waited for can be supplied. Any other may be one that the device
+// has yet to use.
+fn supply(
+  coordinator: Coordinator,
+  edit tx: Tx,
+  device_id: Int,
+  temp_id: TempId,
+  record: Tree,
+) -> Created<Outcome> {
+  turn = intake.take_turn(edit tx, access.act_for(coordinator, edit tx, device_id))
+  if intake.find(edit tx, turn.device, temp_id) is not none {
+    fail error.conflict("that record has already arrived", code: "not_missing")
+  }
+
+  target = survey.Target.temporary(survey.RecordKey { device: device_id, temp_id })
+  is_awaited = intake.held_by(edit tx, turn.device).any(stored => {
+    stored.draft().references.any(reference => reference.target == target)
+  })
+
+  if not is_awaited {
+    fail error.conflict("no held record refers to that temporary id", code: "not_awaited")
+  }
+
+  entry = entry_of(temp_id, intake.parse(`{}`), record)
+  supplied = Stored {
+    ..intake.new_record(turn.device, entry, Clock.now()),
+    repaired_by: access.account_number(coordinator.id),
+  }
+
+  Created(outcome(edit tx, turn, temp_id, intake.submit(edit tx, turn, [supplied])))
+}
+
+fn entry_of(temp_id: Str, take record: Tree, changes: Tree) -> Entry {
+  :object(fields) = changes else fail error.bad_request("the body must be a JSON object")
+  for index, name in fields.names {
+    value = fields.values[index]
+    if name == "temp_id" {
+      error.check(value.as_text() == temp_id, "a record's temp_id can't be changed")
+    } else if value is :null {
+      _ = record.remove(name)
+    } else {
+      _ = record.put(name, value)
+    }
+  }
+
+  Entry(temp_id, record)
+}
+
+fn outcome(edit tx: Tx, turn: Turn, temp_id: Str, released: [Stored]) -> Outcome {
+  stored = intake.find(edit tx, turn.device, temp_id) else panic("it has just been saved")
+  own = access.records_of(turn.device).read_only()
+  Outcome {
+    record: records.summarize_one(edit tx, own, stored),
+    released: records.summarize(edit tx, own, released),
+  }
+}
