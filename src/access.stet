@@ -97,6 +97,11 @@ pub fn visible_records(user: MaybeStaff<Text>) -> sql.Rows<Records> {
   Records.rows().where("device_id = {account_number(user.caller.id)}").read_only()
 }
 
+pub fn devices_with_held_records(_: Coordinator, edit tx: Tx) -> List<Device> {
+  ids = tx.all<Int>("select distinct device_id from {Records.rows()} where permanent_id is null")
+  ids.map(id => Device { id })
+}
+
 pub type IntakeLock {}
 IntakeLock is tables.Shared { name = "intake_lock" }
 

@@ -299,3 +299,22 @@ test "a coordinator can supply a parent that's being waited for" {
     expect registered() == [1, 1, 1, 1]
   })
 }
+
+test "a coordinator sees the best repairs across devices, and each frees what it said" {
+  with_server(() => {
+    phone = add_device("phone")
+    _ = upload(phone, [village("v", name: ""), water_system("s", "v")])
+    _ = upload(add_device("tablet"), survey_of("K1")[..3])
+    best = admin().get("/repairs")
+    expect column(best, "items", "device_id") == "3 2" and column(best, "items", "frees") == "4 2"
+    expect column(best, "items", "action") == "supply repair"
+    expect column(best, "items.1.problems", "field") == "name"
+    expect column(admin().get("/repairs?limit=1"), "items", "device_id") == "3"
+    expect column(admin().get("/repairs?device_id=2"), "items", "device_id") == "2"
+    expect phone.get("/repairs").status() == 403
+
+    expect admin().post("/devices/3/records/v", village("v")).int_at("released.size") == 4
+    expect admin().patch("/devices/2/records/v", `{"name":"A"}`).int_at("released.size") == 2
+    expect admin().get("/repairs").int_at("items.size") == 0
+  })
+}

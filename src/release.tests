@@ -1,20 +1,4 @@
-import json
-import ./samples { inspection, tap, village, water_system }
-
-pub fn key_of(temp_id: Str, device: Int = 1) -> RecordKey { RecordKey { device, temp_id } }
-
-// Each record's new id is its place in the list.
-pub fn held_records(records: [Text]) -> Map<RecordKey, Held> {
-  var held = Map<RecordKey, Held>()
-  for index, text in records {
-    record = json.parse(text)
-    draft = survey.read(record.root(), 1, Clock.now())
-    new_id = Uuid { high: 0, low: u64(index) }
-    held[key_of(record.at("temp_id").text())] = Held { draft, new_id }
-  }
-
-  held
-}
+import ./samples { held_records, inspection, key_of, tap, village, water_system }
 
 fn accepted_of(records: [Text], take known: Known = Known {}) -> List<Text> {
   held = held_records(records)

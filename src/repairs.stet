@@ -1,4 +1,5 @@
-// Coordinators repair held records, and supply parents that never arrived.
+// Coordinators ask what to repair first, repair held records, and supply parents that never
+// arrived.
 import error
 import json { Json, Tree }
 import server/db { Tx }
@@ -8,14 +9,35 @@ import server/verbs { Verbs }
 import ./access { Coordinator }
 import ./batch { Entry }
 import ./intake { Stored, Turn }
+import ./ranking { Suggestion }
 import ./records { Summary }
 import ./survey { TempId }
 
 pub fn add_routes(edit router: http.Router<Text>) {
   router.with(http.Options { time_limit: 2m, cpu: 5s }, group => {
+    group.query("GET /repairs", list_best_repairs)
     group.change("PATCH /devices/:device_id/records/:temp_id", repair)
     group.change("POST /devices/:device_id/records/:temp_id", supply)
   })
+}
+
+type Limit = Int where 1 <= it <= 500
+data Wanted is http.Query { device_id: Int? = none, limit: Limit = 20 }
+data BestRepairs is Json { items: List<Suggestion> }
+
+// A repair only frees records of its own device, so one device's are in memory at a time.
+fn list_best_repairs(coordinator: Coordinator, edit tx: Tx, wanted: Wanted) -> BestRepairs {
+  var items = List<Suggestion>()
+  for device in access.devices_with_held_records(coordinator, edit tx) {
+    if wanted.device_id is some(id) and id != device.id { continue }
+
+    held = intake.read_held(intake.held_by(edit tx, device))
+    known = intake.load_known(edit tx, access.records_of(device).read_only(), held)
+    items.append(ranking.suggest(known, held))
+    ranking.keep_best(edit items, wanted.limit)
+  }
+
+  BestRepairs { items }
 }
 
 // `released` has everything that the change let in, including the record itself.

@@ -1,5 +1,8 @@
 // Records for tests, as a device would upload them.
 import json
+import uuid { Uuid }
+import ./release { Held }
+import ./survey { RecordKey }
 
 // Refers to a permanent id if `id` is one, and otherwise to a temporary id.
 pub fn reference(id: Str) -> json.Tree {
@@ -46,4 +49,19 @@ pub fn inspection(temp_id: Str, of_tap: Str, on_day: Str = "2000-01-01") -> Text
     .text("condition", "working")
     .put("tap", reference(of_tap))
     .finish()
+}
+
+pub fn key_of(temp_id: Str, device: Int = 1) -> RecordKey { RecordKey { device, temp_id } }
+
+// Each record's new id is its place in the list.
+pub fn held_records(records: [Text]) -> Map<RecordKey, Held> {
+  var held = Map<RecordKey, Held>()
+  for index, text in records {
+    record = json.parse(text)
+    draft = survey.read(record.root(), 1, Clock.now())
+    new_id = Uuid { high: 0, low: u64(index) }
+    held[key_of(record.at("temp_id").text())] = Held { draft, new_id }
+  }
+
+  held
 }

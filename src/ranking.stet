@@ -1,0 +1,144 @@
+// Works out which repairs would free the most work, by trying each one on the records that depend
+// on it. A record has at most four ancestors, so trying them all takes linear time.
+import graph
+import json { Json }
+import uuid
+import ./reasons
+import ./release { Held, Known }
+import ./survey { Draft, Kind, Problem, RecordKey }
+
+pub type Action = repair | supply
+
+pub data Suggestion is Json {
+  device_id: Int,
+  temp_id: Text,
+  kind: Kind?,
+  action: Action,
+  frees: Int,   // How many records this change alone would let in, including this one.
+  blocks: Int,  // How many held records depend on this one, whatever else they need.
+  problems: List<Problem>,
+}
+
+// Keeps the `limit` best.
+pub fn keep_best(edit suggestions: List<Suggestion>, limit: Size) {
+  suggestions.sort_by(each => (-each.frees, -each.blocks, each.device_id, each.temp_id[..]))
+  suggestions.truncate(limit)
+}
+
+// Returns a suggestion for each held record that has a problem of its own, and each missing parent.
+pub fn suggest(known: Known, held: Map<RecordKey, Held>) -> List<Suggestion> {
+  waits = Waits(known, held)
+  var suggestions = List<Suggestion>()
+  for key, record in held {
+    problems = reasons.explain(known, record.draft).problems
+    if not problems.is_empty() {
+      suggestions.push(suggestion(known, held, waits, key, problems))
+    }
+  }
+
+  for key, _ in waits.children {
+    if not held.has(key) { suggestions.push(suggestion(known, held, waits, key, [])) }
+  }
+
+  suggestions
+}
+
+// The held records that wait for each parent, the kinds that they need it to be, and each record's
+// place in the order of arrival.
+type Waits {
+  children: Map<RecordKey, List<RecordKey>> = Map(),
+  wanted_kinds: Map<RecordKey, List<Kind>> = Map(),
+  places: Map<RecordKey, Int> = Map(),
+}
+
+fn Waits.new(known: Known, held: Map<RecordKey, Held>) -> Waits {
+  var waits = Waits {}
+  for key, record in held {
+    place = waits.places.size
+    waits.places[key] = place
+    for reference in record.draft.references {
+      if reference.target is :temporary(parent)
+          and reasons.obstacle(known, reference) is some(:wait(_)) {
+        waits.children.get_or_insert(parent, []).push(key)
+        waits.wanted_kinds.get_or_insert(parent, []).push_unique(reference.kind)
+      }
+    }
+  }
+
+  waits
+}
+
+// They're in order of arrival, which decides between two taps that have one code.
+fn Waits.dependents(self, parent: RecordKey) -> List<RecordKey> {
+  found = graph.reachable([copy parent], key => @children.get(key).map(keys => copy keys) else [])
+  found.keys().filter(key => key != parent).sorted_by(key => @places[key])
+}
+
+fn suggestion(
+  known: Known,
+  held: Map<RecordKey, Held>,
+  waits: Waits,
+  key: RecordKey,
+  problems: [Problem],
+) -> Suggestion {
+  dependents = waits.dependents(key)
+  var kind: Kind? = none, frees = 1
+  if held.get(key) is some(record) and record.draft.kind is not none {
+    kind = record.draft.kind
+    frees = count_freed(known, held, key, repaired(known, record.draft), dependents)
+  } else if waits.wanted_kinds.get(key) is some(kinds) {
+    // Its kind and its own parents aren't known, so suppose the best of both.
+    for wanted in kinds {
+      ideal = Draft { kind: wanted, values: none, references: [], problems: [] }
+      freed = count_freed(known, held, key, ideal, dependents)
+      if kind is none or freed > frees {
+        kind = wanted
+        frees = freed
+      }
+    }
+  }
+
+  action: Action = if held.has(key) { :repair } else { :supply }
+  RecordKey { device: device_id, temp_id } = key
+  Suggestion { device_id, temp_id, kind, action, frees, blocks: dependents.size, problems }
+}
+
+// A repair mends the values and points each bad reference at an accepted record. It leaves the good
+// references alone, so the record may still have to wait.
+fn repaired(known: Known, draft: Draft) -> Draft {
+  references =
+    draft.references.filter(each => reasons.obstacle(known, each) is not some(:problem(_)))
+  Draft { kind: draft.kind, values: none, references, problems: [] }
+}
+
+fn count_freed(
+  known: Known,
+  held: Map<RecordKey, Held>,
+  key: RecordKey,
+  draft: Draft,
+  dependents: [RecordKey],
+) -> Int {
+  var records = Map.of(dependents, dependent => (copy dependent, copy held[dependent]))
+  records[key] = Held { draft, new_id: uuid.nil }
+  var trial = relevant_part(known, records)
+  release.release(edit trial, records)
+  records.count((each, _) => trial.identity(each) is not none)
+}
+
+// Copying all of `known` for each trial would take quadratic time.
+fn relevant_part(known: Known, records: Map<RecordKey, Held>) -> Known {
+  var part = Known {}
+  for _, record in records {
+    for reference in record.draft.references {
+      if known.accepted.get(reference.target) is some(parent) {
+        part.accepted[reference.target] = parent
+      }
+    }
+
+    if record.draft.site() is some(site) and known.taps.get(site.code) is some(tap) {
+      part.taps[site.code] = tap
+    }
+  }
+
+  part
+}
