@@ -102,6 +102,15 @@ pub fn devices_with_held_records(_: Coordinator, edit tx: Tx) -> List<Device> {
   ids.map(id => Device { id })
 }
 
+pub type Conflicts {}
+Conflicts is tables.Shared { name = "record_conflict" }
+
+pub fn conflicts_of(device: Device) -> sql.Writable<Conflicts, sql.Everyone> {
+  Conflicts.rows().restrict_to("device_id = {device.id}")
+}
+
+pub fn all_conflicts(_: Coordinator) -> sql.Rows<Conflicts> { Conflicts.rows().read_only() }
+
 pub type IntakeLock {}
 IntakeLock is tables.Shared { name = "intake_lock" }
 

@@ -81,5 +81,19 @@ pub Migrations is db.Schema {
         """,
     ),
     db.step("note_repairs", "alter table record add column repaired_by bigint references account"),
+    db.step(
+      "create_record_conflict",
+      """
+        create table record_conflict (
+          id bigserial primary key,
+          device_id bigint not null,
+          temp_id text not null,
+          digest bytea not null,
+          content text not null,
+          received_at timestamptz not null default now(),
+          foreign key (device_id, temp_id) references record,
+          unique (device_id, temp_id, digest))
+        """,
+    ),
   ]
 }

@@ -10,6 +10,7 @@ import server/db { Db }
 import server/http
 import ./access { Role }
 import ./accounts
+import ./conflicts
 import ./database
 import ./records
 import ./registry
@@ -21,6 +22,7 @@ fn add_routes(edit router: http.Router<Text>) {
   uploads.add_routes(edit router)
   repairs.add_routes(edit router)
   records.add_routes(edit router)
+  conflicts.add_routes(edit router)
   registry.add_routes(edit router)
   router.health("/healthz", () => true)
 }

@@ -115,6 +115,22 @@ test "other content under a used temporary id is a conflict, and the first recor
   })
 }
 
+test "each conflicting version is kept once, for a coordinator to see" {
+  with_server(() => {
+    phone = add_device("phone")
+    records = [
+      village("v"),
+      village("v", name: "B"),
+      village("v", name: "B"),
+      village("v", name: "C"),
+    ]
+    expect column(upload(phone, records), "records", "upload") == "new conflict conflict conflict"
+    _ = upload(phone, records)
+    expect column(admin().get("/conflicts"), "items", "content.name") == "C B"
+    expect phone.get("/conflicts").status() == 403
+  })
+}
+
 test "two devices can use the same temporary id" {
   with_server(() => {
     (phone, tablet) = (add_device("phone"), add_device("tablet"))

@@ -6,6 +6,7 @@ import server/http
 import server/verbs { Verbs }
 import ./access { Device }
 import ./batch { Batch, Entry, Rejected }
+import ./conflicts
 import ./intake { Stored }
 import ./records { Summary }
 
@@ -39,15 +40,19 @@ fn upload(device: Device, edit tx: Tx, sent: Batch) -> http.Response {
   earlier = intake.find_all(edit tx, turn.device, entries.map(entry => copy entry.temp_id))
   var named = Map.of(earlier, stored => (copy stored.temp_id, copy stored))
 
-  var arrivals = List<Arrival>(), added = List<Stored>()
+  var arrivals = List<Arrival>(), added = List<Stored>(), conflicting = List<Entry>()
   now = Clock.now()
   for entry in entries {
     arrived = arrival(entry, named.get(entry.temp_id))
     arrivals.push(arrived)
-    if arrived == :new {
-      stored = intake.new_record(turn.device, entry, now)
-      named[entry.temp_id] = stored
-      added.push(stored)
+    match arrived {
+      :new => {
+        stored = intake.new_record(turn.device, entry, now)
+        named[entry.temp_id] = stored
+        added.push(stored)
+      }
+      :conflict => conflicting.push(entry)
+      :repeat => {}
     }
   }
 
@@ -57,6 +62,8 @@ fn upload(device: Device, edit tx: Tx, sent: Batch) -> http.Response {
       if named.has(stored.temp_id) { named[stored.temp_id] = stored } else { released.push(stored) }
     }
   }
+
+  conflicts.keep(edit tx, turn.device, conflicting)
 
   own = access.records_of(turn.device).read_only()
   summaries = Map.of(records.summarize(edit tx, own, named.values()), summary => {
