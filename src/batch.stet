@@ -2,7 +2,8 @@
 import json { Json, RawJson }
 import ./survey { Kind }
 
-pub const max_records = 5000
+const max_records = 5000
+pub const max_record_bytes = 64 << 10
 
 pub type Records = List<RawJson> where it.size <= max_records
 pub data Batch is Json { records: Records }
@@ -17,35 +18,65 @@ pub fn Entry.new(temp_id: Str, record: json.Tree) -> Entry {
   Entry { temp_id, kind: survey.kind_of(record.root()), content }
 }
 
-// A record that has no usable temporary id can't even be held, since nothing could refer to it.
+// `index` is the record's place in the batch.
+pub data Item { index: Int, entry: Entry }
+
+// A record that can't even be held. Nothing of it is stored.
 pub data Rejected is Json { index: Int, reason: Literal }
 
-pub fn Batch.split(self) -> (List<Entry>, List<Rejected>) {
-  var entries = List<Entry>(), rejected = List<Rejected>()
+pub fn Batch.split(self) -> (List<Item>, List<Rejected>) {
+  var items = List<Item>(), rejected = List<Rejected>()
   for index, raw in @records {
+    if raw.text().size > max_record_bytes {
+      rejected.push(Rejected { index, reason: "it's over 64 KiB" })
+      continue
+    }
+
     var tree = json.parse(raw.text()).root().tree() catch json.Error(_) {
       rejected.push(Rejected { index, reason: "it repeats a member, or is nested too deeply" })
       continue
     }
 
     if tree.remove("temp_id") is some(:text(temp_id)) and survey.is_temp_id(temp_id) {
-      entries.push(Entry(temp_id, tree))
+      items.push(Item { index, entry: Entry(temp_id, tree) })
     } else {
       reason: Literal = "it needs a temp_id of 1 to 100 ASCII letters, digits, '-', '_' or ':'"
       rejected.push(Rejected { index, reason })
     }
   }
 
-  (entries, rejected)
+  (items, rejected)
+}
+
+// Returns the first item for each temporary id that isn't already `used`.
+pub fn new_items(items: [Item], used: Set<Text>) -> Map<Text, Item> {
+  // A temporary id only ever makes one record, so a batch that has been stored adds nothing.
+  claim every temp_id, item in result {
+    not used.has(temp_id) and item.entry.temp_id == temp_id and items.has(item)
+  }
+
+  // No new record is taken for a repeat.
+  claim every item in items {
+    used.has(item.entry.temp_id) or result.has(item.entry.temp_id)
+  }
+
+  var found = Map<Text, Item>()
+  for item in items {
+    temp_id = item.entry.temp_id
+    if not used.has(temp_id) and not found.has(temp_id) { found[temp_id] = item }
+  }
+
+  found
 }
 
 test "records that can't be identified are set apart from the rest" {
   deep = "[".repeat(200) + "]".repeat(200)
-  (entries, rejected) = json.decode<Batch>("""
+  (items, rejected) = json.decode<Batch>("""
     \{"records": [7, \{"temp_id": 7}, \{"temp_id": "a b"}, \{"temp_id": "a", "temp_id": "b"},
     \{"temp_id": "c", "x": {deep}}, \{"z": "\\ud83d", "temp_id": "ok", "a": 1}]}
     """)
     .split()
   expect rejected.map(each => each.index) == [0, 1, 2, 3, 4]
-  expect entries == [Entry { temp_id: "ok", kind: none, content: `{"a":1,"z":"�"}` }]
+  expect items.map(item => copy item.entry)
+    == [Entry { temp_id: "ok", kind: none, content: `{"a":1,"z":"�"}` }]
 }

@@ -54,6 +54,12 @@ pub fn take_turn(edit tx: Tx, take device: Device) -> Turn {
   Turn { device }
 }
 
+pub fn used_temp_ids(edit tx: Tx, device: Device, among: [Text]) -> Set<Text> {
+  Set.of(
+    tx.all<Text>("select temp_id from {access.records_of(device)} where temp_id = any({among})")
+  )
+}
+
 pub fn find_all(edit tx: Tx, device: Device, temp_ids: [Text]) -> List<Stored> {
   tx.all<Stored>("select * from {access.records_of(device)} where temp_id = any({temp_ids})")
 }
@@ -64,8 +70,30 @@ pub fn find(edit tx: Tx, device: Device, temp_id: Str) -> Stored? {
 
 // Stores `records` as held, and then settles.
 pub fn submit(edit tx: Tx, turn: Turn, records: [Stored]) -> List<Stored> {
+  if records.is_empty() { return [] }
   _ = tx.insert_all(access.records_of(turn.device), records)
   settle(edit tx, turn)
+}
+
+// All of a device's held records are loaded for each change, so there's a limit on them.
+const max_held_records = 20_000
+const max_held_bytes = 16 << 20
+
+data Backlog is Row { records: Int, bytes: Int }
+
+// If the device is now over its quota, takes back those of the records just `added` that are held.
+// The accepted ones stay, so a full backlog never keeps out the parent that would clear it.
+pub fn enforce_quota(edit tx: Tx, turn: Turn, added: [Text]) {
+  held = access.records_of(turn.device).where("permanent_id is null")
+  backlog = row.required(
+    tx.one<Backlog>(
+      "select count(*) as records, coalesce(sum(octet_length(content)), 0) as bytes from {held}"
+    )
+  )
+
+  if backlog.records > max_held_records or backlog.bytes > max_held_bytes {
+    tx.execute("delete from {held} where temp_id = any({added})")
+  }
 }
 
 // Gives a held record its repaired content, and then settles.

@@ -45,6 +45,9 @@ fn main() {
   // Changes to records take turns by a lock (intake.take_turn). So a team that comes back into
   // range together forms a queue, where serializable transactions would conflict and start again.
   var opened = db.open_from_settings(db.all_read_committed())
+
+  // A large release computes between its statements, which on a busy core can outlast the default.
+  opened.idle_transaction_timeout = 30s
   opened.migrate<database.Migrations>()
 
   // Up to four cores serve requests. They share what's created above, and the database's

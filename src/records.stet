@@ -50,7 +50,7 @@ pub fn summarize_one(edit tx: Tx, visible: sql.Rows<Records>, stored: Stored) ->
 }
 
 pub fn add_routes(edit router: http.Router<Text>) {
-  router.query("GET /records", list_records)
+  router.with(http.Options { cpu: 5s }, group => group.query("GET /records", list_records))
   router.query("GET /devices/:device_id/records/:temp_id", show_record)
 }
 
@@ -60,7 +60,7 @@ fn list_records(
   user: MaybeStaff<Text>,
   edit tx: Tx,
   filter: Filter,
-  paging: owned.Wanted<500>,
+  paging: owned.Wanted<200>,
 ) -> Page<Summary> {
   visible = access.visible_records(user)
   var rows = copy visible

@@ -43,7 +43,7 @@ fn list_best_repairs(coordinator: Coordinator, edit tx: Tx, wanted: Wanted) -> B
 // `released` has everything that the change let in, including the record itself.
 data Outcome is Json { record: Summary, released: List<Summary> }
 
-// Records are never deleted, so a repeated request can always be shown the first reply.
+// A saved record is never deleted, so a repeated request can always be shown the first reply.
 Outcome is row_ids.Searchable {
   skip record
   skip released
@@ -121,7 +121,9 @@ fn entry_of(temp_id: Str, take record: Tree, changes: Tree) -> Entry {
     }
   }
 
-  Entry(temp_id, record)
+  entry = Entry(temp_id, record)
+  error.check(entry.content.size <= batch.max_record_bytes, "the record would be over 64 KiB")
+  entry
 }
 
 fn outcome(edit tx: Tx, turn: Turn, temp_id: Str, released: [Stored]) -> Outcome {

@@ -5,9 +5,9 @@ import server/db { Tx }
 import server/http
 import server/verbs { Verbs }
 import ./access { Device }
-import ./batch { Batch, Entry, Rejected }
+import ./batch { Batch, Entry, Item, Rejected }
 import ./conflicts
-import ./intake { Stored }
+import ./intake
 import ./records { Summary }
 
 pub fn add_routes(edit router: http.Router<Text>) {
@@ -25,64 +25,43 @@ data Outcome { upload: Arrival, record: format.Flat<Summary> }
 // `released` has the records from earlier batches that were waiting for this one.
 data Receipt is Json { records: List<Outcome>, rejected: List<Rejected>, released: List<Summary> }
 
-// `stored` is what the device already has under the entry's temporary id.
-fn arrival(entry: Entry, stored: Stored?) -> Arrival {
-  // A temporary id only ever makes one record.
-  claim (result == :new) == (stored is none)
-
-  earlier = stored else return :new
-  if earlier.sent == entry.content { :repeat } else { :conflict }
-}
-
 fn upload(device: Device, edit tx: Tx, sent: Batch) -> http.Response {
-  (entries, rejected) = sent.split()
+  (items, unreadable) = sent.split()
+  temp_ids = items.map(item => copy item.entry.temp_id)
+
   turn = intake.take_turn(edit tx, device)
-  earlier = intake.find_all(edit tx, turn.device, entries.map(entry => copy entry.temp_id))
-  var named = Map.of(earlier, stored => (copy stored.temp_id, copy stored))
-
-  var arrivals = List<Arrival>(), added = List<Stored>(), conflicting = List<Entry>()
+  new = batch.new_items(items, intake.used_temp_ids(edit tx, turn.device, temp_ids))
   now = Clock.now()
-  for entry in entries {
-    arrived = arrival(entry, named.get(entry.temp_id))
-    arrivals.push(arrived)
-    match arrived {
-      :new => {
-        stored = intake.new_record(turn.device, entry, now)
-        named[entry.temp_id] = stored
-        added.push(stored)
-      }
-      :conflict => conflicting.push(entry)
-      :repeat => {}
-    }
-  }
+  added = new.map((_, item) => intake.new_record(turn.device, item.entry, now))
+  accepted = intake.submit(edit tx, turn, added)
+  intake.enforce_quota(edit tx, turn, new.keys())
 
-  var released = List<Stored>()
-  if not added.is_empty() {
-    for stored in intake.submit(edit tx, turn, added) {
-      if named.has(stored.temp_id) { named[stored.temp_id] = stored } else { released.push(stored) }
+  own = access.records_of(turn.device).read_only()
+  stored = intake.find_all(edit tx, turn.device, temp_ids)
+  summaries = records.summarize(edit tx, own, stored)
+  var places = Map<Text, Int>()
+  for place, record in stored { places[record.temp_id] = place }
+
+  var outcomes = List<Outcome>(), rejected = unreadable, conflicting = List<Entry>()
+  for Item { index, entry } in items {
+    place = places.get(entry.temp_id) else {
+      reason: Literal = "the device has too many held records, so send it again after some repairs"
+      rejected.push(Rejected { index, reason })
+      continue
     }
+
+    var arrival = Arrival.new
+    if new.get(entry.temp_id)?.index != index {
+      arrival = if stored[place].sent == entry.content { :repeat } else { :conflict }
+    }
+
+    if arrival == :conflict { conflicting.push(entry) }
+    outcomes.push(Outcome { upload: arrival, record: format.Flat(summaries[place]) })
   }
 
   conflicts.keep(edit tx, turn.device, conflicting)
-
-  own = access.records_of(turn.device).read_only()
-  summaries = Map.of(records.summarize(edit tx, own, named.values()), summary => {
-    (copy summary.temp_id, copy summary)
-  })
-
-  var outcomes = List<Outcome>()
-  for index, entry in entries {
-    outcomes.push(Outcome {
-      upload: arrivals[index],
-      record: format.Flat(summaries[entry.temp_id]),
-    })
-  }
-
-  receipt = Receipt {
-    records: outcomes,
-    rejected,
-    released: records.summarize(edit tx, own, released),
-  }
-
-  http.json(200, json.encode(receipt))
+  rejected.sort_by(each => each.index)
+  earlier = accepted.filter(record => not new.has(record.temp_id))
+  released = records.summarize(edit tx, own, earlier)
+  http.json(200, json.encode(Receipt { records: outcomes, rejected, released }))
 }

@@ -1,0 +1,147 @@
+#!/usr/bin/env python3
+"""Runs two real copies of the server on one database, at the limits and against each other."""
+import json
+import os
+import subprocess
+import time
+import urllib.error
+import urllib.request
+from concurrent.futures import ThreadPoolExecutor
+
+ADMIN = "a token for this test alone"
+PORTS = [int(os.environ["PORT"]), int(os.environ["PORT"]) + 1]
+
+
+def call(token, method, path, body=None, status=200, copy=0):
+    request = urllib.request.Request(
+        f"http://127.0.0.1:{PORTS[copy]}{path}",
+        method=method,
+        data=None if body is None else json.dumps(body).encode(),
+        headers={"authorization": f"Bearer {token}", "content-type": "application/json"},
+    )
+    started = time.monotonic()
+    try:
+        response = urllib.request.urlopen(request, timeout=150)
+    except urllib.error.HTTPError as refusal:
+        response = refusal
+    text = response.read()
+    if (took := time.monotonic() - started) > 0.3:
+        print(f"{took:.2f} s: {method} {path}", flush=True)
+    assert response.status == status, (method, path, response.status, text[:300])
+    return json.loads(text)
+
+
+def wait_until_up(port):
+    for _ in range(600):
+        try:
+            return urllib.request.urlopen(f"http://127.0.0.1:{port}/healthz", timeout=5).close()
+        except OSError:
+            time.sleep(0.1)
+    raise AssertionError("the server didn't start")
+
+
+def add_device():
+    id = call(ADMIN, "POST", "/accounts", {"name": "phone", "role": "device"}, 201)["id"]
+    return id, call(ADMIN, "POST", f"/accounts/{id}/token", status=201)["token"]
+
+
+def upload(token, records, **options):
+    return call(token, "POST", "/batches", {"records": records}, **options)
+
+
+def village(temp_id, name="Sikles", **more):
+    return {"temp_id": temp_id, "kind": "village", "name": name, "district": "Kaski", **more}
+
+
+def system(temp_id, village):
+    return {"temp_id": temp_id, "kind": "water_system", "name": "Upper", "source": "spring",
+            "village": {"temp_id": village}}
+
+
+def tap(temp_id, village, system, code):
+    return {"temp_id": temp_id, "kind": "tap", "code": code, "latitude": 28, "longitude": 84,
+            "village": {"temp_id": village}, "water_system": {"temp_id": system}}
+
+
+def inspection(temp_id, tap):
+    return {"temp_id": temp_id, "kind": "inspection", "inspected_on": "2020-01-01",
+            "condition": "working", "notes": "n" * 600, "tap": {"temp_id": tap}}
+
+
+def statuses(receipt):
+    return [record["status"] for record in receipt["records"]]
+
+
+def one_repair_frees_a_full_backlog():
+    device, token = add_device()
+    records = [village("v", name=""), system("s", "v")]
+    for n in range(9999):
+        records += [inspection(f"i{n}", f"t{n}"), tap(f"t{n}", "v", "s", f"A{n}")]
+    for start in range(0, 20000, 5000):
+        assert statuses(upload(token, records[start:start + 5000])) == ["held"] * 5000
+    upload(token, records[:5001], status=400)
+
+    # The backlog is full, but a sound record still gets in.
+    receipt = upload(token, [village("bad", name=""), village("good"), village("bad", name=" ")])
+    assert statuses(receipt) == ["accepted"]
+    assert [rejected["index"] for rejected in receipt["rejected"]] == [0, 2]
+
+    [best] = call(ADMIN, "GET", f"/repairs?device_id={device}")["items"]
+    assert (best["frees"], best["blocks"]) == (20000, 19999)
+    outcome = call(ADMIN, "PATCH", f"/devices/{device}/records/v", {"name": "Sikles"})
+    assert len({record["id"] for record in outcome["released"]}) == 20000
+    assert {record["upload"] for record in upload(token, records[:5000])["records"]} == {"repeat"}
+
+
+def a_full_backlog_of_separate_faults_is_ranked():
+    device, token = add_device()
+    for start in range(0, 20000, 5000):
+        upload(token, [tap(f"t{n}", f"v{n}", f"s{n}", "?") for n in range(start, start + 5000)])
+    assert len(call(ADMIN, "GET", "/repairs?limit=500")["items"]) == 500
+    call(ADMIN, "POST", f"/devices/{device}/records/v19999", village("v19999"), 201)
+
+
+def the_largest_records_fill_the_quota_of_bytes():
+    device, token = add_device()
+    for batch in range(5):
+        records = [village(f"v{batch}-{n}", name="", extra=[0] * 21000) for n in range(60)]
+        assert len(upload(token, records)["rejected"]) == 0
+    records = [village(f"w{n}", name="x" * 65000) for n in range(63)]
+    assert len(upload(token, records)["rejected"]) == 0
+    assert len(upload(token, [village(f"x{n}", name="x" * 65000) for n in range(2)])["rejected"]) == 2
+    assert len(call(ADMIN, "GET", f"/records?device_id={device}")["items"]) == 200
+    assert "64 KiB" in upload(token, [village("y", extra="x" * 65536)])["rejected"][0]["reason"]
+    call(ADMIN, "PATCH", f"/devices/{device}/records/w0", {"extra": "x" * 1000}, 400)
+
+
+def a_team_uploads_at_once():
+    """Each device sends its parents and its children twice, to both copies, all at one moment."""
+    tokens = [add_device()[1] for _ in range(12)]
+    parents = [village("v"), system("s", "v")]
+    children = [tap(f"t{n}", "v", "s", f"B{n}") for n in range(100)]
+    sends = [(token, part, copy) for token in tokens for part in (parents, children) for copy in (0, 1)]
+    with ThreadPoolExecutor(len(sends)) as pool:
+        receipts = list(pool.map(lambda send: upload(send[0], send[1], copy=send[2]), sends))
+    arrivals = [record["upload"] for receipt in receipts for record in receipt["records"]]
+    assert arrivals.count("new") == arrivals.count("repeat") == 12 * 102
+
+    ids = {tuple(record["id"] for record in upload(token, children)["records"]) for token in tokens}
+    assert len(ids) == 1 and len(set(ids.pop())) == 100
+
+
+servers = [
+    subprocess.Popen([os.environ["PROGRAM"]], env={**os.environ, "PORT": str(port), "ADMIN_TOKEN": ADMIN})
+    for port in PORTS
+]
+try:
+    for port in PORTS:
+        wait_until_up(port)
+    for check in (a_team_uploads_at_once, one_repair_frees_a_full_backlog,
+                  a_full_backlog_of_separate_faults_is_ranked,
+                  the_largest_records_fill_the_quota_of_bytes):
+        print(check.__name__, flush=True)
+        check()
+finally:
+    for server in servers:
+        server.terminate()
+        server.wait()
