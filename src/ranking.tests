@@ -44,6 +44,17 @@ test "taps that would clash with each other aren't both counted" {
   expect ranking_of(records) == ["supply s: frees 2, blocks 3"]
 }
 
+test "a waiting tap that clashes with a registered one needs a repair of its own" {
+  records = [
+    village("v"),
+    water_system("s", "v"),
+    tap("registered", "v", "s", "K1"),
+    tap("far", "v", "lost", "K1", latitude: 29.0),
+  ]
+
+  expect ranking_of(records) == ["supply lost: frees 1, blocks 1", "repair far: frees 0, blocks 0"]
+}
+
 test "a parent of unknown kind is taken as the kind that frees most" {
   records = [
     Text(`{"temp_id":"x"}`),
