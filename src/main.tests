@@ -1,9 +1,13 @@
 // These tests run the real server beside an empty database, on a simulated network and clock.
+import error
 import json
 import keys { FakeKeys }
 import random
+import tasks
+import uuid
+import server/access_test { Customer }
 import server/db { Schema }
-import server/scenarios { Reply, TestClient, anonymous, as_user, move_clock }
+import server/scenarios { Reply, TestClient, anonymous, as_user, becomes_true, move_clock }
 import server/test_db
 import ./model { Model, Sample }
 import ./samples { inspection, tap, village, water_system }
@@ -420,4 +424,113 @@ test "the server agrees with a plain model" {
       expect_agreement(expected)
     }
   })
+}
+
+// ## Races and failures
+
+test "a parent and its children that arrive at once don't miss each other" {
+  with_server(() => {
+    (phone, records) = (add_device("phone"), survey_of("K1"))
+    parts = [copy records[..3], copy records[3..]]
+    simulate(only: [], () => { _ = tasks.map_index(2, i => upload(phone, parts[i])) })
+    expect registered() == [1, 1, 1, 1]
+  })
+}
+
+test "a batch that's sent twice at once, as another device sends its tap, registers that once" {
+  with_server(() => {
+    phone = add_device("phone")
+    devices = [copy phone, phone, add_device("tablet")]
+    replies = simulate(only: [], () => tasks.map_index(3, i => upload(devices[i], survey_of("K1"))))
+    expect replies.all(reply => reply.text_at("records.1.id") == replies[0].text_at("records.1.id"))
+    expect registered() == [2, 2, 1, 2]
+  })
+}
+
+test "of two repairs at once only one is saved, and it releases a child that arrives with them" {
+  with_server(() => {
+    phone = add_device("phone")
+    _ = upload(phone, [village("v", name: "")])
+    codes = simulate(only: [], () => tasks.map_index(3, i => {
+      if i == 2 { return upload(phone, [water_system("s", "v")]).status() }
+      admin()
+        .patch("/devices/2/records/v", json.object().text("name", "Name {i}").finish())
+        .status()
+    }))
+
+    expect codes.sorted() == [200, 200, 409] and registered() == [1, 1, 0, 0]
+    expect admin().get("/villages").text_at("items.0.name") == "Name {codes.find(200) else -1}"
+  })
+}
+
+test "whatever fails, a batch is saved whole or not at all, and sending it again is safe" {
+  set_time_limit(5m)
+  with_server(() => {
+    phone = add_device("phone")
+    first = simulate(() => upload(phone, survey_of("K1")))
+    expect becomes_true(1m, () => phone.get("/records").end is :status(200))
+    saved = phone.get("/records").int_at("items.size")
+    expect saved == 0 and registered() == [0, 0, 0, 0]
+      or saved == 4 and registered() == [1, 1, 1, 1]
+
+    again = upload(phone, survey_of("K1"))
+    expect registered() == [1, 1, 1, 1]
+    if first.end is :status(200) {
+      expect column(again, "records", "id") == column(first, "records", "id")
+    }
+  })
+}
+
+test "a repair's retry shows what it released, even if the reply was lost" {
+  with_server(() => {
+    _ = upload(add_device("phone"), survey_of("K1", name: ""))
+    (sita, name) = (admin().with_header("idempotency-key", "k"), `{"name":"Sikles"}`)
+    _ = simulate(only: [:lost_reply], () => sita.patch("/devices/2/records/v", name))
+    expect column(sita.patch("/devices/2/records/v", name), "released", "temp_id") == "v s t i"
+  })
+}
+
+// ## What the database refuses, whichever route tries
+
+test "the database refuses a changed id, a second tap with one code, and a missing parent" {
+  with_server(() => {
+    _ = upload(add_device("phone"), survey_of("K1"))
+    with db.Pool = db.new_pool(), db.Db = test_db.of_scene() {
+      other = uuid.max_value
+      expect db.execute("update record set permanent_id = {other}") fails e
+        and "{e.detail()}".contains("accepted_record_is_final")
+      expect db.execute("""
+        insert into {access.taps()} (id, village_id, water_system_id, code, latitude, longitude)
+        select {other}::uuid, village_id, id, 'K1', 28, 84 from {access.water_systems()}
+        """) fails error.Error { cause: :duplicate(_), .. }
+      expect db.execute("update {access.inspections()} set tap_id = {other}") fails error.Error {
+        cause: :foreign_key(_),
+        ..,
+      }
+    }
+  })
+}
+
+// ## Access
+
+fn set_up_device(name: Str) -> Customer {
+  device = add_device(name)
+  _ = upload(device, [village("held-{name}", name: ""), water_system("s-{name}", "lost-{name}")])
+  _ = upload(device, [village("held-{name}", name: name)] + survey_of(name))
+  path = "/devices/{device.get("/records").int_at("items.0.device_id")}/records"
+  _ = device.get("{path}/s-{name}")
+  _ = admin().patch("{path}/held-{name}", `{"district":"Lamjung"}`)
+  _ = admin().post("{path}/lost-{name}", village("lost-{name}", name: ""))
+  Customer {
+    people: [device],
+    staff: [admin()],
+    staff_only: ["/accounts/*", "/repairs", "/conflicts", "PATCH POST /devices/*"],
+  }
+}
+
+// This finds each route by itself, including any that are added later.
+test "no device can see or change another's records, or act as a coordinator" {
+  set_time_limit(5m)
+  registry_paths = ["/villages", "/water-systems", "/taps", "/inspections"]
+  access_test.run(with_server, set_up_device, registry_paths.map(path => :shared(path)))
 }
