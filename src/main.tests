@@ -7,7 +7,7 @@ import tasks
 import uuid
 import server/access_test { Customer }
 import server/db { Schema }
-import server/scenarios { Reply, TestClient, anonymous, as_user, becomes_true, move_clock }
+import server/scenarios { Reply, TestClient, anonymous, as_user, becomes_true, move_clock, wait }
 import server/test_db
 import ./model { Model, Sample }
 import ./samples { inspection, tap, village, water_system }
@@ -86,6 +86,61 @@ test "a batch's sound records are accepted, and its faulty ones held with their 
     expect reply.text_at("records.4.id").size == 36
     expect column(reply, "rejected", "index") == "5"
     expect upload(admin(), []).status() == 403
+  })
+}
+
+test "JSON that's odd in one record doesn't spoil the batch, or that record's own page" {
+  with_server(() => {
+    phone = add_device("phone")
+    var records: List<Text> = [
+      `{"temp_id":"a","temp_id":"b"}`,
+      `{"temp_id":"half","kind":"village","name":"\ud83d","district":"\u0000","\u0000":1e999}`,
+      village("v"),
+    ]
+
+    for depth in [98, 99, 100, 101, 5000] {
+      nested = "[".repeat(depth) + "]".repeat(depth)
+      records.push("\{\"temp_id\":\"d{depth}\",\"x\":{nested}}")
+      records.push("\{\"temp_id\":\"v\",\"x\":{nested}}")
+    }
+
+    reply = upload(phone, records)
+    expect statuses(reply).starts_with("held accepted held")
+    expect reply.int_at("records.size") + reply.int_at("rejected.size") == records.size
+    for temp_id in column(reply, "records", "temp_id").split(' ') {
+      expect phone.get("/devices/2/records/{temp_id}").status() == 200
+    }
+
+    expect admin().get("/conflicts").status() == 200 and admin().get("/repairs").status() == 200
+  })
+}
+
+test "a body that isn't a batch, or was cut short, is refused whole" {
+  with_server(() => {
+    phone = add_device("phone")
+    for body in ["", "[]", `{}`, `{"records":{}}`, "\{\"records\":[{village("v")}"[..]] {
+      expect phone.post("/batches", body).status() == 400
+    }
+
+    expect upload(phone, []).status() == 200 and registered() == [0, 0, 0, 0]
+  })
+}
+
+test "a batch can take ten minutes over a slow link, and holds up nobody meanwhile" {
+  with_server(() => {
+    slow = add_device("phone").with_slow_body(10m).with_timeout(15m)
+    tablet = add_device("tablet")
+    records = survey_of("K1") + List.filled_by(500, n => village("v{n}", name: "x".repeat(200)))
+    (first, second) = tasks.all(
+      () => upload(slow, records),
+      () => {
+        wait(1m)
+        upload(tablet, survey_of("K1"))
+      },
+    )
+
+    expect second.text_at("records.1.recognized") == "false"
+    expect first.text_at("records.1.recognized") == "true"
   })
 }
 

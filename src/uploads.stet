@@ -1,4 +1,5 @@
 // Devices upload batches.
+import error
 import format
 import json { Json }
 import server/db { Tx }
@@ -25,7 +26,12 @@ data Outcome { upload: Arrival, record: format.Flat<Summary> }
 // `released` has the records from earlier batches that were waiting for this one.
 data Receipt is Json { records: List<Outcome>, rejected: List<Rejected>, released: List<Summary> }
 
-fn upload(device: Device, edit tx: Tx, sent: Batch) -> http.Response {
+fn upload(device: Device, edit tx: Tx, body: http.Body) -> http.Response {
+  // Taking a Batch as the input would refuse all of it for a member that one record repeats.
+  sent = json.decode<Batch>(body.bytes) catch json.Error(_) {
+    fail error.bad_request("send a JSON object whose \"records\" is a list of at most 5000")
+  }
+
   (items, unreadable) = sent.split()
   temp_ids = items.map(item => copy item.entry.temp_id)
 
