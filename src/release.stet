@@ -30,6 +30,11 @@ pub fn Known.resolves(self, reference: Reference) -> Bool {
 // Returns the tap that has this record's code but stands somewhere else. One of the two probably
 // has a typo, and merging them would put inspections on the wrong tap.
 pub fn Known.clash(self, draft: Draft) -> read RegisteredTap? {
+  claim (result is not none)
+    == (draft.values is some(:tap(site))
+      and @taps.get(site.code) is some(tap)
+      and not tap_site.is_near(tap.site, site))
+
   site = try draft.site()
   tap = try @taps.get(site.code)
   if tap_site.is_near(tap.site, site) { none } else { tap }
