@@ -4,7 +4,12 @@
 - **What makes two taps the same?** The spec doesn't say. Here it's the code on the tap's plate, at
   about the same place. If taps in the field have no codes, this needs another rule.
 - **Can an accepted record be corrected?** The spec only speaks of repairing held ones, so an
-  accepted record is final.
+  accepted record is final. That includes a tap that was first registered at the wrong place.
+- **What should other content under a used temporary id mean?** It may be a worker's correction, an
+  older version that came late, or another thing altogether. So the first stands, the other is kept
+  as a conflict, and references to that id still mean the first. Only coordinators repair.
+- **Should villages and water systems be recognized too?** The spec only asks it of taps. Two
+  devices that each record a village register two, unless one refers to the other's permanent id.
 
 ## Rules that must always hold
 1. Uploading a batch twice creates nothing new, and never undoes a repair.
@@ -14,3 +19,29 @@
 5. A tap is registered once, however many devices record it.
 6. A permanent id, once given, never changes.
 7. A faulty record never costs a worker the rest of the batch.
+
+## Other rules
+- A name or a district is one line of 1 to 200 characters, and is trimmed. `households` is 0 to
+  100,000, and `notes` has up to 2,000 characters.
+- A position is kept to six places, and has to be within 26.3 to 30.5 north and 80 to 88.3 east.
+- An inspection's date is from 2000 to the day, in Nepal, when it was uploaded or last repaired. So
+  a future date doesn't turn good by waiting, but a later repair with no changes confirms it.
+- Fields that the service doesn't know are kept with the record, and are otherwise ignored.
+- A code has 1 to 32 letters and digits. Case, spaces and hyphens don't count, and Devanagari digits
+  equal ASCII ones.
+- A tap with a registered code at another place is held. The first to be accepted has the code, and
+  of those accepted together, the first that was uploaded.
+- A recognized tap waits for its own parents like any record, and changes nothing in the registered
+  tap, even if it names another village or system.
+- A reference to the wrong kind of record, or to an unknown permanent id, is a problem of the record
+  that has it.
+- A repeat may differ in spacing and in the order of its members, but 28 and 28.0 are a conflict.
+- A record is rejected if it has no usable temporary id, repeats a member, is nested over about 100
+  levels, or is over 64 KiB.
+- A device may have 20,000 held records, of 16 MiB in all. If a batch would go over that, its new
+  records that would be held are rejected, and its sound ones are still accepted.
+- A repair is saved even if problems remain. Repairing an accepted record gets 409.
+- A parent can only be supplied while a held record refers to it. It stands if the device's own copy
+  arrives later.
+- The ranking is by `frees`, and then `blocks`. It supposes that a repair mends all of the record's
+  own problems and keeps its kind, and that a supplied record's parents are accepted.

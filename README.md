@@ -1,3 +1,84 @@
 # Uploads From the Field
 
-A survey intake service on Postgres. SPEC.md says what it's for.
+A survey intake service on Postgres. Devices upload batches of villages, water systems, taps and
+inspections under temporary ids, in any order and as often as they like. Sound records get permanent
+ids. Faulty ones are held with their dependents, until a coordinator repairs them.
+
+## Running it
+Build it with `stet build`. It needs Postgres 14 or later, and makes its own tables.
+
+    export ADMIN_TOKEN=$(openssl rand -hex 16)      # the first coordinator's token
+    DATABASE_URL=postgres://localhost/survey tmp/main &
+
+To try it on a development database instead, start it with `kit/bin/with-database tmp/main &`.
+It listens on 127.0.0.1:8080, unless you set HOST or PORT. Set HOSTS to its public names.
+
+Give a device an account and a token. **Each installation of the app needs its own account,** since
+that's what keeps its temporary ids apart.
+
+    api() { curl -s "127.0.0.1:8080$2" -H "Authorization: Bearer $1" "${@:3}"; }
+    api $ADMIN_TOKEN /accounts --json '{"name": "Maya, phone 1", "role": "device"}'
+    PHONE=$(api $ADMIN_TOKEN /accounts/2/token -X POST | cut -d'"' -f4)
+
+This village has no district, so it's held, and its water system waits for it:
+
+    api $PHONE /batches --json '{"records": [
+      {"temp_id": "s1", "kind": "water_system", "name": "Upper spring", "source": "spring",
+       "village": {"temp_id": "v1"}},
+      {"temp_id": "v1", "kind": "village", "name": "Sikles"}]}'
+
+Ask what to repair first, and repair it. The reply lists both records as released.
+
+    api $ADMIN_TOKEN /repairs
+    api $ADMIN_TOKEN /devices/2/records/v1 -X PATCH --json '{"district": "Kaski"}'
+
+## Records
+Each has a `temp_id` (1 to 100 ASCII letters, digits, `-`, `_` or `:`) and a `kind`.
+
+| Kind | Values | Refers to |
+|-|-|-|
+| `village` | `name`, `district`, optional `households` | |
+| `water_system` | `name`, `source` (spring, stream, well, borehole or rainwater) | `village` |
+| `tap` | `code` on its plate, `latitude` and `longitude` in Nepal | `village`, `water_system` |
+| `inspection` | `inspected_on` (as 2027-01-08), `condition` (working, leaking, dry or broken), optional `notes` | `tap` |
+
+A reference is `{"temp_id": "v1"}` for the same device's record, or `{"id": "…"}` for any permanent
+id. A tap with a registered code, within about 100 m of that tap, is `recognized` and gets its id.
+
+## Routes
+| Route | Who | What it does |
+|-|-|-|
+| `POST /batches` | device | Takes up to 5,000 `records` in 4 MiB. The reply has those `records`, the earlier ones that they `released`, and the `index` and `reason` of any that were `rejected` and not stored |
+| `GET /records?status=&device_id=` | both | Lists records. A device sees only its own |
+| `GET /devices/:id/records/:temp_id` | both | Shows one, with its `content` and what was first `sent` |
+| `GET /repairs?device_id=&limit=` | coordinator | Ranks faulty records (`repair`) and missing parents (`supply`). `frees` counts what that change alone would let in, itself included. `blocks` counts all that depends on it |
+| `PATCH /devices/:id/records/:temp_id` | coordinator | Sets the given fields of a held record, or removes those that are null, and lists all that's `released` |
+| `POST /devices/:id/records/:temp_id` | coordinator | Supplies a missing parent, and lists the same |
+| `GET /conflicts` | coordinator | Lists other content that was sent under a used temporary id |
+| `GET /villages`, `/water-systems?village_id=`, `/taps?village_id=`, `/inspections?tap_id=` | both | List what's been accepted |
+| `POST /accounts`, `POST /accounts/:id/token` | coordinator | Add a `device` or a `coordinator`, and replace its token |
+
+A record in a reply is `held` or `accepted`. A held one has its `problems` and the parents that it's
+`waiting_for`, and an accepted one has its `id`. In a batch's reply, its `upload` is `new`, `repeat`
+or `conflict`. Lists other than /repairs come in pages: pass a page's `next` as `after`. To retry a
+repair and still see what it released, send an `idempotency-key` header.
+
+## What's proved, and what's tested
+**Proved,** of the code that decides, given the records and problems that it's handed:
+- A record is accepted only if it has no problem and everything it refers to is accepted as the
+  right kind. No such record is left held, in whatever order they're listed.
+- What was accepted keeps its id. Taps with one code get one id, and only if they're near the
+  registered tap. A tap that stays held doesn't take its code.
+- A temporary id that's already stored never makes a new record, and one that isn't always counts
+  as new.
+- A record that can't be accepted always has a reason to show.
+
+**Checked by the database on every write:** a registered row only points to registered rows, a tap's
+code is registered once, a device's temporary id names one record, and an upload that's been
+accepted is never updated, so it keeps its id.
+
+**Only tested:** finding a record's bad values and references, spelling codes alike, loading and
+saving, keeping devices apart, who may call what, and the ranking. The tests compare the server with
+a plain model, race its callers, inject crashes and lost replies, and run two real copies at the
+limits. On four cores, a repair that released 20,000 records took half a second, and ranking 300,000
+held records took three.
