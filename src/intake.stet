@@ -148,20 +148,24 @@ data Parent is Row { device_id: Int, temp_id: Text, permanent_id: Uuid?, kind: K
 
 // Looks up everything that `held` refers to, and the taps that have its codes.
 pub fn load_known(edit tx: Tx, records: sql.Rows<Records>, held: Map<RecordKey, Held>) -> Known {
-  var keys = Set<RecordKey>(), ids = Set<Uuid>()
+  var devices = Set<Int>(), temp_ids = Set<Text>(), ids = Set<Uuid>()
   for _, record in held {
     for reference in record.draft.references {
       match reference.target {
-        :temporary(key) => keys.add(key)
+        :temporary(key) => {
+          devices.add(key.device)
+          temp_ids.add(key.temp_id)
+        }
         :permanent(id) => ids.add(id)
       }
     }
   }
 
-  (devices, temp_ids) = (keys.map(key => key.device), keys.map(key => copy key.temp_id))
+  // With several devices this may find a few rows too many, which does no harm. A join on the pairs
+  // takes quadratic time for a device that's newer than the table's statistics.
   parents = tx.all<Parent>("""
     select device_id, temp_id, permanent_id, kind from {records}
-    where (device_id, temp_id) in (select * from unnest({devices}::bigint[], {temp_ids}::text[]))
+    where device_id = any({devices.keys()}) and temp_id = any({temp_ids.keys()})
     """)
 
   var known = Known {}
