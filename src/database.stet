@@ -95,5 +95,11 @@ pub Migrations is db.Schema {
           unique (device_id, temp_id, digest))
         """,
     ),
+    // Only intake.enforce_quota deletes, and only held records that it has just been sent.
+    db_rules.on_delete(
+      "accepted_or_repaired_record_is_kept",
+      "record",
+      "old.permanent_id is null and old.repaired_by is null",
+    ),
   ]
 }

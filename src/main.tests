@@ -3,6 +3,7 @@ import error
 import json
 import keys { FakeKeys }
 import random
+import sql
 import tasks
 import uuid
 import server/access_test { Customer }
@@ -562,6 +563,23 @@ test "the database refuses a changed id, a second tap with one code, and a missi
         cause: :foreign_key(_),
         ..,
       }
+    }
+  })
+}
+
+// Sends a statement that no route does, and expects the database to refuse it for breaking `rule`.
+fn expect_refusal(rule: Str, statement: sql.Statement) {
+  with db.Pool = db.new_pool(), db.Db = test_db.of_scene() {
+    expect db.execute(statement) fails e and "{e.detail()}".contains(rule)
+  }
+}
+
+test "the database refuses to delete a record that's been accepted or repaired" {
+  with_server(() => {
+    _ = upload(add_device("phone"), [village("good"), village("repaired", name: "")])
+    _ = admin().patch("/devices/2/records/repaired", `{"district":"Lamjung"}`)
+    for temp_id in ["good", "repaired"] {
+      expect_refusal("record_is_kept", "delete from record where temp_id = {temp_id}")
     }
   })
 }

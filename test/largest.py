@@ -86,6 +86,12 @@ def one_repair_frees_a_full_backlog():
     assert statuses(receipt) == ["accepted"]
     assert [rejected["index"] for rejected in receipt["rejected"]] == [0, 2]
 
+    # Only what the batch added is taken back, and not an earlier held record that it repeats.
+    receipt = upload(token, [village("bad", name=""), village("good"), system("s", "v")])
+    assert [record["upload"] for record in receipt["records"]] == ["repeat", "repeat"]
+    assert statuses(receipt) == ["accepted", "held"]
+    assert [rejected["index"] for rejected in receipt["rejected"]] == [0]
+
     [best] = call(ADMIN, "GET", f"/repairs?device_id={device}")["items"]
     assert (best["frees"], best["blocks"]) == (20000, 19999)
     outcome = call(ADMIN, "PATCH", f"/devices/{device}/records/v", {"name": "Sikles"})
