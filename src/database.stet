@@ -101,5 +101,37 @@ pub Migrations is db.Schema {
       "record",
       "old.permanent_id is null and old.repaired_by is null",
     ),
+    // An accepted record's id is registered as its kind. A foreign key can't choose its table, so
+    // each kind gets a column. Saying this with db_rules made a large release take twice as long.
+    db.step(
+      "accepted_record_is_registered",
+      """
+        alter table record
+          add constraint accepted_record_has_kind check (permanent_id is null
+            or coalesce(kind in ('village', 'water_system', 'tap', 'inspection'), false)),
+          add column as_village uuid references village
+            generated always as (case when kind = 'village' then permanent_id end) stored,
+          add column as_water_system uuid references water_system
+            generated always as (case when kind = 'water_system' then permanent_id end) stored,
+          add column as_tap uuid references tap
+            generated always as (case when kind = 'tap' then permanent_id end) stored,
+          add column as_inspection uuid references inspection
+            generated always as (case when kind = 'inspection' then permanent_id end) stored
+        """,
+    ),
+    // Two records share an id only if the later one is a tap that was recognized.
+    db.step(
+      "id_is_given_once",
+      """
+        alter table record add constraint only_taps_are_recognized
+          check (not is_recognized or permanent_id is not null and kind = 'tap');
+        create unique index id_is_given_once on record (permanent_id)
+          where permanent_id is not null and not is_recognized
+        """,
+    ),
+    db_rules.on_update("village_is_final", "village", "false"),
+    db_rules.on_update("water_system_is_final", "water_system", "false"),
+    db_rules.on_update("tap_is_final", "tap", "false"),
+    db_rules.on_update("inspection_is_final", "inspection", "false"),
   ]
 }

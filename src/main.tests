@@ -548,30 +548,41 @@ test "a repair's retry shows what it released, even if the reply was lost" {
 
 // ## What the database refuses, whichever route tries
 
+// Sends a statement that no route does, and returns how many rows it wrote.
+fn execute(statement: sql.Statement) -> Int {
+  with db.Pool = db.new_pool(), db.Db = test_db.of_scene() { db.execute(statement) }
+}
+
+fn expect_refusal(rule: Str, statement: sql.Statement) {
+  expect execute(statement) fails e and "{e.detail()}".contains(rule)
+}
+
+// Registers a village whose id no record has, and returns that id.
+fn add_spare_village() -> Text {
+  expect execute("insert into village values ({uuid.max_value}, 'Sikles', 'Kaski')") == 1
+  "{uuid.max_value}"
+}
+
 test "the database refuses a changed id, a second tap with one code, and a missing parent" {
   with_server(() => {
     _ = upload(add_device("phone"), survey_of("K1"))
-    with db.Pool = db.new_pool(), db.Db = test_db.of_scene() {
-      other = uuid.max_value
-      expect db.execute("update record set permanent_id = {other}") fails e
-        and "{e.detail()}".contains("accepted_record_is_final")
-      expect db.execute("""
-        insert into {access.taps()} (id, village_id, water_system_id, code, latitude, longitude)
-        select {other}::uuid, village_id, id, 'K1', 28, 84 from {access.water_systems()}
-        """) fails error.Error { cause: :duplicate(_), .. }
-      expect db.execute("update {access.inspections()} set tap_id = {other}") fails error.Error {
-        cause: :foreign_key(_),
-        ..,
-      }
+    other = add_spare_village()
+    for id in [some(other), none] {
+      expect_refusal(
+        "accepted_record_is_final",
+        "update record set permanent_id = {id}::text::uuid where kind = 'village'",
+      )
+    }
+
+    expect execute("""
+      insert into tap (id, village_id, water_system_id, code, latitude, longitude)
+      select {other}::text::uuid, village_id, id, 'K1', 28, 84 from water_system
+      """) fails error.Error { cause: :duplicate(_), .. }
+    expect execute("update inspection set tap_id = {other}::text::uuid") fails error.Error {
+      cause: :foreign_key(_),
+      ..,
     }
   })
-}
-
-// Sends a statement that no route does, and expects the database to refuse it for breaking `rule`.
-fn expect_refusal(rule: Str, statement: sql.Statement) {
-  with db.Pool = db.new_pool(), db.Db = test_db.of_scene() {
-    expect db.execute(statement) fails e and "{e.detail()}".contains(rule)
-  }
 }
 
 test "the database refuses to delete a record that's been accepted or repaired" {
@@ -581,6 +592,71 @@ test "the database refuses to delete a record that's been accepted or repaired" 
     for temp_id in ["good", "repaired"] {
       expect_refusal("record_is_kept", "delete from record where temp_id = {temp_id}")
     }
+  })
+}
+
+fn accept_held(kind: Str?, id: Str, is_recognized: Bool = false) -> sql.Statement {
+  """
+    update record set kind = {kind}, permanent_id = {id}::text::uuid, is_recognized = {is_recognized}
+    where temp_id = 'held'
+    """
+}
+
+const kinds: List<Text> = ["village", "water_system", "tap", "inspection"]
+
+test "the database only accepts a record under an id that's registered as its kind" {
+  with_server(() => {
+    _ = upload(add_device("phone"), [village("held", name: "")])
+    id = add_spare_village()
+    expect_refusal("record_as_village_fkey", accept_held("village", "{uuid.nil}"))
+    for kind in kinds[1..] {
+      expect_refusal("record_as_{kind}_fkey", accept_held(kind, id))
+    }
+
+    expect_refusal("accepted_record_has_kind", accept_held(none, id))
+    expect_refusal("accepted_record_has_kind", accept_held("hamlet", id))
+    expect execute(accept_held("village", id)) == 1
+  })
+}
+
+test "the database refuses to give one id to two records, unless it's a tap that was recognized" {
+  with_server(() => {
+    reply = upload(add_device("phone"), survey_of("K1").reversed() + [village("held", name: "")])
+    for index, kind in kinds {
+      id = reply.text_at("records.{index}.id")
+      expect_refusal("id_is_given_once", accept_held(kind, id))
+      if kind != "tap" {
+        expect_refusal("only_taps_are_recognized", accept_held(kind, id, is_recognized: true))
+      }
+    }
+  })
+}
+
+test "the database refuses to change or delete a registered row" {
+  with_server(() => {
+    _ = upload(add_device("phone"), survey_of("K1"))
+    expect_refusal("village_is_final", "update village set name = 'Other'")
+    expect_refusal("water_system_is_final", "update water_system set name = 'Other'")
+    expect_refusal("tap_is_final", "update tap set code = 'K2'")
+    expect_refusal("inspection_is_final", "update inspection set condition = 'dry'")
+    expect_refusal("record_as_inspection_fkey", "delete from inspection")
+  })
+}
+
+const old_rows: Sql = """
+  insert into account (name, role) values ('phone', 'device');
+  insert into village values ('00000000-0000-0000-0000-000000000001', 'Sikles', 'Kaski');
+  insert into record (device_id, temp_id, sent, content, written_at, kind, permanent_id)
+  select 2, 'v', body, body, now(), 'village', id
+  from village, (select '\{"district":"Kaski","kind":"village","name":"Sikles"}' as body) sent
+  """
+
+test "records from before these rules are kept, and come under them" {
+  test_db.run(main, database.Migrations.steps[..9], inserts: [old_rows], () => {
+    expect_refusal("record_as_village_fkey", "delete from village")
+    phone = with_token("phone", admin().post("/accounts/2/token", "").text_at("token"))
+    reply = upload(phone, [village("v"), water_system("s", "v")])
+    expect column(reply, "records", "upload") == "repeat new" and registered() == [1, 1, 0, 0]
   })
 }
 
