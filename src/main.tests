@@ -2,7 +2,6 @@
 import error
 import json
 import keys { FakeKeys }
-import random
 import sql
 import tasks
 import uuid
@@ -10,7 +9,7 @@ import server/access_test { Customer }
 import server/db { Schema }
 import server/scenarios { Reply, TestClient, anonymous, as_user, becomes_true, move_clock, wait }
 import server/test_db
-import ./model { Model, Sample }
+import ./comparison
 import ./samples { inspection, tap, village, water_system }
 
 with scenarios
@@ -399,86 +398,12 @@ test "a coordinator sees the best repairs across devices, and each frees what it
 
 // ## Against a model
 
-// Generated lists are mostly too short to build a chain of four records, so draw them from a seed.
-fn random_sample(edit rng: random.Rng) -> Sample {
-  names = [0; 3].map(_ => model.Name.all[rng.below(2)])
-  shape: model.Shape = match rng.below(5) {
-    0 => :village
-    1 => :system(names[1])
-    2 | 3 => :tap(names[1], names[2], model.Code.all[rng.below(2)], rng.below(3) == 0)
-    else => :inspection(names[1])
-  }
-
-  flaw: model.Flaw = match rng.below(30) {
-    0 => :misnamed
-    1..=9 => :bad_value
-    else => :sound
-  }
-
-  Sample { name: names[0], shape, flaw }
-}
-
-// The same records are accepted in both, and the same ones share an id.
-fn expect_agreement(expected: Model) {
-  listed = admin().get("/records")
-  expect listed.int_at("items.size") == expected.records.size
-
-  var ids = Map<Int, Text>()
-  for index in 0..expected.records.size {
-    item = "items.{index}"
-    record = expected.find(listed.int_at("{item}.device_id"), listed.text_at("{item}.temp_id"))
-      else panic("the server has a record that nobody sent")
-    reasons = listed.int_at("{item}.problems.size") + listed.int_at("{item}.waiting_for.size")
-    expect (reasons == 0) == (record.identity is not none)
-    expect (listed.text_at("{item}.status") == "accepted") == (record.identity is not none)
-    if record.identity is some(identity) {
-      id = listed.text_at("{item}.id")
-      expect ids.get_or_insert(identity, id) == id
-    }
-  }
-
-  expect Set.of(ids.values()).size == ids.size and registered().sum() == ids.size
-}
-
-// Mends a bad value, and checks that the ranking had foreseen how much that frees.
-fn repair_in_both(edit expected: Model, index: Int) {
-  expected.records[index].sample.flaw = :sound
-  record = copy expected.records[index]
-  best = admin().get("/repairs?device_id={record.device}")
-  place = column(best, "items", "temp_id").split(' ').list().find(record.temp_id)
-    else panic("a faulty record isn't in the ranking")
-
-  reply = admin().patch("/devices/{record.device}/records/{record.temp_id}", record.sample.body())
-  freed = expected.settle()
-  expect reply.int_at("released.size") == freed
-
-  // The ranking supposes that a repair leaves no problem, but this one may leave a clash.
-  if reply.int_at("record.problems.size") == 0 {
-    expect best.int_at("items.{place}.frees") == freed
-  }
-}
-
 test "the server agrees with a plain model" {
   set_time_limit(5m)
-  var rng = random.new(u64(each(0..16)))
+  seed = u64(each(0..24))
   with_server(() => {
-    devices = [add_device("phone"), add_device("tablet")]
-    var expected = Model {}
-    for _ in 0..14 {
-      faulty = expected.records.find_last_where(record => record.sample.flaw == :bad_value)
-      if faulty is some(index) and rng.below(2) == 0 {
-        repair_in_both(edit expected, index)
-      } else {
-        which = rng.below(2)
-        sent = List.filled_by(1 + rng.below(6), _ => random_sample(edit rng))
-        reply = upload(devices[which], sent.map(sample => sample.body()))
-        arrivals = sent.map(sample => Text(expected.upload(which + 2, sample)))
-        expect column(reply, "records", "upload") == arrivals.join(" ")
-        _ = expected.settle()
-      }
-
-      expect_agreement(expected)
-    }
+    devices = Map.of_pairs([(2, add_device("phone")), (3, add_device("tablet"))])
+    comparison.run(admin(), devices, seed)
   })
 }
 

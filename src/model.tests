@@ -1,113 +1,116 @@
 // A slow, plain model of the service, written from the spec. It calls none of the service's code.
-// main.tests takes random steps in both, and compares them.
-import ./samples
+// comparison.tests takes random steps in both, and compares them.
 
-// With so few names and codes, random records often refer to each other and collide.
-pub type Name = a | b
-pub type Code = k1 | k2
+pub type Kind = village | water_system | tap | inspection
 
-pub type Shape =
-  | village
-  | system(village: Name)
-  | tap(village: Name, system: Name, code: Code, is_far: Bool)
-  | inspection(tap: Name)
+// An identity stands for a permanent id. It's the place of the record that was registered under it.
+pub type Link = temporary(Text) | permanent(identity: Int) | unregistered | malformed
 
-pub data Sample { name: Name, shape: Shape, flaw: Flaw }
+pub data Parent { kind: Kind, link: Link }
 
-// A misnamed record has a village's temporary id, whatever its kind.
-pub type Flaw = sound | bad_value | misnamed
-
-pub fn Sample.temp_id(self) -> Text {
-  prefix = match @shape {
-    :village => "v"
-    :system(_) => "s"
-    :tap(_, _, _, _) => "t"
-    :inspection(_) => "i"
-  }
-
-  "{if @flaw == :misnamed { "v" } else { prefix }}{@name.name}"
+// What a record says. Only a tap uses `code` and `is_far`.
+pub data Sample {
+  temp_id: Text,
+  kind: Kind?,
+  has_bad_value: Bool = false,
+  parents: List<Parent> = [],
+  code: Text = "",
+  is_far: Bool = false,
 }
 
-pub fn Sample.body(self) -> Text {
-  (id, is_bad) = (@temp_id(), @flaw == :bad_value)
-  match @shape {
-    :village => samples.village(id, if is_bad { "" } else { "Sikles" })
-    :system(village) =>
-      samples.water_system(id, "v{village.name}", if is_bad { "" } else { "well" })
-    :tap(village, system, code, is_far) => {
-      latitude = if is_bad { 0.0 } else if is_far { 29.0 } else { 28.0 }
-      samples.tap(id, "v{village.name}", "s{system.name}", code.name, latitude)
-    }
-    :inspection(tap) =>
-      samples.inspection(id, "t{tap.name}", if is_bad { "" } else { "2020-01-01" })
-  }
-}
+pub data Record { device: Int, sent: Sample, sample: Sample, identity: Int? = none }
 
-// `identity` stands for a permanent id.
-pub data Record { device: Int, temp_id: Text, sent: Text, sample: Sample, identity: Int? = none }
-
+// The records are in the order in which they arrived.
 pub data Model { records: List<Record> = [] }
+
+pub fn Model.find(self, device: Int, temp_id: Str) -> Int? {
+  @records.find_where(record => record.device == device and record.sample.temp_id == temp_id)
+}
 
 // Returns what the service should call this upload of the record.
 pub fn Model.upload(edit self, device: Int, sample: Sample) -> Str {
-  temp_id = sample.temp_id()
-  if @find(device, temp_id) is some(earlier) {
-    return if earlier.sent == sample.body() { "repeat" } else { "conflict" }
+  if @find(device, sample.temp_id) is some(earlier) {
+    return if @records[earlier].sent == sample { "repeat" } else { "conflict" }
   }
 
-  @records.push(Record { device, temp_id, sent: sample.body(), sample })
+  @records.push(Record { device, sent: sample, sample })
   "new"
 }
 
-pub fn Model.find(self, device: Int, temp_id: Str) -> read Record? {
-  @records.first_where(record => record.device == device and record.temp_id == temp_id)
+// This and `supply` return the status that the service should answer with.
+pub fn Model.repair(edit self, device: Int, sample: Sample) -> Int {
+  place = @find(device, sample.temp_id) else return 404
+  if @records[place].identity is not none { return 409 }
+  @records[place].sample = sample
+  200
 }
 
-// Accepts one record at a time until none is left that can be. Taps go last but for inspections, so
-// that of two with one code, the earlier upload wins. Returns how many it accepted.
-pub fn Model.settle(edit self) -> Int {
-  var count = 0
+pub fn Model.supply(edit self, device: Int, sample: Sample) -> Int {
+  if not @missing(device).has(sample.temp_id) { return 409 }
+  _ = @upload(device, sample)
+  201
+}
+
+// The temporary ids that the device's records refer to, and that haven't arrived.
+pub fn Model.missing(self, device: Int) -> List<Text> {
+  var found = List<Text>()
+  for record in @records {
+    for parent in record.sample.parents {
+      if record.device == device
+          and parent.link is :temporary(temp_id)
+          and @find(device, temp_id) is none {
+        found.push_unique(temp_id)
+      }
+    }
+  }
+
+  found
+}
+
+// Accepts one record at a time until none is left that can be, and returns their places. Taps wait
+// for the others, so that of two with one code, the earlier upload wins.
+pub fn Model.settle(edit self) -> List<Int> {
+  var accepted = List<Int>()
   loop {
-    next = @records.find_where(
-      record => @is_ready(record) and record.sample.shape is not :tap(_, _, _, _)
-    )
+    next = @records.find_where(record => @is_ready(record) and record.sample.kind != :tap)
       else @records.find_where(record => @is_ready(record))
-      else return count
-    identity = @registered_tap(@records[next])?.identity else some(next)
+      else return accepted
+    identity = @registered_tap(@records[next]) else next
     @records[next].identity = identity
-    count += 1
+    accepted.push(next)
   }
 }
 
 fn Model.is_ready(self, record: Record) -> Bool {
-  if record.identity is not none or record.sample.flaw == :bad_value { return false }
+  record.identity is none
+    and record.sample.kind is not none
+    and not record.sample.has_bad_value
+    and not @clashes(record)
+    and record.sample.parents.all(parent => @parent_identity(record, parent) is not none)
+}
 
-  match record.sample.shape {
-    :village => true
-    :system(village) => @accepted_shape(record.device, "v{village.name}") is some(:village)
-    :inspection(tap) => @accepted_shape(record.device, "t{tap.name}") is not none
-    :tap(village, system, _, is_far) => {
-      if @registered_tap(record)?.sample.shape is some(:tap(_, _, _, other_is_far))
-          and other_is_far != is_far {
-        return false
-      }
-
-      @accepted_shape(record.device, "v{village.name}") is some(:village)
-        and @accepted_shape(record.device, "s{system.name}") is not none
-    }
+fn Model.linked(self, device: Int, link: Link) -> Int? {
+  match link {
+    :temporary(temp_id) => @find(device, temp_id)
+    :permanent(identity) => identity
+    :unregistered | :malformed => none
   }
 }
 
-fn Model.accepted_shape(self, device: Int, temp_id: Str) -> Shape? {
-  record = try @find(device, temp_id)
-  if record.identity is none { none } else { record.sample.shape }
+// Returns none unless the parent has been accepted, as the right kind.
+pub fn Model.parent_identity(self, record: Record, parent: Parent) -> Int? {
+  found = @records[try @linked(record.device, parent.link)]
+  if found.sample.kind == parent.kind { found.identity } else { none }
 }
 
-fn Model.registered_tap(self, record: Record) -> read Record? {
-  :tap(_, _, code, _) = record.sample.shape else return none
-  @records.first_where(other => {
-    other.identity is not none
-      and other.sample.shape is :tap(_, _, other_code, _)
-      and other_code == code
-  })
+// Returns the identity of the accepted tap that has this one's code.
+fn Model.registered_tap(self, record: Record) -> Int? {
+  if record.sample.kind != :tap { return none }
+  @records
+    .find_where(other => other.identity is not none and other.sample.code == record.sample.code)
+    .map(place => @records[place].identity else panic("it's accepted"))
+}
+
+fn Model.clashes(self, record: Record) -> Bool {
+  @registered_tap(record) is some(tap) and @records[tap].sample.is_far != record.sample.is_far
 }
