@@ -43,5 +43,7 @@
 - A repair is saved even if problems remain. Repairing an accepted record gets 409.
 - A parent can only be supplied while a held record refers to it. It stands if the device's own copy
   arrives later.
-- The ranking is by `frees`, and then `blocks`. It supposes that a repair mends all of the record's
-  own problems and keeps its kind, and that a supplied record's parents are accepted.
+- `released` lists parents before children, and each kind in the order in which it arrived.
+- The ranking is by `frees`, then `blocks`, and then device and temporary id. It supposes that a
+  repair mends all of the record's own problems and keeps its kind, and that a supplied record's
+  parents are accepted. `blocks` leaves out a record that refers to it as the wrong kind.

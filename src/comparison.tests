@@ -3,13 +3,14 @@ import json { Json }
 import random { Rng }
 import uuid
 import server/scenarios { Reply, TestClient }
-import ./model { Kind, Link, Model, Parent, Sample }
+import ./model { Advice, Kind, Link, Model, Parent, Sample }
 import ./samples
 
 type Comparison {
   admin: TestClient,
   devices: Map<Int, TestClient>,  // By their accounts' numbers.
   rng: Rng,
+  care: Int,  // How many times rarer each kind of fault is than in the most careless runs.
   expected: Model = Model {},
   // The permanent id that the server gave each of the model's identities.
   ids: Map<Int, Text> = Map(),
@@ -17,7 +18,8 @@ type Comparison {
 
 // Generated lists are mostly too short to build a chain of four records, so draw from a seed.
 pub fn run(admin: TestClient, devices: Map<Int, TestClient>, seed: u64) {
-  var both = Comparison { admin, devices, rng: random.new(seed) }
+  // Careless runs build up large backlogs, and careful ones get as far as registering taps.
+  var both = Comparison { admin, devices, rng: random.new(seed), care: 1 + Int(seed % 3) }
   for _ in 0..24 {
     device = both.pick(devices.keys())
     match both.rng.below(5) {
@@ -27,6 +29,8 @@ pub fn run(admin: TestClient, devices: Map<Int, TestClient>, seed: u64) {
     }
 
     both.compare_records()
+    both.compare_registry()
+    both.compare_ranking()
   }
 }
 
@@ -39,26 +43,29 @@ fn Comparison.pick<T: Copy + Owned>(edit self, choices: [T]) -> T {
 
 fn Comparison.one_in(edit self, chances: Int) -> Bool { @rng.below(chances) == 0 }
 
-// A temporary id begins with its kind's initial, except now and then.
+fn Comparison.slips(edit self, one_in: Int) -> Bool { @one_in(one_in * @care) }
+
+// A temporary id begins with its kind's initial, except now and then. Later kinds have more of
+// them.
 fn Comparison.draw_temp_id(edit self, kind: Kind) -> Text {
-  named_for = if @one_in(15) { @pick(Kind.all) } else { kind }
-  "{named_for.name[..1]}{@rng.below(3)}"
+  named_for = if @slips(15) { @pick(Kind.all) } else { kind }
+  "{named_for.name[..1]}{@rng.below(2 + 2 * Int(named_for))}"
 }
 
 fn Comparison.draw_link(edit self, kind: Kind) -> Link {
-  if @one_in(20) { return @pick([Link.unregistered, :malformed]) }
+  if @slips(20) { return @pick([Link.unregistered, :malformed]) }
 
-  any_kind_will_do = @one_in(4)
+  any_kind_will_do = @slips(4)
   registered = @ids.keys().filter(identity => {
     any_kind_will_do or @expected.records[identity].sample.kind == kind
   })
 
-  if not registered.is_empty() and @one_in(4) { return :permanent(@pick(registered)) }
+  if not registered.is_empty() and @one_in(3) { return :permanent(@pick(registered)) }
   :temporary(@draw_temp_id(kind))
 }
 
 fn Comparison.draw_sample(edit self, temp_id: Str, kind: Kind) -> Sample {
-  if @one_in(15) { return Sample { temp_id, kind: none } }
+  if @slips(15) { return Sample { temp_id, kind: none } }
 
   parent_kinds: List<Kind> = match kind {
     :village => []
@@ -67,7 +74,7 @@ fn Comparison.draw_sample(edit self, temp_id: Str, kind: Kind) -> Sample {
     :inspection => [:tap]
   }
 
-  var sample = Sample { temp_id, kind, has_bad_value: @one_in(4) }
+  var sample = Sample { temp_id, kind, has_bad_value: @slips(4) }
   for parent in parent_kinds {
     sample.parents.push(Parent { kind: parent, link: @draw_link(parent) })
   }
@@ -83,7 +90,7 @@ fn Comparison.draw_sample(edit self, temp_id: Str, kind: Kind) -> Sample {
 // It's mostly of the kind that its temporary id suggests.
 fn Comparison.draw_sample_for(edit self, temp_id: Str) -> Sample {
   suggested = Kind.all.first_where(kind => kind.name[0] == temp_id[0]) else panic("it was drawn")
-  kind = if @one_in(6) { @pick(Kind.all) } else { suggested }
+  kind = if @slips(6) { @pick(Kind.all) } else { suggested }
   @draw_sample(temp_id, kind)
 }
 
@@ -109,16 +116,20 @@ fn Comparison.body(self, sample: Sample) -> Text {
 
 // ## Steps
 
+data Problem is Json { field: Text }
+data Awaited is Json { temp_id: Text, state: Text }
+
 data Shown is Json {
   device_id: Int,
   temp_id: Text,
+  kind: Text?,
   status: Text,
   id: Text?,
-  problems: List<json.Tree>,
-  waiting_for: List<json.Tree>,
+  recognized: Bool,
+  problems: List<Problem>,
+  waiting_for: List<Awaited>,
+  upload: Text?,
 }
-
-data Arrival is Json { upload: Text }
 
 fn list_in<T: Json + Owned>(reply: Reply, member: Str) -> List<T> {
   json.decode<List<T>>(reply.json_at(member))
@@ -138,9 +149,18 @@ fn Comparison.upload(edit self, device: Int) {
 
   bodies = sent.map(sample => @body(sample))
   reply = @devices[device].post("/batches", "\{\"records\": [{bodies.join(", ")}]}")
+  stored_before = @expected.records.size
   arrivals = sent.map(sample => Text(@expected.upload(device, sample)))
-  expect list_in<Arrival>(reply, "records").map(each => copy each.upload) == arrivals
-  _ = @expected.settle()
+  freed = @expected.settle()
+  @compare_released(reply, freed.filter(place => place < stored_before))
+
+  receipt = list_in<Shown>(reply, "records")
+  expect receipt.size == sent.size and reply.int_at("rejected.size") == 0
+  for index, shown in receipt {
+    expect shown.device_id == device and shown.temp_id == sent[index].temp_id
+    expect shown.upload == arrivals[index]
+    @compare_record(shown)
+  }
 }
 
 // Either mends a bad value, or gives the record new content, with any kind and references.
@@ -159,8 +179,6 @@ fn Comparison.repair(edit self, device: Int) {
   reply = @admin.patch("/devices/{device}/records/{temp_id}", @body(sample))
   @compare_outcome(reply, @expected.repair(device, sample))
 }
-
-data Suggestion is Json { temp_id: Text, frees: Int, problems: List<json.Tree> }
 
 // Checks that the ranking had foreseen how much that frees.
 fn Comparison.mend_value(edit self, device: Int, faulty: Sample) {
@@ -196,27 +214,123 @@ fn Comparison.supply(edit self, device: Int) {
 fn Comparison.compare_outcome(edit self, reply: Reply, status: Int) {
   expect reply.status() == status
   freed = @expected.settle()
-  if status < 300 { expect reply.int_at("released.size") == freed.size }
+  if status >= 300 { return }
+  @compare_record(json.decode<Shown>(reply.json_at("record")))
+  @compare_released(reply, freed)
 }
 
-// The same records are accepted in both, the same ones share an id, and no id has changed.
+// They're listed with parents before children, and otherwise in the order in which they arrived.
+fn Comparison.compare_released(edit self, reply: Reply, places: [Int]) {
+  released = list_in<Shown>(reply, "released")
+  in_order = places.sorted_by(place => {
+    (Int(@expected.records[place].sample.kind else panic("it was accepted")), place)
+  })
+
+  expect released.map(shown => @place_of(shown)) == in_order
+  for shown in released { @compare_record(shown) }
+}
+
+fn Comparison.place_of(self, shown: Shown) -> Int {
+  @expected.find(shown.device_id, shown.temp_id)
+    else panic("the server has a record that nobody sent")
+}
+
+fn fields_of(problems: [Problem]) -> List<Text> { problems.map(each => copy each.field).sorted() }
+
+// It's accepted in both, under the id that it has always had, or else held for the same reasons.
+fn Comparison.compare_record(edit self, shown: Shown) {
+  place = @place_of(shown)
+  record = copy @expected.records[place]
+  expect shown.kind == record.sample.kind.map(kind => Text(kind.name))
+  expect shown.status == if record.identity is none { "held" } else { "accepted" }
+  expect (shown.problems.size + shown.waiting_for.size == 0) == (record.identity is not none)
+  expect fields_of(shown.problems) == @expected.problems(record)
+  expect shown.waiting_for == @expected.awaited(record).map(temp_id => {
+    is_missing = @expected.find(record.device, temp_id) is none
+    Awaited { temp_id, state: if is_missing { "missing" } else { "held" } }
+  })
+
+  expect shown.recognized == (record.identity is some(identity) and identity != place)
+  expect (shown.id is none) == (record.identity is none)
+  if record.identity is some(identity) and shown.id is some(id) {
+    expect @ids.get_or_insert(identity, id) == id
+  }
+}
+
 fn Comparison.compare_records(edit self) {
   listed = list_in<Shown>(@admin.get("/records"), "items")
   expect listed.size == @expected.records.size
+  for shown in listed { @compare_record(shown) }
+  expect Set.of(@ids.values()).size == @ids.size
+}
 
-  for shown in listed {
-    place = @expected.find(shown.device_id, shown.temp_id)
-      else panic("the server has a record that nobody sent")
-    identity = @expected.records[place].identity
-    expect (shown.problems.size + shown.waiting_for.size == 0) == (identity is not none)
-    expect shown.status == if identity is none { "held" } else { "accepted" }
-    if identity is some(known) {
-      id = shown.id else panic("an accepted record has no id")
-      expect @ids.get_or_insert(known, id) == id
+data Registered is Json {
+  id: Text,
+  village_id: Text? = none,
+  water_system_id: Text? = none,
+  tap_id: Text? = none,
+  code: Text = "",
+}
+
+// Each identity is registered once, with the parents of the first record that had it.
+fn Comparison.compare_registry(self) {
+  lists = ["/villages", "/water-systems", "/taps", "/inspections"]
+  for kind in Kind.all {
+    identities = @ids.keys().filter(identity => @expected.records[identity].sample.kind == kind)
+    expect list_in<Registered>(@admin.get(lists[Int(kind)]), "items")
+      == identities.map(identity => @registered(identity)).sorted_by(row => row.id[..])
+  }
+}
+
+fn Comparison.registered(self, identity: Int) -> Registered {
+  record = @expected.records[identity]
+  var row = Registered { id: @ids[identity], code: record.sample.code }
+  for parent in record.sample.parents {
+    id = @ids[@expected.parent_identity(record, parent) else panic("its parents are accepted")]
+    match parent.kind {
+      :village => row.village_id = id
+      :water_system => row.water_system_id = id
+      :tap => row.tap_id = id
+      :inspection => panic("nothing refers to an inspection")
     }
   }
 
-  lists = ["villages", "water-systems", "taps", "inspections"]
-  expect Set.of(@ids.values()).size == @ids.size
-  expect lists.sum(list => @admin.get("/{list}").int_at("items.size")) == @ids.size
+  row
+}
+
+data Suggestion is Json {
+  device_id: Int,
+  temp_id: Text,
+  kind: Text?,
+  action: Text,
+  frees: Int,
+  blocks: Int,
+  problems: List<Problem>,
+}
+
+// It compares the whole ranking, or else its top, for all devices or for one.
+fn Comparison.compare_ranking(edit self) {
+  limit = @pick([500, 500, 3])
+  devices = if @one_in(4) { [@pick(@devices.keys())] } else { @devices.keys() }
+  filter = if devices is [only] { "&device_id={only}" } else { "" }
+  listed = list_in<Suggestion>(@admin.get("/repairs?limit={limit}{filter}"), "items")
+  advice = listed.map(each => {
+    Suggestion { device_id: device, temp_id, action, frees, blocks, .. } = each
+    Advice { device, temp_id, action, frees, blocks }
+  })
+
+  expect advice == @expected.ranking(devices).first_items(limit)
+  for each in listed {
+    place = @expected.find(each.device_id, each.temp_id)
+    problems = place.map(at => @expected.problems(@expected.records[at])) else []
+    expect fields_of(each.problems) == problems
+
+    // It names a kind that frees that much, unless nothing says which kind the record should be.
+    if each.kind is some(name) {
+      kind = Kind.from_name(name) else panic("that isn't a kind")
+      expect @expected.frees(each.device_id, each.temp_id, kind) == each.frees
+    } else {
+      expect problems == ["kind"] and each.blocks == 0
+    }
+  }
 }

@@ -398,13 +398,22 @@ test "a coordinator sees the best repairs across devices, and each frees what it
 
 // ## Against a model
 
-test "the server agrees with a plain model" {
-  set_time_limit(5m)
-  seed = u64(each(0..24))
+fn compare_with_model(seed: u64) {
   with_server(() => {
     devices = Map.of_pairs([(2, add_device("phone")), (3, add_device("tablet"))])
     comparison.run(admin(), devices, seed)
   })
+}
+
+test "the server agrees with a plain model" {
+  set_time_limit(5m)
+  compare_with_model(u64(each(0..24)))
+}
+
+// `stet test --for 5m` keeps drawing new ones.
+test "it agrees from other seeds too" (seed: u64) {
+  set_time_limit(5m)
+  compare_with_model(seed)
 }
 
 // ## Races and failures

@@ -1,7 +1,13 @@
 // A slow, plain model of the service, written from the spec. It calls none of the service's code.
 // comparison.tests takes random steps in both, and compares them.
 
-pub type Kind = village | water_system | tap | inspection
+// `spoiled_field` is the one that's wrong in a sample that has a bad value.
+pub table Kind | spoiled_field: Str {
+  village      | "name"
+  water_system | "source"
+  tap          | "latitude"
+  inspection   | "inspected_on"
+}
 
 // An identity stands for a permanent id. It's the place of the record that was registered under it.
 pub type Link = temporary(Text) | permanent(identity: Int) | unregistered | malformed
@@ -113,4 +119,87 @@ fn Model.registered_tap(self, record: Record) -> Int? {
 
 fn Model.clashes(self, record: Record) -> Bool {
   @registered_tap(record) is some(tap) and @records[tap].sample.is_far != record.sample.is_far
+}
+
+// ## Why a record is held
+
+// A parent that's missing, or whose kind can't be read, may yet turn out to be the right one.
+fn Model.is_wrong(self, record: Record, parent: Parent) -> Bool {
+  place = @linked(record.device, parent.link) else return parent.link is not :temporary(_)
+  @records[place].sample.kind is some(kind) and kind != parent.kind
+}
+
+// The fields that have a problem, sorted.
+pub fn Model.problems(self, record: Record) -> List<Text> {
+  var fields = List<Text>()
+  kind = record.sample.kind else return ["kind"]
+  if record.sample.has_bad_value { fields.push(kind.spoiled_field) }
+  if not record.sample.has_bad_value and @clashes(record) { fields.push("code") }
+  for parent in record.sample.parents {
+    if @is_wrong(record, parent) { fields.push(parent.kind.name) }
+  }
+
+  fields.sorted()
+}
+
+// The temporary ids of the parents that it's waiting for.
+pub fn Model.awaited(self, record: Record) -> List<Text> {
+  record.sample.parents.filter_map(parent => {
+    :temporary(temp_id) = parent.link else return none
+    if @is_wrong(record, parent) or @parent_identity(record, parent) is not none { return none }
+    some(copy temp_id)
+  })
+}
+
+// ## The ranking
+
+pub data Advice { device: Int, temp_id: Text, action: Text, frees: Int, blocks: Int }
+
+// Tries each repair on a copy of the whole model. The best come first.
+pub fn Model.ranking(self, devices: [Int]) -> List<Advice> {
+  var found = List<Advice>()
+  for device in devices {
+    for record in @records {
+      if record.device == device and not @problems(record).is_empty() {
+        found.push(@advice(device, record.sample.temp_id, "repair"))
+      }
+    }
+
+    for temp_id in @missing(device) { found.push(@advice(device, temp_id, "supply")) }
+  }
+
+  found.sorted_by(each => (-each.frees, -each.blocks, each.device, each.temp_id[..]))
+}
+
+fn Model.advice(self, device: Int, temp_id: Str, action: Str) -> Advice {
+  frees =
+    Kind.all.filter_map(kind => @frees(device, temp_id, kind)).max() else panic("it has a kind")
+  blocks = @records.count(record => record.device == device and @depends_on(record, temp_id))
+  Advice { device, temp_id, action, frees, blocks }
+}
+
+fn Model.depends_on(self, record: Record, temp_id: Str) -> Bool {
+  for awaited in @awaited(record) {
+    if awaited == temp_id { return true }
+    if @find(record.device, awaited) is some(place) and @depends_on(@records[place], temp_id) {
+      return true
+    }
+  }
+
+  false
+}
+
+// How many records would be accepted if this one were a `kind` with no problems of its own. Returns
+// none if it's known to be of another kind, since the ranking supposes that a repair keeps that.
+pub fn Model.frees(self, device: Int, temp_id: Str, kind: Kind) -> Int? {
+  var ideal = Sample { temp_id, kind, code: "a code of its own" }
+  if @find(device, temp_id) is some(place) and @records[place].sample.kind is some(own) {
+    if own != kind { return none }
+    record = @records[place]
+    ideal.parents = record.sample.parents.filter(parent => not @is_wrong(record, parent))
+  }
+
+  var trial = copy self
+  if trial.repair(device, ideal) == 404 { _ = trial.supply(device, ideal) }
+  trial.settle().size
 }
