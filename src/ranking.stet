@@ -4,7 +4,7 @@ import graph
 import json { Json }
 import uuid
 import ./reasons
-import ./release { Held, Known }
+import ./release { Held, Identity, Known }
 import ./survey { Draft, Kind, Problem, RecordKey }
 
 pub type Action = repair | supply
@@ -83,14 +83,17 @@ fn suggestion(
 ) -> Suggestion {
   dependents = waits.dependents(key)
   var kind: Kind? = none, frees = 1
-  if held.get(key) is some(record) and record.draft.kind is not none {
-    kind = record.draft.kind
-    frees = count_freed(known, held, key, repaired(known, record.draft), dependents)
+  if held.get(key) is some(record) and record.draft.kind is some(own) {
+    kind = own
+    frees = if is_waiting(known, record.draft) {
+      0
+    } else {
+      count_freed(known, held, key, own, dependents)
+    }
   } else if waits.wanted_kinds.get(key) is some(kinds) {
     // Its kind and its own parents aren't known, so suppose the best of both.
     for wanted in kinds {
-      ideal = Draft { kind: wanted, values: none, references: [], problems: [] }
-      freed = count_freed(known, held, key, ideal, dependents)
+      freed = count_freed(known, held, key, wanted, dependents)
       if kind is none or freed > frees {
         kind = wanted
         frees = freed
@@ -105,24 +108,23 @@ fn suggestion(
 
 // A repair mends the values and points each bad reference at an accepted record. It leaves the good
 // references alone, so the record may still have to wait.
-fn repaired(known: Known, draft: Draft) -> Draft {
-  references =
-    draft.references.filter(each => reasons.obstacle(known, each) is not some(:problem(_)))
-  Draft { kind: draft.kind, values: none, references, problems: [] }
+fn is_waiting(known: Known, draft: Draft) -> Bool {
+  draft.references.any(each => reasons.obstacle(known, each) is some(:wait(_)))
 }
 
+// Supposes that `key` is accepted as a `kind`, and counts it and the dependents that would follow.
 fn count_freed(
   known: Known,
   held: Map<RecordKey, Held>,
   key: RecordKey,
-  draft: Draft,
+  kind: Kind,
   dependents: [RecordKey],
 ) -> Int {
-  var records = Map.of(dependents, dependent => (copy dependent, copy held[dependent]))
-  records[key] = Held { draft, new_id: uuid.nil }
+  records = Map.of(dependents, dependent => (copy dependent, copy held[dependent]))
   var trial = relevant_part(known, records)
+  trial.accepted[:temporary(key)] = Identity { id: uuid.nil, kind }
   release.release(edit trial, records)
-  records.count((each, _) => trial.identity(each) is not none)
+  1 + records.count((each, _) => trial.identity(each) is not none)
 }
 
 // Copying all of `known` for each trial would take quadratic time.

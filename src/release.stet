@@ -62,6 +62,11 @@ pub fn release(edit known: Known, records: Map<RecordKey, Held>) {
     if is_newly_accepted(old known, known, key) { is_ready(known, held.draft) }
   }
 
+  // That's of all the values and parents that its kind needs, so none can have been left out.
+  claim every key, held in records {
+    if is_newly_accepted(old known, known, key) { has_values_and_parents(known, held.draft) }
+  }
+
   // No record is left held that could be accepted.
   claim every key, held in records {
     if is_ready(known, held.draft) { known.accepted.has(:temporary(key)) }
@@ -153,6 +158,15 @@ spec fn is_valid(known: Known, draft: Draft) -> Bool {
 spec fn is_ready(known: Known, draft: Draft) -> Bool {
   is_valid(known, draft) and every reference in draft.references {
     known.accepted.get(reference.target) is some(parent) and parent.kind == reference.kind
+  }
+}
+
+spec fn has_values_and_parents(known: Known, draft: Draft) -> Bool {
+  kind = draft.kind else return false
+  draft.values is not none and every parent: Kind {
+    if survey.needs_parent(kind, parent) {
+      any reference in draft.references { known.accepted.get(reference.target)?.kind == parent }
+    }
   }
 }
 

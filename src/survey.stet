@@ -46,15 +46,17 @@ pub type Values = village(Village) | water_system(WaterSystem) | tap(Site) | ins
 pub data Problem is Json { field: Text, message: Text }
 
 // A record as far as it could be read. `values` is none if any of them is bad, and a reference that
-// can't be read is a problem instead of being in `references`.
-pub data Draft {
-  kind: Kind?,
-  values: Values?,
-  references: List<Reference>,
-  problems: List<Problem>,
+// can't be read is a problem instead of being in `references`. Only `read` makes one.
+pub type Draft {
+  pub readonly kind: Kind?,
+  pub readonly values: Values?,
+  pub readonly references: List<Reference>,
+  pub readonly problems: List<Problem>,
 }
   // A record only refers to kinds that come before its own, so references can't form a cycle.
   where references.all(reference => kind is some(own) and Int(reference.kind) < Int(own))
+  // Nothing is dropped without a problem to show for it, and no problem is made up.
+  claim @problems.is_empty() == is_whole(@kind, @values, @references)
 
 pub fn Draft.site(self) -> read Site? {
   if @values is some(:tap(site)) { site } else { none }
@@ -191,4 +193,33 @@ fn Form.target(edit self, kind: Kind, device: Int) -> Target? {
 
     some(Target.temporary(RecordKey { device, temp_id: try TempId.of(try temp_id.as_text()) }))
   })
+}
+
+// ## The terms that the claims use
+
+pub spec fn needs_parent(kind: Kind, parent: Kind) -> Bool {
+  (kind, parent) is (:water_system, :village)
+    | (:tap, :village)
+    | (:tap, :water_system)
+    | (:inspection, :tap)
+}
+
+// It has the values of its kind, and a reference to each parent that its kind needs.
+pub spec fn is_whole(kind: Kind?, values: Values?, references: [Reference]) -> Bool {
+  own = kind else return false
+  found = values else return false
+  kind_with(found) == own and every parent: Kind {
+    if needs_parent(own, parent) {
+      any reference in references { reference.kind == parent }
+    }
+  }
+}
+
+spec fn kind_with(values: Values) -> Kind {
+  match values {
+    :village(_) => :village
+    :water_system(_) => :water_system
+    :tap(_) => :tap
+    :inspection(_) => :inspection
+  }
 }
