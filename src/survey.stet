@@ -77,6 +77,15 @@ pub fn kind_of(record: Node) -> Kind? { Kind.from_name(try record.at("kind").as_
 // Reads a record that belongs to `device`. It's judged as of `written_at`, when it was uploaded or
 // last repaired, so a bad date doesn't turn good by waiting.
 pub fn read(record: Node, device: Int, written_at: Moment) -> Draft {
+  claim result.kind == kind_of(record)
+
+  // Each reference is to what its own field names, and a temporary id there is this device's.
+  claim every reference in result.references {
+    is_named_by(record.at(reference.kind.name), device, reference.target)
+  }
+
+  claim if result.values is some(values) { are_in_bounds(values, written_at) }
+
   var form = Form { record }
   message = "must be village, water_system, tap or inspection"
   kind = form.required("kind", message, _ => kind_of(record))
@@ -222,4 +231,29 @@ spec fn kind_with(values: Values) -> Kind {
     :tap(_) => :tap
     :inspection(_) => :inspection
   }
+}
+
+pub spec fn is_named_by(field: Node, device: Int, target: Target) -> Bool {
+  match target {
+    :temporary(key) => key.device == device and field.at("temp_id").as_text() == key.temp_id
+    :permanent(id) => field.at("id").as_text() is some(text) and uuid.parse(text) == id
+  }
+}
+
+// These are the limits in NOTES.md. A position's are in its types.
+spec fn are_in_bounds(values: Values, written_at: Moment) -> Bool {
+  match values {
+    :village(village) => is_name(village.name)
+      and is_name(village.district)
+      and if village.households is some(count) { 0 <= count <= 100_000 }
+    :water_system(system) => is_name(system.name)
+    :tap(site) => 1 <= site.code.size <= 32
+    :inspection(inspection) => inspection.inspected_on.year >= 2000
+      and inspection.inspected_on <= time.date(written_at + 345m)
+      and if inspection.notes is some(notes) { notes.char_count() <= 2000 and not notes.has(0) }
+  }
+}
+
+spec fn is_name(text: Str) -> Bool {
+  1 <= text.char_count() <= 200 and every byte in text.bytes { byte >= ' ' }
 }
