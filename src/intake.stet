@@ -34,7 +34,12 @@ pub fn new_record(device: Device, entry: Entry, now: Moment) -> Stored {
   }
 }
 
-pub fn Stored.key(self) -> RecordKey { RecordKey { device: @device_id, temp_id: @temp_id } }
+pub fn Stored.key(self) -> RecordKey {
+  // Two devices' rows never have one key.
+  claim result.device == @device_id and result.temp_id == @temp_id
+
+  RecordKey { device: @device_id, temp_id: @temp_id }
+}
 
 pub fn parse(content: Str) -> json.Tree {
   json.Tree.read_json(content) else panic("a record's content is stored as JSON")
@@ -42,7 +47,14 @@ pub fn parse(content: Str) -> json.Tree {
 
 pub fn Stored.tree(self) -> json.Tree { parse(@content) }
 
-pub fn Stored.draft(self) -> Draft { survey.read(@tree().root(), @device_id, @written_at) }
+pub fn Stored.draft(self) -> Draft {
+  // Its references are those in its current content, and never to another device's temporary ids.
+  claim every reference in result.references {
+    survey.is_named_by(@tree().root().at(reference.kind.name), @device_id, reference.target)
+  }
+
+  survey.read(@tree().root(), @device_id, @written_at)
+}
 
 // The right to change a device's records. Only one transaction has a Turn at a time, across all
 // copies of the server. Otherwise a parent and its child could arrive together and each miss the
@@ -114,20 +126,55 @@ fn settle(edit tx: Tx, turn: Turn) -> List<Stored> {
   rows = held_by(edit tx, turn.device)
   held = read_held(rows)
   var known = load_known(edit tx, access.records_of(turn.device).read_only(), held)
-  release.release(edit known, held)
+  accepted = accept_ready(edit known, rows, held)
   registry.add(edit tx, known, held)
+  _ = tx.insert_all(access.records_of(turn.device), accepted, on_conflict: """
+    (device_id, temp_id) do update
+    set permanent_id = excluded.permanent_id, is_recognized = excluded.is_recognized
+    """)
 
+  accepted
+}
+
+// Adds the held `rows` that are ready to `known`, and returns them as they're to be saved.
+fn accept_ready(edit known: Known, rows: [Stored], held: Map<RecordKey, Held>) -> List<Stored> {
+  require rows.all(stored => known.identity(stored.key()) is none)
+  proved require are_drafts_of(rows, held)
+
+  // No accepted row has a bad value, or lacks a parent, or points to one that isn't accepted.
+  claim every saved in result {
+    release.is_ready(known, saved.draft()) and release.has_values_and_parents(known, saved.draft())
+  }
+
+  // No row that's ready is left held.
+  claim every stored in rows {
+    if release.is_ready(known, stored.draft()) {
+      any saved in result { saved.key() == stored.key() }
+    }
+  }
+
+  // Whatever counts as an accepted parent either was one already, or is saved as one now.
+  claim every target, identity in known.accepted {
+    (old known).accepted.get(target) == identity or any saved in result {
+      target == :temporary(saved.key()) and saved.permanent_id == identity.id
+    }
+  }
+
+  // Accepting a row gives it an id, and changes nothing that was sent or repaired.
+  claim every saved in result {
+    saved.permanent_id is not none and any stored in rows {
+      saved
+        == Stored { ..stored, permanent_id: saved.permanent_id, is_recognized: saved.is_recognized }
+    }
+  }
+
+  release.release(edit known, held)
   var accepted = rows.filter_map(stored => {
     id = (try known.identity(stored.key())).id
     some(Stored { ..copy stored, permanent_id: id, is_recognized: id != held[stored.key()].new_id })
   })
 
   accepted.sort_by(stored => Int(stored.kind else panic("an accepted record has a kind")))
-  _ = tx.insert_all(access.records_of(turn.device), accepted, on_conflict: """
-    (device_id, temp_id) do update
-    set permanent_id = excluded.permanent_id, is_recognized = excluded.is_recognized
-    """)
-
   accepted
 }
 
@@ -139,9 +186,17 @@ pub fn held_by(edit tx: Tx, device: Device) -> List<Stored> {
 }
 
 pub fn read_held(rows: [Stored]) -> Map<RecordKey, Held> {
-  Map.of(rows, stored => {
-    (stored.key(), Held { draft: stored.draft(), new_id: uuid.v4(Random.bytes(16)) })
-  })
+  claim are_drafts_of(rows, result)
+
+  var held = Map<RecordKey, Held>()
+  for done, stored in rows {
+    invariant are_drafts_of(rows[..done], held)
+
+    if held.has(stored.key()) { panic("the table has one row for each key") }
+    held[stored.key()] = Held { draft: stored.draft(), new_id: uuid.v4(Random.bytes(16)) }
+  }
+
+  held
 }
 
 data Parent is Row { device_id: Int, temp_id: Text, permanent_id: Uuid?, kind: Kind? }
@@ -186,4 +241,15 @@ pub fn load_known(edit tx: Tx, records: sql.Rows<Records>, held: Map<RecordKey, 
   codes = held.filter_map((_, record) => record.draft.site().map(site => copy site.code))
   for tap in registry.taps_with(edit tx, codes) { known.taps[tap.site.code] = tap }
   known
+}
+
+// ## The terms that the claims use
+
+spec fn are_drafts_of(rows: [Stored], held: Map<RecordKey, Held>) -> Bool {
+  every stored in rows {
+    held.get(stored.key()) is some(record) and record.draft == stored.draft()
+  }
+    and every key, _ in held {
+      any stored in rows { stored.key() == key }
+    }
 }

@@ -155,13 +155,13 @@ spec fn is_valid(known: Known, draft: Draft) -> Bool {
 }
 
 // It's valid, and everything it refers to has been accepted as the kind that it needs.
-spec fn is_ready(known: Known, draft: Draft) -> Bool {
+pub spec fn is_ready(known: Known, draft: Draft) -> Bool {
   is_valid(known, draft) and every reference in draft.references {
     known.accepted.get(reference.target) is some(parent) and parent.kind == reference.kind
   }
 }
 
-spec fn has_values_and_parents(known: Known, draft: Draft) -> Bool {
+pub spec fn has_values_and_parents(known: Known, draft: Draft) -> Bool {
   kind = draft.kind else return false
   draft.values is not none and every parent: Kind {
     if survey.needs_parent(kind, parent) {
