@@ -2,7 +2,7 @@
 import json
 import sql { Row }
 import uuid { Uuid }
-import server/db { Tx }
+import server/db { Db, Tx }
 import server/row
 import ./access { Device, Records }
 import ./batch { Entry }
@@ -66,25 +66,37 @@ pub fn take_turn(edit tx: Tx, take device: Device) -> Turn {
   Turn { device }
 }
 
-pub fn used_temp_ids(edit tx: Tx, device: Device, among: [Text]) -> Set<Text> {
+// These three take a Turn, since what they find mustn't change before it's acted on.
+pub fn used_temp_ids(edit tx: Tx, turn: Turn, among: [Text]) -> Set<Text> {
   Set.of(
-    tx.all<Text>("select temp_id from {access.records_of(device)} where temp_id = any({among})")
+    tx.all<Text>(
+      "select temp_id from {access.records_of(turn.device)} where temp_id = any({among})"
+    )
   )
 }
 
-pub fn find_all(edit tx: Tx, device: Device, temp_ids: [Text]) -> List<Stored> {
-  tx.all<Stored>("select * from {access.records_of(device)} where temp_id = any({temp_ids})")
+pub fn find_all(edit tx: Tx, turn: Turn, temp_ids: [Text]) -> List<Stored> {
+  tx.all<Stored>("select * from {access.records_of(turn.device)} where temp_id = any({temp_ids})")
 }
 
-pub fn find(edit tx: Tx, device: Device, temp_id: Str) -> Stored? {
-  tx.one<Stored>("select * from {access.records_of(device)} where temp_id = {temp_id}")
+pub fn find(edit tx: Tx, turn: Turn, temp_id: Str) -> Stored? {
+  tx.one<Stored>("select * from {access.records_of(turn.device)} where temp_id = {temp_id}")
 }
 
 // Stores `records` as held, and then settles.
 pub fn submit(edit tx: Tx, turn: Turn, records: [Stored]) -> List<Stored> {
+  claim never uses Db.write except [insert_held, settle]
+  claim if succeeds {
+    after insert_held(_, _, _) returned _ { settle(_, turn) returned _ }
+  }
+
   if records.is_empty() { return [] }
-  _ = tx.insert_all(access.records_of(turn.device), records)
+  insert_held(edit tx, turn, records)
   settle(edit tx, turn)
+}
+
+fn insert_held(edit tx: Tx, turn: Turn, records: [Stored]) {
+  _ = tx.insert_all(access.records_of(turn.device), records)
 }
 
 // All of a device's held records are loaded for each change, so there's a limit on them.
@@ -110,13 +122,22 @@ pub fn enforce_quota(edit tx: Tx, turn: Turn, added: [Text]) {
 
 // Gives a held record its repaired content, and then settles.
 pub fn replace_held(edit tx: Tx, turn: Turn, repaired: Stored) -> List<Stored> {
+  claim never uses Db.write except [update_held, settle]
+  claim if succeeds {
+    after update_held(_, _, _) returned _ { settle(_, turn) returned _ }
+  }
+
+  update_held(edit tx, turn, repaired)
+  settle(edit tx, turn)
+}
+
+fn update_held(edit tx: Tx, turn: Turn, repaired: Stored) {
   tx.must_change("""
     update {access.records_of(turn.device)}
     set kind = {repaired.kind}, content = {repaired.content}, written_at = {repaired.written_at},
       repaired_by = {repaired.repaired_by}
     where temp_id = {repaired.temp_id}
     """)
-  settle(edit tx, turn)
 }
 
 // Accepts each of the device's records that's ready. Returns those, with parents before children.

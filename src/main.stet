@@ -12,10 +12,32 @@ import ./access { Role }
 import ./accounts
 import ./conflicts
 import ./database
+import ./intake
 import ./records
 import ./registry
 import ./repairs
 import ./uploads
+
+// ## Rules for every route, including any that's added later
+
+// Only these write to the database. The first two end by releasing whatever has become ready.
+claim never uses Db.write except [
+  intake.submit,
+  intake.replace_held,
+  intake.enforce_quota,
+  conflicts.keep,
+  accounts.add_account,
+  accounts.replace_token,
+]
+
+// Records only change in a transaction that has taken the turn for their device.
+claim before intake.submit(_, turn, _) inside db.change { has_taken(turn) }
+claim before intake.replace_held(_, turn, _) inside db.change { has_taken(turn) }
+claim before intake.enforce_quota(_, turn, _) inside db.change { has_taken(turn) }
+
+spec fn has_taken(turn: intake.Turn) -> Bool {
+  any intake.take_turn(_, _) returned taken { taken.device.id == turn.device.id }
+}
 
 fn add_routes(edit router: http.Router<Text>) {
   accounts.add_routes(edit router)

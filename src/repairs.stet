@@ -59,7 +59,7 @@ fn repair(
   changes: Tree,
 ) -> Outcome {
   turn = intake.take_turn(edit tx, access.act_for(coordinator, edit tx, device_id))
-  stored = error.found(intake.find(edit tx, turn.device, temp_id))
+  stored = error.found(intake.find(edit tx, turn, temp_id))
   if stored.permanent_id is not none {
     fail error.conflict("that record has already been accepted", code: "already_accepted")
   }
@@ -86,7 +86,7 @@ fn supply(
   record: Tree,
 ) -> Created<Outcome> {
   turn = intake.take_turn(edit tx, access.act_for(coordinator, edit tx, device_id))
-  if intake.find(edit tx, turn.device, temp_id) is not none {
+  if intake.find(edit tx, turn, temp_id) is not none {
     fail error.conflict("that record has already arrived", code: "not_missing")
   }
 
@@ -127,7 +127,7 @@ fn entry_of(temp_id: Str, take record: Tree, changes: Tree) -> Entry {
 }
 
 fn outcome(edit tx: Tx, turn: Turn, temp_id: Str, released: [Stored]) -> Outcome {
-  stored = intake.find(edit tx, turn.device, temp_id) else panic("it has just been saved")
+  stored = intake.find(edit tx, turn, temp_id) else panic("it has just been saved")
   own = access.records_of(turn.device).read_only()
   Outcome {
     record: records.summarize_one(edit tx, own, stored),

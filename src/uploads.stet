@@ -36,14 +36,14 @@ fn upload(device: Device, edit tx: Tx, body: http.Body) -> http.Response {
   temp_ids = items.map(item => copy item.entry.temp_id)
 
   turn = intake.take_turn(edit tx, device)
-  new = batch.new_items(items, intake.used_temp_ids(edit tx, turn.device, temp_ids))
+  new = batch.new_items(items, intake.used_temp_ids(edit tx, turn, temp_ids))
   now = Clock.now()
   added = new.map((_, item) => intake.new_record(turn.device, item.entry, now))
   accepted = intake.submit(edit tx, turn, added)
   intake.enforce_quota(edit tx, turn, new.keys())
 
   own = access.records_of(turn.device).read_only()
-  stored = intake.find_all(edit tx, turn.device, temp_ids)
+  stored = intake.find_all(edit tx, turn, temp_ids)
   summaries = records.summarize(edit tx, own, stored)
   var places = Map<Text, Int>()
   for place, record in stored { places[record.temp_id] = place }
