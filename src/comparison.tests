@@ -3,6 +3,7 @@ import json { Json }
 import random { Rng }
 import uuid
 import server/scenarios { Reply, TestClient }
+import ./audit
 import ./model { Advice, Kind, Link, Model, Parent, Sample }
 import ./samples
 
@@ -31,6 +32,7 @@ pub fn run(admin: TestClient, devices: Map<Int, TestClient>, seed: u64) {
     both.compare_records()
     both.compare_registry()
     both.compare_ranking()
+    audit.expect_rules_hold()
   }
 }
 

@@ -7,8 +7,10 @@ import tasks
 import uuid
 import server/access_test { Customer }
 import server/db { Schema }
+import server/request_search
 import server/scenarios { Reply, TestClient, anonymous, as_user, becomes_true, move_clock, wait }
 import server/test_db
+import ./audit
 import ./comparison
 import ./samples { inspection, tap, village, water_system }
 
@@ -20,7 +22,16 @@ const admin_token: Str = "the admin's token for tests"
 with Keys, KeyChecks =
   FakeKeys.with_keys([("DATABASE_URL", "".bytes), ("ADMIN_TOKEN", admin_token.bytes)])
 
-fn with_server(scene: fn()) { test_db.run(main, database.Migrations.steps, scene) }
+// Whatever the scene does, it has to leave tables that keep the rules.
+fn with_server(scene: fn()) {
+  with_unaudited_server(() => {
+    scene()
+    audit.expect_rules_hold()
+  })
+}
+
+// This is for a scene that writes to the tables by hand.
+fn with_unaudited_server(scene: fn()) { test_db.run(main, database.Migrations.steps, scene) }
 
 fn with_token(name: Str, token: Str) -> TestClient {
   as_user(name).with_header("authorization", "Bearer {token}")
@@ -498,7 +509,7 @@ fn add_spare_village() -> Text {
 }
 
 test "the database refuses a changed id, a second tap with one code, and a missing parent" {
-  with_server(() => {
+  with_unaudited_server(() => {
     _ = upload(add_device("phone"), survey_of("K1"))
     other = add_spare_village()
     for id in [some(other), none] {
@@ -539,7 +550,7 @@ fn accept_held(kind: Str?, id: Str, is_recognized: Bool = false) -> sql.Statemen
 const kinds: List<Text> = ["village", "water_system", "tap", "inspection"]
 
 test "the database only accepts a record under an id that's registered as its kind" {
-  with_server(() => {
+  with_unaudited_server(() => {
     _ = upload(add_device("phone"), [village("held", name: "")])
     id = add_spare_village()
     expect_refusal("record_as_village_fkey", accept_held("village", "{uuid.nil}"))
@@ -616,4 +627,10 @@ test "no device can see or change another's records, or act as a coordinator" {
   set_time_limit(5m)
   registry_paths = ["/villages", "/water-systems", "/taps", "/inspections"]
   access_test.run(with_server, set_up_device, registry_paths.map(path => :shared(path)))
+}
+
+// This finds the routes by itself too, and each of its short runs ends with the audit.
+test "no series of requests gets a 500 or leaves a rule broken" (seed: request_search.Seed) {
+  set_time_limit(5m)
+  request_search.run(with_server, seed, set_up_device, requests: 150)
 }
