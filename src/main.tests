@@ -10,6 +10,7 @@ import server/db { Schema }
 import server/request_search
 import server/scenarios { Reply, TestClient, anonymous, as_user, becomes_true, move_clock, wait }
 import server/test_db
+import server/two_worlds
 import ./audit
 import ./comparison
 import ./samples { inspection, tap, village, water_system }
@@ -633,4 +634,27 @@ test "no device can see or change another's records, or act as a coordinator" {
 test "no series of requests gets a 500 or leaves a rule broken" (seed: request_search.Seed) {
   set_time_limit(5m)
   request_search.run(with_server, seed, set_up_device, requests: 150)
+}
+
+// Accepted records are in the shared registry, so it's held ones and conflicts that are private.
+test "a device can't tell what another has held, by a count, a reason or a refusal" {
+  set_time_limit(5m)
+  two_worlds.run(with_server, worlds => {
+    (phone, tablet) = (add_device("phone"), add_device("tablet"))
+    _ = upload(tablet, [water_system("waits", "v")])
+    _ = worlds.secretly(
+      owner: phone,
+      outsiders: [tablet, anonymous()],
+      () => upload(phone, survey_of("K1", name: "") + [village("v", name: "Tangting")]),
+    )
+
+    // These use the phone's temporary ids, as parents, as other kinds and as its own, and its code.
+    _ = upload(tablet, [inspection("j", "s"), inspection("k", "t")])
+    _ = upload(tablet, [
+      village("i"),
+      water_system("s2", "i"),
+      tap("t", "i", "s2", "K1", latitude: 29.0),
+    ])
+    worlds.also_get(["/records?device_id=2", "/records?limit=1", "/devices/2/records/v"])
+  })
 }
