@@ -23,6 +23,9 @@
 ## Other rules
 - A name or a district is one line of 1 to 200 characters, and is trimmed. `households` is 0 to
   100,000, and `notes` has up to 2,000 characters.
+- Broken UTF-8, or half a surrogate pair, is read as U+FFFD. That's a bad value in a name or a
+  district, and is kept in `notes`. A body that isn't JSON in any other way is refused whole, since
+  its records can't be told apart.
 - A position is kept to six places, and has to be within 26.3 to 30.5 north and 80 to 88.3 east.
 - An inspection's date is from 2000 to the day, in Nepal, when it was uploaded or last repaired. So
   a future date doesn't turn good by waiting, but a later repair with no changes confirms it.

@@ -69,6 +69,11 @@ fn registered() -> List<Int> {
   lists.map(list => admin().get("/{list}").int_at("items.size"))
 }
 
+fn stored_rows() -> List<List<Text?>> {
+  test_db.rows("select * from record order by arrival")
+    + test_db.rows("select * from record_conflict order by id")
+}
+
 fn statuses(reply: Reply) -> Text { column(reply, "records", "status") }
 
 // ## Accounts
@@ -124,6 +129,52 @@ test "JSON that's odd in one record doesn't spoil the batch, or that record's ow
     }
 
     expect admin().get("/conflicts").status() == 200 and admin().get("/repairs").status() == 200
+  })
+}
+
+test "a name that was cut in the middle of a character is held, and doesn't spoil the batch" {
+  with_server(() => {
+    phone = add_device("phone")
+    cut = concat([
+      `{"temp_id":"cut","kind":"village","district":"K","name":"`,
+      "घान".bytes[..8],
+      `"}`,
+    ])
+    body = concat([`{"records":[`, cut, ",", village("v"), "]}"])
+    for arrivals in ["new new", "repeat repeat"] {
+      reply = phone.call_with_bytes("POST", "/batches", body)
+      expect reply.status() == 200 and column(reply, "records", "upload") == arrivals
+      expect statuses(reply) == "held accepted"
+      expect column(reply, "records.0.problems", "field") == "name"
+    }
+  })
+}
+
+type Field = temp_id | kind | name | households | code | latitude | notes | village | tap | other
+type Damage = List<(Field, json.Sample)> where it.size <= 6
+
+test "no value in any field costs the rest of the batch, or makes a repeat new" (damage: Damage) {
+  set_time_limit(5m)
+  var records = survey_of("K1")
+  for (field, value) in damage {
+    for sound in survey_of("K2") {
+      var tree = json.parse(sound).root().tree()
+      _ = tree.put("temp_id", :text("damaged{records.size}"))
+      _ = tree.put(field.name, value.tree())
+      records.push(tree.root().json())
+    }
+  }
+
+  with_server(() => {
+    phone = add_device("phone")
+    reply = upload(phone, records)
+    expect statuses(reply).starts_with("accepted accepted accepted accepted")
+    expect reply.int_at("records.size") + reply.int_at("rejected.size") == records.size
+
+    before = stored_rows()
+    expect not column(upload(phone, records), "records", "upload").contains("new")
+    expect stored_rows() == before
+    expect admin().get("/repairs").status() == 200
   })
 }
 

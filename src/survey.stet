@@ -182,10 +182,13 @@ fn Form.inspection(edit self, today: Date) -> Values? {
   })
 }
 
+// U+FFFD is what's left of a broken character. An accepted name is final, so that needs a repair.
 fn Form.name(edit self, field: Str) -> Text? {
-  @required(field, "must be one line of 1 to 200 characters", value => {
+  @required(field, "must be one line of 1 to 200 whole characters", value => {
     name = unicode.trim(try value.as_text())
-    is_good = 1 <= name.char_count() <= 200 and name.bytes.all(byte => byte >= ' ')
+    is_good = 1 <= name.char_count() <= 200
+      and name.bytes.all(byte => byte >= ' ')
+      and not name.contains("\u{FFFD}")
     if is_good { some(Text(name)) } else { none }
   })
 }
@@ -255,5 +258,7 @@ spec fn are_in_bounds(values: Values, written_at: Moment) -> Bool {
 }
 
 spec fn is_name(text: Str) -> Bool {
-  1 <= text.char_count() <= 200 and every byte in text.bytes { byte >= ' ' }
+  1 <= text.char_count() <= 200
+    and every byte in text.bytes { byte >= ' ' }
+    and not text.contains("\u{FFFD}")
 }

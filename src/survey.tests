@@ -42,7 +42,7 @@ test "each field takes the values at its limits, and none beyond them" {
   (longest, too_long) = (json.quote("क".repeat(200)), json.quote("क".repeat(201)))
   check_field(village, "kind", [], [`"hamlet"`, "null", "1"])
   check_field(village, "name", [longest[..]], [too_long[..], `" "`, `"a\u0000"`, "null", "5"])
-  check_field(village, "district", [`"K"`], [`""`, `"a\nb"`])
+  check_field(village, "district", [`"K"`], [`""`, `"a\nb"`, `"a\ud83d"`])
   check_field(village, "households", ["0", "100000", "null"], ["-1", "100001", "1.5", `"3"`])
   check_field(village, "unknown", ["[]"], [])
   check_field(system, "source", [`"well"`], [`"Well"`, "null"])

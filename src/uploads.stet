@@ -27,8 +27,9 @@ data Outcome { upload: Arrival, record: format.Flat<Summary> }
 data Receipt is Json { records: List<Outcome>, rejected: List<Rejected>, released: List<Summary> }
 
 fn upload(device: Device, edit tx: Tx, body: http.Body) -> http.Response {
-  // Taking a Batch as the input would refuse all of it for a member that one record repeats.
-  sent = json.decode<Batch>(body.bytes) catch json.Error(_) {
+  // Taking a Batch as the input would refuse all of it for a member that one record repeats, or for
+  // one record's broken UTF-8.
+  sent = json.decode<Batch>(body.bytes.utf8_lossy()) catch json.Error(_) {
     fail error.bad_request("send a JSON object whose \"records\" is a list of at most 5000")
   }
 
