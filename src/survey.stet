@@ -182,13 +182,17 @@ fn Form.inspection(edit self, today: Date) -> Values? {
   })
 }
 
-// U+FFFD is what's left of a broken character. An accepted name is final, so that needs a repair.
+// These are Unicode's other line breaks, and what's left of a broken character.
+fn is_unfit_for_name(character: Char) -> Bool {
+  character is '\u{85}' | '\u{2028}' | '\u{2029}' | '\u{FFFD}'
+}
+
 fn Form.name(edit self, field: Str) -> Text? {
   @required(field, "must be one line of 1 to 200 whole characters", value => {
     name = unicode.trim(try value.as_text())
     is_good = 1 <= name.char_count() <= 200
       and name.bytes.all(byte => byte >= ' ')
-      and not name.contains("\u{FFFD}")
+      and not name.char_list().any(is_unfit_for_name)
     if is_good { some(Text(name)) } else { none }
   })
 }
@@ -260,5 +264,7 @@ spec fn are_in_bounds(values: Values, written_at: Moment) -> Bool {
 spec fn is_name(text: Str) -> Bool {
   1 <= text.char_count() <= 200
     and every byte in text.bytes { byte >= ' ' }
-    and not text.contains("\u{FFFD}")
+    and every character in text.char_list() {
+      Int(character) is not (0x85 | 0x2028 | 0x2029 | 0xFFFD)
+    }
 }

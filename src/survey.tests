@@ -43,6 +43,7 @@ test "each field takes the values at its limits, and none beyond them" {
   check_field(village, "kind", [], [`"hamlet"`, "null", "1"])
   check_field(village, "name", [longest[..]], [too_long[..], `" "`, `"a\u0000"`, "null", "5"])
   check_field(village, "district", [`"K"`], [`""`, `"a\nb"`, `"a\ud83d"`])
+  check_field(village, "name", [`"र्\u200dय"`], [`"a\u0085b"`, `"a\u2028b"`, `"a\u2029b"`])
   check_field(village, "households", ["0", "100000", "null"], ["-1", "100001", "1.5", `"3"`])
   check_field(village, "unknown", ["[]"], [])
   check_field(system, "source", [`"well"`], [`"Well"`, "null"])
