@@ -516,6 +516,41 @@ test "of two repairs at once only one is saved, and it releases a child that arr
   })
 }
 
+test "a parent that's supplied just as the device's own copy arrives is stored once" {
+  with_server(() => {
+    phone = add_device("phone")
+    _ = upload(phone, [water_system("s", "v")])
+    (supplied, uploaded) = simulate(
+      only: [],
+      () => tasks.all(
+        () => admin().post("/devices/2/records/v", village("v", name: "Supplied")),
+        () => upload(phone, [village("v", name: "Uploaded")]),
+      ),
+    )
+
+    name = admin().get("/villages").text_at("items.0.name")
+    expect (supplied.status(), uploaded.text_at("records.0.upload"), name) is (
+      201,
+      "conflict",
+      "Supplied",
+    ) | (409, "new", "Uploaded")
+    expect registered() == [1, 1, 0, 0]
+  })
+}
+
+test "of two devices that send one code from far apart at once, one is accepted and one held" {
+  with_server(() => {
+    devices = [add_device("phone"), add_device("tablet")]
+    replies = simulate(only: [], () => tasks.map_index(2, i => {
+      sent = tap("t", "v", "s", "K1", latitude: 28.0 + F64(i))
+      upload(devices[i], [sent, water_system("s", "v"), village("v")])
+    }))
+
+    expect replies.map(reply => reply.text_at("records.0.status")).sorted() == ["accepted", "held"]
+    expect registered() == [2, 2, 1, 0]
+  })
+}
+
 test "whatever fails, a batch is saved whole or not at all, and sending it again is safe" {
   set_time_limit(5m)
   with_server(() => {
