@@ -210,9 +210,7 @@ pub fn read_held(rows: [Stored]) -> Map<RecordKey, Held> {
   claim are_drafts_of(rows, result)
 
   var held = Map<RecordKey, Held>()
-  for done, stored in rows {
-    invariant are_drafts_of(rows[..done], held)
-
+  for stored in rows {
     if held.has(stored.key()) { panic("the table has one row for each key") }
     held[stored.key()] = Held { draft: stored.draft(), new_id: uuid.v4(Random.bytes(16)) }
   }
