@@ -142,6 +142,14 @@ fn update_held(edit tx: Tx, turn: Turn, repaired: Stored) {
 
 // Accepts each of the device's records that's ready. Returns those, with parents before children.
 fn settle(edit tx: Tx, turn: Turn) -> List<Stored> {
+  // It never stops early: all of the device's held rows are judged, and it returns that answer.
+  claim if succeeds {
+    any held_by(_, device) returned loaded {
+      device.id == turn.device.id
+        and any accept_ready(_, judged, _) returned ready { judged == loaded and ready == result }
+    }
+  }
+
   // A held record can only be waiting for one from its own device. A new tap may clash with another
   // device's, but can't release it.
   rows = held_by(edit tx, turn.device)
