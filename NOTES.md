@@ -17,8 +17,9 @@
 3. No accepted record points to a held or missing one, or has a bad value.
 4. A held record is released as soon as it's valid and everything it refers to has been accepted.
 5. A tap is registered once, however many devices record it.
-6. A permanent id, once given, never changes.
+6. A permanent id, once given, never changes, and stays in the registry.
 7. A faulty record never costs a worker the rest of the batch.
+8. A device learns nothing of another's held records or conflicts.
 
 ## Other rules
 - A name or a district is one line of 1 to 200 characters, and is trimmed. `households` is 0 to

@@ -12,6 +12,8 @@ Build it with `stet build`. It needs Postgres 14 or later, and makes its own tab
 
 To try it on a development database instead, start it with `kit/bin/with-database tmp/main &`.
 It listens on 127.0.0.1:8080, unless you set HOST or PORT. Set HOSTS to its public names.
+To upgrade a database that lacks the migration `accepted_record_is_registered`, stop the running
+copies first, since that rewrites a table.
 
 Give a device an account and a token. **Each installation of the app needs its own account,** since
 that's what keeps its temporary ids apart.
@@ -64,21 +66,52 @@ or `conflict`. Lists other than /repairs come in pages: pass a page's `next` as 
 repair and still see what it released, send an `idempotency-key` header.
 
 ## What's proved, and what's tested
-**Proved,** of the code that decides, given the records and problems that it's handed:
-- A record is accepted only if it has no problem and everything it refers to is accepted as the
-  right kind. No such record is left held, in whatever order they're listed.
-- What was accepted keeps its id. Taps with one code get one id, and only if they're near the
-  registered tap. A tap that stays held doesn't take its code.
-- A temporary id that's already stored never makes a new record, and one that isn't always counts
-  as new.
+**Proved of reading a record,** for any JSON:
+- A record with no problems has the values of its kind, and a reference to each parent that its kind
+  needs.
+- Each reference is to the id in its own field, and a temporary id there is its own device's.
+- Its names, households, notes and date are within the limits in NOTES.md.
+
+That a good value is read as good, and as what was sent, is only tested. So are the spelling of
+codes, and the moment that a date is judged by.
+
+**Proved of deciding,** given the rows that were loaded:
+- A record is accepted only if it has no problem, and each parent that its kind needs is accepted as
+  the right kind. No such record is left held, in whatever order they're listed.
+- Accepting a record gives it an id, and changes nothing that was sent or repaired. What was
+  accepted keeps its id.
+- Taps with one code get one id, and only if they're near the registered tap. A tap that stays held
+  doesn't take its code. That "near" is 100 m is only tested, but it's proved to be under 0.0011° in
+  each direction.
+- A temporary id that was found stored never makes a new record, and one that wasn't counts as new.
 - A record that can't be accepted always has a reason to show.
 
-**Checked by the database on every write:** a registered row only points to registered rows, a tap's
-code is registered once, a device's temporary id names one record, and an upload that's been
-accepted is never updated, so it keeps its id.
+**Proved of every route,** including any that's added later:
+- Only the six functions that src/main.stet lists write to the service's tables.
+- The three of those that store, repair or take back records only run in a transaction that has
+  called for the lock.
+- Once it has stored or repaired a record, a step only succeeds by deciding again on all the held
+  records that it then loads for that device.
 
-**Only tested:** finding a record's bad values and references, spelling codes alike, loading and
-saving, keeping devices apart, who may call what, and the ranking. The tests compare the server with
-a plain model, race its callers, inject crashes and lost replies, and run two real copies at the
-limits. On four cores, a repair that released 20,000 records took half a second, and ranking 300,000
-held records took three.
+These proofs stop at the SQL. That a statement takes the lock, loads the right rows or saves what
+was decided is only tested, apart from what the database checks.
+
+**Checked by the database on every write:**
+- An accepted record's id is in the registry, as its kind. No other record has that id, unless it's
+  a tap that was recognized.
+- A registered row only points to registered rows, and is never changed. It can't be deleted while a
+  record has its id.
+- An accepted record is never changed or deleted, and a repaired one is never deleted.
+- A tap's code is registered once, and a device's temporary id names one record.
+
+**Only tested:** splitting a batch so that one record can't spoil it, telling a repeat from a
+conflict, the quotas, what replies show, the ranking, who may call what, and that a device can't
+tell what another has held. The tests:
+- compare the server with a plain model after each of many random uploads, repairs and supplied
+  parents, including what's released, the registry and the whole ranking
+- check the saved tables against rules 3, 4 and 5 of NOTES.md after each of those steps, and at the
+  end of every scene that only uses routes, including a search that makes up requests for them
+- race callers, inject crashes and lost replies, and run two real copies at the limits.
+
+On four cores, ranking 20,000 held records took 0.2 s, and a repair that released them all took
+under 2 s.
