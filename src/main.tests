@@ -71,7 +71,7 @@ fn registered() -> List<Int> {
 
 fn stored_rows() -> List<List<Text?>> {
   test_db.rows("select * from record order by arrival")
-    + test_db.rows("select * from record_conflict order by id")
+    + test_db.rows("select record_conflict::text from record_conflict order by id")
 }
 
 fn statuses(reply: Reply) -> Text { column(reply, "records", "status") }
@@ -249,7 +249,9 @@ test "each conflicting version is kept once, for a coordinator to see" {
       village("v", name: "C"),
     ]
     expect column(upload(phone, records), "records", "upload") == "new conflict conflict conflict"
+    before = stored_rows()
     _ = upload(phone, records)
+    expect stored_rows() == before
     expect column(admin().get("/conflicts"), "items", "content.name") == "C B"
     expect phone.get("/conflicts").status() == 403
   })
