@@ -461,6 +461,22 @@ test "a coordinator sees the best repairs across devices, and each frees what it
   })
 }
 
+test "mending a misspelled kind frees nothing while the record's own parent is held" {
+  with_server(() => {
+    _ = upload(add_device("phone"), [
+      village("bad", name: ""),
+      village("good"),
+      water_system("s", "bad").replace("water_system", "water system"),
+      tap("t", "good", "s", "K1"),
+    ])
+
+    best = admin().get("/repairs")
+    expect column(best, "items", "temp_id") == "bad s" and column(best, "items", "frees") == "1 0"
+    expect admin().patch("/devices/2/records/s", `{"kind":"water_system"}`).int_at("released.size")
+      == 0
+  })
+}
+
 // ## Against a model
 
 fn compare_with_model(seed: u64) {
