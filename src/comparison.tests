@@ -67,17 +67,8 @@ fn Comparison.draw_link(edit self, kind: Kind) -> Link {
 }
 
 fn Comparison.draw_sample(edit self, temp_id: Str, kind: Kind) -> Sample {
-  if @slips(15) { return Sample { temp_id, kind: none } }
-
-  parent_kinds: List<Kind> = match kind {
-    :village => []
-    :water_system => [:village]
-    :tap => [:village, :water_system]
-    :inspection => [:tap]
-  }
-
   var sample = Sample { temp_id, kind, has_bad_value: @slips(4) }
-  for parent in parent_kinds {
+  for parent in kind.parent_kinds() {
     sample.parents.push(Parent { kind: parent, link: @draw_link(parent) })
   }
 
@@ -86,6 +77,7 @@ fn Comparison.draw_sample(edit self, temp_id: Str, kind: Kind) -> Sample {
     sample.is_far = not sample.has_bad_value and @one_in(3)
   }
 
+  if @slips(10) { sample.kind = none }
   sample
 }
 
@@ -105,7 +97,7 @@ fn Comparison.body(self, sample: Sample) -> Text {
     :malformed => Text("no/good")
   })
 
-  match sample.kind else return json.object().text("temp_id", temp_id).text("kind", "?").finish() {
+  body = match sample.meant_kind() {
     :village => samples.village(temp_id, if is_bad { "" } else { "Sikles" })
     :water_system => samples.water_system(temp_id, links[0], if is_bad { "" } else { "well" })
     :tap => {
@@ -114,6 +106,8 @@ fn Comparison.body(self, sample: Sample) -> Text {
     }
     :inspection => samples.inspection(temp_id, links[0], if is_bad { "" } else { "2020-01-01" })
   }
+
+  if sample.kind is none { body.replace(`"kind":"`, `"kind":"?`) } else { body }
 }
 
 // ## Steps
@@ -165,11 +159,11 @@ fn Comparison.upload(edit self, device: Int) {
   }
 }
 
-// Either mends a bad value, or gives the record new content, with any kind and references.
+// Either mends a value or a kind, or gives the record new content, with any kind and references.
 fn Comparison.repair(edit self, device: Int) {
   held = @expected.records.filter(record => record.device == device and record.identity is none)
-  faulty = held.filter(record => record.sample.has_bad_value)
-  if not faulty.is_empty() and @one_in(2) { return @mend_value(device, @pick(faulty).sample) }
+  faulty = held.filter(record => record.sample.has_bad_value or record.sample.kind is none)
+  if not faulty.is_empty() and @one_in(2) { return @mend(device, @pick(faulty).sample) }
 
   temp_id = if held.is_empty() or @one_in(8) {
     @draw_temp_id(@pick(Kind.all))
@@ -183,17 +177,18 @@ fn Comparison.repair(edit self, device: Int) {
 }
 
 // Checks that the ranking had foreseen how much that frees.
-fn Comparison.mend_value(edit self, device: Int, faulty: Sample) {
+fn Comparison.mend(edit self, device: Int, faulty: Sample) {
   best = list_in<Suggestion>(@admin.get("/repairs?device_id={device}"), "items")
   foreseen = best.first_where(each => each.temp_id == faulty.temp_id)
     else panic("a faulty record isn't in the ranking")
 
-  sample = Sample { ..copy faulty, has_bad_value: false }
+  kind = faulty.meant_kind()
+  sample = Sample { ..copy faulty, kind, has_bad_value: false }
   reply = @admin.patch("/devices/{device}/records/{sample.temp_id}", @body(sample))
   @compare_outcome(reply, @expected.repair(device, sample))
 
-  // The ranking supposes that a repair leaves no problem, but this one may leave some.
-  if reply.int_at("record.problems.size") == 0 {
+  // The ranking supposes that a repair leaves no problem, and gives any kind that it names.
+  if reply.int_at("record.problems.size") == 0 and (foreseen.kind else kind.name) == kind.name {
     expect foreseen.frees == reply.int_at("released.size")
   }
 }

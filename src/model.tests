@@ -14,14 +14,29 @@ pub type Link = temporary(Text) | permanent(identity: Int) | unregistered | malf
 
 pub data Parent { kind: Kind, link: Link }
 
+pub fn Kind.parent_kinds(self) -> List<Kind> {
+  match self {
+    :village => []
+    :water_system => [:village]
+    :tap => [:village, :water_system]
+    :inspection => [:tap]
+  }
+}
+
 // What a record says. Only a tap uses `code` and `is_far`.
 pub data Sample {
   temp_id: Text,
-  kind: Kind?,
+  kind: Kind?,  // It's none if it's misspelled.
   has_bad_value: Bool = false,
   parents: List<Parent> = [],
   code: Text = "",
   is_far: Bool = false,
+}
+
+// The kind whose fields it has, however that's spelled.
+pub fn Sample.meant_kind(self) -> Kind {
+  Kind.all.first_where(kind => kind.parent_kinds() == @parents.map(parent => parent.kind))
+    else panic("it has some kind's parents")
 }
 
 pub data Record { device: Int, sent: Sample, sample: Sample, identity: Int? = none }
@@ -63,6 +78,7 @@ pub fn Model.missing(self, device: Int) -> List<Text> {
   for record in @records {
     for parent in record.sample.parents {
       if record.device == device
+          and record.sample.kind is not none
           and parent.link is :temporary(temp_id)
           and @find(device, temp_id) is none {
         found.push_unique(temp_id)
@@ -144,6 +160,7 @@ pub fn Model.problems(self, record: Record) -> List<Text> {
 
 // The temporary ids of the parents that it's waiting for.
 pub fn Model.awaited(self, record: Record) -> List<Text> {
+  if record.sample.kind is none { return [] }
   record.sample.parents.filter_map(parent => {
     :temporary(temp_id) = parent.link else return none
     if @is_wrong(record, parent) or @parent_identity(record, parent) is not none { return none }
@@ -190,16 +207,33 @@ fn Model.depends_on(self, record: Record, temp_id: Str) -> Bool {
 }
 
 // How many records would be accepted if this one were a `kind` with no problems of its own. Returns
-// none if it's known to be of another kind, since the ranking supposes that a repair keeps that.
+// none if the ranking wouldn't suppose that kind.
 pub fn Model.frees(self, device: Int, temp_id: Str, kind: Kind) -> Int? {
   var ideal = Sample { temp_id, kind, code: "a code of its own" }
-  if @find(device, temp_id) is some(place) and @records[place].sample.kind is some(own) {
-    if own != kind { return none }
+  if @find(device, temp_id) is some(place) {
     record = @records[place]
-    ideal.parents = record.sample.parents.filter(parent => not @is_wrong(record, parent))
+    if not @supposed_kinds(record).has(kind) { return none }
+    ideal.parents = record.sample.parents.filter(parent => {
+      kind.parent_kinds().has(parent.kind)
+        and not @is_wrong(record, parent)
+        and @linked(device, parent.link) != place
+    })
   }
 
   var trial = copy self
   if trial.repair(device, ideal) == 404 { _ = trial.supply(device, ideal) }
   trial.settle().size
+}
+
+// A repair keeps a record's kind. A misspelled one becomes what others need, or else what was
+// meant.
+fn Model.supposed_kinds(self, record: Record) -> List<Kind> {
+  if record.sample.kind is some(own) { return [own] }
+  needed = Kind.all.filter(kind => @records.any(child => {
+    child.device == record.device
+      and child.sample.kind is not none
+      and child.sample.parents.has(Parent { kind, link: :temporary(record.sample.temp_id) })
+  }))
+
+  if needed.is_empty() { [record.sample.meant_kind()] } else { needed }
 }
