@@ -51,3 +51,7 @@
 - The ranking is by `frees`, then `blocks`, and then device and temporary id. It supposes that a
   repair mends all of the record's own problems and keeps its kind, and that a supplied record's
   parents are accepted. `blocks` leaves out a record that refers to it as the wrong kind.
+- A record whose kind can't be read refers to nothing until that's repaired. So its parents can't be
+  supplied for it, and their `blocks` leave it out. The ranking takes it as the best kind that
+  others need, and it frees nothing if it would then wait for a parent. If nothing needs it, any
+  parent that it names counts.

@@ -163,7 +163,7 @@ fn Comparison.upload(edit self, device: Int) {
 fn Comparison.repair(edit self, device: Int) {
   held = @expected.records.filter(record => record.device == device and record.identity is none)
   faulty = held.filter(record => record.sample.has_bad_value or record.sample.kind is none)
-  if not faulty.is_empty() and @one_in(2) { return @mend(device, @pick(faulty).sample) }
+  if not faulty.is_empty() and @one_in(2) { return @mend(@pick(faulty)) }
 
   temp_id = if held.is_empty() or @one_in(8) {
     @draw_temp_id(@pick(Kind.all))
@@ -177,7 +177,8 @@ fn Comparison.repair(edit self, device: Int) {
 }
 
 // Checks that the ranking had foreseen how much that frees.
-fn Comparison.mend(edit self, device: Int, faulty: Sample) {
+fn Comparison.mend(edit self, record: model.Record) {
+  (device, faulty) = (record.device, record.sample)
   best = list_in<Suggestion>(@admin.get("/repairs?device_id={device}"), "items")
   foreseen = best.first_where(each => each.temp_id == faulty.temp_id)
     else panic("a faulty record isn't in the ranking")
@@ -187,8 +188,15 @@ fn Comparison.mend(edit self, device: Int, faulty: Sample) {
   reply = @admin.patch("/devices/{device}/records/{sample.temp_id}", @body(sample))
   @compare_outcome(reply, @expected.repair(device, sample))
 
-  // The ranking supposes that a repair leaves no problem, and gives any kind that it names.
-  if reply.int_at("record.problems.size") == 0 and (foreseen.kind else kind.name) == kind.name {
+  // The ranking supposes that a repair leaves no problem, and gives the kind that it names. If it
+  // names none, it can't tell a leftover field from one that the record needs.
+  is_as_supposed = if foreseen.kind is some(name) {
+    name == kind.name
+  } else {
+    record.leftovers.is_empty()
+  }
+
+  if reply.int_at("record.problems.size") == 0 and is_as_supposed {
     expect foreseen.frees == reply.int_at("released.size")
   }
 }

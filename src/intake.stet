@@ -228,11 +228,11 @@ pub fn read_held(rows: [Stored]) -> Map<RecordKey, Held> {
 
 data Parent is Row { device_id: Int, temp_id: Text, permanent_id: Uuid?, kind: Kind? }
 
-// Looks up everything that `held` refers to, and the taps that have its codes.
+// Looks up everything that `held` refers to or may, and the taps that have its codes.
 pub fn load_known(edit tx: Tx, records: sql.Rows<Records>, held: Map<RecordKey, Held>) -> Known {
   var devices = Set<Int>(), temp_ids = Set<Text>(), ids = Set<Uuid>()
   for _, record in held {
-    for reference in record.draft.references {
+    for reference in record.draft.references + record.draft.possible_references {
       match reference.target {
         :temporary(key) => {
           devices.add(key.device)

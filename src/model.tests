@@ -39,7 +39,13 @@ pub fn Sample.meant_kind(self) -> Kind {
     else panic("it has some kind's parents")
 }
 
-pub data Record { device: Int, sent: Sample, sample: Sample, identity: Int? = none }
+pub data Record {
+  device: Int,
+  sent: Sample,
+  sample: Sample,
+  leftovers: List<Parent> = [],  // A repair leaves the fields of the record's earlier kinds.
+  identity: Int? = none,
+}
 
 // The records are in the order in which they arrived.
 pub data Model { records: List<Record> = [] }
@@ -61,8 +67,13 @@ pub fn Model.upload(edit self, device: Int, sample: Sample) -> Str {
 // This and `supply` return the status that the service should answer with.
 pub fn Model.repair(edit self, device: Int, sample: Sample) -> Int {
   place = @find(device, sample.temp_id) else return 404
-  if @records[place].identity is not none { return 409 }
-  @records[place].sample = sample
+  edit record = @records[place]
+  if record.identity is not none { return 409 }
+  record.leftovers = (record.sample.parents + record.leftovers).filter(earlier => {
+    sample.parents.all(parent => parent.kind != earlier.kind)
+  })
+
+  record.sample = sample
   200
 }
 
@@ -212,9 +223,10 @@ pub fn Model.frees(self, device: Int, temp_id: Str, kind: Kind) -> Int? {
   var ideal = Sample { temp_id, kind, code: "a code of its own" }
   if @find(device, temp_id) is some(place) {
     record = @records[place]
-    if not @supposed_kinds(record).has(kind) { return none }
-    ideal.parents = record.sample.parents.filter(parent => {
-      kind.parent_kinds().has(parent.kind)
+    supposed = @supposed_kinds(record)
+    if not supposed.is_empty() and not supposed.has(kind) { return none }
+    ideal.parents = (record.sample.parents + record.leftovers).filter(parent => {
+      (supposed.is_empty() or kind.parent_kinds().has(parent.kind))
         and not @is_wrong(record, parent)
         and @linked(device, parent.link) != place
     })
@@ -225,15 +237,12 @@ pub fn Model.frees(self, device: Int, temp_id: Str, kind: Kind) -> Int? {
   trial.settle().size
 }
 
-// A repair keeps a record's kind. A misspelled one becomes what others need, or else what was
-// meant.
+// A repair keeps a record's kind. A misspelled one may become any that others need.
 fn Model.supposed_kinds(self, record: Record) -> List<Kind> {
   if record.sample.kind is some(own) { return [own] }
-  needed = Kind.all.filter(kind => @records.any(child => {
+  Kind.all.filter(kind => @records.any(child => {
     child.device == record.device
       and child.sample.kind is not none
       and child.sample.parents.has(Parent { kind, link: :temporary(record.sample.temp_id) })
   }))
-
-  if needed.is_empty() { [record.sample.meant_kind()] } else { needed }
 }

@@ -82,34 +82,34 @@ fn suggestion(
   problems: [Problem],
 ) -> Suggestion {
   dependents = waits.dependents(key)
-  var kind: Kind? = none, frees = 1
-  if held.get(key) is some(record) and record.draft.kind is some(own) {
-    kind = own
-    frees = if is_waiting(known, record.draft) {
-      0
-    } else {
-      count_freed(known, held, key, own, dependents)
+  outcomes = supposed_kinds(held, waits, key).map(kind => {
+    if held.get(key) is some(record) and would_wait(known, key, record.draft, kind) {
+      return (kind, 0)
     }
-  } else if waits.wanted_kinds.get(key) is some(kinds) {
-    // Its kind and its own parents aren't known, so suppose the best of both.
-    for wanted in kinds {
-      freed = count_freed(known, held, key, wanted, dependents)
-      if kind is none or freed > frees {
-        kind = wanted
-        frees = freed
-      }
-    }
-  }
 
+    (kind, if kind is some(own) { count_freed(known, held, key, own, dependents) } else { 1 })
+  })
+
+  (kind, frees) = outcomes.max_by(((_, freed)) => freed) else panic("there's always one")
   action: Action = if held.has(key) { :repair } else { :supply }
   RecordKey { device: device_id, temp_id } = key
   Suggestion { device_id, temp_id, kind, action, frees, blocks: dependents.size, problems }
 }
 
+// A repair keeps a record's kind. One that's missing or has no kind may be any that others need.
+fn supposed_kinds(held: Map<RecordKey, Held>, waits: Waits, key: RecordKey) -> List<Kind?> {
+  if held.get(key) is some(record) and record.draft.kind is some(own) { return [some(own)] }
+  wanted = waits.wanted_kinds.get(key) else return [none]
+  wanted.map(kind => some(kind))
+}
+
 // A repair mends the values and points each bad reference at an accepted record. It leaves the good
-// references alone, so the record may still have to wait.
-fn is_waiting(known: Known, draft: Draft) -> Bool {
-  draft.references.any(each => reasons.obstacle(known, each) is some(:wait(_)))
+// references alone, so the record may still have to wait. With no `kind`, it may need any of them.
+fn would_wait(known: Known, key: RecordKey, draft: Draft, kind: Kind?) -> Bool {
+  (draft.references + draft.possible_references).any(reference => {
+    if kind is some(own) and not own.parents().has(reference.kind) { return false }
+    reference.target != :temporary(key) and reasons.obstacle(known, reference) is some(:wait(_))
+  })
 }
 
 // Supposes that `key` is accepted as a `kind`, and counts it and the dependents that would follow.

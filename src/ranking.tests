@@ -65,6 +65,15 @@ test "a parent of unknown kind is taken as the kind that frees most" {
   expect ranking_of(records) == ["repair x: frees 3, blocks 3"]
 }
 
+test "a record of unknown kind waits for the parents of the kind that it's taken as" {
+  x = Text(`{"temp_id":"x","village":{"temp_id":"lost"}}`)
+  expect ranking_of([copy x]) == ["repair x: frees 0, blocks 0"]
+  expect ranking_of([copy x, inspection("i", "x")]) == ["repair x: frees 0, blocks 1"]
+  expect ranking_of([x, water_system("s", "x")]) == ["repair x: frees 2, blocks 1"]
+  expect ranking_of([Text(`{"temp_id":"x","tap":{"temp_id":"x"}}`)])
+    == ["repair x: frees 1, blocks 0"]
+}
+
 test "a record that refers to itself needs a repair, and nothing is suggested if nothing is held" {
   expect ranking_of([water_system("s", "s")]) == ["repair s: frees 1, blocks 0"]
   expect ranking_of([village("v")]) == []

@@ -52,6 +52,8 @@ pub type Draft {
   pub readonly values: Values?,
   pub readonly references: List<Reference>,
   pub readonly problems: List<Problem>,
+  // If its kind can't be read, these may become its references once that's repaired.
+  pub readonly possible_references: List<Reference> = [],
 }
   // A record only refers to kinds that come before its own, so references can't form a cycle.
   where references.all(reference => kind is some(own) and Int(reference.kind) < Int(own))
@@ -88,8 +90,13 @@ pub fn read(record: Node, device: Int, written_at: Moment) -> Draft {
 
   var form = Form { record }
   message = "must be village, water_system, tap or inspection"
-  kind = form.required("kind", message, _ => kind_of(record))
-    else return Draft { kind: none, values: none, references: [], problems: form.problems }
+  kind = form.required("kind", message, _ => kind_of(record)) else return Draft {
+    kind: none,
+    values: none,
+    references: [],
+    problems: form.problems,
+    possible_references: possible_references(record, device),
+  }
 
   values = match kind {
     :village => form.village()
@@ -106,6 +113,13 @@ pub fn read(record: Node, device: Int, written_at: Moment) -> Draft {
   }
 
   Draft { kind, values, references, problems: form.problems }
+}
+
+fn possible_references(record: Node, device: Int) -> List<Reference> {
+  var form = Form { record }
+  [Kind.village, :water_system, :tap].filter_map(kind => {
+    some(Reference { kind, target: try form.target(kind, device) })
+  })
 }
 
 // Nepal is 5 h 45 min ahead of UTC all year.
