@@ -12,12 +12,12 @@ ADMIN = "a token for this test alone"
 PORTS = [int(os.environ["PORT"]), int(os.environ["PORT"]) + 1]
 
 
-def call(token, method, path, body=None, status=200, copy=0):
+def call(token, method, path, body=None, status=200, copy=0, headers={}):
     request = urllib.request.Request(
         f"http://127.0.0.1:{PORTS[copy]}{path}",
         method=method,
         data=None if body is None else json.dumps(body).encode(),
-        headers={"authorization": f"Bearer {token}", "content-type": "application/json"},
+        headers={"authorization": f"Bearer {token}", "content-type": "application/json", **headers},
     )
     started = time.monotonic()
     try:
@@ -94,7 +94,9 @@ def one_repair_frees_a_full_backlog():
 
     [best] = call(ADMIN, "GET", f"/repairs?device_id={device}")["items"]
     assert (best["frees"], best["blocks"]) == (20000, 19999)
-    outcome = call(ADMIN, "PATCH", f"/devices/{device}/records/v", {"name": "Sikles"})
+    repair = (ADMIN, "PATCH", f"/devices/{device}/records/v", {"name": "Sikles"})
+    outcome = call(*repair, headers={"idempotency-key": "k"})
+    assert call(*repair, headers={"idempotency-key": "k"}) == outcome
     assert len({record["id"] for record in outcome["released"]}) == 20000
     assert {record["upload"] for record in upload(token, records[:5000])["records"]} == {"repeat"}
 
