@@ -15,7 +15,11 @@ type Comparison {
   expected: Model = Model {},
   // The permanent id that the server gave each of the model's identities.
   ids: Map<Int, Text> = Map(),
+  saved: List<Change> = [],
 }
+
+// A repair or a supplied parent, and the first reply to it.
+data Change { method: Text, path: Text, body: Text, key: Text, status: Int, released: Text }
 
 // Generated lists are mostly too short to build a chain of four records, so draw from a seed.
 pub fn run(admin: TestClient, devices: Map<Int, TestClient>, seed: u64) {
@@ -34,6 +38,8 @@ pub fn run(admin: TestClient, devices: Map<Int, TestClient>, seed: u64) {
     both.compare_ranking()
     audit.expect_rules_hold()
   }
+
+  both.retry_changes()
 }
 
 // ## Drawing records
@@ -159,6 +165,33 @@ fn Comparison.upload(edit self, device: Int) {
   }
 }
 
+fn Comparison.send(self, method: Str, path: Str, body: Str, key: Str) -> Reply {
+  @admin.with_header("idempotency-key", key).call(method, path, body)
+}
+
+// A refusal doesn't use up its key.
+fn Comparison.change(edit self, method: Str, device: Int, sample: Sample) -> Reply {
+  (path, body, key) =
+    ("/devices/{device}/records/{sample.temp_id}", @body(sample), "k{@saved.size}")
+  reply = @send(method, path, body, key)
+  status = reply.status()
+  if status < 300 {
+    @saved.push(Change { method, path, body, key, status, released: reply.json_at("released") })
+  }
+
+  reply
+}
+
+// Whatever has happened since, a retry lists just what its change released, and changes nothing.
+fn Comparison.retry_changes(edit self) {
+  for first in @saved {
+    reply = @send(first.method, first.path, first.body, first.key)
+    expect reply.status() == first.status and reply.json_at("released") == first.released
+  }
+
+  @compare_records()
+}
+
 // Either mends a value or a kind, or gives the record new content, with any kind and references.
 fn Comparison.repair(edit self, device: Int) {
   held = @expected.records.filter(record => record.device == device and record.identity is none)
@@ -172,7 +205,7 @@ fn Comparison.repair(edit self, device: Int) {
   }
 
   sample = @draw_sample_for(temp_id)
-  reply = @admin.patch("/devices/{device}/records/{temp_id}", @body(sample))
+  reply = @change("PATCH", device, sample)
   @compare_outcome(reply, @expected.repair(device, sample))
 }
 
@@ -185,7 +218,7 @@ fn Comparison.mend(edit self, record: model.Record) {
 
   kind = faulty.meant_kind()
   sample = Sample { ..copy faulty, kind, has_bad_value: false }
-  reply = @admin.patch("/devices/{device}/records/{sample.temp_id}", @body(sample))
+  reply = @change("PATCH", device, sample)
   @compare_outcome(reply, @expected.repair(device, sample))
 
   // The ranking supposes that a repair leaves no problem, and gives the kind that it names. If it
@@ -210,7 +243,7 @@ fn Comparison.supply(edit self, device: Int) {
   }
 
   sample = @draw_sample_for(temp_id)
-  reply = @admin.post("/devices/{device}/records/{temp_id}", @body(sample))
+  reply = @change("POST", device, sample)
   @compare_outcome(reply, @expected.supply(device, sample))
 }
 

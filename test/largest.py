@@ -6,6 +6,7 @@ import subprocess
 import time
 import urllib.error
 import urllib.request
+import uuid
 from concurrent.futures import ThreadPoolExecutor
 
 ADMIN = "a token for this test alone"
@@ -47,6 +48,15 @@ def add_device():
 
 def upload(token, records, **options):
     return call(token, "POST", "/batches", {"records": records}, **options)
+
+
+def change(method, device, temp_id, body, status=200):
+    """Repairs or supplies a record, and retries on the other copy as if the reply had been lost."""
+    request = (ADMIN, method, f"/devices/{device}/records/{temp_id}", body, status)
+    key = {"idempotency-key": str(uuid.uuid4())}
+    outcome = call(*request, headers=key)
+    assert call(*request, copy=1, headers=key) == outcome
+    return outcome
 
 
 def village(temp_id, name="Sikles", **more):
@@ -94,11 +104,16 @@ def one_repair_frees_a_full_backlog():
 
     [best] = call(ADMIN, "GET", f"/repairs?device_id={device}")["items"]
     assert (best["frees"], best["blocks"]) == (20000, 19999)
-    repair = (ADMIN, "PATCH", f"/devices/{device}/records/v", {"name": "Sikles"})
-    outcome = call(*repair, headers={"idempotency-key": "k"})
-    assert call(*repair, headers={"idempotency-key": "k"}) == outcome
+    outcome = change("PATCH", device, "v", {"name": "Sikles"})
     assert len({record["id"] for record in outcome["released"]}) == 20000
     assert {record["upload"] for record in upload(token, records[:5000])["records"]} == {"repeat"}
+
+
+def a_supplied_parent_gets_the_longest_reply():
+    device, token = add_device()
+    for start in range(0, 20000, 5000):
+        upload(token, [system(f"{n:0100}", "v") for n in range(start, start + 5000)])
+    assert len(change("POST", device, "v", village("v"), 201)["released"]) == 20001
 
 
 def a_full_backlog_of_separate_faults_is_ranked():
@@ -106,7 +121,7 @@ def a_full_backlog_of_separate_faults_is_ranked():
     for start in range(0, 20000, 5000):
         upload(token, [tap(f"t{n}", f"v{n}", f"s{n}", "?") for n in range(start, start + 5000)])
     assert len(call(ADMIN, "GET", "/repairs?limit=500")["items"]) == 500
-    call(ADMIN, "POST", f"/devices/{device}/records/v19999", village("v19999"), 201)
+    change("POST", device, "v19999", village("v19999"), 201)
 
 
 def the_largest_records_fill_the_quota_of_bytes():
@@ -144,8 +159,8 @@ servers = [
 try:
     for port in PORTS:
         wait_until_up(port)
-    for check in (a_team_uploads_at_once, one_repair_frees_a_full_backlog,
-                  a_full_backlog_of_separate_faults_is_ranked,
+    for check in (a_team_uploads_at_once, a_supplied_parent_gets_the_longest_reply,
+                  one_repair_frees_a_full_backlog, a_full_backlog_of_separate_faults_is_ranked,
                   the_largest_records_fill_the_quota_of_bytes):
         print(check.__name__, flush=True)
         check()
