@@ -47,6 +47,8 @@
 - A repair is saved even if problems remain. Repairing an accepted record gets 409.
 - A parent can only be supplied while a held record refers to it. It stands if the device's own copy
   arrives later.
+- For a day, a retry under the same idempotency key lists what the repair or supplied parent first
+  released, however much that was. It shows the record itself as it is now.
 - `released` lists parents before children, and each kind in the order in which it arrived.
 - The ranking is by `frees`, then `blocks`, and then device and temporary id. It supposes that a
   repair mends all of the record's own problems and keeps its kind, and that a supplied record's

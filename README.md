@@ -105,8 +105,8 @@ was decided is only tested, apart from what the database checks.
 - A tap's code is registered once, and a device's temporary id names one record.
 
 **Only tested:** splitting a batch so that one record can't spoil it, telling a repeat from a
-conflict, the quotas, what replies show, the ranking, who may call what, and that a device can't
-tell what another has held. The tests:
+conflict, the quotas, what replies and retries show, the ranking, who may call what, and that a
+device can't tell what another has held. The tests:
 - compare the server with a plain model after each of many random uploads, repairs and supplied
   parents, including what's released, the registry and the whole ranking
 - check the saved tables against rules 3, 4 and 5 of NOTES.md after each of those steps, and at the

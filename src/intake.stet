@@ -58,12 +58,12 @@ pub fn Stored.draft(self) -> Draft {
 
 // The right to change a device's records. Only one transaction has a Turn at a time, across all
 // copies of the server. Otherwise a parent and its child could arrive together and each miss the
-// other, and the child would stay held.
-pub check Turn { pub device: Device }
+// other, and the child would stay held. Its `id` is saved with each record that it accepts.
+pub check Turn { pub device: Device, pub id: Uuid }
 
 pub fn take_turn(edit tx: Tx, take device: Device) -> Turn {
   _ = row.required(tx.one<Int>("select id from {access.intake_lock()} for update"))
-  Turn { device }
+  Turn { device, id: uuid.v4(Random.bytes(16)) }
 }
 
 // These three take a Turn, since what they find mustn't change before it's acted on.
@@ -121,14 +121,14 @@ pub fn enforce_quota(edit tx: Tx, turn: Turn, added: [Text]) {
 }
 
 // Gives a held record its repaired content, and then settles.
-pub fn replace_held(edit tx: Tx, turn: Turn, repaired: Stored) -> List<Stored> {
+pub fn replace_held(edit tx: Tx, turn: Turn, repaired: Stored) {
   claim never uses Db.write except [update_held, settle]
   claim if succeeds {
     after update_held(_, _, _) returned _ { settle(_, turn) returned _ }
   }
 
   update_held(edit tx, turn, repaired)
-  settle(edit tx, turn)
+  _ = settle(edit tx, turn)
 }
 
 fn update_held(edit tx: Tx, turn: Turn, repaired: Stored) {
@@ -159,7 +159,8 @@ fn settle(edit tx: Tx, turn: Turn) -> List<Stored> {
   registry.add(edit tx, known, held)
   _ = tx.insert_all(access.records_of(turn.device), accepted, on_conflict: """
     (device_id, temp_id) do update
-    set permanent_id = excluded.permanent_id, is_recognized = excluded.is_recognized
+    set permanent_id = excluded.permanent_id, is_recognized = excluded.is_recognized,
+      accepted_in = {turn.id}
     """)
 
   accepted
@@ -203,7 +204,21 @@ fn accept_ready(edit known: Known, rows: [Stored], held: Map<RecordKey, Held>) -
     some(Stored { ..copy stored, permanent_id: id, is_recognized: id != held[stored.key()].new_id })
   })
 
-  accepted.sort_by(stored => Int(stored.kind else panic("an accepted record has a kind")))
+  accepted.sort_by(rank_of_kind)
+  accepted
+}
+
+fn rank_of_kind(accepted: Stored) -> Int {
+  Int(accepted.kind else panic("an accepted record has a kind"))
+}
+
+// Returns what `settle` did in an earlier turn, in the same order.
+pub fn accepted_in(edit tx: Tx, device: Device, turn_id: Uuid) -> List<Stored> {
+  var accepted = tx.all<Stored>(
+    "select * from {access.records_of(device)} where accepted_in = {turn_id} order by arrival"
+  )
+
+  accepted.sort_by(rank_of_kind)
   accepted
 }
 

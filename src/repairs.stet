@@ -2,6 +2,7 @@
 // arrived.
 import error
 import json { Json, Tree }
+import uuid { Uuid }
 import server/db { Tx }
 import server/http { Created }
 import server/row_ids
@@ -16,8 +17,8 @@ import ./survey { TempId }
 pub fn add_routes(edit router: http.Router<Text>) {
   router.with(http.Options { time_limit: 2m, cpu: 5s }, group => {
     group.query("GET /repairs", list_best_repairs)
-    group.change("PATCH /devices/:device_id/records/:temp_id", repair)
-    group.change("POST /devices/:device_id/records/:temp_id", supply)
+    group.change_then("PATCH /devices/:device_id/records/:temp_id", repair, outcome_of_repair)
+    group.change_then("POST /devices/:device_id/records/:temp_id", supply, outcome_of_supply)
   })
 }
 
@@ -43,10 +44,33 @@ fn list_best_repairs(coordinator: Coordinator, edit tx: Tx, wanted: Wanted) -> B
 // `released` has everything that the change let in, including the record itself.
 data Outcome is Json { record: Summary, released: List<Summary> }
 
-// A saved record is never deleted, so a repeated request can always be shown the first reply.
-Outcome is row_ids.Searchable {
-  skip record
-  skip released
+// What's kept for a retry. The reply itself can be too large to keep, so it's made from this.
+data Change is Json { device_id: Int, temp_id: Text, turn_id: Uuid }
+Change is row_ids.Searchable { skip temp_id }
+
+type Saved = http.Noted<db.NoNote, Change>
+
+fn saved(turn: Turn, temp_id: Str) -> Saved {
+  Saved { note: (), reply: Change { device_id: turn.device.id, temp_id, turn_id: turn.id } }
+}
+
+fn outcome_of_repair(coordinator: Coordinator, edit tx: Tx, change: Change) -> Outcome? {
+  outcome(coordinator, edit tx, change)
+}
+
+fn outcome_of_supply(coordinator: Coordinator, edit tx: Tx, change: Change) -> Created<Outcome>? {
+  Created(outcome(coordinator, edit tx, change))
+}
+
+fn outcome(coordinator: Coordinator, edit tx: Tx, change: Change) -> Outcome {
+  device = access.act_for(coordinator, edit tx, change.device_id)
+  own = access.records_of(device).read_only()
+  stored = tx.one<Stored>("select * from {own} where temp_id = {change.temp_id}")
+    else panic("a repaired or supplied record is never deleted")
+  Outcome {
+    record: records.summarize_one(edit tx, own, stored),
+    released: records.summarize(edit tx, own, intake.accepted_in(edit tx, device, change.turn_id)),
+  }
 }
 
 // Sets the members that `changes` has, and removes those that are null. The change is saved even if
@@ -57,7 +81,7 @@ fn repair(
   device_id: Int,
   temp_id: TempId,
   changes: Tree,
-) -> Outcome {
+) -> Saved {
   turn = intake.take_turn(edit tx, access.act_for(coordinator, edit tx, device_id))
   stored = error.found(intake.find(edit tx, turn, temp_id))
   if stored.permanent_id is not none {
@@ -73,7 +97,8 @@ fn repair(
     repaired_by: access.account_number(coordinator.id),
   }
 
-  outcome(edit tx, turn, temp_id, intake.replace_held(edit tx, turn, repaired))
+  intake.replace_held(edit tx, turn, repaired)
+  saved(turn, temp_id)
 }
 
 // Only a temporary id that's being waited for can be supplied. Any other may be one that the device
@@ -84,7 +109,7 @@ fn supply(
   device_id: Int,
   temp_id: TempId,
   record: Tree,
-) -> Created<Outcome> {
+) -> Saved {
   turn = intake.take_turn(edit tx, access.act_for(coordinator, edit tx, device_id))
   if intake.find(edit tx, turn, temp_id) is not none {
     fail error.conflict("that record has already arrived", code: "not_missing")
@@ -105,7 +130,8 @@ fn supply(
     repaired_by: access.account_number(coordinator.id),
   }
 
-  Created(outcome(edit tx, turn, temp_id, intake.submit(edit tx, turn, [supplied])))
+  _ = intake.submit(edit tx, turn, [supplied])
+  saved(turn, temp_id)
 }
 
 fn entry_of(temp_id: Str, take record: Tree, changes: Tree) -> Entry {
@@ -124,13 +150,4 @@ fn entry_of(temp_id: Str, take record: Tree, changes: Tree) -> Entry {
   entry = Entry(temp_id, record)
   error.check(entry.content.size <= batch.max_record_bytes, "the record would be over 64 KiB")
   entry
-}
-
-fn outcome(edit tx: Tx, turn: Turn, temp_id: Str, released: [Stored]) -> Outcome {
-  stored = intake.find(edit tx, turn, temp_id) else panic("it has just been saved")
-  own = access.records_of(turn.device).read_only()
-  Outcome {
-    record: records.summarize_one(edit tx, own, stored),
-    released: records.summarize(edit tx, own, released),
-  }
 }
