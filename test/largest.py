@@ -137,6 +137,15 @@ def the_largest_records_fill_the_quota_of_bytes():
     call(ADMIN, "PATCH", f"/devices/{device}/records/w0", {"extra": "x" * 1000}, 400)
 
 
+def a_small_batch_names_many_large_records():
+    device, token = add_device()
+    for start in range(0, 3000, 60):
+        upload(token, [village(f"v{n}", photo="x" * 65000) for n in range(start, start + 60)])
+    receipt = upload(token, [village(f"v{n}") for n in range(3001)])
+    assert [record["upload"] for record in receipt["records"]] == ["conflict"] * 3000 + ["new"]
+    assert statuses(receipt) == ["accepted"] * 3001
+
+
 def a_team_uploads_at_once():
     """Each device sends its parents and its children twice, to both copies, all at one moment."""
     tokens = [add_device()[1] for _ in range(12)]
@@ -161,7 +170,8 @@ try:
         wait_until_up(port)
     for check in (a_team_uploads_at_once, a_supplied_parent_gets_the_longest_reply,
                   one_repair_frees_a_full_backlog, a_full_backlog_of_separate_faults_is_ranked,
-                  the_largest_records_fill_the_quota_of_bytes):
+                  the_largest_records_fill_the_quota_of_bytes,
+                  a_small_batch_names_many_large_records):
         print(check.__name__, flush=True)
         check()
 finally:
