@@ -76,6 +76,9 @@ pub fn used_temp_ids(edit tx: Tx, turn: Turn, among: [Text]) -> Set<Text> {
 }
 
 pub fn find_all(edit tx: Tx, turn: Turn, temp_ids: [Text]) -> List<Stored> {
+  // A row has two copies of its record, and no quota limits those that were accepted.
+  proved require temp_ids.size * 2 * batch.max_record_bytes <= 32 << 20
+
   tx.all<Stored>("select * from {access.records_of(turn.device)} where temp_id = any({temp_ids})")
 }
 

@@ -138,12 +138,20 @@ def the_largest_records_fill_the_quota_of_bytes():
 
 
 def a_small_batch_names_many_large_records():
+    """No quota covers accepted records, so a request can meet the most of them at their largest."""
     device, token = add_device()
-    for start in range(0, 3000, 60):
-        upload(token, [village(f"v{n}", photo="x" * 65000) for n in range(start, start + 60)])
-    receipt = upload(token, [village(f"v{n}") for n in range(3001)])
-    assert [record["upload"] for record in receipt["records"]] == ["conflict"] * 3000 + ["new"]
-    assert statuses(receipt) == ["accepted"] * 3001
+    for start in range(0, 4999, 60):
+        end = min(start + 60, 4999)
+        upload(token, [village(f"v{n}", photo="x" * 65400) for n in range(start, end)])
+    receipt = upload(token, [village(f"v{n}") for n in range(5000)])
+    assert [record["upload"] for record in receipt["records"]] == ["conflict"] * 4999 + ["new"]
+    assert [record["temp_id"] for record in receipt["records"]] == [f"v{n}" for n in range(5000)]
+    assert statuses(receipt) == ["accepted"] * 5000
+
+    for start in (0, 50):
+        upload(token, [village(f"v{n}", extra=[0] * 21000) for n in range(start, start + 50)])
+    assert len(call(ADMIN, "GET", "/conflicts?limit=100")["items"]) == 100
+    assert len(call(token, "GET", "/records?limit=200")["items"]) == 200
 
 
 def a_team_uploads_at_once():
