@@ -26,6 +26,9 @@ data Outcome { upload: Arrival, record: format.Flat<Summary> }
 // `released` has the records from earlier batches that were waiting for this one.
 data Receipt is Json { records: List<Outcome>, rejected: List<Rejected>, released: List<Summary> }
 
+const over_quota: Literal =
+  "the device has too many held records, so send it again after some repairs"
+
 fn upload(device: Device, edit tx: Tx, body: http.Body) -> http.Response {
   // Taking a Batch as the input would refuse all of it for a member that one record repeats, or for
   // one record's broken UTF-8.
@@ -44,26 +47,26 @@ fn upload(device: Device, edit tx: Tx, body: http.Body) -> http.Response {
   intake.enforce_quota(edit tx, turn, new.keys())
 
   own = access.records_of(turn.device).read_only()
-  stored = intake.find_all(edit tx, turn, temp_ids)
-  summaries = records.summarize(edit tx, own, stored)
-  var places = Map<Text, Int>()
-  for place, record in stored { places[record.temp_id] = place }
-
   var outcomes = List<Outcome>(), rejected = unreadable, conflicting = List<Entry>()
-  for Item { index, entry } in items {
-    place = places.get(entry.temp_id) else {
-      reason: Literal = "the device has too many held records, so send it again after some repairs"
-      rejected.push(Rejected { index, reason })
-      continue
-    }
 
-    var arrival = Arrival.new
-    if new.get(entry.temp_id)?.index != index {
-      arrival = if stored[place].sent == entry.content { :repeat } else { :conflict }
-    }
+  // The stored records may be far larger than the batch, so they're loaded a part at a time.
+  for part in items.chunks(250) {
+    stored = intake.find_all(edit tx, turn, part.map(item => copy item.entry.temp_id))
+    summaries = records.summarize(edit tx, own, stored)
+    for Item { index, entry } in part {
+      place = stored.find_where(record => record.temp_id == entry.temp_id) else {
+        rejected.push(Rejected { index, reason: over_quota })
+        continue
+      }
 
-    if arrival == :conflict { conflicting.push(entry) }
-    outcomes.push(Outcome { upload: arrival, record: format.Flat(summaries[place]) })
+      var arrival = Arrival.new
+      if new.get(entry.temp_id)?.index != index {
+        arrival = if stored[place].sent == entry.content { :repeat } else { :conflict }
+      }
+
+      if arrival == :conflict { conflicting.push(entry) }
+      outcomes.push(Outcome { upload: arrival, record: format.Flat(summaries[place]) })
+    }
   }
 
   conflicts.keep(edit tx, turn.device, conflicting)
