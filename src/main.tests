@@ -294,6 +294,34 @@ test "accepted records are registered, and point to each other by permanent ids"
   })
 }
 
+test "each value is registered as it was sent" {
+  with_server(() => {
+    phone = add_device("phone")
+    _ = upload(phone, [
+      `{"temp_id":"v","kind":"village","name":"Sikles","district":"Kaski","households":120}`,
+      water_system("s", "v", source: "borehole"),
+      tap("t", "v", "s", "K1", latitude: 28.376543),
+      inspection("i", "t", on_day: "2026-12-31").replace(`"working"`, `"leaking","notes":"Drips"`),
+    ])
+
+    for (list, field, value) in [
+      ("villages", "name", `"Sikles"`),
+      ("villages", "district", `"Kaski"`),
+      ("villages", "households", "120"),
+      ("water-systems", "name", `"Upper"`),
+      ("water-systems", "source", `"borehole"`),
+      ("taps", "code", `"K1"`),
+      ("taps", "latitude", "28.376543"),
+      ("taps", "longitude", "84.000000"),
+      ("inspections", "inspected_on", `"2026-12-31"`),
+      ("inspections", "condition", `"leaking"`),
+      ("inspections", "notes", `"Drips"`),
+    ] {
+      expect phone.get("/{list}").json_at("items.0.{field}") == value
+    }
+  })
+}
+
 test "any device can refer to a permanent id, if it's registered as the right kind" {
   with_server(() => {
     village_id = upload(add_device("phone"), [village("v")]).text_at("records.0.id")
