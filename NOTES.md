@@ -2,14 +2,28 @@
 
 ## Open questions
 - **What makes two taps the same?** The spec doesn't say. Here it's the code on the tap's plate, at
-  about the same place. If taps in the field have no codes, this needs another rule.
+  about the same place. If taps in the field have no codes, this needs another rule. So does a
+  scheme where hyphens or leading zeros matter: neighbors W1-12 and W11-2 become one tap, while K1
+  and K01 are two.
 - **Can an accepted record be corrected?** The spec only speaks of repairing held ones, so an
   accepted record is final. That includes a tap that was first registered at the wrong place.
 - **What should other content under a used temporary id mean?** It may be a worker's correction, an
   older version that came late, or another thing altogether. So the first stands, the other is kept
-  as a conflict, and references to that id still mean the first. Only coordinators repair.
+  as a conflict, and references to that id still mean the first. Only coordinators repair. If an app
+  reuses an id for another village, its new systems are accepted under the old one, for good.
 - **Should villages and water systems be recognized too?** The spec only asks it of taps. Two
   devices that each record a village register two, unless one refers to the other's permanent id.
+- **Should a batch that isn't JSON be rescued?** One `NaN` latitude or raw newline gets the whole
+  batch a 400, which doesn't say where, so that device is stuck until its app is mended. That's an
+  exception to rule 7. The alternative is to guess where each record ends.
+- **Should a coordinator's mistake in supplying a parent be refused?** A village that's supplied
+  where a water system is awaited is accepted, for good, and each child then needs its own repair.
+  A faulty one stays held even when the device's sound copy arrives.
+- **Should the ranking look for a wrong kind?** A water system that was sent as a `village` is
+  ranked as freeing 1, though mending its kind would free all of its taps.
+- **Is a name that shows nothing a bad value?** One that's only a zero-width character is accepted.
+- **Should conflicts and accepted records have a quota?** They have none, so one device can fill the
+  disk.
 
 ## Rules that must always hold
 1. Uploading a batch twice creates nothing new, and never undoes a repair.
@@ -49,6 +63,7 @@
   arrives later.
 - For a day, a retry under the same idempotency key lists what the repair or supplied parent first
   released, however much that was. It shows the record itself as it is now.
+- Replacing the token of account 1 doesn't end ADMIN_TOKEN, which works until the setting changes.
 - `released` lists parents before children, and each kind in the order in which it arrived.
 - The ranking is by `frees`, then `blocks`, and then device and temporary id. It supposes that a
   repair mends all of the record's own problems and keeps its kind, and that a supplied record's

@@ -72,19 +72,20 @@ repair and still see what it released, send an `idempotency-key` header.
 - Each reference is to the id in its own field, and a temporary id there is its own device's.
 - Its names, households, notes and date are within the limits in NOTES.md.
 
-That a good value is read as good, and as what was sent, is only tested. So are the spelling of
-codes, and the moment that a date is judged by.
+That a good value is read as good, and as what was sent, is only tested. So are trimming, the
+spelling of codes, and the moment that a date is judged by.
 
 **Proved of deciding,** given the rows that were loaded:
 - A record is accepted only if it has no problem, and each parent that its kind needs is accepted as
-  the right kind. No such record is left held, in whatever order they're listed.
+  the right kind. Every record that meets that is accepted, in whatever order they're listed.
 - Accepting a record gives it an id, and changes nothing that was sent or repaired. What was
   accepted keeps its id.
 - Taps with one code get one id, and only if they're near the registered tap. A tap that stays held
   doesn't take its code. That "near" is 100 m is only tested, but it's proved to be under 0.0011° in
   each direction.
 - A temporary id that was found stored never makes a new record, and one that wasn't counts as new.
-- A record that can't be accepted always has a reason to show.
+- A record that can't be accepted always has a reason to show. That it's the right one is only
+  tested.
 
 **Proved of every route,** including any that's added later:
 - Only the six functions that src/main.stet lists write to the service's tables.
@@ -93,8 +94,9 @@ codes, and the moment that a date is judged by.
 - Once it has stored or repaired a record, a step only succeeds by deciding again on all the held
   records that it then loads for that device.
 
-These proofs stop at the SQL. That a statement takes the lock, loads the right rows or saves what
-was decided is only tested, apart from what the database checks.
+These proofs stop short of the SQL, and of the code around it. Taking the lock, finding a record's
+parents and the registered taps, and saving what was decided with the right values are only tested,
+apart from what the database checks.
 
 **Checked by the database on every write:**
 - An accepted record's id is in the registry, as its kind. No other record has that id, unless it's
