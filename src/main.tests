@@ -4,14 +4,17 @@ import json
 import keys { FakeKeys }
 import sql
 import tasks
-import uuid
+import uuid { Uuid }
 import server/access_test { Customer }
 import server/db { Schema }
 import server/request_search
-import server/scenarios { Reply, TestClient, anonymous, as_user, becomes_true, move_clock, wait }
+import server/scenarios {
+  Reply, TestClient, anonymous, as_user, becomes_true, move_clock, start, wait,
+}
 import server/test_db
 import server/two_worlds
 import ./audit
+import ./batch { Entry }
 import ./comparison
 import ./samples { inspection, tap, village, water_system }
 
@@ -67,6 +70,10 @@ fn column(reply: Reply, list: Str, field: Str) -> Text {
 fn registered() -> List<Int> {
   lists = ["villages", "water-systems", "taps", "inspections"]
   lists.map(list => admin().get("/{list}").int_at("items.size"))
+}
+
+fn registered_codes() -> List<Text> {
+  column(admin().get("/taps"), "items", "code").words().map(code => Text(code)).sorted()
 }
 
 fn stored_rows() -> List<List<Text?>> {
@@ -356,6 +363,30 @@ test "a registered code at another place is held, and isn't merged" {
     reply = upload(phone, [tap("far", "v", "s", "K1", latitude: 28.1), inspection("i2", "far")])
     expect statuses(reply) == "held held"
     expect reply.text_at("records.0.problems.0.message").contains("over 100 m away at 28.0")
+  })
+}
+
+test "neighbors whose codes differ in a break between digits are two taps" {
+  with_server(() => {
+    parents = [village("v"), water_system("s", "v")]
+    first = upload(
+      add_device("phone"),
+      [
+        tap("a", "v", "s", "W1-12"),
+        tap("b", "v", "s", "W11-2", latitude: 28.0005),
+        tap("c", "v", "s", "kv-017"),
+      ] + parents,
+    )
+    expect column(first, "records", "recognized") == "false false false false false"
+
+    second = upload(
+      add_device("tablet"),
+      [tap("a", "v", "s", "w 1 - १२"), tap("b", "v", "s", "W112"), tap("c", "v", "s", "KV 017")]
+        + parents,
+    )
+    expect column(second, "records", "recognized") == "true false true false false"
+    expect second.text_at("records.0.id") == first.text_at("records.0.id")
+    expect registered_codes() == ["KV017", "W1-12", "W11-2", "W112"]
   })
 }
 
@@ -735,6 +766,74 @@ test "records from before these rules are kept, and come under them" {
     phone = with_token("phone", admin().post("/accounts/2/token", "").text_at("token"))
     reply = upload(phone, [village("v"), water_system("s", "v")])
     expect column(reply, "records", "upload") == "repeat new" and registered() == [1, 1, 0, 0]
+  })
+}
+
+// ## Upgrading from when no hyphen in a code counted
+
+// The scene stores what the old program did, and then starts the server. Devices 2 and 3 each have
+// an accepted village `v` and system `s`.
+fn with_old_database(scene: fn()) {
+  test_db.run(main, database.Migrations.steps[..17], autostart: false, () => {
+    for device in [2, 3] {
+      (village_id, system_id) = (new_id(), new_id())
+      _ = execute("insert into account (name, role) values ('phone', 'device')")
+      _ = execute("insert into village values ({village_id}, 'Sikles', 'Kaski')")
+      _ = execute("insert into water_system values ({system_id}, {village_id}, 'Upper', 'spring')")
+      store_old(device, village("v"), village_id)
+      store_old(device, water_system("s", "v"), system_id)
+    }
+
+    scene()
+  })
+}
+
+fn new_id() -> Uuid { uuid.v4(Random.bytes(16)) }
+
+fn store_old(device: Int, record: Str, id: Uuid? = none, is_recognized: Bool = false) {
+  var tree = json.parse(record).root().tree()
+  some(:text(temp_id)) = tree.remove("temp_id") else panic("it has a temporary id")
+  Entry { kind, content, .. } = Entry(temp_id, tree)
+  _ = execute("""
+    insert into record
+      (device_id, temp_id, sent, content, written_at, kind, permanent_id, is_recognized)
+    values ({device}, {temp_id}, {content}, {content}, now(), {kind}, {id}, {is_recognized})
+    """)
+}
+
+// Registers device 2's tap at 28.0, 84.0.
+fn register_old(record: Str, old_code: Str) -> Uuid {
+  id = new_id()
+  _ = execute("""
+    insert into tap select {id}, village_id, id, {old_code}, 28, 84 from water_system
+    where id = (select permanent_id from record where device_id = 2 and temp_id = 's')
+    """)
+
+  store_old(2, record, id)
+  id
+}
+
+fn upgrade() {
+  start([])
+  expect becomes_true(1m, () => anonymous().get("/healthz").end is :status(200))
+}
+
+fn device_with_id(id: Int) -> TestClient {
+  with_token("device {id}", admin().post("/accounts/{id}/token", "").text_at("token"))
+}
+
+test "the upgrade gives a tap its hyphens, and releases the tap that was held for its code" {
+  with_old_database(() => {
+    id = register_old(tap("a", "v", "s", "W1-12"), "W112")
+    store_old(2, tap("b", "v", "s", "W11-2", latitude: 28.1))
+    store_old(2, inspection("i", "b"))
+    upgrade()
+
+    expect admin().get("/records?status=held").int_at("items.size") == 0
+    expect registered() == [2, 2, 2, 1] and registered_codes() == ["W1-12", "W11-2"]
+    reply = upload(device_with_id(3), [tap("a", "v", "s", "W1-12")])
+    expect reply.text_at("records.0.id") == "{id}"
+    audit.expect_rules_hold()
   })
 }
 
