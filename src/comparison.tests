@@ -79,7 +79,7 @@ fn Comparison.draw_sample(edit self, temp_id: Str, kind: Kind) -> Sample {
   }
 
   if kind == :tap {
-    sample.code = "K{@rng.below(2)}"
+    sample.code = @pick(["K1-2", "k 1 - २", "K12", "k-12"])  // These are two plates.
     sample.is_far = not sample.has_bad_value and @one_in(3)
   }
 
@@ -322,7 +322,7 @@ fn Comparison.compare_registry(self) {
 
 fn Comparison.registered(self, identity: Int) -> Registered {
   record = @expected.records[identity]
-  var row = Registered { id: @ids[identity], code: record.sample.code }
+  var row = Registered { id: @ids[identity], code: model.shown_code(record.sample.code) }
   for parent in record.sample.parents {
     id = @ids[@expected.parent_identity(record, parent) else panic("its parents are accepted")]
     match parent.kind {

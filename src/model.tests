@@ -1,5 +1,6 @@
 // A slow, plain model of the service, written from the spec. It calls none of the service's code.
 // comparison.tests takes random steps in both, and compares them.
+import unicode
 
 // `spoiled_field` is the one that's wrong in a sample that has a bad value.
 pub table Kind | spoiled_field: Str {
@@ -31,6 +32,29 @@ pub data Sample {
   parents: List<Parent> = [],
   code: Text = "",
   is_far: Bool = false,
+}
+
+// The letters and the numbers on a plate, in order. A number ends at anything but a digit.
+pub fn read_plate(typed: Str) -> List<Text> {
+  var spaced = ""
+  for character in typed.upper_ascii().replace("-", " ").chars {
+    spaced.add(
+      if unicode.digit_value(character) is some(digit) { "{digit}" } else { " {character} " }
+    )
+  }
+
+  spaced.words().map(word => Text(word))
+}
+
+// The code that the registry shows, which has a hyphen just where two numbers meet.
+pub fn shown_code(typed: Str) -> Text {
+  var code = ""
+  for part in read_plate(typed) {
+    if code.bytes.last() is some(last) and last.is_digit() and part[0].is_digit() { code.add("-") }
+    code.add(part)
+  }
+
+  code
 }
 
 // The kind whose fields it has, however that's spelled.
@@ -140,7 +164,9 @@ pub fn Model.parent_identity(self, record: Record, parent: Parent) -> Int? {
 fn Model.registered_tap(self, record: Record) -> Int? {
   if record.sample.kind != :tap { return none }
   @records
-    .find_where(other => other.identity is not none and other.sample.code == record.sample.code)
+    .find_where(other => {
+      other.identity is not none and read_plate(other.sample.code) == read_plate(record.sample.code)
+    })
     .map(place => @records[place].identity else panic("it's accepted"))
 }
 

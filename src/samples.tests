@@ -51,6 +51,16 @@ pub fn inspection(temp_id: Str, of_tap: Str, on_day: Str = "2000-01-01") -> Text
     .finish()
 }
 
+// Every way to type up to `most` characters of a code, from one or two of each sort.
+pub fn spellings(most: Size) -> List<Text> {
+  if most == 0 { return [""] }
+  longer = spellings(most - 1).flat_map(start => {
+    ["I", "i", "0", "9", "९", " ", "-"].map(last => Text("{start}{last}"))
+  })
+
+  [Text("")] + longer
+}
+
 pub fn key_of(temp_id: Str, device: Int = 1) -> RecordKey { RecordKey { device, temp_id } }
 
 // Each record's new id is its place in the list.
