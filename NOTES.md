@@ -2,9 +2,7 @@
 
 ## Open questions
 - **What makes two taps the same?** The spec doesn't say. Here it's the code on the tap's plate, at
-  about the same place. If taps in the field have no codes, this needs another rule. So does a
-  scheme where hyphens or leading zeros matter: neighbors W1-12 and W11-2 become one tap, while K1
-  and K01 are two.
+  about the same place. If taps in the field have no codes, this needs another rule.
 - **Can an accepted record be corrected?** The spec only speaks of repairing held ones, so an
   accepted record is final. That includes a tap that was first registered at the wrong place.
 - **What should other content under a used temporary id mean?** It may be a worker's correction, an
@@ -30,7 +28,8 @@
 2. Temporary ids from different devices never collide.
 3. No accepted record points to a held or missing one, or has a bad value.
 4. A held record is released as soon as it's valid and everything it refers to has been accepted.
-5. A tap is registered once, however many devices record it.
+5. A tap is registered once, however many devices record it. It's only recognized as one with the
+   same code, and an upgrade never makes it be registered again from the same spelling.
 6. A permanent id, once given, never changes, and stays in the registry.
 7. A faulty record never costs a worker the rest of the batch.
 8. A device learns nothing of another's held records or conflicts.
@@ -45,8 +44,13 @@
 - An inspection's date is from 2000 to the day, in Nepal, when it was uploaded or last repaired. So
   a future date doesn't turn good by waiting, but a later repair with no changes confirms it.
 - Fields that the service doesn't know are kept with the record, and are otherwise ignored.
-- A code has 1 to 32 letters and digits. Case, spaces and hyphens don't count, and Devanagari digits
-  equal ASCII ones.
+- A code has 1 to 32 letters and digits. Any run of spaces and hyphens between two digits counts as
+  one hyphen, which /taps shows. Elsewhere they don't count, and never toward the 32. Leading zeros
+  count, case doesn't, and Devanagari digits equal ASCII ones.
+- Upgrading from when no hyphen counted gives each tap the code of its registering record, as last
+  repaired. A record that was recognized keeps its id, even if its code is now another, and a new
+  record with that other code is a new tap. What this makes valid is accepted together, across all
+  devices, before the server listens.
 - A tap with a registered code at another place is held. The first to be accepted has the code, and
   of those accepted together, the first that was uploaded.
 - A recognized tap waits for its own parents like any record, and changes nothing in the registered

@@ -13,7 +13,10 @@ Build it with `stet build`. It needs Postgres 14 or later, and makes its own tab
 To try it on a development database instead, start it with `kit/bin/with-database tmp/main &`.
 It listens on 127.0.0.1:8080, unless you set HOST or PORT. Set HOSTS to its public names.
 To upgrade a database that lacks the migration `accepted_record_is_registered`, stop the running
-copies first, since that rewrites a table.
+copies first, since that rewrites a table. Do the same for one that lacks
+`keep_hyphens_between_digits`. That respells the registered codes, so an older build then won't
+start, and one that's still running fails every upload and repair. The first start after it releases
+the taps that were only held for a hyphen, and then listens.
 
 Give a device an account and a token. **Each installation of the app needs its own account,** since
 that's what keeps its temporary ids apart.
@@ -88,9 +91,9 @@ spelling of codes, and the moment that a date is judged by.
   tested.
 
 **Proved of every route,** including any that's added later:
-- Only the six functions that src/main.stet lists write to the service's tables.
+- Only the seven functions that src/main.stet lists write to the service's tables.
 - The three of those that store, repair or take back records only run in a transaction that has
-  called for the lock.
+  called for the lock. The one that finishes an upgrade calls for it before it accepts any.
 - Once it has stored or repaired a record, a step only succeeds by deciding again on all the held
   records that it then loads for that device.
 

@@ -7,4 +7,6 @@ limits src/main.stet
 
   // One file says which rows a statement can reach. Plain SQL can reach any.
   only src/access may use server/tables
+  only src/intake may use src/access.runs_of_held_taps
+  only src/main may use src/intake.finish_upgrade
   nobody may use db.unchecked

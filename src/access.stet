@@ -102,6 +102,29 @@ pub fn devices_with_held_records(_: Coordinator, edit tx: Tx) -> List<Device> {
   ids.map(id => Device { id })
 }
 
+// Held taps that one device uploaded, with no other device's between them.
+pub data TapRun { device: Device, first_arrival: Int, last_arrival: Int }
+
+data RunRow is Row { device_id: Int, first_arrival: Int, last_arrival: Int }
+
+// Returns every device's, in the order in which they arrived. It's for the upgrade, which has no
+// caller.
+pub fn runs_of_held_taps(edit tx: Tx) -> List<TapRun> {
+  rows = tx.all<RunRow>("""
+    select device_id, min(arrival) as first_arrival, max(arrival) as last_arrival
+    from (
+      select device_id, arrival, row_number() over (order by arrival)
+        - row_number() over (partition by device_id order by arrival) as others_before
+      from {Records.rows()} where permanent_id is null and kind = 'tap') taps
+    group by device_id, others_before order by first_arrival
+    """)
+
+  rows.map(row => {
+    RunRow { device_id: id, first_arrival, last_arrival } = row
+    TapRun { device: Device { id }, first_arrival, last_arrival }
+  })
+}
+
 pub type Conflicts {}
 Conflicts is tables.Shared { name = "record_conflict" }
 
@@ -112,7 +135,7 @@ pub fn conflicts_of(device: Device) -> sql.Writable<Conflicts, sql.Everyone> {
 pub fn all_conflicts(_: Coordinator) -> sql.Rows<Conflicts> { Conflicts.rows().read_only() }
 
 pub type IntakeLock {}
-IntakeLock is tables.Shared { name = "intake_lock" }
+IntakeLock is tables.Shared { name = "intake_turn" }
 
 pub fn intake_lock() -> sql.Writable<IntakeLock, sql.Everyone> { IntakeLock.rows() }
 

@@ -135,5 +135,34 @@ pub Migrations is db.Schema {
     db_rules.on_update("inspection_is_final", "inspection", "false"),
     // This is the id of an intake.Turn. It's null in records that were accepted before this step.
     db.step("note_accepting_turn", "alter table record add column accepted_in uuid"),
+    // An older build drops every hyphen from a code, so from here on it would merge two taps or
+    // register one again. One that's still running can't find its lock, and so changes no record.
+    db.step(
+      "shut_out_builds_that_drop_hyphens",
+      """
+        alter table intake_lock rename to intake_turn;
+        alter table intake_turn add column is_release_due boolean not null default true
+        """,
+    ).block_rollback(),
+    db_rules.drop("tap_is_final"),
+    // Each tap takes the code that its registering record gives. That only adds hyphens, so no two
+    // can collide. Postgres can't read JSON that has an escaped NUL in any of its fields.
+    db.step(
+      "keep_hyphens_between_digits",
+      """
+        with typed as (
+          select permanent_id as id, replace(content, '\\u0000', '\\u0020')::json ->> 'code' as code
+          from record where kind = 'tap' and permanent_id is not null and not is_recognized
+        ), marked as (
+          select id, regexp_replace(
+            translate(upper(code collate "C"), '०१२३४५६७८९', '0123456789'),
+            '(?<=[0-9])[ -]+(?=[0-9])', '_', 'g') as code
+          from typed
+        )
+        update tap set code = translate(marked.code, '_ -', '-')
+        from marked where marked.id = tap.id and strpos(marked.code, '_') > 0
+        """,
+    ),
+    db_rules.on_update("registered_tap_is_final", "tap", "false"),
   ]
 }

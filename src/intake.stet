@@ -4,7 +4,7 @@ import sql { Row }
 import uuid { Uuid }
 import server/db { Db, Tx }
 import server/row
-import ./access { Device, Records }
+import ./access { Device, Records, TapRun }
 import ./batch { Entry }
 import ./registry
 import ./release { Held, Identity, Known }
@@ -156,6 +156,35 @@ fn settle(edit tx: Tx, turn: Turn) -> List<Stored> {
   // A held record can only be waiting for one from its own device. A new tap may clash with another
   // device's, but can't release it.
   rows = held_by(edit tx, turn.device)
+  accept_and_save(edit tx, turn, rows)
+}
+
+// Releases the taps that were only held because a hyphen didn't count, and their inspections. It
+// does that once for a database, and a copy that starts meanwhile waits for it.
+pub fn finish_upgrade(edit tx: Tx) {
+  claim before accept_and_save(_, _, _) { take_turn(_, _) returned _ }
+
+  // An ordinary start only reads, as it may find a database that takes no writes just now.
+  due = access.intake_lock().where("is_release_due")
+  if tx.one<Int>("select id from {due}") is none { return }
+  if tx.execute_and_count("update {due} set is_release_due = false") == 0 { return }
+
+  // Of two taps with one code, the first that was uploaded gets it, whichever device that was.
+  var turns = Map<Int, Turn>()
+  for TapRun { device, first_arrival, last_arrival } in access.runs_of_held_taps(edit tx) {
+    turn = take_turn(edit tx, device)
+    taps = tx.all<Stored>("""
+      select * from {access.records_of(turn.device)} where permanent_id is null and kind = 'tap'
+        and arrival between {first_arrival} and {last_arrival} order by arrival
+      """)
+
+    if not accept_and_save(edit tx, turn, taps).is_empty() { turns[turn.device.id] = turn }
+  }
+
+  for _, turn in turns { _ = settle(edit tx, turn) }
+}
+
+fn accept_and_save(edit tx: Tx, turn: Turn, rows: [Stored]) -> List<Stored> {
   held = read_held(rows)
   var known = load_known(edit tx, access.records_of(turn.device).read_only(), held)
   accepted = accept_ready(edit known, rows, held)

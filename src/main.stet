@@ -1,7 +1,9 @@
 // A survey intake service on Postgres. Any number of copies can share the database. NOTES.md lists
 // the rules that must always hold, and README.md says what checks each of them.
 
+import backoff
 import cores
+import error
 import keys
 import settings
 import system
@@ -20,10 +22,11 @@ import ./uploads
 
 // ## Rules for every route, including any that's added later
 
-// Only these write to the database. The first two end by releasing whatever has become ready.
+// Only these write to the database. The first three end by releasing whatever has become ready.
 claim never uses Db.write except [
   intake.submit,
   intake.replace_held,
+  intake.finish_upgrade,
   intake.enforce_quota,
   conflicts.keep,
   accounts.add_account,
@@ -71,6 +74,15 @@ fn main() {
   // A large release computes between its statements, which on a busy core can outlast the default.
   opened.idle_transaction_timeout = 30s
   opened.migrate<database.Migrations>()
+
+  // This is safe to repeat, and waits for a database that's down, as the migrations do.
+  with Db = opened {
+    backoff.retry(
+      () => db.transaction(tx => intake.finish_upgrade(edit tx)),
+      should_retry: e => error.is_unavailable(e.status, e.cause),
+      max_attempts: Int.max_value(),
+    )
+  }
 
   // Up to four cores serve requests. They share what's created above, and the database's
   // connections.

@@ -16,6 +16,7 @@ import server/two_worlds
 import ./audit
 import ./batch { Entry }
 import ./comparison
+import ./model
 import ./samples { inspection, tap, village, water_system }
 
 with scenarios
@@ -73,7 +74,7 @@ fn registered() -> List<Int> {
 }
 
 fn registered_codes() -> List<Text> {
-  column(admin().get("/taps"), "items", "code").words().map(code => Text(code)).sorted()
+  column(admin().get("/taps?limit=500"), "items", "code").words().map(code => Text(code)).sorted()
 }
 
 fn stored_rows() -> List<List<Text?>> {
@@ -790,32 +791,40 @@ fn with_old_database(scene: fn()) {
 
 fn new_id() -> Uuid { uuid.v4(Random.bytes(16)) }
 
-fn store_old(device: Int, record: Str, id: Uuid? = none, is_recognized: Bool = false) {
+fn store_old(
+  device: Int,
+  record: Str,
+  id: Uuid? = none,
+  is_recognized: Bool = false,
+  sent: Str? = none,
+) {
   var tree = json.parse(record).root().tree()
   some(:text(temp_id)) = tree.remove("temp_id") else panic("it has a temporary id")
   Entry { kind, content, .. } = Entry(temp_id, tree)
   _ = execute("""
     insert into record
       (device_id, temp_id, sent, content, written_at, kind, permanent_id, is_recognized)
-    values ({device}, {temp_id}, {content}, {content}, now(), {kind}, {id}, {is_recognized})
+    values ({device}, {temp_id}, {sent else content[..]}, {content}, now(), {kind}, {id}, {is_recognized})
     """)
 }
 
 // Registers device 2's tap at 28.0, 84.0.
-fn register_old(record: Str, old_code: Str) -> Uuid {
+fn register_old(record: Str, old_code: Str, sent: Str? = none) -> Uuid {
   id = new_id()
   _ = execute("""
     insert into tap select {id}, village_id, id, {old_code}, 28, 84 from water_system
     where id = (select permanent_id from record where device_id = 2 and temp_id = 's')
     """)
 
-  store_old(2, record, id)
+  store_old(2, record, id, sent: sent)
   id
 }
 
+fn is_serving() -> Bool { anonymous().get("/healthz").end is :status(200) }
+
 fn upgrade() {
   start([])
-  expect becomes_true(1m, () => anonymous().get("/healthz").end is :status(200))
+  expect becomes_true(1m, is_serving)
 }
 
 fn device_with_id(id: Int) -> TestClient {
@@ -834,6 +843,86 @@ test "the upgrade gives a tap its hyphens, and releases the tap that was held fo
     reply = upload(device_with_id(3), [tap("a", "v", "s", "W1-12")])
     expect reply.text_at("records.0.id") == "{id}"
     audit.expect_rules_hold()
+  })
+}
+
+test "after the upgrade, each old tap is recognized from the spelling that registered it" {
+  set_time_limit(5m)
+  var taps = List<Text>(), old_codes = List<Text>(), expected = List<Text>()
+  for n, spelling in samples.spellings(3) {
+    typed = "{spelling}{n}x{n}y{spelling}"
+    expected.push(model.shown_code(typed))
+    old_codes.push(model.read_plate(typed).join(""))
+
+    // The code has to be found among fields that the service doesn't know.
+    odd = `{"a":{"code":"1-1"},"b":"\"code\":\"2-2\u0000\\u0000\ud83d","code\u0000":1e999999,`
+    taps.push(odd + tap("t{n}", "v", "s", typed)[1..])
+  }
+
+  with_old_database(() => {
+    ids = List.filled_by(taps.size, n => "{register_old(taps[n], old_codes[n])}")
+    upgrade()
+    expect registered_codes() == expected.sorted()
+    expect column(upload(device_with_id(3), taps), "records", "id") == ids.join(" ")
+    audit.expect_rules_hold()
+  })
+}
+
+test "the upgrade goes by a tap's repaired code, and a record that was recognized keeps its id" {
+  with_old_database(() => {
+    id = register_old(tap("a", "v", "s", "W1-12"), "W112", sent: `{"code":"W11-2?"}`)
+    store_old(3, tap("merged", "v", "s", "W11-2"), id, is_recognized: true)
+    upgrade()
+    expect registered_codes() == ["W1-12"]
+
+    reply =
+      upload(device_with_id(3), [tap("merged", "v", "s", "W11-2"), tap("b", "v", "s", "W11-2")])
+    expect column(reply, "records", "upload") == "repeat new"
+    expect reply.text_at("records.0.id") == "{id}" and registered_codes() == ["W1-12", "W11-2"]
+  })
+}
+
+test "of the taps that the upgrade frees, the first that was uploaded has the code" {
+  with_old_database(() => {
+    _ = register_old(tap("a", "v", "s", "W1-1-2"), "W112")
+    store_old(2, tap("still-far", "v", "s", "W1-1-2", latitude: 29.0))
+    store_old(2, tap("first", "v", "s", "W1-12", latitude: 28.1))
+    store_old(3, tap("second", "v", "s", "W1-12", latitude: 28.2))
+    store_old(3, inspection("early", "first"))
+    store_old(3, tap("first", "v", "s", "W11-2", latitude: 28.3))
+    store_old(2, tap("second", "v", "s", "W11-2", latitude: 28.4))
+    store_old(2, tap("same", "v", "s", "W11-2", latitude: 28.3))
+    upgrade()
+    expect column(admin().get("/records?status=held"), "items", "temp_id")
+      == "second still-far second"
+    expect registered() == [2, 2, 3, 1]
+    audit.expect_rules_hold()
+  })
+}
+
+test "an upgrade that fails partway is finished by the next start" {
+  set_time_limit(5m)
+  with_old_database(() => {
+    _ = register_old(tap("a", "v", "s", "W1-12"), "W112")
+    store_old(2, tap("b", "v", "s", "W11-2", latitude: 28.1))
+    store_old(2, inspection("i", "b"))
+    simulate(() => {
+      start([])
+      _ = becomes_true(10s, is_serving)
+    })
+
+    upgrade()
+    expect registered() == [2, 2, 2, 1] and registered_codes() == ["W1-12", "W11-2"]
+    audit.expect_rules_hold()
+  })
+}
+
+test "a copy of the old program can't take its turn after the upgrade" {
+  with_old_database(() => {
+    old_turn: sql.Statement = "select id from intake_lock for update"
+    expect execute(old_turn) == 1
+    upgrade()
+    expect execute(old_turn) fails error.Error { code: "42P01", .. }  // There's no such table.
   })
 }
 

@@ -268,7 +268,7 @@ spec fn are_in_bounds(values: Values, written_at: Moment) -> Bool {
       and is_name(village.district)
       and if village.households is some(count) { 0 <= count <= 100_000 }
     :water_system(system) => is_name(system.name)
-    :tap(site) => 1 <= site.code.size <= 32
+    :tap(site) => 1 <= site.code.bytes.count(byte => byte != '-') <= 32
     :inspection(inspection) => inspection.inspected_on.year >= 2000
       and inspection.inspected_on <= time.date(written_at + 345m)
       and if inspection.notes is some(notes) { notes.char_count() <= 2000 and not notes.has(0) }

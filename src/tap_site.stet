@@ -38,23 +38,33 @@ test "sites are near up to about 100 m apart, in any direction" {
 const max_code_size = 32
 
 // Returns the one spelling of a code that workers type in several, such as "kv-017" and "KV ०१७".
-// Returns none if it can't be a code.
+// A break between two digits is kept as one hyphen, since W1-12 and W11-2 are two taps. Returns
+// none if it can't be a code.
 pub fn normalize_code(typed: Str) -> Text? {
-  var code = ""
+  var code = "", follows_break = false
   for character in typed.chars {
     match character {
-      'A'..='Z' | 'a'..='z' | '0'..='9' => code.push_char(character)
-      '०'..='९' => code.add_int(Int(character) - 0x966)  // That's the Devanagari zero.
+      'A'..='Z' | 'a'..='z' => code.push_char(character)
+      '0'..='9' | '०'..='९' => {
+        if follows_break and code.bytes.last() is some('0'..='9') { code.push('-') }
+        code.add_int(Int(character) - Int(if character.is_digit() { '0' } else { '०' }))
+      }
       ' ' | '-' => {}
       else => return none
     }
+
+    follows_break = character is ' ' | '-'
   }
 
-  if 1 <= code.size <= max_code_size { code.upper_ascii() } else { none }
+  code = code.upper_ascii()
+  if 1 <= code.bytes.count(byte => byte != '-') <= max_code_size { code } else { none }
 }
 
 expect normalize_code("kv-017") == "KV017"
 expect normalize_code(" KV ०१९ ") == "KV019"
+expect normalize_code("w 1 - १२-") == "W1-12"
+expect normalize_code("K01") == "K01"
 expect normalize_code(" - ") is none
 expect normalize_code("KV017?") is none
 expect normalize_code("7".repeat(32)) is not none and normalize_code("7".repeat(33)) is none
+expect normalize_code("7-".repeat(32)) is not none and normalize_code("7-".repeat(33)) is none
