@@ -502,6 +502,64 @@ test "a coordinator can supply a parent that's being waited for" {
   })
 }
 
+fn supply(temp_id: Str, record: Str) -> Reply {
+  admin().post("/devices/2/records/{temp_id}", record)
+}
+
+test "a parent can't be supplied as a kind that nothing awaits, and the real one still gets in" {
+  with_server(() => {
+    phone = add_device("phone")
+    _ = upload(phone, [village("v"), tap("t", "v", "s", "K1")])
+    _ = upload(add_device("tablet"), [water_system("other", "s")])
+    before = stored_rows()
+    for name in ["Sikles", ""] {
+      refusal = supply("s", village("s", name))
+      expect refusal.status() == 409 and refusal.text_at("code") == "wrong_kind"
+    }
+
+    expect stored_rows() == before and registered() == [1, 0, 0, 0]
+    expect admin().get("/devices/2/records/s").status() == 404
+
+    own = upload(phone, [water_system("s", "v")])
+    expect own.text_at("records.0.upload") == "new" and statuses(own) == "accepted"
+    expect column(own, "released", "temp_id") == "t"
+  })
+}
+
+test "a supplied parent with bad values is refused, and is told of each" {
+  with_server(() => {
+    _ = upload(add_device("phone"), [water_system("s", "v")])
+    refusal = supply("v", `{"kind":"village","name":"Sikles","district":"","households":-1}`)
+    expect refusal.status() == 400
+    expect refusal.text_at("error").starts_with("district: must be one line of 1 to 200")
+    expect refusal.text_at("error")
+      .ends_with("; households: must be a whole number from 0 to 100000")
+
+    misspelled = supply("v", village("v").replace("village", "vilage"))
+    expect misspelled.status() == 400 and misspelled.text_at("error").starts_with("kind: must be")
+
+    reply = supply("v", village("v"))
+    expect reply.status() == 201 and column(reply, "released", "temp_id") == "v s"
+  })
+}
+
+test "a supplied tap can't have a far tap's code or be its own parent, but may wait for one" {
+  with_server(() => {
+    _ = upload(add_device("phone"), survey_of("K1") + [inspection("i2", "t2")])
+    far = supply("t2", tap("t2", "v", "s", "K1", latitude: 28.009))
+    expect far.status() == 400 and far.text_at("error").starts_with("code: belongs to tap")
+
+    circular = supply("t2", tap("t2", "v", "t2", "K2"))
+    expect circular.status() == 400
+    expect circular.text_at("error") == "water_system: refers to a record of kind tap"
+
+    reply = supply("t2", tap("t2", "v", "s2", "K2"))
+    expect reply.status() == 201 and reply.text_at("record.status") == "held"
+    expect reply.int_at("record.problems.size") == 0
+    expect column(reply, "record.waiting_for", "temp_id") == "s2"
+  })
+}
+
 test "a coordinator sees the best repairs across devices, and each frees what it said" {
   with_server(() => {
     phone = add_device("phone")
