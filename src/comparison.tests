@@ -244,7 +244,19 @@ fn Comparison.supply(edit self, device: Int) {
 
   sample = @draw_sample_for(temp_id)
   reply = @change("POST", device, sample)
-  @compare_outcome(reply, @expected.supply(device, sample))
+
+  // Whatever takes the temporary id from the device's own copy has no fault of its own.
+  if reply.status() == 201 { expect reply.int_at("record.problems.size") == 0 }
+
+  refusal = @expected.supply(device, sample) else return @compare_outcome(reply, 201)
+  match refusal {
+    :conflict(code) => expect reply.status() == 409 and reply.text_at("code") == code
+    :faulty(fields) => {
+      expect reply.status() == 400
+      expect reply.text_at("error").split(';').map(part => Text(part.cut(':').0.trim())).sorted()
+        == fields
+    }
+  }
 }
 
 // ## What's compared

@@ -88,7 +88,7 @@ pub fn Model.upload(edit self, device: Int, sample: Sample) -> Str {
   "new"
 }
 
-// This and `supply` return the status that the service should answer with.
+// Returns the status that the service should answer with.
 pub fn Model.repair(edit self, device: Int, sample: Sample) -> Int {
   place = @find(device, sample.temp_id) else return 404
   edit record = @records[place]
@@ -101,10 +101,31 @@ pub fn Model.repair(edit self, device: Int, sample: Sample) -> Int {
   200
 }
 
-pub fn Model.supply(edit self, device: Int, sample: Sample) -> Int {
-  if not @missing(device).has(sample.temp_id) { return 409 }
-  _ = @upload(device, sample)
-  201
+pub type Refusal = conflict(code: Text) | faulty(fields: List<Text>)
+
+// Returns none if it's stored.
+pub fn Model.supply(edit self, device: Int, sample: Sample) -> Refusal? {
+  if @find(device, sample.temp_id) is not none { return :conflict("not_missing") }
+  if not @missing(device).has(sample.temp_id) { return :conflict("not_awaited") }
+  if sample.kind is some(kind) and not @needs(device, sample.temp_id, kind) {
+    return :conflict("wrong_kind")
+  }
+
+  var trial = copy self
+  _ = trial.upload(device, sample)
+  fields = trial.problems(trial.records[@records.size])
+  if not fields.is_empty() { return :faulty(fields) }
+  self = trial
+  none
+}
+
+// Whether one of the device's records refers to `temp_id` as a `kind`.
+fn Model.needs(self, device: Int, temp_id: Str, kind: Kind) -> Bool {
+  @records.any(child => {
+    child.device == device
+      and child.sample.kind is not none
+      and child.sample.parents.has(Parent { kind, link: :temporary(temp_id) })
+  })
 }
 
 // The temporary ids that the device's records refer to, and that haven't arrived.
@@ -266,9 +287,5 @@ pub fn Model.frees(self, device: Int, temp_id: Str, kind: Kind) -> Int? {
 // A repair keeps a record's kind. A misspelled one may become any that others need.
 fn Model.supposed_kinds(self, record: Record) -> List<Kind> {
   if record.sample.kind is some(own) { return [own] }
-  Kind.all.filter(kind => @records.any(child => {
-    child.device == record.device
-      and child.sample.kind is not none
-      and child.sample.parents.has(Parent { kind, link: :temporary(record.sample.temp_id) })
-  }))
+  Kind.all.filter(kind => @needs(record.device, record.sample.temp_id, kind))
 }
