@@ -14,9 +14,6 @@
 - **Should a batch that isn't JSON be rescued?** One `NaN` latitude or raw newline gets the whole
   batch a 400, which doesn't say where, so that device is stuck until its app is mended. That's an
   exception to rule 7. The alternative is to guess where each record ends.
-- **Should a coordinator's mistake in supplying a parent be refused?** A village that's supplied
-  where a water system is awaited is accepted, for good, and each child then needs its own repair.
-  A faulty one stays held even when the device's sound copy arrives.
 - **Should the ranking look for a wrong kind?** A water system that was sent as a `village` is
   ranked as freeing 1, though mending its kind would free all of its taps.
 - **Is a name that shows nothing a bad value?** One that's only a zero-width character is accepted.
@@ -33,6 +30,7 @@
 6. A permanent id, once given, never changes, and stays in the registry.
 7. A faulty record never costs a worker the rest of the batch.
 8. A device learns nothing of another's held records or conflicts.
+9. A refused supply changes nothing.
 
 ## Other rules
 - A name or a district is one line of 1 to 200 characters, and is trimmed. `households` is 0 to
@@ -64,7 +62,10 @@
   records that would be held are rejected, and its sound ones are still accepted.
 - A repair is saved even if problems remain. Repairing an accepted record gets 409.
 - A parent can only be supplied while a held record refers to it. It stands if the device's own copy
-  arrives later.
+  arrives later. So after `not_missing` and `not_awaited`, it gets 409 `wrong_kind` if its kind is
+  valid but no held record of that device refers to it as that kind. Otherwise it gets 400 if it
+  would have any problem of its own, with each as `field: what's wrong` in the `error`. It may still
+  wait for its own parents.
 - For a day, a retry under the same idempotency key lists what the repair or supplied parent first
   released, however much that was. It shows the record itself as it is now.
 - Replacing the token of account 1 doesn't end ADMIN_TOKEN, which works until the setting changes.

@@ -58,7 +58,7 @@ id. A tap with a registered code, within about 100 m of that tap, is `recognized
 | `GET /devices/:id/records/:temp_id` | both | Shows one, with its `content` and what was first `sent` |
 | `GET /repairs?device_id=&limit=` | coordinator | Ranks faulty records (`repair`) and missing parents (`supply`). `frees` counts what that change alone would let in, itself included. `blocks` counts all that depends on it |
 | `PATCH /devices/:id/records/:temp_id` | coordinator | Sets the given fields of a held record, or removes those that are null, and lists all that's `released` |
-| `POST /devices/:id/records/:temp_id` | coordinator | Supplies a missing parent, and lists the same |
+| `POST /devices/:id/records/:temp_id` | coordinator | Supplies a missing parent, and lists the same. It's refused unless it's of an awaited kind, and has no problem of its own |
 | `GET /conflicts` | coordinator | Lists other content that was sent under a used temporary id |
 | `GET /villages`, `/water-systems?village_id=`, `/taps?village_id=`, `/inspections?tap_id=` | both | List what's been accepted |
 | `POST /accounts`, `POST /accounts/:id/token` | coordinator | Add a `device` or a `coordinator`, and replace its token |

@@ -16,6 +16,7 @@ import ./conflicts
 import ./database
 import ./intake
 import ./records
+import ./refusals
 import ./registry
 import ./repairs
 import ./uploads
@@ -93,7 +94,7 @@ fn main() {
         port,
         http_config,
         request => access.sign_in(request, admin_token),
-        http.json_errors,
+        refusals.respond,
         add_routes,
       )
     }

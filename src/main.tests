@@ -994,6 +994,8 @@ fn set_up_device(name: Str) -> Customer {
   _ = device.get("{path}/s-{name}")
   _ = admin().patch("{path}/held-{name}", `{"district":"Lamjung"}`)
   _ = admin().post("{path}/lost-{name}", village("lost-{name}", name: ""))
+  _ = upload(device, [inspection("i-{name}", "gone-{name}")])
+  _ = admin().post("{path}/gone-{name}", tap("gone-{name}", "lost-{name}", "s-{name}", "G{name}"))
   Customer {
     people: [device],
     staff: [admin()],

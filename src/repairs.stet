@@ -11,7 +11,9 @@ import ./access { Coordinator }
 import ./batch { Entry }
 import ./intake { Stored, Turn }
 import ./ranking { Suggestion }
+import ./reasons
 import ./records { Summary }
+import ./refusals
 import ./survey { TempId }
 
 pub fn add_routes(edit router: http.Router<Text>) {
@@ -102,7 +104,7 @@ fn repair(
 }
 
 // Only a temporary id that's being waited for can be supplied. Any other may be one that the device
-// has yet to use.
+// has yet to use. What's supplied shuts out the device's own copy, so it has to be sound.
 fn supply(
   coordinator: Coordinator,
   edit tx: Tx,
@@ -116,22 +118,45 @@ fn supply(
   }
 
   target = survey.Target.temporary(survey.RecordKey { device: device_id, temp_id })
-  is_awaited = intake.held_by(edit tx, turn.device).any(stored => {
-    stored.draft().references.any(reference => reference.target == target)
-  })
+  var awaited_kinds = Set<survey.Kind>()
+  for stored in intake.held_by(edit tx, turn.device) {
+    for reference in stored.draft().references {
+      if reference.target == target { awaited_kinds.add(reference.kind) }
+    }
+  }
 
-  if not is_awaited {
+  if awaited_kinds.is_empty() {
     fail error.conflict("no held record refers to that temporary id", code: "not_awaited")
   }
 
   entry = entry_of(temp_id, intake.parse(`{}`), record)
+  if entry.kind is some(kind) and not awaited_kinds.has(kind) {
+    fail error.conflict(
+      "no held record refers to that temporary id as that kind",
+      code: "wrong_kind",
+    )
+  }
+
   supplied = Stored {
     ..intake.new_record(turn.device, entry, Clock.now()),
     repaired_by: access.account_number(coordinator.id),
   }
 
+  problems = problems_if_stored(edit tx, turn, supplied)
+  if not problems.is_empty() {
+    message = problems.map(problem => Text("{problem.field}: {problem.message}")).join("; ")
+    fail refusals.bad_request("the record has problems", message)
+  }
+
   _ = intake.submit(edit tx, turn, [supplied])
   saved(turn, temp_id)
+}
+
+fn problems_if_stored(edit tx: Tx, turn: Turn, record: Stored) -> List<survey.Problem> {
+  held = intake.read_held([copy record])
+  var known = intake.load_known(edit tx, access.records_of(turn.device).read_only(), held)
+  known.held_kinds[record.key()] = record.kind  // It may name itself as a parent.
+  reasons.explain(known, held[record.key()].draft).problems
 }
 
 fn entry_of(temp_id: Str, take record: Tree, changes: Tree) -> Entry {
