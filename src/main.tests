@@ -197,6 +197,52 @@ test "a body that isn't a batch, or was cut short, is refused whole" {
   })
 }
 
+test "a bare NaN or Infinity in a batch is read as null" {
+  with_server(() => {
+    phone = add_device("phone")
+    records: List<Text> = [
+      `{"temp_id":"v","kind":"village","name":"NaN","district":"Kaski","households": NaN}`,
+      water_system("s", "v"),
+      """
+        \{"temp_id": "t", "kind": "tap", "code": "K1", "latitude": NaN, "longitude": -Infinity,
+        "village": \{"temp_id": "v"}, "water_system": \{"temp_id": "s"}}
+        """,
+    ]
+
+    reply = upload(phone, records)
+    expect reply.status() == 200 and statuses(reply) == "accepted accepted held"
+    expect column(reply, "records.2.problems", "field") == "latitude longitude"
+    expect test_db.rows("select name from village where households is null") == [[some("NaN")]]
+
+    with_nulls = records.map(text => text.replace(" NaN", " null").replace("-Infinity", "null"))
+    for again in [records, with_nulls] {
+      expect column(upload(phone, again), "records", "upload") == "repeat repeat repeat"
+    }
+  })
+}
+
+test "a batch that's broken in another way is told where" {
+  with_server(() => {
+    refusal = add_device("phone").post("/batches", `{"records":[{"temp_id":"n5"},oops]}`)
+    expect refusal.status() == 400 and stored_rows() == []
+    expect refusal.text_at("error") == `the body isn't JSON, near: ":[{"temp_id":"n5"},oops]}`
+  })
+}
+
+test "a repair or a supplied parent can't have a NaN or an Infinity" {
+  with_server(() => {
+    _ = upload(add_device("phone"), [village("bad", name: ""), water_system("s", "v")])
+    before = stored_rows()
+    for word in ["NaN", "Infinity", "-Infinity"] {
+      body = "\{\"kind\":\"village\",\"name\":\"A\",\"district\":\"B\",\"households\":{word}}"
+      expect admin().patch("/devices/2/records/bad", body).status() == 400
+      expect supply("v", body).status() == 400
+    }
+
+    expect stored_rows() == before
+  })
+}
+
 test "a batch can take ten minutes over a slow link, and holds up nobody meanwhile" {
   with_server(() => {
     slow = add_device("phone").with_slow_body(10m).with_timeout(15m)
