@@ -1,4 +1,5 @@
 // Splits a batch into its records, so that one that can't be read doesn't spoil the others.
+import error
 import json { Json, RawJson }
 import ./survey { Kind }
 
@@ -7,6 +8,14 @@ pub const max_record_bytes = 64 << 10
 
 pub type Records = List<RawJson> where it.size <= max_records
 pub data Batch is Json { records: Records }
+
+// A route that took a Batch as its input would refuse all of it for a member that one record
+// repeats, or for one record's broken UTF-8.
+pub fn read(body: [u8]) -> Batch {
+  json.decode<Batch>(body.utf8_lossy()) catch json.Error(_) {
+    fail error.bad_request("send a JSON object whose \"records\" is a list of at most 5000")
+  }
+}
 
 // `content` is the record without its temporary id, and with its members sorted, so that a repeat
 // compares equal however it's laid out.

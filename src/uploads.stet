@@ -1,12 +1,11 @@
 // Devices upload batches.
-import error
 import format
 import json { Json }
 import server/db { Tx }
 import server/http
 import server/verbs { Verbs }
 import ./access { Device }
-import ./batch { Batch, Entry, Item, Rejected }
+import ./batch { Entry, Item, Rejected }
 import ./conflicts
 import ./intake
 import ./records { Summary }
@@ -30,13 +29,7 @@ const over_quota: Literal =
   "the device has too many held records, so send it again after some repairs"
 
 fn upload(device: Device, edit tx: Tx, body: http.Body) -> http.Response {
-  // Taking a Batch as the input would refuse all of it for a member that one record repeats, or for
-  // one record's broken UTF-8.
-  sent = json.decode<Batch>(body.bytes.utf8_lossy()) catch json.Error(_) {
-    fail error.bad_request("send a JSON object whose \"records\" is a list of at most 5000")
-  }
-
-  (items, unreadable) = sent.split()
+  (items, unreadable) = batch.read(body.bytes).split()
   temp_ids = items.map(item => copy item.entry.temp_id)
 
   turn = intake.take_turn(edit tx, device)
