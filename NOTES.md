@@ -11,9 +11,6 @@
   reuses an id for another village, its new systems are accepted under the old one, for good.
 - **Should villages and water systems be recognized too?** The spec only asks it of taps. Two
   devices that each record a village register two, unless one refers to the other's permanent id.
-- **Should a batch that isn't JSON be rescued?** One `NaN` latitude or raw newline gets the whole
-  batch a 400, which doesn't say where, so that device is stuck until its app is mended. That's an
-  exception to rule 7. The alternative is to guess where each record ends.
 - **Should the ranking look for a wrong kind?** A water system that was sent as a `village` is
   ranked as freeing 1, though mending its kind would free all of its taps.
 - **Is a name that shows nothing a bad value?** One that's only a zero-width character is accepted.
@@ -28,7 +25,8 @@
 5. A tap is registered once, however many devices record it. It's only recognized as one with the
    same code, and an upgrade never makes it be registered again from the same spelling.
 6. A permanent id, once given, never changes, and stays in the registry.
-7. A faulty record never costs a worker the rest of the batch.
+7. A faulty record never costs a worker the rest of the batch, and a `NaN` never costs another
+   record.
 8. A device learns nothing of another's held records or conflicts.
 9. A refused supply changes nothing.
 
@@ -36,8 +34,11 @@
 - A name or a district is one line of 1 to 200 characters, and is trimmed. `households` is 0 to
   100,000, and `notes` has up to 2,000 characters.
 - Broken UTF-8, or half a surrogate pair, is read as U+FFFD. That's a bad value in a name or a
-  district, and is kept in `notes`. A body that isn't JSON in any other way is refused whole, since
-  its records can't be told apart.
+  district, and is kept in `notes`.
+- In a batch, a bare `NaN`, `Infinity` or `-Infinity` is read as `null` wherever a value may stand,
+  and is stored as that. Text in quotes is untouched, and repairs and supplies refuse these.
+- A batch that's broken in any other way is refused whole, since its records can't be told apart.
+  The error says that it isn't JSON, and quotes up to 20 characters on each side of the break.
 - A position is kept to six places, and has to be within 26.3 to 30.5 north and 80 to 88.3 east.
 - An inspection's date is from 2000 to the day, in Nepal, when it was uploaded or last repaired. So
   a future date doesn't turn good by waiting, but a later repair with no changes confirms it.

@@ -1,6 +1,7 @@
 // Splits a batch into its records, so that one that can't be read doesn't spoil the others.
 import error
 import json { Json, RawJson }
+import ./refusals
 import ./survey { Kind }
 
 const max_records = 5000
@@ -12,9 +13,67 @@ pub data Batch is Json { records: Records }
 // A route that took a Batch as its input would refuse all of it for a member that one record
 // repeats, or for one record's broken UTF-8.
 pub fn read(body: [u8]) -> Batch {
-  json.decode<Batch>(body.utf8_lossy()) catch json.Error(_) {
+  text = body.utf8_lossy()
+  json.decode<Batch>(replace_non_finite(text, _ => "null")) catch json.Error(_) {
+    if find_break(text) is some(at) {
+      fail refusals.bad_request(
+        "the body isn't JSON",
+        "the body isn't JSON, near: {around(text, at)}",
+      )
+    }
+
     fail error.bad_request("send a JSON object whose \"records\" is a list of at most 5000")
   }
+}
+
+const non_finite: List<Text> = ["NaN", "Infinity", "-Infinity"]
+
+// Replaces those words outside quotes. Where no value may stand, their stand-in isn't JSON either.
+// json.make_strict won't do, since it also lets in comments and trailing commas.
+fn replace_non_finite(text: Str, stand_in: fn(Str) -> Text) -> Text {
+  var replaced = "", copied = 0, at = 0, is_quoted = false
+  while at < text.size {
+    match text[at] {
+      '"' => is_quoted = not is_quoted
+      '\\' if is_quoted => at += 1
+      'N' | 'I' | '-' if not is_quoted => {
+        if non_finite.first_where(each => text.bytes[at..].starts_with(each)) is some(word) {
+          replaced.add(text[copied..at])
+          replaced.add(stand_in(word))
+          at += word.size
+          copied = at
+          continue
+        }
+      }
+      else => {}
+    }
+
+    at += 1
+  }
+
+  replaced.add(text[copied..])
+  replaced
+}
+
+// Returns where `text` stops being JSON. Each word becomes a list of its own size, to keep that
+// place.
+fn find_break(text: Str) -> Size? {
+  aligned = replace_non_finite(text, word => "[{" ".repeat(word.size - 2)}]")
+  _ = json.decode<RawJson>(aligned) catch json.Error(e) { return e.offset }
+  none
+}
+
+// Returns up to 20 characters on each side of `at`. A character has at most 4 bytes.
+fn around(text: Str, at: Size) -> Text {
+  before = text.first_bytes(at)
+  after = text[before.size..]
+  var excerpt = ""
+  for character in before.last_bytes(80).char_list().last_items(20) { excerpt.push_char(character) }
+  for character in after.first_bytes(80).char_list().first_items(20) {
+    excerpt.push_char(character)
+  }
+
+  excerpt
 }
 
 // `content` is the record without its temporary id, and with its members sorted, so that a repeat

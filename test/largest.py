@@ -17,7 +17,7 @@ def call(token, method, path, body=None, status=200, copy=0, headers={}):
     request = urllib.request.Request(
         f"http://127.0.0.1:{PORTS[copy]}{path}",
         method=method,
-        data=None if body is None else json.dumps(body).encode(),
+        data=body if body is None or isinstance(body, bytes) else json.dumps(body).encode(),
         headers={"authorization": f"Bearer {token}", "content-type": "application/json", **headers},
     )
     started = time.monotonic()
@@ -154,6 +154,18 @@ def a_small_batch_names_many_large_records():
     assert len(call(token, "GET", "/records?limit=200")["items"]) == 200
 
 
+def the_largest_bodies_are_full_of_nan():
+    """Python writes these floats as the bare words."""
+    _, token = add_device()
+    records = [village(f"v{n}", households=float("nan"), extra=[float("nan"), float("-inf")] * 45)
+               for n in range(5000)]
+    assert statuses(upload(token, records)) == ["accepted"] * 5000
+    assert "at most 5000" in upload(token, [float("nan")] * 830000, status=400)["error"]
+
+    cut_short = b'{"records": [' + b"NaN," * 1048000
+    assert call(token, "POST", "/batches", cut_short, 400)["error"].endswith("JSON, near: " + "NaN," * 5)
+
+
 def a_team_uploads_at_once():
     """Each device sends its parents and its children twice, to both copies, all at one moment."""
     tokens = [add_device()[1] for _ in range(12)]
@@ -179,7 +191,7 @@ try:
     for check in (a_team_uploads_at_once, a_supplied_parent_gets_the_longest_reply,
                   one_repair_frees_a_full_backlog, a_full_backlog_of_separate_faults_is_ranked,
                   the_largest_records_fill_the_quota_of_bytes,
-                  a_small_batch_names_many_large_records):
+                  a_small_batch_names_many_large_records, the_largest_bodies_are_full_of_nan):
         print(check.__name__, flush=True)
         check()
 finally:
