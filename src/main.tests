@@ -158,6 +158,23 @@ test "a name that was cut in the middle of a character is held, and doesn't spoi
   })
 }
 
+test "a name or a district with no letter or digit is held" {
+  with_server(() => {
+    reply = upload(add_device("phone"), [
+      village("blank", name: "\u{200B}"),
+      village("dash").replace("Kaski", "-"),
+      village("five", name: "५"),
+      village("joined", name: "गोर्\u{200D}खा"),
+    ])
+
+    expect statuses(reply) == "held held accepted accepted"
+    expect column(reply, "records.0.problems", "field") == "name"
+    expect column(reply, "records.1.problems", "field") == "district"
+    expect test_db.rows("select name from village order by name")
+      == [[some("गोर्\u{200D}खा")], [some("५")]]
+  })
+}
+
 type Field = temp_id | kind | name | households | code | latitude | notes | village | tap | other
 type Damage = List<(Field, json.Sample)> where it.size <= 6
 
