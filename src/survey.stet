@@ -281,4 +281,8 @@ spec fn is_name(text: Str) -> Bool {
     and every character in text.char_list() {
       Int(character) is not (0x85 | 0x2028 | 0x2029 | 0xFFFD)
     }
+    and any character in text.char_list() {
+      (unicode.is_letter(character) or unicode.is_digit(character))
+        and not unicode.is_default_ignorable(character)
+    }
 }

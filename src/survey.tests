@@ -57,6 +57,19 @@ test "each field takes the values at its limits, and none beyond them" {
   check_field(inspection, "notes", [notes[..], `"a\nb"`], [more_notes[..], `"\u0000"`])
 }
 
+test "one character is a name just if it's a letter or a digit that shows, in any script" {
+  hangul_fillers = [0x115F, 0x1160, 0x3164, 0xFFA0]  // Unicode calls these blanks letters.
+  for code in 0..0x20000 {
+    character = Char.of(u32(code)) else continue
+    category = unicode.category(character).label
+    is_good = (category.starts_with("L") or category == "Nd") and not hangul_fillers.has(code)
+    expect (bad_fields(village, "name", json.quote("{character}")) == []) == is_good
+  }
+
+  check_field(village, "district", [`"-a-"`], [`"- -"`, `"\u200b\u200d"`])
+  check_field(system, "name", [`"(१)"`], [`"?"`, `"\u093e"`])
+}
+
 test "an inspection can't be dated after the day in Nepal on which it was written" {
   expect draft_of(inspection).problems == []
   expect read(json.parse(inspection).root(), 7, midnight() - 1s).problems.size == 1
