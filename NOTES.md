@@ -13,7 +13,6 @@
   devices that each record a village register two, unless one refers to the other's permanent id.
 - **Should the ranking look for a wrong kind?** A water system that was sent as a `village` is
   ranked as freeing 1, though mending its kind would free all of its taps.
-- **Is a name that shows nothing a bad value?** One that's only a zero-width character is accepted.
 - **Should conflicts and accepted records have a quota?** They have none, so one device can fill the
   disk.
 
@@ -31,8 +30,10 @@
 9. A refused supply changes nothing.
 
 ## Other rules
-- A name or a district is one line of 1 to 200 characters, and is trimmed. `households` is 0 to
-  100,000, and `notes` has up to 2,000 characters.
+- A name or a district is one line of 1 to 200 characters, and is trimmed. It needs a letter or a
+  decimal digit, of any script, and Hangul's blank fillers don't count as letters. One that was
+  accepted before that rule stays.
+- `households` is 0 to 100,000, and `notes` has up to 2,000 characters.
 - Broken UTF-8, or half a surrogate pair, is read as U+FFFD. That's a bad value in a name or a
   district, and is kept in `notes`.
 - In a batch, a bare `NaN`, `Infinity` or `-Infinity` is read as `null` wherever a value may stand,

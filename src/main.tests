@@ -1021,6 +1021,20 @@ test "of the taps that the upgrade frees, the first that was uploaded has the co
   })
 }
 
+test "a blank name that was accepted stays, and one that was waiting is now held for it" {
+  with_old_database(() => {
+    id = new_id()
+    _ = execute("insert into village values ({id}, '-', 'Kaski')")
+    store_old(2, village("blank", name: "-"), id)
+    store_old(2, water_system("waiting", "late").replace("Upper", "-"))
+    upgrade()
+
+    records = [village("blank", name: "-"), water_system("s2", "blank"), village("late")]
+    expect statuses(upload(device_with_id(2), records)) == "accepted accepted accepted"
+    expect column(admin().get("/devices/2/records/waiting"), "problems", "field") == "name"
+  })
+}
+
 test "an upgrade that fails partway is finished by the next start" {
   set_time_limit(5m)
   with_old_database(() => {

@@ -201,12 +201,20 @@ fn is_unfit_for_name(character: Char) -> Bool {
   character is '\u{85}' | '\u{2028}' | '\u{2029}' | '\u{FFFD}'
 }
 
+// Unicode counts Hangul's blank fillers as letters, though they show nothing.
+fn is_letter_or_digit(character: Char) -> Bool {
+  (unicode.is_letter(character) or unicode.is_digit(character))
+    and not unicode.is_default_ignorable(character)
+}
+
 fn Form.name(edit self, field: Str) -> Text? {
-  @required(field, "must be one line of 1 to 200 whole characters", value => {
+  message = "must be one line of 1 to 200 whole characters, with a letter or a digit"
+  @required(field, message, value => {
     name = unicode.trim(try value.as_text())
     is_good = 1 <= name.char_count() <= 200
       and name.bytes.all(byte => byte >= ' ')
       and not name.char_list().any(is_unfit_for_name)
+      and name.char_list().any(is_letter_or_digit)
     if is_good { some(Text(name)) } else { none }
   })
 }
