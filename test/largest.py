@@ -1,85 +1,11 @@
 #!/usr/bin/env python3
 """Runs two real copies of the server on one database, at the limits and against each other."""
-import json
-import os
-import subprocess
-import time
-import urllib.error
-import urllib.request
-import uuid
+import sys
 from concurrent.futures import ThreadPoolExecutor
 
-ADMIN = "a token for this test alone"
-PORTS = [int(os.environ["PORT"]), int(os.environ["PORT"]) + 1]
-
-
-def call(token, method, path, body=None, status=200, copy=0, headers={}):
-    request = urllib.request.Request(
-        f"http://127.0.0.1:{PORTS[copy]}{path}",
-        method=method,
-        data=body if body is None or isinstance(body, bytes) else json.dumps(body).encode(),
-        headers={"authorization": f"Bearer {token}", "content-type": "application/json", **headers},
-    )
-    started = time.monotonic()
-    try:
-        response = urllib.request.urlopen(request, timeout=150)
-    except urllib.error.HTTPError as refusal:
-        response = refusal
-    text = response.read()
-    if (took := time.monotonic() - started) > 0.3:
-        print(f"{took:.2f} s: {method} {path}", flush=True)
-    assert response.status == status, (method, path, response.status, text[:300])
-    return json.loads(text)
-
-
-def wait_until_up(port):
-    for _ in range(600):
-        try:
-            return urllib.request.urlopen(f"http://127.0.0.1:{port}/healthz", timeout=5).close()
-        except OSError:
-            time.sleep(0.1)
-    raise AssertionError("the server didn't start")
-
-
-def add_device():
-    id = call(ADMIN, "POST", "/accounts", {"name": "phone", "role": "device"}, 201)["id"]
-    return id, call(ADMIN, "POST", f"/accounts/{id}/token", status=201)["token"]
-
-
-def upload(token, records, **options):
-    return call(token, "POST", "/batches", {"records": records}, **options)
-
-
-def change(method, device, temp_id, body, status=200):
-    """Repairs or supplies a record, and retries on the other copy as if the reply had been lost."""
-    request = (ADMIN, method, f"/devices/{device}/records/{temp_id}", body, status)
-    key = {"idempotency-key": str(uuid.uuid4())}
-    outcome = call(*request, headers=key)
-    assert call(*request, copy=1, headers=key) == outcome
-    return outcome
-
-
-def village(temp_id, name="Sikles", **more):
-    return {"temp_id": temp_id, "kind": "village", "name": name, "district": "Kaski", **more}
-
-
-def system(temp_id, village):
-    return {"temp_id": temp_id, "kind": "water_system", "name": "Upper", "source": "spring",
-            "village": {"temp_id": village}}
-
-
-def tap(temp_id, village, system, code):
-    return {"temp_id": temp_id, "kind": "tap", "code": code, "latitude": 28, "longitude": 84,
-            "village": {"temp_id": village}, "water_system": {"temp_id": system}}
-
-
-def inspection(temp_id, tap):
-    return {"temp_id": temp_id, "kind": "inspection", "inspected_on": "2020-01-01",
-            "condition": "working", "notes": "n" * 600, "tap": {"temp_id": tap}}
-
-
-def statuses(receipt):
-    return [record["status"] for record in receipt["records"]]
+sys.dont_write_bytecode = True
+from service import (ADMIN, add_device, call, change, inspection, running, statuses, system, tap,
+                     upload, village)
 
 
 def one_repair_frees_a_full_backlog():
@@ -181,20 +107,10 @@ def a_team_uploads_at_once():
     assert len(ids) == 1 and len(set(ids.pop())) == 100
 
 
-servers = [
-    subprocess.Popen([os.environ["PROGRAM"]], env={**os.environ, "PORT": str(port), "ADMIN_TOKEN": ADMIN})
-    for port in PORTS
-]
-try:
-    for port in PORTS:
-        wait_until_up(port)
+with running(copies=2):
     for check in (a_team_uploads_at_once, a_supplied_parent_gets_the_longest_reply,
                   one_repair_frees_a_full_backlog, a_full_backlog_of_separate_faults_is_ranked,
                   the_largest_records_fill_the_quota_of_bytes,
                   a_small_batch_names_many_large_records, the_largest_bodies_are_full_of_nan):
         print(check.__name__, flush=True)
         check()
-finally:
-    for server in servers:
-        server.terminate()
-        server.wait()
