@@ -116,7 +116,9 @@ device can't tell what another has held. The tests:
   parents, including what's released, the registry and the whole ranking
 - check the saved tables against rules 3, 4 and 5 of NOTES.md after each of those steps, and at the
   end of every scene that only uses routes, including a search that makes up requests for them
-- race callers, inject crashes and lost replies, and run two real copies at the limits.
+- race callers, inject crashes and lost replies, and run two real copies at the limits
+- time the ranking of a full backlog from a device that's newer than the table's statistics. That
+  script needs `psql`.
 
 On four cores, ranking 20,000 held records took 0.2 s, and a repair that released them all took
 under 2 s.

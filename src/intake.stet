@@ -291,7 +291,8 @@ pub fn load_known(edit tx: Tx, records: sql.Rows<Records>, held: Map<RecordKey, 
   }
 
   // With several devices this may find a few rows too many, which does no harm. A join on the pairs
-  // takes quadratic time for a device that's newer than the table's statistics.
+  // takes quadratic time for a device that's newer than the table's statistics, which
+  // test/stale_statistics.py would catch.
   parents = tx.all<Parent>("""
     select device_id, temp_id, permanent_id, kind from {records}
     where device_id = any({devices.keys()}) and temp_id = any({temp_ids.keys()})
