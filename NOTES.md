@@ -1,20 +1,10 @@
 # Notes
 
 ## Open questions
-- **What makes two taps the same?** The spec doesn't say. Here it's the code on the tap's plate, at
-  about the same place. If taps in the field have no codes, this needs another rule.
-- **Can an accepted record be corrected?** The spec only speaks of repairing held ones, so an
-  accepted record is final. That includes a tap that was first registered at the wrong place.
-- **What should other content under a used temporary id mean?** It may be a worker's correction, an
-  older version that came late, or another thing altogether. So the first stands, the other is kept
-  as a conflict, and references to that id still mean the first. Only coordinators repair. If an app
-  reuses an id for another village, its new systems are accepted under the old one, for good.
-- **Should villages and water systems be recognized too?** The spec only asks it of taps. Two
-  devices that each record a village register two, unless one refers to the other's permanent id.
-- **Should the ranking look for a wrong kind?** A water system that was sent as a `village` is
-  ranked as freeing 1, though mending its kind would free all of its taps.
-- **Should conflicts and accepted records have a quota?** They have none, so one device can fill the
-  disk.
+- **What should become of taps that were merged before hyphens counted?** If W11-2 was recognized as
+  W1-12, that record and its inspections stay with W1-12, and nothing lists such records. The next
+  new record of W11-2, or of W112, registers a tap of its own. So "the same spelling" in rule 5 is
+  taken to be that of the record that registered the tap.
 
 ## Rules that must always hold
 1. Uploading a batch twice creates nothing new, and never undoes a repair.
@@ -48,9 +38,8 @@
   one hyphen, which /taps shows. Elsewhere they don't count, and never toward the 32. Leading zeros
   count, case doesn't, and Devanagari digits equal ASCII ones.
 - Upgrading from when no hyphen counted gives each tap the code of its registering record, as last
-  repaired. A record that was recognized keeps its id, even if its code is now another, and a new
-  record with that other code is a new tap. What this makes valid is accepted together, across all
-  devices, before the server listens.
+  repaired. A record that was recognized keeps its id, even if its code is now another. What this
+  makes valid is accepted together, across all devices, before the server listens.
 - A tap with a registered code at another place is held. The first to be accepted has the code, and
   of those accepted together, the first that was uploaded.
 - A recognized tap waits for its own parents like any record, and changes nothing in the registered
@@ -70,7 +59,6 @@
   wait for its own parents.
 - For a day, a retry under the same idempotency key lists what the repair or supplied parent first
   released, however much that was. It shows the record itself as it is now.
-- Replacing the token of account 1 doesn't end ADMIN_TOKEN, which works until the setting changes.
 - `released` lists parents before children, and each kind in the order in which it arrived.
 - The ranking is by `frees`, then `blocks`, and then device and temporary id. It supposes that a
   repair mends all of the record's own problems and keeps its kind, and that a supplied record's

@@ -68,6 +68,18 @@ A record in a reply is `held` or `accepted`. A held one has its `problems` and t
 or `conflict`. Lists other than /repairs come in pages: pass a page's `next` as `after`. To retry a
 repair and still see what it released, send an `idempotency-key` header.
 
+## Limits
+- A tap needs a code, typed as on its plate: K1 and K01 are two taps.
+- An accepted record is final, even a tap at the wrong place. Villages and systems aren't
+  recognized, so two devices that each record one register two, unless one uses the other's
+  permanent id.
+- The first content under a temporary id stands, and references mean that. Later content is only
+  kept as a conflict, so an app must never reuse one.
+- The ranking doesn't guess that a valid kind is wrong. A water system that was sent as a `village`
+  is ranked as a village.
+- Conflicts and accepted records have no quota, so one device can fill the disk.
+- ADMIN_TOKEN works until the setting changes, even if account 1's token is replaced.
+
 ## What's proved, and what's tested
 **Proved of reading a record,** for any JSON:
 - A record with no problems has the values of its kind, and a reference to each parent that its kind
@@ -109,13 +121,15 @@ apart from what the database checks.
 - An accepted record is never changed or deleted, and a repaired one is never deleted.
 - A tap's code is registered once, and a device's temporary id names one record.
 
-**Only tested:** splitting a batch so that one record can't spoil it, telling a repeat from a
-conflict, the quotas, what replies and retries show, the ranking, who may call what, and that a
-device can't tell what another has held. The tests:
+**Only tested:** splitting a batch so that one record or a `NaN` can't spoil it, telling a repeat
+from a conflict, the quotas, refusing a supplied parent, what an upgrade respells and releases, what
+replies and retries show, the ranking, who may call what, and that a device can't tell what another
+has held. The tests:
 - compare the server with a plain model after each of many random uploads, repairs and supplied
   parents, including what's released, the registry and the whole ranking
 - check the saved tables against rules 3, 4 and 5 of NOTES.md after each of those steps, and at the
   end of every scene that only uses routes, including a search that makes up requests for them
+- try every short spelling of a code, and every short mix of `NaN`, quotes and brackets in a batch
 - race callers, inject crashes and lost replies, and run two real copies at the limits
 - time the ranking of a full backlog from a device that's newer than the table's statistics. That
   script needs `psql`.
