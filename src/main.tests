@@ -1052,6 +1052,30 @@ test "an upgrade that fails partway is finished by the next start" {
   })
 }
 
+test "of two copies that finish the upgrade at once, neither goes on until it's done" {
+  with_old_database(() => {
+    _ = register_old(tap("a", "v", "s", "W1-12"), "W112")
+    store_old(2, tap("b", "v", "s", "W11-2", latitude: 28.1))
+    store_old(2, inspection("i", "b"))
+    with db.Pool = db.new_pool() {
+      var opened = test_db.of_scene()
+      opened.migrate<database.Migrations>()
+    }
+
+    simulate(only: [], () => {
+      _ = tasks.map_index(2, _ => {
+        with db.Pool = db.new_pool(), db.Db = test_db.of_scene() {
+          db.read_committed(tx => intake.finish_upgrade(edit tx))
+        }
+
+        expect test_db.rows("select temp_id from record where permanent_id is null") == []
+      })
+    })
+
+    audit.expect_rules_hold()
+  })
+}
+
 test "a copy of the old program can't take its turn after the upgrade" {
   with_old_database(() => {
     old_turn: sql.Statement = "select id from intake_lock for update"
