@@ -1,10 +1,7 @@
 # Notes
 
 ## Open questions
-- **What should become of taps that were merged before hyphens counted?** If W11-2 was recognized as
-  W1-12, that record and its inspections stay with W1-12, and nothing lists such records. The next
-  new record of W11-2, or of W112, registers a tap of its own. So "the same spelling" in rule 5 is
-  taken to be that of the record that registered the tap.
+None.
 
 ## Rules that must always hold
 1. Uploading a batch twice creates nothing new, and never undoes a repair.
@@ -12,12 +9,16 @@
 3. No accepted record points to a held or missing one, or has a bad value.
 4. A held record is released as soon as it's valid and everything it refers to has been accepted.
 5. A tap is registered once, however many devices record it. It's only recognized as one with the
-   same code, and an upgrade never makes it be registered again from the same spelling.
-6. A permanent id, once given, never changes, and stays in the registry.
+   same code, or as the tap that that one leads to. An upgrade never makes it be registered again
+   from the spelling that registered it.
+6. A permanent id, once given, never changes. It leads to exactly one listed entry of its kind,
+   however merges and uploads race.
 7. A faulty record never costs a worker the rest of the batch, and a `NaN` never costs another
    record.
 8. A device learns nothing of another's held records or conflicts.
-9. A refused supply changes nothing.
+9. A refused supply or merge changes nothing.
+10. A merge takes only the duplicate off the lists, and nothing that's listed points to a merged
+    entry.
 
 ## Other rules
 - A name or a district is one line of 1 to 200 characters, and is trimmed. It needs a letter or a
@@ -42,6 +43,8 @@
   makes valid is accepted together, across all devices, before the server listens.
 - A tap with a registered code at another place is held. The first to be accepted has the code, and
   of those accepted together, the first that was uploaded.
+- A merged tap's code stays taken. A record with that code is judged against the kept tap's
+  position, and is recognized with the kept tap's id. Problems and the ranking follow this too.
 - A recognized tap waits for its own parents like any record, and changes nothing in the registered
   tap, even if it names another village or system.
 - A reference to the wrong kind of record, or to an unknown permanent id, is a problem of the record
@@ -57,9 +60,10 @@
   valid but no held record of that device refers to it as that kind. Otherwise it gets 400 if it
   would have any problem of its own, with each as `field: what's wrong` in the `error`. It may still
   wait for its own parents.
-- For a day, a retry under the same idempotency key lists what the repair or supplied parent first
-  released, however much that was. It shows the record itself as it is now.
-- `released` lists parents before children, and each kind in the order in which it arrived.
+- For a day, a retry under the same idempotency key lists what the repair, supplied parent or merge
+  first released, however much that was. It shows each record, and a merge's `into`, as it is now.
+- `released` lists parents before children, and each kind in the order in which it arrived. A merge
+  releases whatever it makes valid, and that order runs across all devices.
 - The ranking is by `frees`, then `blocks`, and then device and temporary id. It supposes that a
   repair mends all of the record's own problems and keeps its kind, and that a supplied record's
   parents are accepted. `blocks` leaves out a record that refers to it as the wrong kind.
@@ -67,3 +71,16 @@
   supplied for it, and their `blocks` leave it out. The ranking takes it as the best kind that
   others need, and it frees nothing if it would then wait for a parent. If nothing needs it, any
   parent that it names counts.
+- A merge is decided by the first of these that applies:
+  1. `into` is absent or isn't an id, or the body has another field: 400.
+  2. Either id was never registered as that kind, or `:id` isn't an id: 404.
+  3. The duplicate is already merged: 200 with nothing released if both ids lead to one entry, and
+     otherwise 409 `already_merged`.
+  4. `into` leads to the duplicate: 409 `same_entry`.
+  5. The duplicate and the kept tap aren't near, as recognition judges it: 409 `too_far`.
+- The kept entry's values and parents stand. Systems of different villages may be merged, and their
+  taps stay in their own villages.
+- Any reference to a merged entry, by permanent or temporary id, means the kept one.
+- /duplicates goes by where ids now lead, and includes what was accepted before it existed. Only the
+  case of A to Z is ignored, in a name and in a district. Villages come before systems, then
+  `same_name` before `shared_tap`, and then the order is by `ids`.

@@ -73,6 +73,9 @@ repair and still see what it released, send an `idempotency-key` header.
 - An accepted record is final, even a tap at the wrong place. Villages and systems aren't
   recognized, so two devices that each record one register two, unless one uses the other's
   permanent id.
+- A record that was wrongly recognized before hyphens counted, as W11-2 for W1-12, stays with that
+  tap, and so do its inspections. Nothing lists such records. The next new record of W11-2 registers
+  a tap of its own.
 - The first content under a temporary id stands, and references mean that. Later content is only
   kept as a conflict, so an app must never reuse one.
 - The ranking doesn't guess that a valid kind is wrong. A water system that was sent as a `village`
