@@ -135,7 +135,7 @@ pub fn conflicts_of(device: Device) -> sql.Writable<Conflicts, sql.Everyone> {
 pub fn all_conflicts(_: Coordinator) -> sql.Rows<Conflicts> { Conflicts.rows().read_only() }
 
 pub type IntakeLock {}
-IntakeLock is tables.Shared { name = "intake_turn" }
+IntakeLock is tables.Shared { name = "registry_turn" }
 
 pub fn intake_lock() -> sql.Writable<IntakeLock, sql.Everyone> { IntakeLock.rows() }
 
@@ -156,3 +156,12 @@ pub fn taps() -> sql.Writable<Taps, sql.Everyone> { Taps.rows() }
 pub type Inspections {}
 Inspections is tables.Shared { name = "inspection" }
 pub fn inspections() -> sql.Writable<Inspections, sql.Everyone> { Inspections.rows() }
+
+pub type Merges {}
+
+Merges is tables.Shared {
+  name = "merged_entry"
+  fixed = ["id", "kind", "number", "merged_by", "merged_at"]
+}
+
+pub fn merges() -> sql.Writable<Merges, sql.Everyone> { Merges.rows() }

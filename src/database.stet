@@ -164,5 +164,41 @@ pub Migrations is db.Schema {
         """,
     ),
     db_rules.on_update("registered_tap_is_final", "tap", "false"),
+    // An older build would list merged entries, and recognize taps as them. This stops one that's
+    // still running in the same way as before.
+    db.step("shut_out_builds_that_cannot_merge", "alter table intake_turn rename to registry_turn")
+      .block_rollback(),
+    // A merge changes no registered row. `into_id` is where `id` now leads.
+    db.step(
+      "create_merged_entry",
+      """
+        create table merged_entry (
+          id uuid primary key,
+          kind text not null check (kind in ('village', 'water_system', 'tap')),
+          into_id uuid not null,
+          number bigserial not null unique,
+          merged_by bigint not null references account,
+          merged_at timestamptz not null,
+          into_village uuid references village
+            generated always as (case when kind = 'village' then into_id end) stored,
+          into_water_system uuid references water_system
+            generated always as (case when kind = 'water_system' then into_id end) stored,
+          into_tap uuid references tap
+            generated always as (case when kind = 'tap' then into_id end) stored,
+          as_village uuid references village
+            generated always as (case when kind = 'village' then id end) stored,
+          as_water_system uuid references water_system
+            generated always as (case when kind = 'water_system' then id end) stored,
+          as_tap uuid references tap
+            generated always as (case when kind = 'tap' then id end) stored);
+        create index merged_entry_by_kept on merged_entry (into_id)
+        """,
+    ),
+    db_rules.always(
+      "kept_entry_is_not_merged",
+      "merged_entry",
+      "not exists (select 1 from merged_entry later where later.id = merged_entry.into_id)",
+    ),
+    db_rules.on_delete("merge_is_kept", "merged_entry", "false"),
   ]
 }

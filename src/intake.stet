@@ -4,7 +4,7 @@ import sql { Row }
 import uuid { Uuid }
 import server/db { Db, Tx }
 import server/row
-import ./access { Device, Records, TapRun }
+import ./access { Coordinator, Device, Records, TapRun }
 import ./batch { Entry }
 import ./registry
 import ./release { Held, Identity, Known }
@@ -62,8 +62,19 @@ pub fn Stored.draft(self) -> Draft {
 pub check Turn { pub device: Device, pub id: Uuid }
 
 pub fn take_turn(edit tx: Tx, take device: Device) -> Turn {
+  Turn { device, id: wait_for_turn(edit tx) }
+}
+
+// The right to merge, which takes the same lock as a Turn.
+pub check MergeTurn { coordinator: Coordinator, pub id: Uuid }
+
+pub fn take_merge_turn(edit tx: Tx, take coordinator: Coordinator) -> MergeTurn {
+  MergeTurn { coordinator, id: wait_for_turn(edit tx) }
+}
+
+fn wait_for_turn(edit tx: Tx) -> Uuid {
   _ = row.required(tx.one<Int>("select id from {access.intake_lock()} for update"))
-  Turn { device, id: uuid.v4(Random.bytes(16)) }
+  uuid.v4(Random.bytes(16))
 }
 
 // These three take a Turn, since what they find mustn't change before it's acted on.
@@ -141,6 +152,11 @@ fn update_held(edit tx: Tx, turn: Turn, repaired: Stored) {
       repaired_by = {repaired.repaired_by}
     where temp_id = {repaired.temp_id}
     """)
+}
+
+// Makes `duplicate` lead to `kept`. Both have to be listed, as a `kind`.
+pub fn merge(edit tx: Tx, turn: MergeTurn, kind: Kind, duplicate: Uuid, kept: Uuid) {
+  registry.add_merge(edit tx, turn.coordinator, kind, duplicate, kept)
 }
 
 // Accepts each of the device's records that's ready. Returns those, with parents before children.

@@ -15,6 +15,7 @@ import ./accounts
 import ./conflicts
 import ./database
 import ./intake
+import ./merges
 import ./records
 import ./refusals
 import ./registry
@@ -23,10 +24,11 @@ import ./uploads
 
 // ## Rules for every route, including any that's added later
 
-// Only these write to the database. The first three end by releasing whatever has become ready.
+// Only these write to the database. The first four end by releasing whatever has become ready.
 claim never uses Db.write except [
   intake.submit,
   intake.replace_held,
+  intake.merge,
   intake.finish_upgrade,
   intake.enforce_quota,
   conflicts.keep,
@@ -50,6 +52,7 @@ fn add_routes(edit router: http.Router<Text>) {
   records.add_routes(edit router)
   conflicts.add_routes(edit router)
   registry.add_routes(edit router)
+  merges.add_routes(edit router)
   router.health("/healthz", () => true)
 }
 

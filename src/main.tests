@@ -658,6 +658,156 @@ test "mending a misspelled kind frees nothing while the record's own parent is h
   })
 }
 
+// ## Merges
+
+fn merge(list: Str, id: Str, into: Str, by: TestClient = admin()) -> Reply {
+  by.post("/{list}/{id}/merge", json.object().text("into", into).finish())
+}
+
+fn expect_merged(reply: Reply, id: Str, into: Str) {
+  expect reply.status() == 200
+  expect reply.body == "\{\"id\":\"{id}\",\"into\":\"{into}\",\"released\":[]}"
+}
+
+fn expect_conflict(reply: Reply, code: Str) {
+  expect reply.status() == 409 and reply.text_at("code") == code
+}
+
+fn id_at(reply: Reply, index: Int) -> Text { reply.text_at("records.{index}.id") }
+
+// One field from each item of the list at `path`.
+fn listed(path: Str, field: Str) -> List<Text> {
+  column(admin().get(path), "items", field).words().map(word => Text(word))
+}
+
+fn all_lists() -> List<Text> {
+  ["villages", "water-systems", "taps", "inspections"].map(list => admin().get("/{list}").body)
+}
+
+// Two devices have each registered Sikles and its system, and the second's K4 is held.
+data Twins { tablet: TestClient, batch: List<Text>, va: Text, sa: Text, vb: Text, sb: Text }
+
+fn with_households(record: Str, count: Int) -> Text { "\{\"households\":{count},{record[1..]}" }
+
+fn upload_twins() -> Twins {
+  first = upload(add_device("phone"), [
+    with_households(village("v"), 80),
+    water_system("s", "v"),
+    tap("k1", "v", "s", "K1"),
+    tap("k2", "v", "s", "K2"),
+  ])
+
+  tablet = add_device("tablet")
+  batch = [
+    with_households(village("v", name: "SIKLES"), 95),
+    water_system("s", "v").replace("Upper", "upper"),
+    tap("k2", "v", "s", "K2"),
+    tap("k3", "v", "s", "K3"),
+    tap("k4", "v", "s", "K4", latitude: 0.0),
+  ]
+
+  second = upload(tablet, batch)
+  expect statuses(second) == "accepted accepted accepted accepted held"
+  Twins {
+    tablet,
+    batch,
+    va: id_at(first, 0),
+    sa: id_at(first, 1),
+    vb: id_at(second, 0),
+    sb: id_at(second, 1),
+  }
+}
+
+test "a merged village or system leaves its list, and what's under it moves to the kept one" {
+  with_server(() => {
+    Twins { va, sa, vb, sb, .. } = upload_twins()
+    expect_merged(merge("villages", vb, va), vb, va)
+    expect listed("/villages", "id") == [va] and listed("/villages", "households") == ["80"]
+    for id in [va, vb] {
+      expect listed("/taps?village_id={id}", "code").sorted() == ["K1", "K2", "K3"]
+      expect listed("/taps?village_id={id}", "village_id") == [va, va, va]
+      expect listed("/water-systems?village_id={id}", "village_id") == [va, va]
+    }
+
+    expect_merged(merge("water-systems", sb, sa), sb, sa)
+    expect listed("/water-systems", "id") == [sa] and listed("/water-systems", "name") == ["Upper"]
+    expect listed("/taps", "water_system_id") == [sa, sa, sa]
+  })
+}
+
+test "a system can be merged into another village's, and its taps stay in their own" {
+  with_server(() => {
+    Twins { va, sa, vb, sb, .. } = upload_twins()
+    expect_merged(merge("water-systems", sb, sa), sb, sa)
+    expect listed("/water-systems", "village_id") == [va]
+    expect listed("/water-systems?village_id={vb}", "id") == []
+    expect listed("/taps?village_id={vb}", "water_system_id") == [sa]
+  })
+}
+
+test "old ids go on working after a merge" {
+  with_server(() => {
+    Twins { tablet, batch, va, sa, vb, sb } = upload_twins()
+    expect_merged(merge("villages", vb, va), vb, va)
+    expect_merged(merge("water-systems", sb, sa), sb, sa)
+
+    again = upload(tablet, batch)
+    expect column(again, "records", "upload") == "repeat repeat repeat repeat repeat"
+    expect id_at(again, 0) == vb
+
+    expect statuses(upload(tablet, [tap("k5", "v", "s", "K5")])) == "accepted"
+    expect statuses(upload(add_device("third"), [tap("k6", vb, sb, "K6")])) == "accepted"
+    repair = admin().patch("/devices/3/records/k4", `{"latitude":28}`)
+    expect repair.text_at("record.status") == "accepted"
+    expect listed("/taps", "village_id") == List.filled(6, va)
+    expect listed("/taps", "water_system_id") == List.filled(6, sa)
+  })
+}
+
+fn four_villages() -> (Text, Text, Text, Text) {
+  reply = upload(add_device("phone"), ["P", "Q", "R", "S"].map(name => village(name, name)))
+  (id_at(reply, 0), id_at(reply, 1), id_at(reply, 2), id_at(reply, 3))
+}
+
+test "an id follows later merges, and can't be merged elsewhere or into itself" {
+  with_server(() => {
+    (p, q, r, s) = four_villages()
+    expect_merged(merge("villages", p, q), p, q)
+    expect_merged(merge("villages", q, r), q, r)
+    expect_merged(merge("villages", p, q), p, r)
+    expect_merged(merge("villages", p, p), p, r)
+    expect_conflict(merge("villages", p, s), "already_merged")
+    expect_conflict(merge("villages", r, p), "same_entry")
+    expect_conflict(merge("villages", r, r), "same_entry")
+
+    expect_merged(merge("villages", s, p), s, r)
+    expect listed("/villages", "id") == [r]
+  })
+}
+
+test "a merge that's refused changes nothing" {
+  with_server(() => {
+    phone = add_device("phone")
+    reply = upload(phone, survey_of("K1") + [village("v2"), inspection("i2", "t")])
+    (system_id, village_id, other_id) = (id_at(reply, 2), id_at(reply, 3), id_at(reply, 4))
+    before = all_lists()
+    for id in [system_id, "{uuid.max_value}", "v"] {
+      expect merge("villages", id, village_id).status() == 404
+      for body in [`{}`, `{"into":null}`, `{"into":7}`, `{"into":"v2"}`, "[]", ""] {
+        expect admin().post("/villages/{id}/merge", body).status() == 400
+      }
+    }
+
+    expect admin().post("/villages/{village_id}/merge", `{}`).status() == 400
+    expect merge("villages", village_id, system_id).status() == 404
+    expect merge("villages", village_id, "{uuid.max_value}").status() == 404
+    expect merge("water-systems", village_id, other_id).status() == 404
+    expect merge("inspections", id_at(reply, 0), id_at(reply, 5)).status() == 404
+    expect merge("villages", village_id, other_id, by: phone).status() == 403
+    expect all_lists() == before
+  })
+}
+
 // ## Against a model
 
 fn compare_with_model(seed: u64) {
@@ -1100,7 +1250,14 @@ fn set_up_device(name: Str) -> Customer {
   Customer {
     people: [device],
     staff: [admin()],
-    staff_only: ["/accounts/*", "/repairs", "/conflicts", "PATCH POST /devices/*"],
+    staff_only: [
+      "/accounts/*",
+      "/repairs",
+      "/conflicts",
+      "PATCH POST /devices/*",
+      "POST /villages/*",
+      "POST /water-systems/*",
+    ],
   }
 }
 

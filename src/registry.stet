@@ -1,5 +1,8 @@
 // The villages, systems, taps and inspections that have been accepted. Held records aren't in these
 // tables, so their foreign keys can't point to one.
+//
+// A row names the parents that its record did, even if they've been merged, before or since. The
+// lists follow those ids to the kept entries as they're read.
 import json { Json }
 import sql { Row }
 import time { Date }
@@ -8,7 +11,7 @@ import server/db { Page, Tx }
 import server/http { SignedIn }
 import server/owned
 import server/verbs { Verbs }
-import ./access
+import ./access { Coordinator }
 import ./release { Held, Identity, Known, RegisteredTap }
 import ./survey { Condition, Draft, Kind, RecordKey, Source }
 import ./tap_site { Degrees }
@@ -84,13 +87,65 @@ pub fn taps_with(edit tx: Tx, codes: [Text]) -> List<RegisteredTap> {
   tx.all<RegisteredTap>("select * from {access.taps()} where code = any({codes})")
 }
 
+// ## Merges
+
+// An entry that hasn't been merged.
+pub data Listed { id: Uuid }
+
+// Returns the entry that `id` leads to, or none if it was never registered as a `kind`.
+pub fn follow(edit tx: Tx, kind: Kind, id: Uuid) -> Listed? {
+  if not identities(edit tx, [id]).has(Identity { id, kind }) { return none }
+  Listed { id: tx.one<Uuid>("select into_id from {access.merges()} where id = {id}") else id }
+}
+
+// What led to `duplicate` leads straight to `kept` from now on, so there's never a chain to follow.
+pub fn add_merge(edit tx: Tx, by: Coordinator, kind: Kind, duplicate: Uuid, kept: Uuid) {
+  tx.execute("update {access.merges()} set into_id = {kept} where into_id = {duplicate}")
+  tx.execute("""
+    insert into {access.merges()} (id, kind, into_id, merged_by, merged_at)
+    values ({duplicate}, {kind}, {kept}, {access.account_number(by.id)}, {Clock.now()})
+    """)
+}
+
+// Returns every id that leads where `id` does.
+fn aliases(edit tx: Tx, id: Uuid) -> List<Uuid> {
+  kept = tx.one<Uuid>("select into_id from {access.merges()} where id = {id}") else id
+  [kept] + tx.all<Uuid>("select id from {access.merges()} where into_id = {kept}")
+}
+
+// ## What's listed
+
+fn listed_villages() -> sql.Rows<Village> {
+  """
+    select id, name, district, households from {access.villages()}
+    where not exists (select 1 from {access.merges()} own where own.id = village.id)
+    """
+}
+
+fn listed_water_systems(rows: sql.Rows<access.WaterSystems>) -> sql.Rows<WaterSystem> {
+  """
+    select water_system.id, coalesce(village.into_id, village_id) as village_id, name, source
+    from {rows} left join {access.merges()} village on village.id = village_id
+    where not exists (select 1 from {access.merges()} own where own.id = water_system.id)
+    """
+}
+
+fn listed_taps(rows: sql.Rows<access.Taps>) -> sql.Rows<Tap> {
+  """
+    select tap.id, coalesce(village.into_id, village_id) as village_id,
+      coalesce(system.into_id, water_system_id) as water_system_id, code, latitude, longitude
+    from {rows} left join {access.merges()} village on village.id = village_id
+      left join {access.merges()} system on system.id = water_system_id
+    """
+}
+
 // ## Routes
 // Every account can read the registry, which is how a device learns ids before it goes offline.
 
 pub fn add_routes(edit router: http.Router<Text>) {
   router.read("GET /villages", list_villages)
-  router.read("GET /water-systems", list_water_systems)
-  router.read("GET /taps", list_taps)
+  router.query("GET /water-systems", list_water_systems)
+  router.query("GET /taps", list_taps)
   router.read("GET /inspections", list_inspections)
 }
 
@@ -99,19 +154,33 @@ data InVillage is http.Query { village_id: Uuid? = none }
 data OfTap is http.Query { tap_id: Uuid? = none }
 
 fn list_villages(_: SignedIn<Text>, paging: Paging) -> Page<Village> {
-  db.page<Village>(access.villages(), "id", paging.page())
+  db.page<Village>(listed_villages(), "id", paging.page())
 }
 
-fn list_water_systems(_: SignedIn<Text>, filter: InVillage, paging: Paging) -> Page<WaterSystem> {
-  var rows = access.water_systems()
-  if filter.village_id is some(id) { rows = rows.where("village_id = {id}") }
-  db.page<WaterSystem>(rows, "id", paging.page())
+// Postgres only reads an index in order for `=`, so a filter uses that where it can.
+fn list_water_systems(
+  _: SignedIn<Text>,
+  edit tx: Tx,
+  filter: InVillage,
+  paging: Paging,
+) -> Page<WaterSystem> {
+  var rows = access.water_systems().read_only()
+  if filter.village_id is some(id) {
+    ids = aliases(edit tx, id)
+    rows = rows.where(if ids.size == 1 { "village_id = {id}" } else { "village_id = any({ids})" })
+  }
+
+  tx.page<WaterSystem>(listed_water_systems(rows), "id", paging.page())
 }
 
-fn list_taps(_: SignedIn<Text>, filter: InVillage, paging: Paging) -> Page<Tap> {
-  var rows = access.taps()
-  if filter.village_id is some(id) { rows = rows.where("village_id = {id}") }
-  db.page<Tap>(rows, "id", paging.page())
+fn list_taps(_: SignedIn<Text>, edit tx: Tx, filter: InVillage, paging: Paging) -> Page<Tap> {
+  var rows = access.taps().read_only()
+  if filter.village_id is some(id) {
+    ids = aliases(edit tx, id)
+    rows = rows.where(if ids.size == 1 { "village_id = {id}" } else { "village_id = any({ids})" })
+  }
+
+  tx.page<Tap>(listed_taps(rows), "id", paging.page())
 }
 
 fn list_inspections(_: SignedIn<Text>, filter: OfTap, paging: Paging) -> Page<Inspection> {

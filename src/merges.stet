@@ -1,0 +1,70 @@
+// Coordinators merge an entry that was registered twice into the one that's kept.
+import error
+import json { Json }
+import uuid { Uuid }
+import server/db { Tx }
+import server/http
+import server/verbs { Verbs }
+import ./access { Coordinator }
+import ./intake
+import ./records
+import ./registry { Listed }
+import ./survey { Kind }
+
+pub fn add_routes(edit router: http.Router<Text>) {
+  // A merge waits for its turn behind any uploads.
+  router.with(http.Options { time_limit: 2m, cpu: 5s }, group => {
+    group.change_then("POST /villages/:id/merge", merge_village, outcome)
+    group.change_then("POST /water-systems/:id/merge", merge_water_system, outcome)
+  })
+}
+
+data Wanted is Json { into: Uuid }
+
+// What's kept for a retry, whose reply shows where the id leads by then.
+data Change is Json { kind: Kind, id: Uuid }
+
+type Saved = http.Noted<db.NoNote, Change>
+
+// These take `id` as text, since a bad body is refused before a bad id.
+fn merge_village(coordinator: Coordinator, edit tx: Tx, id: Str, wanted: Wanted) -> Saved {
+  merge(coordinator, edit tx, :village, id, wanted.into)
+}
+
+fn merge_water_system(coordinator: Coordinator, edit tx: Tx, id: Str, wanted: Wanted) -> Saved {
+  merge(coordinator, edit tx, :water_system, id, wanted.into)
+}
+
+fn merge(coordinator: Coordinator, edit tx: Tx, kind: Kind, typed_id: Str, into: Uuid) -> Saved {
+  id = error.found(uuid.parse(typed_id))
+  turn = intake.take_merge_turn(edit tx, coordinator)
+  own = error.found(registry.follow(edit tx, kind, id))
+  kept = error.found(registry.follow(edit tx, kind, into))
+  match judge(id, own, kept) {
+    :merge => intake.merge(edit tx, turn, kind, id, kept.id)
+    :already_done => {}
+    :already_merged =>
+      fail error.conflict("that has already been merged into another", code: "already_merged")
+    :same_entry => fail error.conflict("those are already one entry", code: "same_entry")
+  }
+
+  Saved { note: (), reply: Change { kind, id } }
+}
+
+type Verdict = merge | already_done | already_merged | same_entry
+
+// `own` is where the duplicate's `id` leads, and `kept` is where `into` does.
+fn judge(id: Uuid, own: Listed, kept: Listed) -> Verdict {
+  if own.id != id {
+    return if own.id == kept.id { :already_done } else { :already_merged }
+  }
+
+  if kept.id == id { :same_entry } else { :merge }
+}
+
+data Outcome is Json { id: Uuid, into: Uuid, released: List<records.Summary> }
+
+fn outcome(_: Coordinator, edit tx: Tx, change: Change) -> Outcome? {
+  kept = registry.follow(edit tx, change.kind, change.id) else panic("an id stays registered")
+  Outcome { id: change.id, into: kept.id, released: [] }
+}
