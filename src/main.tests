@@ -753,7 +753,8 @@ test "old ids go on working after a merge" {
 
     again = upload(tablet, batch)
     expect column(again, "records", "upload") == "repeat repeat repeat repeat repeat"
-    expect id_at(again, 0) == vb
+    expect id_at(again, 0) == vb and again.text_at("records.0.merged_into") == va
+    expect again.json_at("records.2.merged_into") == "null"
 
     expect statuses(upload(tablet, [tap("k5", "v", "s", "K5")])) == "accepted"
     expect statuses(upload(add_device("third"), [tap("k6", vb, sb, "K6")])) == "accepted"
@@ -782,6 +783,22 @@ test "an id follows later merges, and can't be merged elsewhere or into itself" 
 
     expect_merged(merge("villages", s, p), s, r)
     expect listed("/villages", "id") == [r]
+  })
+}
+
+test "a record keeps its id, and shows where that now leads" {
+  with_server(() => {
+    (p, q, r, s) = four_villages()
+    held = upload(add_device("tablet"), [village("held", name: "")])
+    expect held.json_at("records.0.merged_into") == "null"
+    expect_merged(merge("villages", p, q), p, q)
+    expect_merged(merge("villages", q, r), q, r)
+
+    expect admin().get("/devices/2/records/P").text_at("merged_into") == r
+    expect listed("/records?device_id=2", "id") == [p, q, r, s]
+    shown = admin().get("/records?device_id=2")
+    expect [0, 1, 2, 3].map(index => shown.json_at("items.{index}.merged_into"))
+      == [json.quote(r), json.quote(r), "null", "null"]
   })
 }
 

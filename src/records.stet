@@ -12,6 +12,7 @@ import server/verbs { Verbs }
 import ./access { Records }
 import ./intake { Stored }
 import ./reasons { Reasons }
+import ./registry
 import ./survey { Kind }
 
 pub type Status = held | accepted
@@ -23,6 +24,7 @@ pub data Summary is Json {
   kind: Kind?,
   status: Status,
   id: Uuid?,
+  merged_into: Uuid??,  // It's never left out, so it's null unless `id` has been merged.
   recognized: Bool,
   reasons: Flat<Reasons>,
 }
@@ -31,6 +33,7 @@ pub data Summary is Json {
 pub fn summarize(edit tx: Tx, visible: sql.Rows<Records>, rows: [Stored]) -> List<Summary> {
   held = intake.read_held(rows.filter(stored => stored.permanent_id is none))
   known = intake.load_known(edit tx, visible, held)
+  kept = registry.kept_ids(edit tx, rows.filter_map(stored => stored.permanent_id))
   rows.map(stored => {
     why = held.get(stored.key()).map(record => reasons.explain(known, record.draft))
     Summary {
@@ -39,6 +42,7 @@ pub fn summarize(edit tx: Tx, visible: sql.Rows<Records>, rows: [Stored]) -> Lis
       kind: stored.kind,
       status: if stored.permanent_id is none { :held } else { :accepted },
       id: stored.permanent_id,
+      merged_into: some(if stored.permanent_id is some(id) { kept.get(id) } else { none }),
       recognized: stored.is_recognized,
       reasons: Flat(why else Reasons {}),
     }

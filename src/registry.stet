@@ -92,10 +92,18 @@ pub fn taps_with(edit tx: Tx, codes: [Text]) -> List<RegisteredTap> {
 // An entry that hasn't been merged.
 pub data Listed { id: Uuid }
 
+data Link is Row { id: Uuid, into_id: Uuid }
+
+// Returns where each of `ids` leads, if it's been merged.
+pub fn kept_ids(edit tx: Tx, ids: [Uuid]) -> Map<Uuid, Uuid> {
+  links = tx.all<Link>("select id, into_id from {access.merges()} where id = any({ids})")
+  Map.of(links, link => (link.id, link.into_id))
+}
+
 // Returns the entry that `id` leads to, or none if it was never registered as a `kind`.
 pub fn follow(edit tx: Tx, kind: Kind, id: Uuid) -> Listed? {
   if not identities(edit tx, [id]).has(Identity { id, kind }) { return none }
-  Listed { id: tx.one<Uuid>("select into_id from {access.merges()} where id = {id}") else id }
+  Listed { id: kept_ids(edit tx, [id]).get(id) else id }
 }
 
 // What led to `duplicate` leads straight to `kept` from now on, so there's never a chain to follow.
@@ -109,7 +117,7 @@ pub fn add_merge(edit tx: Tx, by: Coordinator, kind: Kind, duplicate: Uuid, kept
 
 // Returns every id that leads where `id` does.
 fn aliases(edit tx: Tx, id: Uuid) -> List<Uuid> {
-  kept = tx.one<Uuid>("select into_id from {access.merges()} where id = {id}") else id
+  kept = kept_ids(edit tx, [id]).get(id) else id
   [kept] + tx.all<Uuid>("select id from {access.merges()} where into_id = {kept}")
 }
 
