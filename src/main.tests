@@ -775,14 +775,41 @@ test "an id follows later merges, and can't be merged elsewhere or into itself" 
     (p, q, r, s) = four_villages()
     expect_merged(merge("villages", p, q), p, q)
     expect_merged(merge("villages", q, r), q, r)
+    expect listed("/merges", "id") == [p, q] and listed("/merges", "into") == [r, r]
+
+    before = admin().get("/merges").body
     expect_merged(merge("villages", p, q), p, r)
     expect_merged(merge("villages", p, p), p, r)
     expect_conflict(merge("villages", p, s), "already_merged")
     expect_conflict(merge("villages", r, p), "same_entry")
     expect_conflict(merge("villages", r, r), "same_entry")
+    expect admin().get("/merges").body == before
 
     expect_merged(merge("villages", s, p), s, r)
     expect listed("/villages", "id") == [r]
+  })
+}
+
+test "any account can page through the merges, and see who made each and when" {
+  with_server(() => {
+    Twins { tablet, va, sa, vb, sb, .. } = upload_twins()
+    expect_merged(merge("water-systems", sb, sa, by: add_account("sita", "coordinator")), sb, sa)
+    move_clock(24h)
+    expect_merged(merge("villages", vb, va), vb, va)
+
+    first = tablet.get("/merges?limit=1")
+    second = tablet.get("/merges?limit=1&after={first.text_at("next")}")
+    for (page, id, kind, into, by, day) in [
+      (first, sb, "water_system", sa, 4, "2027-03-01"),
+      (second, vb, "village", va, 1, "2027-03-02"),
+    ] {
+      at = page.text_at("items.0.merged_at")
+      item = json.object().text("id", id).text("kind", kind).text("into", into).int("merged_by", by)
+      expect page.json_at("items") == "[{item.text("merged_at", at).finish()}]"
+      expect at.starts_with("{day}T09:")
+    }
+
+    expect anonymous().get("/merges").status() == 401
   })
 }
 
@@ -821,7 +848,7 @@ test "a merge that's refused changes nothing" {
     expect merge("water-systems", village_id, other_id).status() == 404
     expect merge("inspections", id_at(reply, 0), id_at(reply, 5)).status() == 404
     expect merge("villages", village_id, other_id, by: phone).status() == 403
-    expect all_lists() == before
+    expect all_lists() == before and phone.get("/merges").int_at("items.size") == 0
   })
 }
 
@@ -1281,7 +1308,7 @@ fn set_up_device(name: Str) -> Customer {
 // This finds each route by itself, including any that are added later.
 test "no device can see or change another's records, or act as a coordinator" {
   set_time_limit(5m)
-  registry_paths = ["/villages", "/water-systems", "/taps", "/inspections"]
+  registry_paths = ["/villages", "/water-systems", "/taps", "/inspections", "/merges"]
   access_test.run(with_server, set_up_device, registry_paths.map(path => :shared(path)))
 }
 

@@ -1,9 +1,11 @@
 // Coordinators merge an entry that was registered twice into the one that's kept.
 import error
 import json { Json }
+import sql { Row }
 import uuid { Uuid }
-import server/db { Tx }
-import server/http
+import server/db { Page, Tx }
+import server/http { SignedIn }
+import server/owned
 import server/verbs { Verbs }
 import ./access { Coordinator }
 import ./intake
@@ -12,11 +14,32 @@ import ./registry { Listed }
 import ./survey { Kind }
 
 pub fn add_routes(edit router: http.Router<Text>) {
+  router.read("GET /merges", list_merges)
+
   // A merge waits for its turn behind any uploads.
   router.with(http.Options { time_limit: 2m, cpu: 5s }, group => {
     group.change_then("POST /villages/:id/merge", merge_village, outcome)
     group.change_then("POST /water-systems/:id/merge", merge_water_system, outcome)
   })
+}
+
+// `number` is given in a merge's turn, so it's the order in which they were made.
+data Merge is Row {
+  number: Int = 0,
+  id: Uuid,
+  kind: Kind,
+  into_id: Uuid,
+  merged_by: Int,
+  merged_at: Moment,
+}
+
+Merge is Json {
+  skip number
+  into_id as "into"
+}
+
+fn list_merges(_: SignedIn<Text>, paging: owned.Wanted<500>) -> Page<Merge> {
+  db.page<Merge>(access.merges(), "number", paging.page())
 }
 
 data Wanted is Json { into: Uuid }
