@@ -260,16 +260,6 @@ fn rank_of_kind(accepted: Stored) -> Int {
   Int(accepted.kind else panic("an accepted record has a kind"))
 }
 
-// Returns what `settle` did in an earlier turn, in the same order.
-pub fn accepted_in(edit tx: Tx, device: Device, turn_id: Uuid) -> List<Stored> {
-  var accepted = tx.all<Stored>(
-    "select * from {access.records_of(device)} where accepted_in = {turn_id} order by arrival"
-  )
-
-  accepted.sort_by(rank_of_kind)
-  accepted
-}
-
 // They're in the order in which they arrived.
 pub fn held_by(edit tx: Tx, device: Device) -> List<Stored> {
   tx.all<Stored>(

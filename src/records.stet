@@ -3,7 +3,7 @@
 import error
 import format { Flat }
 import json { Json }
-import sql
+import sql { Row }
 import uuid { Uuid }
 import server/db { Page, Tx }
 import server/http { MaybeStaff }
@@ -51,6 +51,31 @@ pub fn summarize(edit tx: Tx, visible: sql.Rows<Records>, rows: [Stored]) -> Lis
 
 pub fn summarize_one(edit tx: Tx, visible: sql.Rows<Records>, stored: Stored) -> Summary {
   summarize(edit tx, visible, [copy stored])[0]
+}
+
+data Accepted is Row { device_id: Int, temp_id: Text, kind: Kind, id: Uuid, is_recognized: Bool }
+
+// Returns those of `rows` that a turn accepted, with parents before children, and each kind in the
+// order in which it arrived. There may be too many to load with their content.
+pub fn released_in(edit tx: Tx, rows: sql.Rows<Records>, turn_id: Uuid) -> List<Summary> {
+  var accepted = tx.all<Accepted>("""
+    select device_id, temp_id, kind, permanent_id as id, is_recognized from {rows}
+    where accepted_in = {turn_id} and kind is not null and permanent_id is not null
+    order by arrival
+    """)
+
+  accepted.sort_by(record => Int(record.kind))
+  kept = registry.kept_ids(edit tx, accepted.map(record => record.id))
+  accepted.map(record => Summary {
+    device_id: record.device_id,
+    temp_id: record.temp_id,
+    kind: record.kind,
+    status: :accepted,
+    id: record.id,
+    merged_into: some(kept.get(record.id)),
+    recognized: record.is_recognized,
+    reasons: Flat(Reasons {}),
+  })
 }
 
 pub fn add_routes(edit router: http.Router<Text>) {

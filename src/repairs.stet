@@ -71,7 +71,7 @@ fn outcome(coordinator: Coordinator, edit tx: Tx, change: Change) -> Outcome {
     else panic("a repaired or supplied record is never deleted")
   Outcome {
     record: records.summarize_one(edit tx, own, stored),
-    released: records.summarize(edit tx, own, intake.accepted_in(edit tx, device, change.turn_id)),
+    released: records.released_in(edit tx, own, change.turn_id),
   }
 }
 
