@@ -102,6 +102,17 @@ pub fn devices_with_held_records(_: Coordinator, edit tx: Tx) -> List<Device> {
   ids.map(id => Device { id })
 }
 
+pub fn devices_with_held_taps(_: Coordinator, edit tx: Tx) -> List<Device> {
+  ids = tx.all<Int>(
+    "select distinct device_id from {Records.rows()} where permanent_id is null and kind = 'tap'"
+  )
+  ids.map(id => Device { id })
+}
+
+pub fn records_of_devices(_: Coordinator, device_ids: [Int]) -> sql.Rows<Records> {
+  Records.rows().where("device_id = any({device_ids})").read_only()
+}
+
 // Held taps that one device uploaded, with no other device's between them.
 pub data TapRun { device: Device, first_arrival: Int, last_arrival: Int }
 

@@ -53,6 +53,12 @@ fn saved_registry() -> List<Registered> {
   rows.map(row => row.filter_map(value => copy value))
 }
 
+// Where each merged id leads.
+fn saved_merges() -> Map<Text, Text> {
+  rows = test_db.rows("select id, into_id from merged_entry")
+  Map.of(rows, row => (present(row[0]), present(row[1])))
+}
+
 fn Record.draft(self) -> survey.Draft {
   survey.read(json.parse(@content).root(), @device, @written_at)
 }
@@ -88,25 +94,36 @@ fn Record.parent_ids(self, records: [Record]) -> List<Text>? {
 
 pub fn expect_rules_hold() {
   records = saved_records()
-  var taps = Map<Text, (Text, Site)>(), expected = List<Registered>()
+  merges = saved_merges()
+  var ids_by_code = Map<Text, Text>(), sites = Map<Text, Site>(), expected = List<Registered>()
   for record in records {
     if record.id is some(id) and not record.is_recognized {
       expected.push([present(record.kind), copy id] + (record.parent_ids(records) else []))
-      if record.draft().site() is some(site) { taps[site.code] = (id, site) }
+      if record.draft().site() is some(site) {
+        ids_by_code[site.code] = id
+        sites[id] = site
+      }
     }
   }
 
   // The registry has one row for each accepted record that wasn't recognized, with its parents.
   expect saved_registry().sorted() == expected.sorted()
 
+  // Rule 6: a merged id leads to an unmerged entry of its own kind.
+  kinds = Map.of(expected, row => (copy row[1], copy row[0]))
+  for id, kept in merges { expect kinds[kept] == kinds[id] and not merges.has(kept) }
+
   for record in records {
     draft = record.draft()
     expect record.kind == draft.kind.map(kind => Text(kind.name))
 
     var is_valid = draft.problems.is_empty()
-    if draft.site() is some(site) and taps.get(site.code) is some((id, registered)) {
-      is_valid = is_valid and tap_site.is_near(site, registered)
-      expect record.id is none or record.id == id  // Rule 5.
+    if draft.site() is some(site) and ids_by_code.get(site.code) is some(registered) {
+      // An accepted record was judged by the tap whose id it got, which may since have been merged.
+      kept = merges.get(registered) else registered
+      id = record.id else kept
+      is_valid = is_valid and tap_site.is_near(site, sites[id])
+      expect (merges.get(id) else id) == kept  // Rule 5.
     }
 
     is_ready = is_valid and record.parent_ids(records) is not none

@@ -154,9 +154,20 @@ fn update_held(edit tx: Tx, turn: Turn, repaired: Stored) {
     """)
 }
 
-// Makes `duplicate` lead to `kept`. Both have to be listed, as a `kind`.
-pub fn merge(edit tx: Tx, turn: MergeTurn, kind: Kind, duplicate: Uuid, kept: Uuid) {
+// Makes `duplicate` lead to `kept`. Both have to be listed, as a `kind`. Returns the ids of the
+// devices on which that released records.
+pub fn merge(edit tx: Tx, turn: MergeTurn, kind: Kind, duplicate: Uuid, kept: Uuid) -> List<Int> {
   registry.add_merge(edit tx, turn.coordinator, kind, duplicate, kept)
+
+  // A merged parent counted as accepted already, so all that can turn valid is a tap whose code now
+  // has another position. It's recognized and takes no code, so the devices' order doesn't matter.
+  if kind != :tap { return [] }
+  var device_ids = List<Int>()
+  for device in access.devices_with_held_taps(turn.coordinator, edit tx) {
+    if not settle(edit tx, Turn { device, id: turn.id }).is_empty() { device_ids.push(device.id) }
+  }
+
+  device_ids
 }
 
 // Accepts each of the device's records that's ready. Returns those, with parents before children.

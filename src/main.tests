@@ -852,6 +852,79 @@ test "a merge that's refused changes nothing" {
   })
 }
 
+// A device's own village and system, and a tap `t` with an inspection `i`.
+fn survey_at(code: Str, latitude: F64) -> List<Text> {
+  [inspection("i", "t"), tap("t", "v", "s", code, latitude), water_system("s", "v"), village("v")]
+}
+
+// Registers a tap from a new device, and returns its id.
+fn add_tap(code: Str, latitude: F64) -> Text {
+  id_at(upload(add_device(code), survey_at(code, latitude)), 1)
+}
+
+test "a merged tap's code is judged by the kept tap, which releases records on every device" {
+  with_server(() => {
+    (kept, duplicate) = (add_tap("KV-017", 28.0), add_tap("KV-17", 28.0008))
+    (third, fourth) = (add_device("third"), add_device("fourth"))
+    for device in [copy fourth, copy third] {
+      expect statuses(upload(device, survey_at("KV-17", 27.9995))) == "held held accepted accepted"
+    }
+
+    sita = admin().with_header("idempotency-key", "k")
+    reply = merge("taps", duplicate, kept, by: sita)
+    expect reply.text_at("id") == duplicate and reply.text_at("into") == kept
+    expect column(reply, "released", "temp_id") == "t t i i"
+    expect column(reply, "released", "device_id") == "5 4 5 4"
+    expect column(reply, "released", "recognized") == "true true false false"
+    expect column(reply, "released", "id").starts_with("{kept} {kept} ")
+    expect merge("taps", duplicate, kept, by: sita).body == reply.body
+    expect_merged(merge("taps", duplicate, kept), duplicate, kept)
+
+    expect listed("/taps", "code") == ["KV017"]
+    for id in [kept, duplicate] {
+      expect listed("/inspections?tap_id={id}", "tap_id") == List.filled(4, kept)
+    }
+
+    far = upload(third, [tap("far", "v", "s", "KV-17", latitude: 28.0015)])
+    expect statuses(far) == "held" and column(far, "records.0.problems", "field") == "code"
+    expect far.text_at("records.0.problems.0.message")
+      == "belongs to tap {kept}, which is over 100 m away at 28.000000, 84.000000"
+    expect admin().get("/repairs").json_at("items.0.problems") == far.json_at("records.0.problems")
+  })
+}
+
+test "a tap is only merged into one that's near, which is the one that `into` leads to" {
+  with_server(() => {
+    (a, b, c) = (add_tap("A", 28.0), add_tap("B", 28.0008), add_tap("C", 28.0016))
+    (far, before) = (add_tap("D", 28.01), all_lists())
+    expect_conflict(merge("taps", a, far), "too_far")
+    expect all_lists() == before and listed("/merges", "id") == []
+
+    expect_merged(merge("taps", b, c), b, c)
+    expect_conflict(merge("taps", a, b), "too_far")
+    expect_conflict(merge("taps", b, far), "already_merged")
+  })
+}
+
+test "a code follows its tap through later merges, and a retry shows where ids lead by then" {
+  with_server(() => {
+    (a, b, c) = (add_tap("A", 28.0), add_tap("B", 28.0008), add_tap("C", 28.0016))
+    phone = add_device("phone")
+    _ = upload(phone, survey_at("A", 28.0012) + [tap("further", "v", "s", "A", latitude: 28.002)])
+    sita = admin().with_header("idempotency-key", "k")
+    expect column(merge("taps", a, b, by: sita), "released", "temp_id") == "t i"
+    expect column(merge("taps", b, c), "released", "id") == c
+
+    retry = merge("taps", a, b, by: sita)
+    expect retry.text_at("into") == c and column(retry, "released", "temp_id") == "t i"
+    expect retry.text_at("released.0.id") == b and retry.text_at("released.0.merged_into") == c
+
+    expect statuses(upload(phone, [inspection("i2", "t"), inspection("i3", a)]))
+      == "accepted accepted"
+    expect listed("/inspections?tap_id={a}", "tap_id") == List.filled(6, c)
+  })
+}
+
 // ## Against a model
 
 fn compare_with_model(seed: u64) {
@@ -1301,6 +1374,7 @@ fn set_up_device(name: Str) -> Customer {
       "PATCH POST /devices/*",
       "POST /villages/*",
       "POST /water-systems/*",
+      "POST /taps/*",
     ],
   }
 }

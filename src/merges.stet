@@ -12,6 +12,7 @@ import ./intake
 import ./records
 import ./registry { Listed }
 import ./survey { Kind }
+import ./tap_site
 
 pub fn add_routes(edit router: http.Router<Text>) {
   router.read("GET /merges", list_merges)
@@ -20,6 +21,7 @@ pub fn add_routes(edit router: http.Router<Text>) {
   router.with(http.Options { time_limit: 2m, cpu: 5s }, group => {
     group.change_then("POST /villages/:id/merge", merge_village, outcome)
     group.change_then("POST /water-systems/:id/merge", merge_water_system, outcome)
+    group.change_then("POST /taps/:id/merge", merge_tap, outcome)
   })
 }
 
@@ -44,8 +46,9 @@ fn list_merges(_: SignedIn<Text>, paging: owned.Wanted<500>) -> Page<Merge> {
 
 data Wanted is Json { into: Uuid }
 
-// What's kept for a retry, whose reply shows where the id leads by then.
-data Change is Json { kind: Kind, id: Uuid }
+// What's kept for a retry, whose reply shows where the id leads by then. `device_ids` has the
+// devices whose records were released.
+data Change is Json { kind: Kind, id: Uuid, turn_id: Uuid, device_ids: List<Int> }
 
 type Saved = http.Noted<db.NoNote, Change>
 
@@ -58,23 +61,28 @@ fn merge_water_system(coordinator: Coordinator, edit tx: Tx, id: Str, wanted: Wa
   merge(coordinator, edit tx, :water_system, id, wanted.into)
 }
 
+fn merge_tap(coordinator: Coordinator, edit tx: Tx, id: Str, wanted: Wanted) -> Saved {
+  merge(coordinator, edit tx, :tap, id, wanted.into)
+}
+
 fn merge(coordinator: Coordinator, edit tx: Tx, kind: Kind, typed_id: Str, into: Uuid) -> Saved {
   id = error.found(uuid.parse(typed_id))
   turn = intake.take_merge_turn(edit tx, coordinator)
   own = error.found(registry.follow(edit tx, kind, id))
   kept = error.found(registry.follow(edit tx, kind, into))
-  match judge(id, own, kept) {
+  device_ids: List<Int> = match judge(id, own, kept) {
     :merge => intake.merge(edit tx, turn, kind, id, kept.id)
-    :already_done => {}
+    :already_done => []
     :already_merged =>
       fail error.conflict("that has already been merged into another", code: "already_merged")
     :same_entry => fail error.conflict("those are already one entry", code: "same_entry")
+    :too_far => fail error.conflict("those taps are over 100 m apart", code: "too_far")
   }
 
-  Saved { note: (), reply: Change { kind, id } }
+  Saved { note: (), reply: Change { kind, id, turn_id: turn.id, device_ids } }
 }
 
-type Verdict = merge | already_done | already_merged | same_entry
+type Verdict = merge | already_done | already_merged | same_entry | too_far
 
 // `own` is where the duplicate's `id` leads, and `kept` is where `into` does.
 fn judge(id: Uuid, own: Listed, kept: Listed) -> Verdict {
@@ -82,12 +90,22 @@ fn judge(id: Uuid, own: Listed, kept: Listed) -> Verdict {
     return if own.id == kept.id { :already_done } else { :already_merged }
   }
 
-  if kept.id == id { :same_entry } else { :merge }
+  if kept.id == id { return :same_entry }
+  if own.site is some(here) and kept.site is some(there) and not tap_site.is_near(there, here) {
+    return :too_far
+  }
+
+  :merge
 }
 
 data Outcome is Json { id: Uuid, into: Uuid, released: List<records.Summary> }
 
-fn outcome(_: Coordinator, edit tx: Tx, change: Change) -> Outcome? {
+fn outcome(coordinator: Coordinator, edit tx: Tx, change: Change) -> Outcome? {
   kept = registry.follow(edit tx, change.kind, change.id) else panic("an id stays registered")
-  Outcome { id: change.id, into: kept.id, released: [] }
+  rows = access.records_of_devices(coordinator, change.device_ids)
+  Outcome {
+    id: change.id,
+    into: kept.id,
+    released: records.released_in(edit tx, rows, change.turn_id),
+  }
 }

@@ -14,7 +14,7 @@ import server/verbs { Verbs }
 import ./access { Coordinator }
 import ./release { Held, Identity, Known, RegisteredTap }
 import ./survey { Condition, Draft, Kind, RecordKey, Source }
-import ./tap_site { Degrees }
+import ./tap_site { Degrees, Site }
 
 data Village is Json, Row { id: Uuid, name: Text, district: Text, households: Int? }
 data WaterSystem is Json, Row { id: Uuid, village_id: Uuid, name: Text, source: Source }
@@ -49,7 +49,7 @@ pub fn add(edit tx: Tx, known: Known, records: Map<RecordKey, Held>) {
         villages.push(Village { id, name, district, households })
       :water_system(survey.WaterSystem { name, source }) =>
         systems.push(WaterSystem { id, village_id: parent(known, draft, :village), name, source })
-      :tap(tap_site.Site { code, latitude, longitude }) => {
+      :tap(Site { code, latitude, longitude }) => {
         village_id = parent(known, draft, :village)
         water_system_id = parent(known, draft, :water_system)
         taps.push(Tap { id, village_id, water_system_id, code, latitude, longitude })
@@ -83,19 +83,35 @@ pub fn identities(edit tx: Tx, ids: [Uuid]) -> List<Identity> {
     """)
 }
 
+// A merged tap's code comes with the kept tap's id and position.
 pub fn taps_with(edit tx: Tx, codes: [Text]) -> List<RegisteredTap> {
-  tx.all<RegisteredTap>("select * from {access.taps()} where code = any({codes})")
+  var taps = tx.all<RegisteredTap>("select * from {access.taps()} where code = any({codes})")
+  kept = kept_ids(edit tx, taps.map(tap => tap.id))
+  sites = sites_of(edit tx, kept.values())
+  for edit tap in taps {
+    tap.id = kept.get(tap.id) else continue
+    tap.site = Site { ..copy sites[tap.id], code: tap.site.code }
+  }
+
+  taps
+}
+
+fn sites_of(edit tx: Tx, ids: [Uuid]) -> Map<Uuid, Site> {
+  if ids.is_empty() { return Map() }
+  taps = tx.all<RegisteredTap>("select * from {access.taps()} where id = any({ids})")
+  Map.of(taps, tap => (tap.id, copy tap.site))
 }
 
 // ## Merges
 
-// An entry that hasn't been merged.
-pub data Listed { id: Uuid }
+// An entry that hasn't been merged. Only a tap has a site.
+pub data Listed { id: Uuid, site: Site? }
 
 data Link is Row { id: Uuid, into_id: Uuid }
 
 // Returns where each of `ids` leads, if it's been merged.
 pub fn kept_ids(edit tx: Tx, ids: [Uuid]) -> Map<Uuid, Uuid> {
+  if ids.is_empty() { return Map() }
   links = tx.all<Link>("select id, into_id from {access.merges()} where id = any({ids})")
   Map.of(links, link => (link.id, link.into_id))
 }
@@ -103,7 +119,8 @@ pub fn kept_ids(edit tx: Tx, ids: [Uuid]) -> Map<Uuid, Uuid> {
 // Returns the entry that `id` leads to, or none if it was never registered as a `kind`.
 pub fn follow(edit tx: Tx, kind: Kind, id: Uuid) -> Listed? {
   if not identities(edit tx, [id]).has(Identity { id, kind }) { return none }
-  Listed { id: kept_ids(edit tx, [id]).get(id) else id }
+  kept = kept_ids(edit tx, [id]).get(id) else id
+  Listed { id: kept, site: sites_of(edit tx, [kept]).get(kept) }
 }
 
 // What led to `duplicate` leads straight to `kept` from now on, so there's never a chain to follow.
@@ -144,6 +161,14 @@ fn listed_taps(rows: sql.Rows<access.Taps>) -> sql.Rows<Tap> {
       coalesce(system.into_id, water_system_id) as water_system_id, code, latitude, longitude
     from {rows} left join {access.merges()} village on village.id = village_id
       left join {access.merges()} system on system.id = water_system_id
+    where not exists (select 1 from {access.merges()} own where own.id = tap.id)
+    """
+}
+
+fn listed_inspections(rows: sql.Rows<access.Inspections>) -> sql.Rows<Inspection> {
+  """
+    select inspection.id, coalesce(tap.into_id, tap_id) as tap_id, inspected_on, condition, notes
+    from {rows} left join {access.merges()} tap on tap.id = tap_id
     """
 }
 
@@ -154,7 +179,7 @@ pub fn add_routes(edit router: http.Router<Text>) {
   router.read("GET /villages", list_villages)
   router.query("GET /water-systems", list_water_systems)
   router.query("GET /taps", list_taps)
-  router.read("GET /inspections", list_inspections)
+  router.query("GET /inspections", list_inspections)
 }
 
 type Paging = owned.Wanted<500>
@@ -191,8 +216,17 @@ fn list_taps(_: SignedIn<Text>, edit tx: Tx, filter: InVillage, paging: Paging) 
   tx.page<Tap>(listed_taps(rows), "id", paging.page())
 }
 
-fn list_inspections(_: SignedIn<Text>, filter: OfTap, paging: Paging) -> Page<Inspection> {
-  var rows = access.inspections()
-  if filter.tap_id is some(id) { rows = rows.where("tap_id = {id}") }
-  db.page<Inspection>(rows, "id", paging.page())
+fn list_inspections(
+  _: SignedIn<Text>,
+  edit tx: Tx,
+  filter: OfTap,
+  paging: Paging,
+) -> Page<Inspection> {
+  var rows = access.inspections().read_only()
+  if filter.tap_id is some(id) {
+    ids = aliases(edit tx, id)
+    rows = rows.where(if ids.size == 1 { "tap_id = {id}" } else { "tap_id = any({ids})" })
+  }
+
+  tx.page<Inspection>(listed_inspections(rows), "id", paging.page())
 }

@@ -8,6 +8,7 @@ import ./tap_site { Site }
 // What an accepted record became.
 pub data Identity is Row { id: Uuid, kind: Kind }
 
+// The tap that a code belongs to. If that was merged, this has the kept tap's id and position.
 pub data RegisteredTap is Row { id: Uuid, site: Site }
 
 // As much of the database as matters to the records in hand: what they refer to, and the
