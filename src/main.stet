@@ -14,6 +14,7 @@ import ./access { Role }
 import ./accounts
 import ./conflicts
 import ./database
+import ./duplicates
 import ./intake
 import ./merges
 import ./records
@@ -53,6 +54,7 @@ fn add_routes(edit router: http.Router<Text>) {
   conflicts.add_routes(edit router)
   registry.add_routes(edit router)
   merges.add_routes(edit router)
+  duplicates.add_routes(edit router)
   router.health("/healthz", () => true)
 }
 

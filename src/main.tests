@@ -925,6 +925,64 @@ test "a code follows its tap through later merges, and a retry shows where ids l
   })
 }
 
+// ## Finding duplicates
+
+fn suggestion(kind: Str, reason: Str, ids: [Text]) -> Text {
+  json.object().text("kind", kind).text("reason", reason).put("ids", ids.sorted()).finish()
+}
+
+// Reads them a page of one at a time.
+fn suggestions() -> List<Text> {
+  var found = List<Text>(), after = ""
+  loop {
+    page = admin().get("/duplicates?limit=1&after={after}")
+    if page.int_at("items.size") > 0 { found.push(page.json_at("items.0")) }
+    after = json.parse(page.body).at("next").as_text() else return found
+  }
+}
+
+test "all the villages with one name and district are suggested, whatever the case of A to Z" {
+  with_server(() => {
+    phone = add_device("phone")
+    reply = upload(phone, [
+      village("a"),
+      village("b", name: "SIKLES"),
+      village("c", name: " sikles ").replace("Kaski", "KASKI"),
+      village("d", name: "सिक्लेस"),
+      village("e", name: "सिक्लेस"),
+      village("elsewhere").replace("Kaski", "Lamjung"),
+      village("capital", name: "Ā"),
+      village("small", name: "ā"),
+    ])
+
+    latin = suggestion("village", "same_name", [0, 1, 2].map(index => id_at(reply, index)))
+    devanagari = suggestion("village", "same_name", [id_at(reply, 3), id_at(reply, 4)])
+    expect suggestions() == [copy latin, copy devanagari].sorted()
+    expect phone.get("/duplicates").status() == 403
+
+    expect merge("villages", id_at(reply, 4), id_at(reply, 3)).status() == 200
+    expect merge("villages", id_at(reply, 1), id_at(reply, 5)).status() == 200
+    expect suggestions() == [suggestion("village", "same_name", [id_at(reply, 0), id_at(reply, 2)])]
+  })
+}
+
+test "systems with one name are suggested once their villages are one" {
+  with_server(() => {
+    reply = upload(add_device("phone"), [
+      village("v"),
+      village("v2", name: "Tangting"),
+      water_system("s", "v"),
+      water_system("s2", "v2").replace("Upper", "UPPER"),
+      water_system("s3", "v").replace("Upper", "Lower"),
+    ])
+
+    expect suggestions() == []
+    expect merge("villages", id_at(reply, 0), id_at(reply, 1)).status() == 200
+    expect suggestions()
+      == [suggestion("water_system", "same_name", [id_at(reply, 2), id_at(reply, 3)])]
+  })
+}
+
 // ## Against a model
 
 fn compare_with_model(seed: u64) {
@@ -1371,6 +1429,7 @@ fn set_up_device(name: Str) -> Customer {
       "/accounts/*",
       "/repairs",
       "/conflicts",
+      "/duplicates",
       "PATCH POST /devices/*",
       "POST /villages/*",
       "POST /water-systems/*",

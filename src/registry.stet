@@ -16,8 +16,8 @@ import ./release { Held, Identity, Known, RegisteredTap }
 import ./survey { Condition, Draft, Kind, RecordKey, Source }
 import ./tap_site { Degrees, Site }
 
-data Village is Json, Row { id: Uuid, name: Text, district: Text, households: Int? }
-data WaterSystem is Json, Row { id: Uuid, village_id: Uuid, name: Text, source: Source }
+pub data Village is Json, Row { id: Uuid, name: Text, district: Text, households: Int? }
+pub data WaterSystem is Json, Row { id: Uuid, village_id: Uuid, name: Text, source: Source }
 
 data Tap is Json, Row {
   id: Uuid,
@@ -140,14 +140,14 @@ fn aliases(edit tx: Tx, id: Uuid) -> List<Uuid> {
 
 // ## What's listed
 
-fn listed_villages() -> sql.Rows<Village> {
+pub fn listed_villages() -> sql.Rows<Village> {
   """
     select id, name, district, households from {access.villages()}
     where not exists (select 1 from {access.merges()} own where own.id = village.id)
     """
 }
 
-fn listed_water_systems(rows: sql.Rows<access.WaterSystems>) -> sql.Rows<WaterSystem> {
+pub fn listed_water_systems(rows: sql.Rows<access.WaterSystems>) -> sql.Rows<WaterSystem> {
   """
     select water_system.id, coalesce(village.into_id, village_id) as village_id, name, source
     from {rows} left join {access.merges()} village on village.id = village_id
