@@ -164,6 +164,10 @@ pub type Taps {}
 Taps is tables.Shared { name = "tap" }
 pub fn taps() -> sql.Writable<Taps, sql.Everyone> { Taps.rows() }
 
+pub type Sightings {}
+Sightings is tables.Shared { name = "tap_sighting" }
+pub fn sightings() -> sql.Writable<Sightings, sql.Everyone> { Sightings.rows() }
+
 pub type Inspections {}
 Inspections is tables.Shared { name = "inspection" }
 pub fn inspections() -> sql.Writable<Inspections, sql.Everyone> { Inspections.rows() }

@@ -200,5 +200,35 @@ pub Migrations is db.Schema {
       "not exists (select 1 from merged_entry later where later.id = merged_entry.into_id)",
     ),
     db_rules.on_delete("merge_is_kept", "merged_entry", "false"),
+    // The parents that a tap's recognized records have named. Its first record's are in its own
+    // row.
+    db.step(
+      "create_tap_sighting",
+      """
+        create table tap_sighting (
+          tap_id uuid not null references tap,
+          village_id uuid not null references village,
+          water_system_id uuid not null references water_system,
+          primary key (tap_id, village_id, water_system_id))
+        """,
+    ),
+    // As above, Postgres can't read JSON that has an escaped NUL.
+    db.step(
+      "fill_tap_sighting",
+      """
+        with named as materialized (
+          select device_id, permanent_id, body -> 'village' as village, body -> 'water_system' as system
+          from record, cast(replace(content, '\\u0000', '\\u0020') as json) body
+          where is_recognized
+        )
+        insert into tap_sighting
+        select distinct permanent_id,
+          coalesce((village ->> 'id')::uuid, (select permanent_id from record
+            where device_id = named.device_id and temp_id = village ->> 'temp_id')),
+          coalesce((system ->> 'id')::uuid, (select permanent_id from record
+            where device_id = named.device_id and temp_id = system ->> 'temp_id'))
+        from named
+        """,
+    ),
   ]
 }

@@ -15,7 +15,7 @@ pub fn add_routes(edit router: http.Router<Text>) {
   router.read("GET /duplicates", list_duplicates)
 }
 
-type Reason = same_name
+type Reason = same_name | shared_tap
 Reason is Json
 Reason is Row
 
@@ -34,13 +34,43 @@ fn same_names() -> sql.Rows<Suggestion> {
     """
 }
 
+data Naming is Row { tap_id: Uuid, village_id: Uuid, water_system_id: Uuid }
+
+// The parents that accepted tap records named, each with the tap that its id leads to. The record
+// that registered a tap only matters once that's merged, since until then the tap has its parents.
+fn namings() -> sql.Rows<Naming> {
+  """
+    select coalesce(merged.into_id, tap_id) as tap_id, village_id, water_system_id
+    from {access.sightings()} left join {access.merges()} merged on merged.id = tap_id
+    union all
+    select merged.into_id, village_id, water_system_id
+    from {access.taps()} join {access.merges()} merged on merged.id = tap.id
+    """
+}
+
+fn shared_taps() -> sql.Rows<Suggestion> {
+  """
+    select distinct parent.kind, 'shared_tap' as reason,
+      array[least(named, actual), greatest(named, actual)] as ids
+    from {namings()} naming
+      join {registry.listed_taps(access.taps().read_only())} kept on kept.id = naming.tap_id
+      cross join lateral (values
+        ('village', naming.village_id, kept.village_id),
+        ('water_system', naming.water_system_id, kept.water_system_id)) parent (kind, id, actual)
+      left join {access.merges()} merged on merged.id = parent.id
+      cross join lateral (select coalesce(merged.into_id, parent.id) as named) followed
+    where named <> actual
+    """
+}
+
 // All of a suggestion's ids could be too long for a page's `next`, and its first two tell it apart.
 data Placed is Row { kind: Kind, reason: Reason, ids: List<Uuid>, first_id: Uuid, second_id: Uuid }
 
 // The names of the kinds, and of the reasons, sort in the order that's wanted.
 fn list_duplicates(_: Coordinator, paging: owned.Wanted<500>) -> Page<Suggestion> {
   rows: sql.Rows<Placed> = """
-    select kind, reason, ids, ids[1] as first_id, ids[2] as second_id from {same_names()} found
+    select kind, reason, ids, ids[1] as first_id, ids[2] as second_id
+    from (select * from {same_names()} names union all select * from {shared_taps()} taps) found
     """
 
   page = db.page<Placed>(rows, "kind, reason, first_id, second_id", paging.page())

@@ -762,6 +762,7 @@ test "old ids go on working after a merge" {
     expect repair.text_at("record.status") == "accepted"
     expect listed("/taps", "village_id") == List.filled(6, va)
     expect listed("/taps", "water_system_id") == List.filled(6, sa)
+    expect suggestions() == []
   })
 }
 
@@ -980,6 +981,51 @@ test "systems with one name are suggested once their villages are one" {
     expect merge("villages", id_at(reply, 0), id_at(reply, 1)).status() == 200
     expect suggestions()
       == [suggestion("water_system", "same_name", [id_at(reply, 2), id_at(reply, 3)])]
+  })
+}
+
+test "two villages or systems that share a tap are suggested until they're merged" {
+  with_server(() => {
+    Twins { tablet, va, sa, vb, sb, .. } = upload_twins()
+    expect suggestions() == [
+      suggestion("village", "same_name", [va, vb]),
+      suggestion("village", "shared_tap", [va, vb]),
+      suggestion("water_system", "shared_tap", [sa, sb]),
+    ]
+
+    expect_merged(merge("villages", vb, va), vb, va)
+    expect suggestions() == [
+      suggestion("water_system", "same_name", [sa, sb]),
+      suggestion("water_system", "shared_tap", [sa, sb]),
+    ]
+
+    expect_merged(merge("water-systems", sb, sa), sb, sa)
+    expect suggestions() == []
+  })
+}
+
+test "a merged tap is shared too, each pair comes once, and a held record doesn't count" {
+  with_server(() => {
+    phone = add_device("phone")
+    reply = upload(phone, [
+      village("p", name: "P"),
+      village("q", name: "Q"),
+      village("r", name: "R"),
+      water_system("s", "p"),
+      tap("a", "p", "s", "A"),
+      tap("b", "q", "s", "B"),
+      tap("held", "r", "missing", "A"),
+    ])
+
+    (p, q, r) = (id_at(reply, 0), id_at(reply, 1), id_at(reply, 2))
+    expect suggestions() == []
+    expect merge("taps", id_at(reply, 5), id_at(reply, 4)).status() == 200
+    expect suggestions() == [suggestion("village", "shared_tap", [p, q])]
+
+    _ = upload(phone, [tap("c", "q", "s", "C"), tap("c2", p, "s", "C"), tap("c3", "p", "s", "C")])
+    expect suggestions() == [suggestion("village", "shared_tap", [p, q])]
+    expect_merged(merge("villages", q, r), q, r)
+    expect suggestions() == [suggestion("village", "shared_tap", [p, r])]
   })
 }
 
@@ -1407,6 +1453,58 @@ test "a copy of the old program can't take its turn after the upgrade" {
     expect execute(old_turn) == 1
     upgrade()
     expect execute(old_turn) fails error.Error { code: "42P01", .. }  // There's no such table.
+  })
+}
+
+// ## Upgrading from before merges
+
+fn old_id(device: Int, temp_id: Str) -> Text {
+  admin().get("/devices/{device}/records/{temp_id}").text_at("id")
+}
+
+test "a tap that was recognized before the upgrade is shared, however it named its parents" {
+  by_permanent_id = each(false, true)
+  with_old_database(() => {
+    [[some(village_id)], [some(system_id)]] = test_db.rows(
+      "select permanent_id from record where device_id = 3 order by arrival"
+    ) else panic("it has a village and a system")
+    var record = tap("t", "v", "s", "K1").replace(`{"temp_id":"v"}`, `{"temp_id":"v","id":null}`)
+    if by_permanent_id {
+      record =
+        tap("t", village_id.upper_ascii(), system_id, "K1").replace(`{"id"`, `{"temp_id":null,"id"`)
+    }
+
+    odd = `{"a":{"village":{"id":"x"}},"b":"\u0000\\u0000\ud83d","village\u0000":1e999999,`
+    id = register_old(tap("t", "v", "s", "K1"), "K1")
+    store_old(3, odd + record[1..], id, is_recognized: true)
+    store_old(2, tap("again", "v", "s", "K1"), id, is_recognized: true)
+    store_old(
+      3,
+      tap("held", "v", "s", "K1", latitude: 0.0).replace(`{"temp_id":"s"}`, `{"id":"x"}`),
+    )
+    upgrade()
+
+    (villages, systems) = ([old_id(2, "v"), village_id], [old_id(2, "s"), system_id])
+    expect suggestions() == [
+      suggestion("village", "same_name", villages),
+      suggestion("village", "shared_tap", villages),
+      suggestion("water_system", "shared_tap", systems),
+    ]
+
+    expect_merged(merge("villages", villages[0], villages[1]), villages[0], villages[1])
+    expect_merged(merge("water-systems", systems[0], systems[1]), systems[0], systems[1])
+    expect suggestions() == []
+      and listed("/taps?village_id={villages[0]}", "village_id") == [village_id]
+    audit.expect_rules_hold()
+  })
+}
+
+test "a copy that can't merge can't take its turn after the upgrade" {
+  test_db.run(main, database.Migrations.steps[..21], autostart: false, () => {
+    old_turn: sql.Statement = "select id from intake_turn for update"
+    expect execute(old_turn) == 1
+    upgrade()
+    expect execute(old_turn) fails error.Error { code: "42P01", .. }
   })
 }
 

@@ -19,7 +19,7 @@ import ./tap_site { Degrees, Site }
 pub data Village is Json, Row { id: Uuid, name: Text, district: Text, households: Int? }
 pub data WaterSystem is Json, Row { id: Uuid, village_id: Uuid, name: Text, source: Source }
 
-data Tap is Json, Row {
+pub data Tap is Json, Row {
   id: Uuid,
   village_id: Uuid,
   water_system_id: Uuid,
@@ -36,13 +36,22 @@ data Inspection is Json, Row {
   notes: Text?,
 }
 
+// The parents that a recognized record named, which may not be its tap's.
+data Sighting is Row { tap_id: Uuid, village_id: Uuid, water_system_id: Uuid }
+
 // Registers those of `records` that `known` says were accepted under their new ids. A tap that was
-// recognized has another id, and its registered row stays as it is.
+// recognized has another id, and only adds a sighting.
 pub fn add(edit tx: Tx, known: Known, records: Map<RecordKey, Held>) {
   var villages = List<Village>(), systems = List<WaterSystem>()
-  var taps = List<Tap>(), inspections = List<Inspection>()
+  var taps = List<Tap>(), inspections = List<Inspection>(), sightings = List<Sighting>()
   for key, Held { draft, new_id: id } in records {
-    if known.identity(key)?.id != id { continue }
+    identity = known.identity(key) else continue
+    if identity.id != id {
+      village_id = parent(known, draft, :village)
+      water_system_id = parent(known, draft, :water_system)
+      sightings.push(Sighting { tap_id: identity.id, village_id, water_system_id })
+      continue
+    }
 
     match draft.values else panic("an accepted record's values are good") {
       :village(survey.Village { name, district, households }) =>
@@ -65,6 +74,11 @@ pub fn add(edit tx: Tx, known: Known, records: Map<RecordKey, Held>) {
   _ = tx.insert_all(access.water_systems(), systems)
   _ = tx.insert_all(access.taps(), taps)
   _ = tx.insert_all(access.inspections(), inspections)
+  _ = tx.insert_all(
+    access.sightings(),
+    sightings,
+    on_conflict: "(tap_id, village_id, water_system_id) do nothing",
+  )
 }
 
 fn parent(known: Known, draft: Draft, kind: Kind) -> Uuid {
@@ -155,7 +169,7 @@ pub fn listed_water_systems(rows: sql.Rows<access.WaterSystems>) -> sql.Rows<Wat
     """
 }
 
-fn listed_taps(rows: sql.Rows<access.Taps>) -> sql.Rows<Tap> {
+pub fn listed_taps(rows: sql.Rows<access.Taps>) -> sql.Rows<Tap> {
   """
     select tap.id, coalesce(village.into_id, village_id) as village_id,
       coalesce(system.into_id, water_system_id) as water_system_id, code, latitude, longitude
