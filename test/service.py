@@ -27,7 +27,8 @@ def call(token, method, path, body=None, status=200, copy=0, headers={}):
     text = response.read()
     if (took := time.monotonic() - started) > 0.3:
         print(f"{took:.2f} s: {method} {path}", flush=True)
-    assert response.status == status, (method, path, response.status, text[:300])
+    expected = status if isinstance(status, tuple) else (status,)
+    assert response.status in expected, (method, path, response.status, text[:300])
     return json.loads(text)
 
 
@@ -54,6 +55,10 @@ def running(copies):
         for server in servers:
             server.terminate()
             server.wait()
+
+
+def sql(statement):
+    subprocess.run(["psql", "-Xq", "-c", statement, os.environ["DATABASE_URL"]], check=True)
 
 
 def add_device():

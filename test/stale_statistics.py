@@ -4,17 +4,11 @@
 Postgres then expects that device to have one row, and may join on that belief in quadratic time.
 This needs a database of its own, and a real clock.
 """
-import os
-import subprocess
 import sys
 import time
 
 sys.dont_write_bytecode = True
-from service import ADMIN, add_device, call, inspection, running, statuses, tap, upload, village
-
-
-def sql(statement):
-    subprocess.run(["psql", "-Xq", "-c", statement, os.environ["DATABASE_URL"]], check=True)
+from service import ADMIN, add_device, call, inspection, running, sql, statuses, tap, upload, village
 
 
 def seconds_to_rank_a_new_backlog():
