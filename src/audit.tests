@@ -109,6 +109,14 @@ pub fn expect_rules_hold() {
   // The registry has one row for each accepted record that wasn't recognized, with its parents.
   expect saved_registry().sorted() == expected.sorted()
 
+  // The sightings are just what the recognized records named.
+  named = records
+    .filter(record => record.is_recognized)
+    .map(record => { [present(record.id)] + (record.parent_ids(records) else []) })
+
+  sightings = test_db.rows("select tap_id, village_id, water_system_id from tap_sighting")
+  expect Set.of(sightings.map(row => row.map(present))) == Set.of(named)
+
   // Rule 6: a merged id leads to an unmerged entry of its own kind.
   kinds = Map.of(expected, row => (copy row[1], copy row[0]))
   for id, kept in merges { expect kinds[kept] == kinds[id] and not merges.has(kept) }

@@ -200,15 +200,15 @@ pub Migrations is db.Schema {
       "not exists (select 1 from merged_entry later where later.id = merged_entry.into_id)",
     ),
     db_rules.on_delete("merge_is_kept", "merged_entry", "false"),
-    // The parents that a tap's recognized records have named. Its first record's are in its own
-    // row.
+    // The parents that a tap's recognized records have named. These only lead to suggestions, and
+    // foreign keys made a batch of recognized taps a fifth slower.
     db.step(
       "create_tap_sighting",
       """
         create table tap_sighting (
-          tap_id uuid not null references tap,
-          village_id uuid not null references village,
-          water_system_id uuid not null references water_system,
+          tap_id uuid not null,
+          village_id uuid not null,
+          water_system_id uuid not null,
           primary key (tap_id, village_id, water_system_id))
         """,
     ),
