@@ -1148,6 +1148,72 @@ test "a repair's retry shows what it released, even if the reply was lost" {
   })
 }
 
+test "of two opposite merges at once one is made, and an upload under both ids is all kept" {
+  with_server(() => {
+    (x, y, _, _) = four_villages()
+    tablet = add_device("tablet")
+    systems = List.filled_by(100, n => water_system("s{n}", if n < 50 { x } else { y }))
+    replies = simulate(only: [], () => tasks.map_index(3, i => match i {
+      0 => merge("villages", x, y)
+      1 => merge("villages", y, x)
+      else => upload(tablet, systems)
+    }))
+
+    done = replies[..2].find_where(reply => reply.status() == 200) else panic("neither was made")
+    expect_conflict(replies[1 - done], "same_entry")
+    kept = replies[done].text_at("into")
+    expect listed("/villages", "id").filter(id => id == x or id == y) == [kept]
+    expect listed("/water-systems", "village_id") == List.filled(100, kept)
+  })
+}
+
+test "three merges in a ring at once leave one entry, which every id leads to" {
+  with_server(() => {
+    (p, q, r, s) = four_villages()
+    ring = [p, q, r]
+    codes = simulate(only: [], () => {
+      tasks.map_index(3, i => merge("villages", ring[i], ring[(i + 1) % 3]).status())
+    })
+
+    expect codes.sorted() == [200, 200, 409]
+    left = listed("/villages", "id").filter(id => id != s)
+    expect left.size == 1 and listed("/merges", "into") == left + left
+  })
+}
+
+test "a tap that arrives just as its code's tap is merged isn't left held" {
+  with_server(() => {
+    (kept, duplicate) = (add_tap("KV-017", 28.0), add_tap("KV-17", 28.0008))
+    phone = add_device("phone")
+    (merged, uploaded) = simulate(
+      only: [],
+      () => tasks.all(
+        () => merge("taps", duplicate, kept),
+        () => upload(phone, survey_at("KV-17", 27.9995)),
+      ),
+    )
+
+    expect (uploaded.text_at("records.1.status"), merged.int_at("released.size")) is ("held", 2)
+      | ("accepted", 0)
+    expect listed("/inspections", "tap_id") == List.filled(3, kept)
+  })
+}
+
+test "whatever fails, a merge is saved whole or not at all, and its retry shows what it released" {
+  set_time_limit(5m)
+  with_server(() => {
+    (kept, duplicate) = (add_tap("KV-017", 28.0), add_tap("KV-17", 28.0008))
+    _ = upload(add_device("phone"), survey_at("KV-17", 27.9995))
+    sita = admin().with_header("idempotency-key", "k")
+    _ = simulate(() => merge("taps", duplicate, kept, by: sita))
+    expect becomes_true(1m, () => admin().get("/merges").end is :status(200))
+    expect registered() == [3, 3, 2, 2] or registered() == [3, 3, 1, 3]
+
+    expect column(merge("taps", duplicate, kept, by: sita), "released", "temp_id") == "t i"
+    expect registered() == [3, 3, 1, 3] and listed("/merges", "id") == [duplicate]
+  })
+}
+
 // ## What the database refuses, whichever route tries
 
 // Sends a statement that no route does, and returns how many rows it wrote.
@@ -1242,6 +1308,31 @@ test "the database refuses to change or delete a registered row" {
     expect_refusal("tap_is_final", "update tap set code = 'K2'")
     expect_refusal("inspection_is_final", "update inspection set condition = 'dry'")
     expect_refusal("record_as_inspection_fkey", "delete from inspection")
+  })
+}
+
+fn add_merge(kind: Str, id: Str, into: Str) -> sql.Statement {
+  """
+    insert into merged_entry (id, kind, into_id, merged_by, merged_at)
+    values ({id}::text::uuid, {kind}, {into}::text::uuid, 1, now())
+    """
+}
+
+test "the database refuses a merge that leaves an id with no listed entry of its kind" {
+  with_server(() => {
+    (p, q, r, _) = four_villages()
+    expect_merged(merge("villages", p, q), p, q)
+    for (id, into) in [(r, r), (r, p), (q, p), (q, r)] {
+      expect_refusal("kept_entry_is_not_merged", add_merge("village", id, into))
+    }
+
+    expect_refusal("merged_entry_pkey", add_merge("village", p, r))
+    expect_refusal("into_village_fkey", add_merge("village", r, "{uuid.nil}"))
+    expect_refusal("as_village_fkey", add_merge("village", "{uuid.nil}", r))
+    expect_refusal("water_system_fkey", add_merge("water_system", r, q))
+    expect_refusal("tap_fkey", add_merge("tap", r, q))
+    expect_refusal("kind_check", add_merge("inspection", r, q))
+    expect_refusal("merge_is_kept", "delete from merged_entry")
   })
 }
 
