@@ -18,8 +18,8 @@ type Comparison {
   saved: List<Change> = [],
 }
 
-// A repair or a supplied parent, and the first reply to it.
-data Change { method: Text, path: Text, body: Text, key: Text, status: Int, released: Text }
+// A repair, a supplied parent or a merge, and the first reply to it.
+data Change { method: Text, path: Text, body: Text, key: Text, status: Int, released: List<Shown> }
 
 // Generated lists are mostly too short to build a chain of four records, so draw from a seed.
 pub fn run(admin: TestClient, devices: Map<Int, TestClient>, seed: u64) {
@@ -33,10 +33,30 @@ pub fn run(admin: TestClient, devices: Map<Int, TestClient>, seed: u64) {
       else => both.supply(device)
     }
 
-    both.compare_records()
-    both.compare_registry()
-    both.compare_ranking()
-    audit.expect_rules_hold()
+    both.compare_all()
+    if both.one_in(4) { both.merge() }
+  }
+
+  both.retry_changes()
+}
+
+// A merge seldom releases anything in the runs above. These begin with sound parents, and go on to
+// register and merge many taps.
+pub fn run_merges(admin: TestClient, devices: Map<Int, TestClient>, seed: u64) {
+  var both = Comparison { admin, devices, rng: random.new(seed), care: 8 }
+  for device in devices.keys() {
+    both.upload_samples(
+      device,
+      ["v0", "v1", "w0", "w1", "w2", "w3"].map(id => both.draw_sample_for(id)),
+    )
+  }
+
+  for _ in 0..12 {
+    sent =
+      [Kind.tap, :tap, :inspection].map(kind => both.draw_sample(both.draw_temp_id(kind), kind))
+    both.upload_samples(both.pick(devices.keys()), sent)
+    both.compare_all()
+    both.merge()
   }
 
   both.retry_changes()
@@ -79,8 +99,10 @@ fn Comparison.draw_sample(edit self, temp_id: Str, kind: Kind) -> Sample {
   }
 
   if kind == :tap {
-    sample.code = @pick(["K1-2", "k 1 - २", "K12", "k-12"])  // These are two plates.
-    sample.is_far = not sample.has_bad_value and @one_in(3)
+    sample.code = @pick(["K1-2", "k 1 - २", "K12", "k-12", "K012"])  // These are three plates.
+    if not sample.has_bad_value { sample.steps_north = @pick([0, 0, 1, 1, 2, 2, 1250]) }
+  } else if kind != :inspection and not sample.has_bad_value {
+    sample.name = @pick(["Sikles", "SIKLES", "Tangting"])
   }
 
   if @slips(10) { sample.kind = none }
@@ -104,10 +126,11 @@ fn Comparison.body(self, sample: Sample) -> Text {
   })
 
   body = match sample.meant_kind() {
-    :village => samples.village(temp_id, if is_bad { "" } else { "Sikles" })
+    :village => samples.village(temp_id, if is_bad { "" } else { sample.name })
     :water_system => samples.water_system(temp_id, links[0], if is_bad { "" } else { "well" })
+      .replace("Upper", sample.name)
     :tap => {
-      latitude = if is_bad { 0.0 } else if sample.is_far { 29.0 } else { 28.0 }
+      latitude = if is_bad { 0.0 } else { 28.0 + 0.0008 * F64(sample.steps_north) }
       samples.tap(temp_id, links[0], links[1], sample.code, latitude)
     }
     :inspection => samples.inspection(temp_id, links[0], if is_bad { "" } else { "2020-01-01" })
@@ -127,6 +150,7 @@ data Shown is Json {
   kind: Text?,
   status: Text,
   id: Text?,
+  merged_into: Text?,
   recognized: Bool,
   problems: List<Problem>,
   waiting_for: List<Awaited>,
@@ -149,6 +173,10 @@ fn Comparison.upload(edit self, device: Int) {
     }
   }
 
+  @upload_samples(device, sent)
+}
+
+fn Comparison.upload_samples(edit self, device: Int, sent: [Sample]) {
   bodies = sent.map(sample => @body(sample))
   reply = @devices[device].post("/batches", "\{\"records\": [{bodies.join(", ")}]}")
   stored_before = @expected.records.size
@@ -169,24 +197,38 @@ fn Comparison.send(self, method: Str, path: Str, body: Str, key: Str) -> Reply {
   @admin.with_header("idempotency-key", key).call(method, path, body)
 }
 
-// A refusal doesn't use up its key.
 fn Comparison.change(edit self, method: Str, device: Int, sample: Sample) -> Reply {
-  (path, body, key) =
-    ("/devices/{device}/records/{sample.temp_id}", @body(sample), "k{@saved.size}")
+  @send_new(method, "/devices/{device}/records/{sample.temp_id}", @body(sample))
+}
+
+// A refusal doesn't use up its key.
+fn Comparison.send_new(edit self, method: Str, path: Str, body: Str) -> Reply {
+  key = "k{@saved.size}"
   reply = @send(method, path, body, key)
   status = reply.status()
   if status < 300 {
-    @saved.push(Change { method, path, body, key, status, released: reply.json_at("released") })
+    @saved.push(Change {
+      method,
+      path,
+      body,
+      key,
+      status,
+      released: list_in<Shown>(reply, "released"),
+    })
   }
 
   reply
 }
 
 // Whatever has happened since, a retry lists just what its change released, and changes nothing.
+// Only where those ids lead may differ.
 fn Comparison.retry_changes(edit self) {
   for first in @saved {
     reply = @send(first.method, first.path, first.body, first.key)
-    expect reply.status() == first.status and reply.json_at("released") == first.released
+    expect reply.status() == first.status
+    expect list_in<Shown>(reply, "released") == first.released.map(shown => {
+      Shown { ..copy shown, merged_into: @merged_into(@expected.records[@place_of(shown)]) }
+    })
   }
 
   @compare_records()
@@ -259,7 +301,42 @@ fn Comparison.supply(edit self, device: Int) {
   }
 }
 
+fn Comparison.registered_as(self, kind: Kind) -> List<Int> {
+  @ids.keys().filter(identity => @expected.records[identity].sample.kind == kind)
+}
+
+// The ids are mostly two of the route's kind.
+fn Comparison.merge(edit self) {
+  kind = @pick([Kind.village, :water_system, :tap, :tap])
+  among = if @one_in(10) { @ids.keys() } else { @registered_as(kind) }
+  if among.size < 2 { return }
+
+  id = @pick(among)
+  into = if @one_in(10) { id } else { @pick(among.filter(other => other != id)) }
+  body = json.object().text("into", @ids[into]).finish()
+  reply = @send_new("POST", "{lists[Int(kind)]}/{@ids[id]}/merge", body)
+  (status, code) = @expected.merge(kind, id, into)
+  expect reply.status() == status
+  if code is some(name) { expect reply.text_at("code") == name }
+  if status == 200 {
+    expect reply.text_at("id") == @ids[id]
+      and reply.text_at("into") == @ids[@expected.leads_to(into)]
+    @compare_released(reply, @expected.settle())
+  }
+
+  @compare_all()
+}
+
 // ## What's compared
+
+fn Comparison.compare_all(edit self) {
+  @compare_records()
+  @compare_registry()
+  @compare_merges()
+  @compare_duplicates()
+  @compare_ranking()
+  audit.expect_rules_hold()
+}
 
 fn Comparison.compare_outcome(edit self, reply: Reply, status: Int) {
   expect reply.status() == status
@@ -305,6 +382,13 @@ fn Comparison.compare_record(edit self, shown: Shown) {
   if record.identity is some(identity) and shown.id is some(id) {
     expect @ids.get_or_insert(identity, id) == id
   }
+
+  expect shown.merged_into == @merged_into(record)
+}
+
+fn Comparison.merged_into(self, record: model.Record) -> Text? {
+  identity = try record.identity
+  if @expected.merges.has(identity) { copy @ids[@expected.leads_to(identity)] } else { none }
 }
 
 fn Comparison.compare_records(edit self) {
@@ -322,30 +406,66 @@ data Registered is Json {
   code: Text = "",
 }
 
-// Each identity is registered once, with the parents of the first record that had it.
-fn Comparison.compare_registry(self) {
-  lists = ["/villages", "/water-systems", "/taps", "/inspections"]
+const lists: List<Text> = ["/villages", "/water-systems", "/taps", "/inspections"]
+
+// Each identity that isn't merged is listed once, under where its first record's parents lead. So
+// is what's under any one village or tap, by any of its ids.
+fn Comparison.compare_registry(edit self) {
   for kind in Kind.all {
-    identities = @ids.keys().filter(identity => @expected.records[identity].sample.kind == kind)
-    expect list_in<Registered>(@admin.get(lists[Int(kind)]), "items")
-      == identities.map(identity => @registered(identity)).sorted_by(row => row.id[..])
+    path = lists[Int(kind)]
+    identities = @expected.listed(kind)
+    @compare_list(path, identities)
+
+    by = kind.parent_kinds().first() else continue
+    parents = @registered_as(by)
+    if parents.is_empty() { continue }
+    parent = @pick(parents)
+    @compare_list("{path}?{by.name}_id={@ids[parent]}", identities.filter(identity => {
+      @expected.under(@expected.records[identity], by) == @expected.leads_to(parent)
+    }))
   }
+}
+
+fn Comparison.compare_list(self, path: Str, identities: [Int]) {
+  expect list_in<Registered>(@admin.get(path), "items")
+    == identities.map(identity => @registered(identity)).sorted_by(row => row.id[..])
 }
 
 fn Comparison.registered(self, identity: Int) -> Registered {
   record = @expected.records[identity]
-  var row = Registered { id: @ids[identity], code: model.shown_code(record.sample.code) }
-  for parent in record.sample.parents {
-    id = @ids[@expected.parent_identity(record, parent) else panic("its parents are accepted")]
-    match parent.kind {
-      :village => row.village_id = id
-      :water_system => row.water_system_id = id
-      :tap => row.tap_id = id
-      :inspection => panic("nothing refers to an inspection")
+  Registered {
+    id: @ids[identity],
+    village_id: @expected.under(record, :village).map(parent => copy @ids[parent]),
+    water_system_id: @expected.under(record, :water_system).map(parent => copy @ids[parent]),
+    tap_id: @expected.under(record, :tap).map(parent => copy @ids[parent]),
+    code: model.shown_code(record.sample.code),
+  }
+}
+
+data Merged is Json { id: Text, kind: Text?, into: Text }
+
+fn Comparison.compare_merges(self) {
+  expect list_in<Merged>(@admin.get("/merges"), "items") == @expected.merges.keys().map(id => {
+    kind = @expected.records[id].sample.kind.map(own => Text(own.name))
+    Merged { id: @ids[id], kind, into: @ids[@expected.leads_to(id)] }
+  })
+}
+
+data Duplicates is Json { kind: Text, reason: Text, ids: List<Text> }
+
+fn Comparison.compare_duplicates(self) {
+  var found = List<Duplicates>()
+  for kind in [Kind.village, :water_system] {
+    for (reason, groups) in [
+      ("same_name", @expected.same_names(kind)),
+      ("shared_tap", @expected.sharing_taps(kind)),
+    ] {
+      sorted = groups.map(group => group.map(identity => copy @ids[identity]).sorted()).sorted()
+      for ids in sorted { found.push(Duplicates { kind: kind.name, reason, ids }) }
     }
   }
 
-  row
+  expect list_in<Duplicates>(@admin.get("/duplicates"), "items") == found
 }
 
 data Suggestion is Json {

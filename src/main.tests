@@ -1031,11 +1031,12 @@ test "a merged tap is shared too, each pair comes once, and a held record doesn'
 
 // ## Against a model
 
+fn two_devices() -> Map<Int, TestClient> {
+  Map.of_pairs([(2, add_device("phone")), (3, add_device("tablet"))])
+}
+
 fn compare_with_model(seed: u64) {
-  with_server(() => {
-    devices = Map.of_pairs([(2, add_device("phone")), (3, add_device("tablet"))])
-    comparison.run(admin(), devices, seed)
-  })
+  with_server(() => comparison.run(admin(), two_devices(), seed))
 }
 
 test "the server agrees with a plain model" {
@@ -1047,6 +1048,11 @@ test "the server agrees with a plain model" {
 test "it agrees from other seeds too" (seed: u64) {
   set_time_limit(5m)
   compare_with_model(seed)
+}
+
+test "it agrees through many merges" {
+  set_time_limit(5m)
+  with_server(() => comparison.run_merges(admin(), two_devices(), u64(each(0..24))))
 }
 
 // ## Races and failures

@@ -24,15 +24,18 @@ pub fn Kind.parent_kinds(self) -> List<Kind> {
   }
 }
 
-// What a record says. Only a tap uses `code` and `is_far`.
+// What a record says. Only a tap uses `code` and `steps_north`. A step is about 90 m.
 pub data Sample {
   temp_id: Text,
   kind: Kind?,  // It's none if it's misspelled.
   has_bad_value: Bool = false,
   parents: List<Parent> = [],
   code: Text = "",
-  is_far: Bool = false,
+  steps_north: Int = 0,
+  name: Text = "Sikles",
 }
+
+fn are_near(a: Sample, b: Sample) -> Bool { (a.steps_north - b.steps_north).abs() <= 1 }
 
 // The letters and the numbers on a plate, in order. A number ends at anything but a digit.
 pub fn read_plate(typed: Str) -> List<Text> {
@@ -71,8 +74,9 @@ pub data Record {
   identity: Int? = none,
 }
 
-// The records are in the order in which they arrived.
-pub data Model { records: List<Record> = [] }
+// The records are in the order in which they arrived, and so are the merges. Each of those has the
+// identity that was kept at the time.
+pub data Model { records: List<Record> = [], merges: Map<Int, Int> = Map() }
 
 pub fn Model.find(self, device: Int, temp_id: Str) -> Int? {
   @records.find_where(record => record.device == device and record.sample.temp_id == temp_id)
@@ -181,18 +185,76 @@ pub fn Model.parent_identity(self, record: Record, parent: Parent) -> Int? {
   if found.sample.kind == parent.kind { found.identity } else { none }
 }
 
-// Returns the identity of the accepted tap that has this one's code.
+// Returns where the identity of the accepted tap that has this one's code leads.
 fn Model.registered_tap(self, record: Record) -> Int? {
   if record.sample.kind != :tap { return none }
   @records
     .find_where(other => {
       other.identity is not none and read_plate(other.sample.code) == read_plate(record.sample.code)
     })
-    .map(place => @records[place].identity else panic("it's accepted"))
+    .map(place => @leads_to(@records[place].identity else panic("it's accepted")))
 }
 
 fn Model.clashes(self, record: Record) -> Bool {
-  @registered_tap(record) is some(tap) and @records[tap].sample.is_far != record.sample.is_far
+  @registered_tap(record) is some(tap) and not are_near(@records[tap].sample, record.sample)
+}
+
+// ## Merges
+
+pub fn Model.leads_to(self, identity: Int) -> Int {
+  @leads_to(@merges.get(identity) else return identity)
+}
+
+pub fn Model.listed(self, kind: Kind) -> List<Int> {
+  List.filled_by(@records.size, place => place).filter(place => {
+    @records[place].identity == place
+      and @records[place].sample.kind == kind
+      and not @merges.has(place)
+  })
+}
+
+// Where the accepted record's parent of that kind leads, if it has one.
+pub fn Model.under(self, record: Record, kind: Kind) -> Int? {
+  parent = try record.sample.parents.first_where(each => each.kind == kind)
+  @leads_to(@parent_identity(record, parent) else panic("its parents are accepted"))
+}
+
+// Returns the status that the service should answer with, and the code of a conflict.
+pub fn Model.merge(edit self, kind: Kind, id: Int, into: Int) -> (Int, Text?) {
+  if @records[id].sample.kind != kind or @records[into].sample.kind != kind { return (404, none) }
+  kept = @leads_to(into)
+  if @merges.has(id) {
+    return if @leads_to(id) == kept { (200, none) } else { (409, "already_merged") }
+  }
+
+  if kept == id { return (409, "same_entry") }
+  if kind == :tap and not are_near(@records[id].sample, @records[kept].sample) {
+    return (409, "too_far")
+  }
+
+  @merges[id] = kept
+  (200, none)
+}
+
+// Returns the groups of two or more that have one name. All villages are in one district.
+pub fn Model.same_names(self, kind: Kind) -> List<List<Int>> {
+  groups = @listed(kind).group_by(identity => {
+    (@records[identity].sample.name.upper_ascii(), @under(@records[identity], :village) else -1)
+  })
+
+  groups.values().filter(group => group.size > 1)
+}
+
+pub fn Model.sharing_taps(self, kind: Kind) -> List<List<Int>> {
+  var pairs = List<List<Int>>()
+  for record in @records {
+    if record.sample.kind == :tap and record.identity is some(identity) {
+      both = [copy record, copy @records[@leads_to(identity)]].filter_map(tap => @under(tap, kind))
+      if both[0] != both[1] { pairs.push_unique(both.sorted()) }
+    }
+  }
+
+  pairs
 }
 
 // ## Why a record is held
@@ -203,8 +265,10 @@ fn Model.is_wrong(self, record: Record, parent: Parent) -> Bool {
   @records[place].sample.kind is some(kind) and kind != parent.kind
 }
 
-// The fields that have a problem, sorted.
+// The fields that have a problem, sorted. An accepted record is final, even if a merge has since
+// put its code too far from it.
 pub fn Model.problems(self, record: Record) -> List<Text> {
+  if record.identity is not none { return [] }
   var fields = List<Text>()
   kind = record.sample.kind else return ["kind"]
   if record.sample.has_bad_value { fields.push(kind.spoiled_field) }
