@@ -9,4 +9,5 @@ limits src/main.stet
   only src/access may use server/tables
   only src/intake may use src/access.runs_of_held_taps
   only src/main may use src/intake.finish_upgrade
+  only src/merges may use src/intake.merge
   nobody may use db.unchecked

@@ -157,13 +157,30 @@ fn update_held(edit tx: Tx, turn: Turn, repaired: Stored) {
 // Makes `duplicate` lead to `kept`. Both have to be listed, as a `kind`. Returns the ids of the
 // devices on which that released records.
 pub fn merge(edit tx: Tx, turn: MergeTurn, kind: Kind, duplicate: Uuid, kept: Uuid) -> List<Int> {
+  claim never uses Db.write except [registry.add_merge, settle]
+  claim before settle(_, _) { registry.add_merge(_, _, kind, duplicate, kept) returned _ }
+
+  // A merge of taps never skips a device that it found to have a held tap.
+  claim if succeeds and kind == :tap {
+    any access.devices_with_held_taps(_, _) returned devices {
+      every device in devices {
+        any settle(_, settled) returned _ { settled.device.id == device.id }
+      }
+    }
+  }
+
   registry.add_merge(edit tx, turn.coordinator, kind, duplicate, kept)
 
   // A merged parent counted as accepted already, so all that can turn valid is a tap whose code now
   // has another position. It's recognized and takes no code, so the devices' order doesn't matter.
   if kind != :tap { return [] }
   var device_ids = List<Int>()
-  for device in access.devices_with_held_taps(turn.coordinator, edit tx) {
+  waiting = access.devices_with_held_taps(turn.coordinator, edit tx)
+  for at, device in waiting {
+    invariant every done in waiting[..at] {
+      any settle(_, settled) returned _ { settled.device.id == done.id }
+    }
+
     if not settle(edit tx, Turn { device, id: turn.id }).is_empty() { device_ids.push(device.id) }
   }
 

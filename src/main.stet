@@ -42,6 +42,11 @@ claim before intake.submit(_, turn, _) inside db.change { has_taken(turn) }
 claim before intake.replace_held(_, turn, _) inside db.change { has_taken(turn) }
 claim before intake.enforce_quota(_, turn, _) inside db.change { has_taken(turn) }
 
+// A merge, and what it releases, has a turn too.
+claim before intake.merge(_, _, _, _, _) inside db.change {
+  intake.take_merge_turn(_, _) returned _
+}
+
 spec fn has_taken(turn: intake.Turn) -> Bool {
   any intake.take_turn(_, _) returned taken { taken.device.id == turn.device.id }
 }

@@ -1617,6 +1617,18 @@ fn set_up_device(name: Str) -> Customer {
   _ = admin().post("{path}/lost-{name}", village("lost-{name}", name: ""))
   _ = upload(device, [inspection("i-{name}", "gone-{name}")])
   _ = admin().post("{path}/gone-{name}", tap("gone-{name}", "lost-{name}", "s-{name}", "G{name}"))
+  twins = upload(device, [
+    village("v2"),
+    water_system("s2", "v2"),
+    tap("t2", "v2", "s2", "T{name}"),
+    tap("t3", "v", "s", "U{name}", latitude: 28.0008),
+    tap("t4", "v2", "s2", "U{name}", latitude: 27.9995),
+    village("v3"),
+  ])
+
+  _ = merge("taps", id_at(twins, 3), id_at(twins, 2))
+  _ = merge("water-systems", id_at(twins, 1), device.get("{path}/s").text_at("id"))
+  _ = merge("villages", id_at(twins, 5), id_at(twins, 0))
   Customer {
     people: [device],
     staff: [admin()],

@@ -66,6 +66,26 @@ fn merge_tap(coordinator: Coordinator, edit tx: Tx, id: Str, wanted: Wanted) -> 
 }
 
 fn merge(coordinator: Coordinator, edit tx: Tx, kind: Kind, typed_id: Str, into: Uuid) -> Saved {
+  // It decides on what it read in its own turn, so two merges can't each keep the other's
+  // duplicate.
+  claim before registry.follow(_, _, _) { intake.take_merge_turn(_, _) returned _ }
+
+  // Only the entry that was named is merged, and only while it's listed. It goes into another
+  // listed entry of its kind, which is the one that `into` leads to.
+  claim before intake.merge(_, _, merged_kind, duplicate, target) {
+    merged_kind == kind
+      and uuid.parse(typed_id) == duplicate
+      and duplicate != target
+      and any registry.follow(_, own_kind, own_id) returned some(own) {
+        own_kind == kind
+          and own_id == duplicate
+          and own.id == duplicate
+          and any registry.follow(_, kept_kind, kept_id) returned some(kept) {
+            kept_kind == kind and kept_id == into and kept.id == target and are_near(own, kept)
+          }
+      }
+  }
+
   id = error.found(uuid.parse(typed_id))
   turn = intake.take_merge_turn(edit tx, coordinator)
   own = error.found(registry.follow(edit tx, kind, id))
@@ -86,6 +106,16 @@ type Verdict = merge | already_done | already_merged | same_entry | too_far
 
 // `own` is where the duplicate's `id` leads, and `kept` is where `into` does.
 fn judge(id: Uuid, own: Listed, kept: Listed) -> Verdict {
+  claim (result == :merge) == (own.id == id and kept.id != id and are_near(own, kept))
+  claim (result == :already_done) == (own.id != id and own.id == kept.id)
+  claim (result == :already_merged) == (own.id != id and own.id != kept.id)
+  claim (result == :same_entry) == (own.id == id and kept.id == id)
+
+  // A slip of the hand never moves a tap's inspections to another part of the valley.
+  claim if result == :merge and own.site is some(a) and kept.site is some(b) {
+    -0.0011 < a.latitude - b.latitude < 0.0011 and -0.0011 < a.longitude - b.longitude < 0.0011
+  }
+
   if own.id != id {
     return if own.id == kept.id { :already_done } else { :already_merged }
   }
@@ -108,4 +138,10 @@ fn outcome(coordinator: Coordinator, edit tx: Tx, change: Change) -> Outcome? {
     into: kept.id,
     released: records.released_in(edit tx, rows, change.turn_id),
   }
+}
+
+// ## The terms that the claims use
+
+spec fn are_near(a: Listed, b: Listed) -> Bool {
+  if a.site is some(here) and b.site is some(there) { tap_site.is_near(there, here) }
 }
