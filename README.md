@@ -2,7 +2,8 @@
 
 A survey intake service on Postgres. Devices upload batches of villages, water systems, taps and
 inspections under temporary ids, in any order and as often as they like. Sound records get permanent
-ids. Faulty ones are held with their dependents, until a coordinator repairs them.
+ids. Faulty ones are held with their dependents, until a coordinator repairs them. A coordinator
+can also find and merge what was registered twice.
 
 ## Running it
 Build it with `stet build`. It needs Postgres 14 or later, and makes its own tables.
@@ -16,7 +17,8 @@ To upgrade a database that lacks the migration `accepted_record_is_registered`, 
 copies first, since that rewrites a table. Do the same for one that lacks
 `keep_hyphens_between_digits`. That respells the registered codes, so an older build then won't
 start, and one that's still running fails every upload and repair. The first start after it releases
-the taps that were only held for a hyphen, and then listens.
+the taps that were only held for a hyphen, and then listens. Stop them too for one that lacks
+`shut_out_builds_that_cannot_merge`, which shuts out an older build in the same way.
 
 Give a device an account and a token. **Each installation of the app needs its own account,** since
 that's what keeps its temporary ids apart.
@@ -61,18 +63,28 @@ id. A tap with a registered code, within about 100 m of that tap, is `recognized
 | `POST /devices/:id/records/:temp_id` | coordinator | Supplies a missing parent, and lists the same. It's refused unless it's of an awaited kind, and has no problem of its own |
 | `GET /conflicts` | coordinator | Lists other content that was sent under a used temporary id |
 | `GET /villages`, `/water-systems?village_id=`, `/taps?village_id=`, `/inspections?tap_id=` | both | List what's been accepted |
+| `GET /duplicates` | coordinator | Suggests villages or systems to merge, each with a `kind`, a `reason` and sorted `ids`. `same_name` is all the villages with one name and district, or the systems with one name and village. `shared_tap` is a pair where an accepted tap record names one, and its tap is under the other |
+| `POST /villages/:id/merge`, `/water-systems/:id/merge`, `/taps/:id/merge` | coordinator | Takes `{"into": "…"}`, and merges the duplicate `:id` into the entry that `into` leads to. The reply has `id`, the kept entry's id as `into`, and what's `released`. Two taps have to be within about 100 m |
+| `GET /merges` | both | Lists each merged `id`, oldest merge first, with its `kind`, `into` (where it now leads), `merged_by` and `merged_at` |
 | `POST /accounts`, `POST /accounts/:id/token` | coordinator | Add a `device` or a `coordinator`, and replace its token |
 
 A record in a reply is `held` or `accepted`. A held one has its `problems` and the parents that it's
 `waiting_for`, and an accepted one has its `id`. In a batch's reply, its `upload` is `new`, `repeat`
 or `conflict`. Lists other than /repairs come in pages: pass a page's `next` as `after`. To retry a
-repair and still see what it released, send an `idempotency-key` header.
+repair or a merge and still see what it released, send an `idempotency-key` header.
+
+A merged entry leaves its list, and what was under it is listed under the kept one. Its id *leads
+to* the kept entry, through any later merge, and goes on working in references and filters. A record
+keeps its `id`, and its `merged_into` is where that now leads if it's merged, or else null.
 
 ## Limits
 - A tap needs a code, typed as on its plate: K1 and K01 are two taps.
 - An accepted record is final, even a tap at the wrong place. Villages and systems aren't
   recognized, so two devices that each record one register two, unless one uses the other's
-  permanent id.
+  permanent id. /duplicates misses two that differ in name and share no tap, and never suggests
+  taps.
+- A merge can't be undone, and inspections can't be merged.
+- A merge of taps looks again at every device that has a held tap, and uploads wait meanwhile.
 - A record that was wrongly recognized before hyphens counted, as W11-2 for W1-12, stays with that
   tap, and so do its inspections. Nothing lists such records. The next new record of W11-2 registers
   a tap of its own.
@@ -98,23 +110,32 @@ spelling of codes, and the moment that a date is judged by.
   the right kind. Every record that meets that is accepted, in whatever order they're listed.
 - Accepting a record gives it an id, and changes nothing that was sent or repaired. What was
   accepted keeps its id.
-- Taps with one code get one id, and only if they're near the registered tap. A tap that stays held
-  doesn't take its code. That "near" is 100 m is only tested, but it's proved to be under 0.0011° in
-  each direction.
+- Taps with one code get one id, and only if they're near the tap that was loaded for it. A tap that
+  stays held doesn't take its code. That "near" is 100 m is only tested, but it's proved to be under
+  0.0011° in each direction.
 - A temporary id that was found stored never makes a new record, and one that wasn't counts as new.
 - A record that can't be accepted always has a reason to show. That it's the right one is only
   tested.
 
+**Proved of a merge,** given where its two ids were found to lead:
+- It only looks them up once it has called for the lock.
+- It only merges the entry that was named, while that's unmerged, and into the other entry that
+  `into` leads to. Two taps have to be under 0.0011° apart in each direction.
+- It chooses as NOTES.md says among merging, a repeat and the three conflicts. The reply to each is
+  only tested.
+- Once it has saved a merge of taps, it only succeeds by deciding again for each device that it
+  finds to have a held tap.
+
 **Proved of every route,** including any that's added later:
-- Only the seven functions that src/main.stet lists write to the service's tables.
-- The three of those that store, repair or take back records only run in a transaction that has
+- Only the eight functions that src/main.stet lists write to the service's tables.
+- The four of those that store, repair, take back or merge only run in a transaction that has
   called for the lock. The one that finishes an upgrade calls for it before it accepts any.
 - Once it has stored or repaired a record, a step only succeeds by deciding again on all the held
   records that it then loads for that device.
 
 These proofs stop short of the SQL, and of the code around it. Taking the lock, finding a record's
-parents and the registered taps, and saving what was decided with the right values are only tested,
-apart from what the database checks.
+parents and the registered taps, following a merged id, and saving what was decided with the right
+values are only tested, apart from what the database checks.
 
 **Checked by the database on every write:**
 - An accepted record's id is in the registry, as its kind. No other record has that id, unless it's
@@ -123,19 +144,22 @@ apart from what the database checks.
   record has its id.
 - An accepted record is never changed or deleted, and a repaired one is never deleted.
 - A tap's code is registered once, and a device's temporary id names one record.
+- A merged id leads to one registered entry of its kind, which isn't merged. A merge is never
+  deleted.
 
 **Only tested:** splitting a batch so that one record or a `NaN` can't spoil it, telling a repeat
 from a conflict, the quotas, refusing a supplied parent, what an upgrade respells and releases, what
-replies and retries show, the ranking, who may call what, and that a device can't tell what another
-has held. The tests:
-- compare the server with a plain model after each of many random uploads, repairs and supplied
-  parents, including what's released, the registry and the whole ranking
-- check the saved tables against rules 3, 4 and 5 of NOTES.md after each of those steps, and at the
+replies and retries show, what the lists show after a merge, the suggested duplicates, the ranking,
+who may call what, and that a device can't tell what another has held. The tests:
+- compare the server with a plain model after each of many random uploads, repairs, supplied
+  parents and merges, including what's released, the lists, the suggestions and the whole ranking
+- check the saved tables against rules 3 to 6 of NOTES.md after each of those steps, and at the
   end of every scene that only uses routes, including a search that makes up requests for them
 - try every short spelling of a code, and every short mix of `NaN`, quotes and brackets in a batch
 - race callers, inject crashes and lost replies, and run two real copies at the limits
-- time the ranking of a full backlog from a device that's newer than the table's statistics. That
-  script needs `psql`.
+- time the ranking of a full backlog from a device that's newer than the table's statistics, and
+  the finding and merging of two villages that share 20,000 taps. Those scripts need `psql`.
 
 On four cores, ranking 20,000 held records took 0.2 s, and a repair that released them all took
-under 2 s.
+under 2 s. With 20,000 shared taps, /duplicates and a merge of villages each took under 0.1 s. A
+merge of taps took 0.1 s for each device with a full backlog, and 11 s to release 300,000 records.

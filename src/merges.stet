@@ -111,7 +111,7 @@ fn judge(id: Uuid, own: Listed, kept: Listed) -> Verdict {
   claim (result == :already_merged) == (own.id != id and own.id != kept.id)
   claim (result == :same_entry) == (own.id == id and kept.id == id)
 
-  // A slip of the hand never moves a tap's inspections to another part of the valley.
+  // One wrong id never moves a tap's inspections to another part of the valley.
   claim if result == :merge and own.site is some(a) and kept.site is some(b) {
     -0.0011 < a.latitude - b.latitude < 0.0011 and -0.0011 < a.longitude - b.longitude < 0.0011
   }
