@@ -1,10 +1,14 @@
 # Notes
 
 ## Open questions
-None.
+- Should a discarded record come back if its device sends it again, unchanged? The ticket for
+  discards frees its temporary id, but rule 1 says that a repeated batch creates nothing new, and the
+  service can't tell a repeat from the same thing recorded again. Rule 1 stands, so it's rejected.
+  So are its conflicts, even if one of those was the real thing. The worker then has to change a
+  value or the temporary id, or a coordinator has to supply it.
 
 ## Rules that must always hold
-1. Uploading a batch twice creates nothing new, and never undoes a repair.
+1. Uploading a batch twice creates nothing new, and never undoes a repair or a discard.
 2. Temporary ids from different devices never collide.
 3. No accepted record points to a held or missing one, or has a bad value.
 4. A held record is released as soon as it's valid and everything it refers to has been accepted.
@@ -16,9 +20,11 @@ None.
 7. A faulty record never costs a worker the rest of the batch, and a `NaN` never costs another
    record.
 8. A device learns nothing of another's held records or conflicts.
-9. A refused supply or merge changes nothing.
+9. A refused supply, merge or discard changes nothing.
 10. A merge takes only the duplicate off the lists, and nothing that's listed points to a merged
     entry.
+11. A discard takes away one held record and its conflicts, and nothing else. It never costs an
+    accepted record, even in a race with an upload or a repair.
 
 ## Other rules
 - A name or a district is one line of 1 to 200 characters, and is trimmed. It needs a letter or a
@@ -62,6 +68,14 @@ None.
   wait for its own parents.
 - For a day, a retry under the same idempotency key lists what the repair, supplied parent or merge
   first released, however much that was. It shows each record, and a merge's `into`, as it is now.
+- A discarded record's temporary id is free for anything but what its device had already sent under
+  it, as the record or as a conflict. That's rejected for good, and isn't kept as a conflict with a
+  later record. It's only a `repeat` if a coordinator has since supplied just that.
+- A supplied record that's discarded doesn't shut out the device's own copy, unless that had already
+  arrived. One that was supplied before discards existed counts as sent by the device.
+- Once a record is discarded, a retry of its repair or supply gets 404, even if another record has
+  its temporary id. So does the first request, if the discard comes before its reply is made.
+- For a day, a retry of a discard under the same idempotency key gets 204, and discards nothing more.
 - `released` lists parents before children, and each kind in the order in which it arrived. A merge
   releases whatever it makes valid, and that order runs across all devices.
 - The ranking is by `frees`, then `blocks`, and then device and temporary id. It supposes that a
