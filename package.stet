@@ -10,4 +10,5 @@ limits src/main.stet
   only src/intake may use src/access.runs_of_held_taps
   only src/main may use src/intake.finish_upgrade
   only src/merges may use src/intake.merge
+  only src/repairs may use src/intake.discard
   nobody may use db.unchecked

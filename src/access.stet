@@ -145,6 +145,13 @@ pub fn conflicts_of(device: Device) -> sql.Writable<Conflicts, sql.Everyone> {
 
 pub fn all_conflicts(_: Coordinator) -> sql.Rows<Conflicts> { Conflicts.rows().read_only() }
 
+pub type Discards {}
+Discards is tables.Shared { name = "discard" }
+
+pub fn discards_of(device: Device) -> sql.Writable<Discards, sql.Everyone> {
+  Discards.rows().restrict_to("device_id = {device.id}")
+}
+
 pub type IntakeLock {}
 IntakeLock is tables.Shared { name = "registry_turn" }
 

@@ -95,7 +95,7 @@ pub Migrations is db.Schema {
           unique (device_id, temp_id, digest))
         """,
     ),
-    // Only intake.enforce_quota deletes, and only held records that it has just been sent.
+    // intake.enforce_quota only deletes held records that it has just been sent.
     db_rules.on_delete(
       "accepted_or_repaired_record_is_kept",
       "record",
@@ -228,6 +228,28 @@ pub Migrations is db.Schema {
           coalesce((system ->> 'id')::uuid, (select permanent_id from record
             where device_id = named.device_id and temp_id = system ->> 'temp_id'))
         from named
+        """,
+    ),
+    // One row for each record that was discarded. Its `arrival` tells it from any later one that
+    // has its temporary id.
+    db.step(
+      "create_discard",
+      """
+        create table discard (
+          device_id bigint not null references account,
+          temp_id text not null,
+          arrival bigint not null,
+          primary key (device_id, temp_id, arrival))
+        """,
+    ),
+    db_rules.drop("accepted_or_repaired_record_is_kept"),
+    // Only a discard may delete a repaired record, and nothing may delete an accepted one.
+    db_rules.on_delete(
+      "record_is_kept",
+      "record",
+      """
+        old.permanent_id is null and (old.repaired_by is null or exists (select 1 from discard
+          where device_id = old.device_id and temp_id = old.temp_id and arrival = old.arrival))
         """,
     ),
   ]

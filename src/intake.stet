@@ -154,6 +154,19 @@ fn update_held(edit tx: Tx, turn: Turn, repaired: Stored) {
     """)
 }
 
+// Deletes a held record and its conflicts. Nothing can become ready by that, since a held record is
+// nobody's accepted parent, and has no tap's code.
+pub fn discard(edit tx: Tx, turn: Turn, temp_id: Str) {
+  record = access.records_of(turn.device).where("temp_id = {temp_id}")
+  tx.execute("""
+    insert into {access.discards_of(turn.device)} (device_id, temp_id, arrival)
+    select device_id, temp_id, arrival from {record}
+    """)
+
+  tx.execute("delete from {access.conflicts_of(turn.device)} where temp_id = {temp_id}")
+  tx.must_change("delete from {record}")
+}
+
 // Makes `duplicate` lead to `kept`. Both have to be listed, as a `kind`. Returns the ids of the
 // devices on which that released records.
 pub fn merge(edit tx: Tx, turn: MergeTurn, kind: Kind, duplicate: Uuid, kept: Uuid) -> List<Int> {

@@ -80,6 +80,7 @@ fn registered_codes() -> List<Text> {
 fn stored_rows() -> List<List<Text?>> {
   test_db.rows("select * from record order by arrival")
     + test_db.rows("select record_conflict::text from record_conflict order by id")
+    + test_db.rows("select discard::text from discard order by arrival")
 }
 
 fn statuses(reply: Reply) -> Text { column(reply, "records", "status") }
@@ -655,6 +656,135 @@ test "mending a misspelled kind frees nothing while the record's own parent is h
     expect column(best, "items", "temp_id") == "bad s" and column(best, "items", "frees") == "1 0"
     expect admin().patch("/devices/2/records/s", `{"kind":"water_system"}`).int_at("released.size")
       == 0
+  })
+}
+
+// ## Discards
+
+fn discard(temp_id: Str, by: TestClient = admin()) -> Reply {
+  by.delete("/devices/2/records/{temp_id}")
+}
+
+fn show(temp_id: Str) -> Reply { admin().get("/devices/2/records/{temp_id}") }
+
+fn repair_district(temp_id: Str) -> Reply {
+  admin().patch("/devices/2/records/{temp_id}", `{"district":"Kaski"}`)
+}
+
+fn without_district(temp_id: Str, name: Str) -> Text {
+  village(temp_id, name).replace(`,"district":"Kaski"`, "")
+}
+
+// A village that's held, and a system and a tap that wait for it.
+fn practice_survey() -> List<Text> {
+  [without_district("v", "Test"), water_system("s", "v"), tap("t", "v", "s", "K1")]
+}
+
+// What a record is waiting for, as in "v s: missing held".
+fn waits_of(temp_id: Str) -> Text {
+  shown = show(temp_id)
+  "{column(shown, "waiting_for", "temp_id")}: {column(shown, "waiting_for", "state")}"
+}
+
+test "a discarded record leaves the lists, and can't be shown, repaired or discarded again" {
+  with_server(() => {
+    phone = add_device("phone")
+    _ = upload(phone, [village("v1"), village("junk").replace(`"name":"Sikles",`, "")])
+    expect listed("/repairs", "temp_id") == ["junk"]
+    before = all_lists()
+
+    reply = discard("junk")
+    expect reply.status() == 204 and reply.body == ""
+    for caller in [phone, admin()] {
+      expect column(caller.get("/records"), "items", "temp_id") == "v1"
+    }
+
+    expect listed("/repairs", "temp_id") == [] and all_lists() == before
+    expect show("junk").status() == 404 and repair_district("junk").status() == 404
+    expect discard("junk").status() == 404
+  })
+}
+
+test "what refers to a discarded record waits for it as missing, and it can be supplied" {
+  with_server(() => {
+    _ = upload(add_device("phone"), practice_survey())
+    expect discard("v").status() == 204
+    expect waits_of("s") == "v: missing" and waits_of("t") == "v s: missing held"
+    for (field, value) in [
+      ("temp_id", "v"),
+      ("action", "supply"),
+      ("frees", "3"),
+      ("blocks", "2"),
+    ] {
+      expect listed("/repairs", field) == [value]
+    }
+
+    reply = supply("v", village("v", name: "Ghandruk"))
+    expect reply.status() == 201 and column(reply, "released", "temp_id") == "v s t"
+  })
+}
+
+test "a discarded record's temporary id is free, and a retry spares the record that takes it" {
+  with_server(() => {
+    (phone, sita) = (add_device("phone"), admin().with_header("idempotency-key", "k"))
+    _ = upload(phone, practice_survey())
+    expect discard("v", by: sita).status() == 204
+
+    real = upload(phone, [without_district("v", "Ghandruk")])
+    expect column(real, "records", "upload") == "new" and statuses(real) == "held"
+    expect show("v").text_at("sent.name") == "Ghandruk" and listed("/conflicts", "temp_id") == []
+
+    before = stored_rows()
+    expect discard("v", by: sita).status() == 204 and stored_rows() == before
+    expect column(repair_district("v"), "released", "temp_id") == "v s t"
+  })
+}
+
+test "a discard takes its record's conflicts, and spares another device's" {
+  with_server(() => {
+    for device in [add_device("a"), add_device("b")] {
+      _ = upload(device, [without_district("x", "Test")])
+      expect column(upload(device, [without_district("x", "Trial")]), "records", "upload")
+        == "conflict"
+    }
+
+    before = admin().get("/devices/3/records/x").body
+    expect discard("x").status() == 204
+    expect listed("/conflicts", "device_id") == ["3"] and listed("/repairs", "device_id") == ["3"]
+    expect admin().get("/devices/3/records/x").body == before
+  })
+}
+
+test "a discard that's refused changes nothing" {
+  with_server(() => {
+    phone = add_device("phone")
+    _ = upload(
+      phone,
+      survey_of("K1") + [tap("again", "v", "s", "K1"), water_system("held", "lost")],
+    )
+    _ = upload(phone, [village("v", name: "Other"), village("held")])
+    expect show("again").text_at("recognized") == "true"
+    before = (stored_rows(), all_lists(), admin().get("/repairs").body)
+
+    for temp_id in ["v", "again"] { expect_conflict(discard(temp_id), "already_accepted") }
+    for path in ["2/records/lost", "2/records/no.good", "999/records/held", "1/records/held"] {
+      expect admin().delete("/devices/{path}").status() == 404
+    }
+
+    expect discard("held", by: phone).status() == 403
+    expect (stored_rows(), all_lists(), admin().get("/repairs").body) == before
+  })
+}
+
+test "a record that's been repaired or supplied can be discarded" {
+  with_server(() => {
+    _ = upload(add_device("phone"), [village("v", name: ""), tap("t", "w", "s", "K1")])
+    expect repair_district("v").text_at("record.status") == "held"
+    expect discard("v").status() == 204
+
+    expect supply("s", water_system("s", "w")).text_at("record.status") == "held"
+    expect discard("s").status() == 204 and waits_of("t") == "w s: missing missing"
+    expect listed("/records", "temp_id") == ["t"]
   })
 }
 
@@ -1269,6 +1399,22 @@ test "the database refuses to delete a record that's been accepted or repaired" 
   })
 }
 
+test "no discard lets the database delete an accepted record, or a later one that was repaired" {
+  with_unaudited_server(() => {
+    phone = add_device("phone")
+    _ = upload(phone, [village("good"), village("reused", name: "")])
+    expect discard("reused").status() == 204
+    _ = upload(phone, [village("reused", name: "-")])
+    expect repair_district("reused").text_at("record.status") == "held"
+    _ = execute(
+      "insert into discard select device_id, temp_id, arrival from record where temp_id = 'good'"
+    )
+    for temp_id in ["good", "reused"] {
+      expect_refusal("record_is_kept", "delete from record where temp_id = {temp_id}")
+    }
+  })
+}
+
 fn accept_held(kind: Str?, id: Str, is_recognized: Bool = false) -> sql.Statement {
   """
     update record set kind = {kind}, permanent_id = {id}::text::uuid, is_recognized = {is_recognized}
@@ -1617,6 +1763,8 @@ fn set_up_device(name: Str) -> Customer {
   _ = admin().post("{path}/lost-{name}", village("lost-{name}", name: ""))
   _ = upload(device, [inspection("i-{name}", "gone-{name}")])
   _ = admin().post("{path}/gone-{name}", tap("gone-{name}", "lost-{name}", "s-{name}", "G{name}"))
+  _ = upload(device, [village("junk-{name}", name: ""), village("junk-{name}", name: "-")])
+  _ = admin().delete("{path}/junk-{name}")
   twins = upload(device, [
     village("v2"),
     water_system("s2", "v2"),
@@ -1637,7 +1785,7 @@ fn set_up_device(name: Str) -> Customer {
       "/repairs",
       "/conflicts",
       "/duplicates",
-      "PATCH POST /devices/*",
+      "PATCH POST DELETE /devices/*",
       "POST /villages/*",
       "POST /water-systems/*",
       "POST /taps/*",

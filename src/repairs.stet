@@ -1,5 +1,5 @@
-// Coordinators ask what to repair first, repair held records, and supply parents that never
-// arrived.
+// Coordinators ask what to repair first, repair or discard held records, and supply parents that
+// never arrived.
 import error
 import json { Json, Tree }
 import uuid { Uuid }
@@ -21,6 +21,7 @@ pub fn add_routes(edit router: http.Router<Text>) {
     group.query("GET /repairs", list_best_repairs)
     group.change_then("PATCH /devices/:device_id/records/:temp_id", repair, outcome_of_repair)
     group.change_then("POST /devices/:device_id/records/:temp_id", supply, outcome_of_supply)
+    group.change("DELETE /devices/:device_id/records/:temp_id", discard)
   })
 }
 
@@ -85,11 +86,7 @@ fn repair(
   changes: Tree,
 ) -> Saved {
   turn = intake.take_turn(edit tx, access.act_for(coordinator, edit tx, device_id))
-  stored = error.found(intake.find(edit tx, turn, temp_id))
-  if stored.permanent_id is not none {
-    fail error.conflict("that record has already been accepted", code: "already_accepted")
-  }
-
+  stored = find_held(edit tx, turn, temp_id)
   entry = entry_of(temp_id, stored.tree(), changes)
   repaired = Stored {
     ..stored,
@@ -101,6 +98,21 @@ fn repair(
 
   intake.replace_held(edit tx, turn, repaired)
   saved(turn, temp_id)
+}
+
+fn discard(coordinator: Coordinator, edit tx: Tx, device_id: Int, temp_id: TempId) {
+  turn = intake.take_turn(edit tx, access.act_for(coordinator, edit tx, device_id))
+  _ = find_held(edit tx, turn, temp_id)
+  intake.discard(edit tx, turn, temp_id)
+}
+
+fn find_held(edit tx: Tx, turn: Turn, temp_id: Str) -> Stored {
+  stored = error.found(intake.find(edit tx, turn, temp_id))
+  if stored.permanent_id is not none {
+    fail error.conflict("that record has already been accepted", code: "already_accepted")
+  }
+
+  stored
 }
 
 // Only a temporary id that's being waited for can be supplied. Any other may be one that the device
