@@ -167,6 +167,12 @@ pub fn discard(edit tx: Tx, turn: Turn, temp_id: Str) {
   tx.must_change("delete from {record}")
 }
 
+pub fn count_discards(edit tx: Tx, device: Device, temp_id: Str) -> Int {
+  row.required(
+    tx.one<Int>("select count(*) from {access.discards_of(device)} where temp_id = {temp_id}")
+  )
+}
+
 // Makes `duplicate` lead to `kept`. Both have to be listed, as a `kind`. Returns the ids of the
 // devices on which that released records.
 pub fn merge(edit tx: Tx, turn: MergeTurn, kind: Kind, duplicate: Uuid, kept: Uuid) -> List<Int> {

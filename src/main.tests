@@ -665,6 +665,8 @@ fn discard(temp_id: Str, by: TestClient = admin()) -> Reply {
   by.delete("/devices/2/records/{temp_id}")
 }
 
+fn with_key(key: Str) -> TestClient { admin().with_header("idempotency-key", key) }
+
 fn show(temp_id: Str) -> Reply { admin().get("/devices/2/records/{temp_id}") }
 
 fn repair_district(temp_id: Str) -> Reply {
@@ -726,7 +728,7 @@ test "what refers to a discarded record waits for it as missing, and it can be s
 
 test "a discarded record's temporary id is free, and a retry spares the record that takes it" {
   with_server(() => {
-    (phone, sita) = (add_device("phone"), admin().with_header("idempotency-key", "k"))
+    (phone, sita) = (add_device("phone"), with_key("k"))
     _ = upload(phone, practice_survey())
     expect discard("v", by: sita).status() == 204
 
@@ -785,6 +787,42 @@ test "a record that's been repaired or supplied can be discarded" {
     expect supply("s", water_system("s", "w")).text_at("record.status") == "held"
     expect discard("s").status() == 204 and waits_of("t") == "w s: missing missing"
     expect listed("/records", "temp_id") == ["t"]
+  })
+}
+
+test "a retry of a discarded record's repair gets 404, whatever has its temporary id by then" {
+  with_server(() => {
+    (phone, path) = (add_device("phone"), "/devices/2/records/v")
+    _ = upload(phone, [`{"temp_id":"v","kind":"village"}`])
+    (first, second) = (with_key("first"), with_key("second"))
+    expect first.patch(path, `{"name":"Test"}`).text_at("record.status") == "held"
+    expect discard("v").status() == 204
+    expect first.patch(path, `{"name":"Test"}`).status() == 404
+    expect first.patch(path, `{"name":"Test"}`).body == show("v").body
+
+    _ = upload(phone, [without_district("v", "Ghandruk")])
+    expect first.patch(path, `{"name":"Test"}`).status() == 404
+    for _ in 0..2 {
+      expect column(second.patch(path, `{"district":"Kaski"}`), "released", "temp_id") == "v"
+      expect first.patch(path, `{"name":"Test"}`).status() == 404
+    }
+
+    expect listed("/villages", "name") == ["Ghandruk"]
+  })
+}
+
+test "a retry of a discarded record's supply gets 404, and doesn't supply it again" {
+  with_server(() => {
+    _ = upload(add_device("phone"), [tap("t", "w", "s", "K1")])
+    (path, record) = ("/devices/2/records/s", water_system("s", "w"))
+    expect with_key("first").post(path, record).status() == 201
+    expect discard("s").status() == 204
+    expect with_key("first").post(path, record).status() == 404 and show("s").status() == 404
+
+    for _ in 0..2 {
+      expect with_key("second").post(path, record).status() == 201
+      expect with_key("first").post(path, record).status() == 404
+    }
   })
 }
 

@@ -4,7 +4,7 @@ import error
 import json { Json, Tree }
 import uuid { Uuid }
 import server/db { Tx }
-import server/http { Created }
+import server/http { Attempt, Created }
 import server/row_ids
 import server/verbs { Verbs }
 import ./access { Coordinator }
@@ -48,28 +48,44 @@ fn list_best_repairs(coordinator: Coordinator, edit tx: Tx, wanted: Wanted) -> B
 data Outcome is Json { record: Summary, released: List<Summary> }
 
 // What's kept for a retry. The reply itself can be too large to keep, so it's made from this.
-data Change is Json { device_id: Int, temp_id: Text, turn_id: Uuid }
+// `discards` is how many earlier records had that temporary id. Builds with no discards left it
+// out.
+data Change is Json { device_id: Int, temp_id: Text, turn_id: Uuid, discards: Int = 0 }
 Change is row_ids.Searchable { skip temp_id }
 
 type Saved = http.Noted<db.NoNote, Change>
 
-fn saved(turn: Turn, temp_id: Str) -> Saved {
-  Saved { note: (), reply: Change { device_id: turn.device.id, temp_id, turn_id: turn.id } }
+fn saved(edit tx: Tx, turn: Turn, temp_id: Str) -> Saved {
+  discards = intake.count_discards(edit tx, turn.device, temp_id)
+  Saved {
+    note: (),
+    reply: Change { device_id: turn.device.id, temp_id, turn_id: turn.id, discards },
+  }
 }
 
-fn outcome_of_repair(coordinator: Coordinator, edit tx: Tx, change: Change) -> Outcome? {
-  outcome(coordinator, edit tx, change)
+// These reply with the 404, since returning none would be a 409, and failing would be a 5xx.
+fn outcome_of_repair(coordinator: Coordinator, edit tx: Tx, change: Change) -> Attempt<Outcome>? {
+  found = outcome(coordinator, edit tx, change) else return :refused(error.not_found())
+  :passed(found)
 }
 
-fn outcome_of_supply(coordinator: Coordinator, edit tx: Tx, change: Change) -> Created<Outcome>? {
-  Created(outcome(coordinator, edit tx, change))
+fn outcome_of_supply(
+  coordinator: Coordinator,
+  edit tx: Tx,
+  change: Change,
+) -> Attempt<Created<Outcome>>? {
+  found = outcome(coordinator, edit tx, change) else return :refused(error.not_found())
+  :passed(Created(found))
 }
 
-fn outcome(coordinator: Coordinator, edit tx: Tx, change: Change) -> Outcome {
+// Returns none if the record has been discarded, even if another now has its temporary id.
+fn outcome(coordinator: Coordinator, edit tx: Tx, change: Change) -> Outcome? {
   device = access.act_for(coordinator, edit tx, change.device_id)
+  if intake.count_discards(edit tx, device, change.temp_id) != change.discards { return none }
+
   own = access.records_of(device).read_only()
   stored = tx.one<Stored>("select * from {own} where temp_id = {change.temp_id}")
-    else panic("a repaired or supplied record is never deleted")
+    else panic("only a discard deletes a repaired or supplied record")
   Outcome {
     record: records.summarize_one(edit tx, own, stored),
     released: records.released_in(edit tx, own, change.turn_id),
@@ -97,7 +113,7 @@ fn repair(
   }
 
   intake.replace_held(edit tx, turn, repaired)
-  saved(turn, temp_id)
+  saved(edit tx, turn, temp_id)
 }
 
 fn discard(coordinator: Coordinator, edit tx: Tx, device_id: Int, temp_id: TempId) {
@@ -161,7 +177,7 @@ fn supply(
   }
 
   _ = intake.submit(edit tx, turn, [supplied])
-  saved(turn, temp_id)
+  saved(edit tx, turn, temp_id)
 }
 
 fn problems_if_stored(edit tx: Tx, turn: Turn, record: Stored) -> List<survey.Problem> {
