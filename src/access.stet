@@ -152,8 +152,15 @@ pub fn discards_of(device: Device) -> sql.Writable<Discards, sql.Everyone> {
   Discards.rows().restrict_to("device_id = {device.id}")
 }
 
+pub type DiscardedVersions {}
+DiscardedVersions is tables.Shared { name = "discarded_version" }
+
+pub fn discarded_versions_of(device: Device) -> sql.Writable<DiscardedVersions, sql.Everyone> {
+  DiscardedVersions.rows().restrict_to("device_id = {device.id}")
+}
+
 pub type IntakeLock {}
-IntakeLock is tables.Shared { name = "registry_turn" }
+IntakeLock is tables.Shared { name = "record_turn" }
 
 pub fn intake_lock() -> sql.Writable<IntakeLock, sql.Everyone> { IntakeLock.rows() }
 

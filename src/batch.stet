@@ -1,6 +1,7 @@
 // Splits a batch into its records, so that one that can't be read doesn't spoil the others.
 import error
 import json { Json, RawJson }
+import sha256
 import ./refusals
 import ./survey { Kind }
 
@@ -86,6 +87,12 @@ pub fn Entry.new(temp_id: Str, record: json.Tree) -> Entry {
   Entry { temp_id, kind: survey.kind_of(record.root()), content }
 }
 
+// intake.discard works out the same in SQL. A temporary id has no spaces.
+pub fn Entry.digest(self) -> List<u8> {
+  digest = sha256.sha256("{@temp_id} {@content}")
+  copy digest[..]
+}
+
 // `index` is the record's place in the batch.
 pub data Item { index: Int, entry: Entry }
 
@@ -116,20 +123,25 @@ pub fn Batch.split(self) -> (List<Item>, List<Rejected>) {
   (items, rejected)
 }
 
-// Returns the first item for each temporary id that isn't already `used`.
-pub fn new_items(items: [Item], used: Set<Text>) -> Map<Text, Item> {
+// Returns the first item for each temporary id that isn't already `used`, leaving out those whose
+// indexes are in `discarded`.
+pub fn new_items(items: [Item], used: Set<Text>, discarded: Set<Int>) -> Map<Text, Item> {
   // A temporary id only ever makes one record, so a batch that has been stored adds nothing.
   claim every temp_id, item in result {
     not used.has(temp_id) and item.entry.temp_id == temp_id and items.has(item)
   }
 
+  // Nor does it bring back what's been discarded since.
+  claim every _, item in result { not discarded.has(item.index) }
+
   // No new record is taken for a repeat.
   claim every item in items {
-    used.has(item.entry.temp_id) or result.has(item.entry.temp_id)
+    used.has(item.entry.temp_id) or discarded.has(item.index) or result.has(item.entry.temp_id)
   }
 
   var found = Map<Text, Item>()
   for item in items {
+    if discarded.has(item.index) { continue }
     temp_id = item.entry.temp_id
     if not used.has(temp_id) and not found.has(temp_id) { found[temp_id] = item }
   }

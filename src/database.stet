@@ -252,5 +252,21 @@ pub Migrations is db.Schema {
           where device_id = old.device_id and temp_id = old.temp_id and arrival = old.arrival))
         """,
     ),
+    // An older build would bring a discarded record back when its batch is repeated.
+    db.step(
+      "shut_out_builds_that_cannot_discard",
+      "alter table registry_turn rename to record_turn",
+    ).block_rollback(),
+    // What a device had sent as a discarded record, or as its conflict. The digest is
+    // batch.Entry.digest, which covers the temporary id.
+    db.step(
+      "create_discarded_version",
+      """
+        create table discarded_version (
+          device_id bigint not null references account,
+          digest bytea not null,
+          primary key (device_id, digest))
+        """,
+    ),
   ]
 }

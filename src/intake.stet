@@ -5,7 +5,7 @@ import uuid { Uuid }
 import server/db { Db, Tx }
 import server/row
 import ./access { Coordinator, Device, Records, TapRun }
-import ./batch { Entry }
+import ./batch { Entry, Item }
 import ./registry
 import ./release { Held, Identity, Known }
 import ./survey { Draft, Kind, RecordKey }
@@ -77,13 +77,27 @@ fn wait_for_turn(edit tx: Tx) -> Uuid {
   uuid.v4(Random.bytes(16))
 }
 
-// These three take a Turn, since what they find mustn't change before it's acted on.
+// These four take a Turn, since what they find mustn't change before it's acted on.
 pub fn used_temp_ids(edit tx: Tx, turn: Turn, among: [Text]) -> Set<Text> {
   Set.of(
     tx.all<Text>(
       "select temp_id from {access.records_of(turn.device)} where temp_id = any({among})"
     )
   )
+}
+
+// Returns the indexes of the items that the device has sent before, and that were then discarded.
+pub fn discarded_indexes(edit tx: Tx, turn: Turn, among: [Item]) -> Set<Int> {
+  digests = among.map(item => item.entry.digest())
+  versions = access.discarded_versions_of(turn.device)
+  found = Set.of(tx.all<List<u8>>("select digest from {versions} where digest = any({digests})"))
+
+  var indexes = Set<Int>()
+  for at, item in among {
+    if found.has(digests[at]) { indexes.add(item.index) }
+  }
+
+  indexes
 }
 
 pub fn find_all(edit tx: Tx, turn: Turn, temp_ids: [Text]) -> List<Stored> {
@@ -158,12 +172,22 @@ fn update_held(edit tx: Tx, turn: Turn, repaired: Stored) {
 // nobody's accepted parent, and has no tap's code.
 pub fn discard(edit tx: Tx, turn: Turn, temp_id: Str) {
   record = access.records_of(turn.device).where("temp_id = {temp_id}")
+  conflicts = access.conflicts_of(turn.device).where("temp_id = {temp_id}")
   tx.execute("""
     insert into {access.discards_of(turn.device)} (device_id, temp_id, arrival)
     select device_id, temp_id, arrival from {record}
     """)
 
-  tx.execute("delete from {access.conflicts_of(turn.device)} where temp_id = {temp_id}")
+  // The device may repeat any batch that had one of these, which mustn't create anything.
+  tx.execute("""
+    insert into {access.discarded_versions_of(turn.device)} (device_id, digest)
+    select device_id, sha256(convert_to(temp_id || ' ' || sent, 'UTF8')) from (
+      select device_id, temp_id, sent from {record}
+      union all select device_id, temp_id, content from {conflicts}) versions
+    on conflict (device_id, digest) do nothing
+    """)
+
+  tx.execute("delete from {conflicts}")
   tx.must_change("delete from {record}")
 }
 

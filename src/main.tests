@@ -81,6 +81,7 @@ fn stored_rows() -> List<List<Text?>> {
   test_db.rows("select * from record order by arrival")
     + test_db.rows("select record_conflict::text from record_conflict order by id")
     + test_db.rows("select discard::text from discard order by arrival")
+    + test_db.rows("select discarded_version::text from discarded_version order by 1")
 }
 
 fn statuses(reply: Reply) -> Text { column(reply, "records", "status") }
@@ -822,6 +823,55 @@ test "a retry of a discarded record's supply gets 404, and doesn't supply it aga
     for _ in 0..2 {
       expect with_key("second").post(path, record).status() == 201
       expect with_key("first").post(path, record).status() == 404
+    }
+  })
+}
+
+test "a batch that's repeated after a discard brings back neither the record nor its conflicts" {
+  with_server(() => {
+    phone = add_device("phone")
+    odd = `{"temp_id":"v","kind":"village","name":"घान्द्रुक \u0000\ud83d\\"}`
+    records = [odd, water_system("s", "v"), village("v", name: "Trial")]
+    expect column(upload(phone, records), "records", "upload") == "new new conflict"
+    expect repair_district("v").text_at("record.status") == "held"
+    expect discard("v").status() == 204
+
+    // The second time, the real thing has that temporary id.
+    for _ in 0..2 {
+      before = stored_rows()
+      again = upload(phone, records)
+      expect column(again, "records", "temp_id") == "s"
+        and column(again, "rejected", "index") == "0 2"
+      expect again.text_at("rejected.0.reason").contains("discarded") and stored_rows() == before
+      _ = upload(phone, [village("v", name: "Ghandruk")])
+    }
+
+    expect listed("/villages", "name") == ["Ghandruk"] and listed("/conflicts", "temp_id") == []
+  })
+}
+
+test "what was discarded doesn't shut out the real thing, another temporary id or another device" {
+  with_server(() => {
+    (phone, junk) = (add_device("phone"), village("v", name: ""))
+    _ = upload(phone, [junk])
+    expect discard("v").status() == 204
+
+    reply = upload(phone, [junk, village("v"), village("v2", name: "")])
+    expect column(reply, "rejected", "index") == "0"
+      and column(reply, "records", "upload") == "new new"
+    expect column(upload(add_device("tablet"), [junk]), "records", "upload") == "new"
+  })
+}
+
+test "a coordinator can supply just what was discarded, and the device's copy is then a repeat" {
+  with_server(() => {
+    (phone, records) = (add_device("phone"), [water_system("s", "v"), tap("t", "v", "s", "K1")])
+    _ = upload(phone, records)
+    for _ in 0..2 {
+      expect discard("s").status() == 204
+      expect column(upload(phone, records), "rejected", "index") == "0"
+      expect supply("s", records[0]).status() == 201
+      expect column(upload(phone, records), "records", "upload") == "repeat repeat"
     }
   })
 }
@@ -1783,6 +1833,17 @@ test "a tap that was recognized before the upgrade is shared, however it named i
 test "a copy that can't merge can't take its turn after the upgrade" {
   test_db.run(main, database.Migrations.steps[..21], autostart: false, () => {
     old_turn: sql.Statement = "select id from intake_turn for update"
+    expect execute(old_turn) == 1
+    upgrade()
+    expect execute(old_turn) fails error.Error { code: "42P01", .. }
+  })
+}
+
+// ## Upgrading from before discards
+
+test "a copy that can't discard can't take its turn after the upgrade" {
+  test_db.run(main, database.Migrations.steps[..27], autostart: false, () => {
+    old_turn: sql.Statement = "select id from registry_turn for update"
     expect execute(old_turn) == 1
     upgrade()
     expect execute(old_turn) fails error.Error { code: "42P01", .. }

@@ -28,12 +28,15 @@ data Receipt is Json { records: List<Outcome>, rejected: List<Rejected>, release
 const over_quota: Literal =
   "the device has too many held records, so send it again after some repairs"
 
+const was_discarded: Literal = "a coordinator discarded it, so don't send it again"
+
 fn upload(device: Device, edit tx: Tx, body: http.Body) -> http.Response {
   (items, unreadable) = batch.read(body.bytes).split()
   temp_ids = items.map(item => copy item.entry.temp_id)
 
   turn = intake.take_turn(edit tx, device)
-  new = batch.new_items(items, intake.used_temp_ids(edit tx, turn, temp_ids))
+  discarded = intake.discarded_indexes(edit tx, turn, items)
+  new = batch.new_items(items, intake.used_temp_ids(edit tx, turn, temp_ids), discarded)
   now = Clock.now()
   added = new.map((_, item) => intake.new_record(turn.device, item.entry, now))
   accepted = intake.submit(edit tx, turn, added)
@@ -47,7 +50,15 @@ fn upload(device: Device, edit tx: Tx, body: http.Body) -> http.Response {
     stored = intake.find_all(edit tx, turn, part.map(item => copy item.entry.temp_id))
     summaries = records.summarize(edit tx, own, stored)
     for Item { index, entry } in part {
-      place = stored.find_where(record => record.temp_id == entry.temp_id) else {
+      found = stored.find_where(record => record.temp_id == entry.temp_id)
+
+      // What was discarded is only a repeat if a coordinator has supplied just that since.
+      if discarded.has(index) and not (found is some(at) and stored[at].sent == entry.content) {
+        rejected.push(Rejected { index, reason: was_discarded })
+        continue
+      }
+
+      place = found else {
         rejected.push(Rejected { index, reason: over_quota })
         continue
       }
