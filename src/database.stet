@@ -268,5 +268,10 @@ pub Migrations is db.Schema {
           primary key (device_id, digest))
         """,
     ),
+    // Older rows don't say whether they were supplied, so they all count as uploaded.
+    db.step(
+      "note_uploads",
+      "alter table record add column is_uploaded boolean not null default true",
+    ),
   ]
 }

@@ -14,7 +14,8 @@ import ./survey { Draft, Kind, RecordKey }
 pub data Stored is Row {
   device_id: Int,
   temp_id: Text,
-  sent: Text,  // What the device first uploaded, which a repeat is compared with.
+  sent: Text,                // What the device first uploaded, which a repeat is compared with.
+  is_uploaded: Bool = true,  // It's false if it was supplied, until it's sent while it's held.
   content: Text,
   written_at: Moment,
   repaired_by: Int? = none,  // The coordinator who last changed it, or who supplied it.
@@ -168,6 +169,15 @@ fn update_held(edit tx: Tx, turn: Turn, repaired: Stored) {
     """)
 }
 
+// Notes that the device has now sent its own copies of these held records, just as they were
+// supplied.
+pub fn note_uploaded(edit tx: Tx, turn: Turn, temp_ids: [Text]) {
+  if temp_ids.is_empty() { return }
+  tx.execute(
+    "update {access.records_of(turn.device)} set is_uploaded = true where temp_id = any({temp_ids})"
+  )
+}
+
 // Deletes a held record and its conflicts. Nothing can become ready by that, since a held record is
 // nobody's accepted parent, and has no tap's code.
 pub fn discard(edit tx: Tx, turn: Turn, temp_id: Str) {
@@ -182,7 +192,7 @@ pub fn discard(edit tx: Tx, turn: Turn, temp_id: Str) {
   tx.execute("""
     insert into {access.discarded_versions_of(turn.device)} (device_id, digest)
     select device_id, sha256(convert_to(temp_id || ' ' || sent, 'UTF8')) from (
-      select device_id, temp_id, sent from {record}
+      select device_id, temp_id, sent from {record} where is_uploaded
       union all select device_id, temp_id, content from {conflicts}) versions
     on conflict (device_id, digest) do nothing
     """)

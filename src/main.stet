@@ -32,6 +32,7 @@ claim never uses Db.write except [
   intake.merge,
   intake.finish_upgrade,
   intake.enforce_quota,
+  intake.note_uploaded,
   intake.discard,
   conflicts.keep,
   accounts.add_account,
@@ -42,6 +43,7 @@ claim never uses Db.write except [
 claim before intake.submit(_, turn, _) inside db.change { has_taken(turn) }
 claim before intake.replace_held(_, turn, _) inside db.change { has_taken(turn) }
 claim before intake.enforce_quota(_, turn, _) inside db.change { has_taken(turn) }
+claim before intake.note_uploaded(_, turn, _) inside db.change { has_taken(turn) }
 claim before intake.discard(_, turn, _) inside db.change { has_taken(turn) }
 
 // A merge, and what it releases, has a turn too.

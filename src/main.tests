@@ -876,6 +876,24 @@ test "a coordinator can supply just what was discarded, and the device's copy is
   })
 }
 
+test "a supplied record's discard only shuts out the device's own copy if that had arrived" {
+  has_arrived = each(false, true)
+  with_server(() => {
+    (phone, own) = (add_device("phone"), water_system("s", "v"))
+    _ = upload(phone, [tap("t", "v", "s", "K1")])
+    expect supply("s", own).text_at("record.status") == "held"
+    if has_arrived {
+      expect column(upload(phone, [own]), "records", "upload") == "repeat"
+    }
+
+    expect discard("s").status() == 204
+
+    reply = upload(phone, [own])
+    expect (column(reply, "records", "upload"), column(reply, "rejected", "index"))
+      == if has_arrived { ("", "0") } else { ("new", "") }
+  })
+}
+
 // ## Merges
 
 fn merge(list: Str, id: Str, into: Str, by: TestClient = admin()) -> Reply {
@@ -1840,6 +1858,18 @@ test "a copy that can't merge can't take its turn after the upgrade" {
 }
 
 // ## Upgrading from before discards
+
+test "a record from before the upgrade can be discarded, and its batch doesn't bring it back" {
+  with_old_database(() => {
+    sent = village("junk", name: "")
+    store_old(2, sent)
+    _ = execute("update record set repaired_by = 1 where temp_id = 'junk'")
+    upgrade()
+    expect discard("junk").status() == 204
+    expect column(upload(device_with_id(2), [sent]), "rejected", "index") == "0"
+    audit.expect_rules_hold()
+  })
+}
 
 test "a copy that can't discard can't take its turn after the upgrade" {
   test_db.run(main, database.Migrations.steps[..27], autostart: false, () => {

@@ -167,6 +167,7 @@ fn supply(
 
   supplied = Stored {
     ..intake.new_record(turn.device, entry, Clock.now()),
+    is_uploaded: false,
     repaired_by: access.account_number(coordinator.id),
   }
 
@@ -203,4 +204,9 @@ fn entry_of(temp_id: Str, take record: Tree, changes: Tree) -> Entry {
   entry = Entry(temp_id, record)
   error.check(entry.content.size <= batch.max_record_bytes, "the record would be over 64 KiB")
   entry
+}
+
+test "what an older build kept for a retry is about the first record with its temporary id" {
+  kept = `{"device_id":2,"temp_id":"v","turn_id":"7b0c3a1e-52f4-4c8e-9d67-0a1b2c3d4e5f"}`
+  expect json.decode<Change>(kept).discards == 0
 }

@@ -44,6 +44,7 @@ fn upload(device: Device, edit tx: Tx, body: http.Body) -> http.Response {
 
   own = access.records_of(turn.device).read_only()
   var outcomes = List<Outcome>(), rejected = unreadable, conflicting = List<Entry>()
+  var own_copies = List<Text>()
 
   // The stored records may be far larger than the batch, so they're loaded a part at a time.
   for part in items.chunks(250) {
@@ -69,11 +70,18 @@ fn upload(device: Device, edit tx: Tx, body: http.Body) -> http.Response {
       }
 
       if arrival == :conflict { conflicting.push(entry) }
+      if arrival == :repeat
+          and not stored[place].is_uploaded
+          and stored[place].permanent_id is none {
+        own_copies.push(entry.temp_id)
+      }
+
       outcomes.push(Outcome { upload: arrival, record: format.Flat(summaries[place]) })
     }
   }
 
   conflicts.keep(edit tx, turn.device, conflicting)
+  intake.note_uploaded(edit tx, turn, own_copies)
   rejected.sort_by(each => each.index)
   earlier = accepted.filter(record => not new.has(record.temp_id))
   released = records.summarize(edit tx, own, earlier)
