@@ -16,10 +16,20 @@ type Comparison {
   // The permanent id that the server gave each of the model's identities.
   ids: Map<Int, Text> = Map(),
   saved: List<Change> = [],
+  batches: List<(Int, List<Sample>)> = [],
 }
 
-// A repair, a supplied parent or a merge, and the first reply to it.
-data Change { method: Text, path: Text, body: Text, key: Text, status: Int, released: List<Shown> }
+// A repair, a supplied parent, a merge or a discard, and the first reply to it. `shows` is the
+// place of the record that was repaired or supplied.
+data Change {
+  method: Text,
+  path: Text,
+  body: Text,
+  key: Text,
+  status: Int,
+  released: List<Shown>,
+  shows: Int? = none,
+}
 
 // Generated lists are mostly too short to build a chain of four records, so draw from a seed.
 pub fn run(admin: TestClient, devices: Map<Int, TestClient>, seed: u64) {
@@ -60,6 +70,22 @@ pub fn run_merges(admin: TestClient, devices: Map<Int, TestClient>, seed: u64) {
   }
 
   both.retry_changes()
+}
+
+// These discard often, and send whole batches again.
+pub fn run_discards(admin: TestClient, devices: Map<Int, TestClient>, seed: u64) {
+  var both = Comparison { admin, devices, rng: random.new(seed), care: 1 + Int(seed % 3) }
+  for _ in 0..8 {
+    device = both.pick(devices.keys())
+    both.upload(device)
+    if both.one_in(2) { both.repair(device) } else { both.supply(device) }
+    both.discard(device)
+    both.compare_all()
+    both.repeat_batch()
+  }
+
+  both.retry_changes()
+  both.compare_all()
 }
 
 // ## Drawing records
@@ -142,6 +168,7 @@ fn Comparison.body(self, sample: Sample) -> Text {
 // ## Steps
 
 data Problem is Json { field: Text }
+data Rejected is Json { index: Int }
 data Awaited is Json { temp_id: Text, state: Text }
 
 data Shown is Json {
@@ -180,17 +207,33 @@ fn Comparison.upload_samples(edit self, device: Int, sent: [Sample]) {
   bodies = sent.map(sample => @body(sample))
   reply = @devices[device].post("/batches", "\{\"records\": [{bodies.join(", ")}]}")
   stored_before = @expected.records.size
-  arrivals = sent.map(sample => Text(@expected.upload(device, sample)))
+  @batches.push((device, copy sent))
+  var stored = List<(Text, Text)>(), rejected = List<Rejected>()
+  for index, sample in sent {
+    match @expected.upload(device, sample) {
+      "rejected" => rejected.push(Rejected { index })
+      arrival => stored.push((copy sample.temp_id, Text(arrival)))
+    }
+  }
+
   freed = @expected.settle()
   @compare_released(reply, freed.filter(place => place < stored_before))
 
   receipt = list_in<Shown>(reply, "records")
-  expect receipt.size == sent.size and reply.int_at("rejected.size") == 0
+  expect receipt.size == stored.size and list_in<Rejected>(reply, "rejected") == rejected
   for index, shown in receipt {
-    expect shown.device_id == device and shown.temp_id == sent[index].temp_id
-    expect shown.upload == arrivals[index]
+    expect shown.device_id == device and shown.temp_id == stored[index].0
+    expect shown.upload == stored[index].1
     @compare_record(shown)
   }
+}
+
+// Rule 1, whatever the model says.
+fn Comparison.repeat_batch(edit self) {
+  before = [@admin.get("/records").body, @admin.get("/conflicts").body]
+  (device, sent) = @pick(copy @batches)
+  @upload_samples(device, sent)
+  expect [@admin.get("/records").body, @admin.get("/conflicts").body] == before
 }
 
 fn Comparison.send(self, method: Str, path: Str, body: Str, key: Str) -> Reply {
@@ -201,32 +244,34 @@ fn Comparison.change(edit self, method: Str, device: Int, sample: Sample) -> Rep
   @send_new(method, "/devices/{device}/records/{sample.temp_id}", @body(sample))
 }
 
+fn released_by(reply: Reply) -> List<Shown> {
+  if reply.status() == 204 { [] } else { list_in<Shown>(reply, "released") }
+}
+
 // A refusal doesn't use up its key.
 fn Comparison.send_new(edit self, method: Str, path: Str, body: Str) -> Reply {
   key = "k{@saved.size}"
   reply = @send(method, path, body, key)
   status = reply.status()
   if status < 300 {
-    @saved.push(Change {
-      method,
-      path,
-      body,
-      key,
-      status,
-      released: list_in<Shown>(reply, "released"),
-    })
+    @saved.push(Change { method, path, body, key, status, released: released_by(reply) })
   }
 
   reply
 }
 
 // Whatever has happened since, a retry lists just what its change released, and changes nothing.
-// Only where those ids lead may differ.
+// Only where those ids lead may differ. If its record has been discarded, it gets 404.
 fn Comparison.retry_changes(edit self) {
   for first in @saved {
     reply = @send(first.method, first.path, first.body, first.key)
+    if first.shows is some(place) and @expected.records[place].is_discarded {
+      expect reply.status() == 404
+      continue
+    }
+
     expect reply.status() == first.status
-    expect list_in<Shown>(reply, "released") == first.released.map(shown => {
+    expect released_by(reply) == first.released.map(shown => {
       Shown { ..copy shown, merged_into: @merged_into(@expected.records[@place_of(shown)]) }
     })
   }
@@ -236,7 +281,7 @@ fn Comparison.retry_changes(edit self) {
 
 // Either mends a value or a kind, or gives the record new content, with any kind and references.
 fn Comparison.repair(edit self, device: Int) {
-  held = @expected.records.filter(record => record.device == device and record.identity is none)
+  held = @expected.records.filter(record => record.belongs_to(device) and record.identity is none)
   faulty = held.filter(record => record.sample.has_bad_value or record.sample.kind is none)
   if not faulty.is_empty() and @one_in(2) { return @mend(@pick(faulty)) }
 
@@ -301,6 +346,22 @@ fn Comparison.supply(edit self, device: Int) {
   }
 }
 
+// It's mostly a held record, and often the last that was repaired or supplied.
+fn Comparison.discard(edit self, device: Int) {
+  var held =
+    @expected.records.filter(record => record.belongs_to(device) and record.identity is none)
+  if @saved.last()?.shows is some(place) and @one_in(2) { held = [copy @expected.records[place]] }
+  temp_id = if held.is_empty() or @one_in(5) {
+    @draw_temp_id(@pick(Kind.all))
+  } else {
+    @pick(held).sample.temp_id
+  }
+
+  reply = @send_new("DELETE", "/devices/{device}/records/{temp_id}", "")
+  expect reply.status() == @expected.discard(device, temp_id)
+  expect @expected.settle() == []
+}
+
 fn Comparison.registered_as(self, kind: Kind) -> List<Int> {
   @ids.keys().filter(identity => @expected.records[identity].sample.kind == kind)
 }
@@ -331,6 +392,7 @@ fn Comparison.merge(edit self) {
 
 fn Comparison.compare_all(edit self) {
   @compare_records()
+  @compare_conflicts()
   @compare_registry()
   @compare_merges()
   @compare_duplicates()
@@ -342,7 +404,9 @@ fn Comparison.compare_outcome(edit self, reply: Reply, status: Int) {
   expect reply.status() == status
   freed = @expected.settle()
   if status >= 300 { return }
-  @compare_record(json.decode<Shown>(reply.json_at("record")))
+  shown = json.decode<Shown>(reply.json_at("record"))
+  @saved[@saved.size - 1].shows = @place_of(shown)
+  @compare_record(shown)
   @compare_released(reply, freed)
 }
 
@@ -393,9 +457,18 @@ fn Comparison.merged_into(self, record: model.Record) -> Text? {
 
 fn Comparison.compare_records(edit self) {
   listed = list_in<Shown>(@admin.get("/records"), "items")
-  expect listed.size == @expected.records.size
+  expect listed.size == @expected.records.count(record => not record.is_discarded)
   for shown in listed { @compare_record(shown) }
   expect Set.of(@ids.values()).size == @ids.size
+}
+
+data Conflict is Json { device_id: Int, temp_id: Text }
+
+fn Comparison.compare_conflicts(self) {
+  kept = @expected.versions.filter(version => version.is_conflict and not version.is_gone)
+  expect list_in<Conflict>(@admin.get("/conflicts"), "items") == kept.reversed().map(version => {
+    Conflict { device_id: version.device, temp_id: version.sample.temp_id }
+  })
 }
 
 data Registered is Json {

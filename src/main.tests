@@ -1291,6 +1291,11 @@ test "it agrees through many merges" {
   with_server(() => comparison.run_merges(admin(), two_devices(), u64(each(0..24))))
 }
 
+test "it agrees through many discards" {
+  set_time_limit(5m)
+  with_server(() => comparison.run_discards(admin(), two_devices(), u64(each(0..24))))
+}
+
 // ## Races and failures
 
 test "a parent and its children that arrive at once don't miss each other" {

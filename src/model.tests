@@ -72,24 +72,61 @@ pub data Record {
   sample: Sample,
   leftovers: List<Parent> = [],  // A repair leaves the fields of the record's earlier kinds.
   identity: Int? = none,
+  is_discarded: Bool = false,  // It stays in the list, so that the others keep their places.
 }
+
+pub fn Record.belongs_to(self, device: Int) -> Bool { @device == device and not @is_discarded }
+
+// Something that a device has uploaded. It's gone once the record with its temporary id is
+// discarded.
+pub data Version { device: Int, sample: Sample, is_conflict: Bool, is_gone: Bool = false }
 
 // The records are in the order in which they arrived, and so are the merges. Each of those has the
 // identity that was kept at the time.
-pub data Model { records: List<Record> = [], merges: Map<Int, Int> = Map() }
+pub data Model {
+  records: List<Record> = [],
+  merges: Map<Int, Int> = Map(),
+  versions: List<Version> = [],
+}
 
 pub fn Model.find(self, device: Int, temp_id: Str) -> Int? {
-  @records.find_where(record => record.device == device and record.sample.temp_id == temp_id)
+  @records.find_where(record => record.belongs_to(device) and record.sample.temp_id == temp_id)
 }
 
 // Returns what the service should call this upload of the record.
 pub fn Model.upload(edit self, device: Int, sample: Sample) -> Str {
-  if @find(device, sample.temp_id) is some(earlier) {
-    return if @records[earlier].sent == sample { "repeat" } else { "conflict" }
+  earlier = @find(device, sample.temp_id)
+  is_repeat = earlier is some(place) and @records[place].sent == sample
+  if @versions.any(
+    version => version.device == device and version.sample == sample and version.is_gone
+  ) {
+    return if is_repeat { "repeat" } else { "rejected" }
+  }
+
+  @versions.push_unique(Version {
+    device,
+    sample,
+    is_conflict: earlier is not none and not is_repeat,
+  })
+
+  if earlier is not none {
+    return if is_repeat { "repeat" } else { "conflict" }
   }
 
   @records.push(Record { device, sent: sample, sample })
   "new"
+}
+
+// Returns the status that the service should answer with.
+pub fn Model.discard(edit self, device: Int, temp_id: Str) -> Int {
+  place = @find(device, temp_id) else return 404
+  if @records[place].identity is not none { return 409 }
+  @records[place].is_discarded = true
+  for edit version in @versions {
+    if version.device == device and version.sample.temp_id == temp_id { version.is_gone = true }
+  }
+
+  204
 }
 
 // Returns the status that the service should answer with.
@@ -116,7 +153,7 @@ pub fn Model.supply(edit self, device: Int, sample: Sample) -> Refusal? {
   }
 
   var trial = copy self
-  _ = trial.upload(device, sample)
+  trial.records.push(Record { device, sent: sample, sample })
   fields = trial.problems(trial.records[@records.size])
   if not fields.is_empty() { return :faulty(fields) }
   self = trial
@@ -126,7 +163,7 @@ pub fn Model.supply(edit self, device: Int, sample: Sample) -> Refusal? {
 // Whether one of the device's records refers to `temp_id` as a `kind`.
 fn Model.needs(self, device: Int, temp_id: Str, kind: Kind) -> Bool {
   @records.any(child => {
-    child.device == device
+    child.belongs_to(device)
       and child.sample.kind is not none
       and child.sample.parents.has(Parent { kind, link: :temporary(temp_id) })
   })
@@ -137,7 +174,7 @@ pub fn Model.missing(self, device: Int) -> List<Text> {
   var found = List<Text>()
   for record in @records {
     for parent in record.sample.parents {
-      if record.device == device
+      if record.belongs_to(device)
           and record.sample.kind is not none
           and parent.link is :temporary(temp_id)
           and @find(device, temp_id) is none {
@@ -165,6 +202,7 @@ pub fn Model.settle(edit self) -> List<Int> {
 
 fn Model.is_ready(self, record: Record) -> Bool {
   record.identity is none
+    and not record.is_discarded
     and record.sample.kind is not none
     and not record.sample.has_bad_value
     and not @clashes(record)
@@ -299,7 +337,7 @@ pub fn Model.ranking(self, devices: [Int]) -> List<Advice> {
   var found = List<Advice>()
   for device in devices {
     for record in @records {
-      if record.device == device and not @problems(record).is_empty() {
+      if record.belongs_to(device) and not @problems(record).is_empty() {
         found.push(@advice(device, record.sample.temp_id, "repair"))
       }
     }
@@ -313,7 +351,7 @@ pub fn Model.ranking(self, devices: [Int]) -> List<Advice> {
 fn Model.advice(self, device: Int, temp_id: Str, action: Str) -> Advice {
   frees =
     Kind.all.filter_map(kind => @frees(device, temp_id, kind)).max() else panic("it has a kind")
-  blocks = @records.count(record => record.device == device and @depends_on(record, temp_id))
+  blocks = @records.count(record => record.belongs_to(device) and @depends_on(record, temp_id))
   Advice { device, temp_id, action, frees, blocks }
 }
 
