@@ -1461,6 +1461,65 @@ test "whatever fails, a merge is saved whole or not at all, and its retry shows 
   })
 }
 
+test "a discard that races a repair either comes too late, or leaves nothing accepted" {
+  with_server(() => {
+    _ = upload(add_device("phone"), practice_survey())
+    (discarded, repaired) =
+      simulate(only: [], () => tasks.all(() => discard("v"), () => repair_district("v")))
+    expect (discarded.status(), repaired.status(), listed("/records", "status").join(" ")) is (
+      409,
+      200,
+      "accepted accepted accepted",
+    ) | (204, 404, "held held")
+    expect registered() == if repaired.status() == 200 { [1, 1, 1, 0] } else { [0, 0, 0, 0] }
+  })
+}
+
+test "a discard that races the upload of a parent never costs an accepted record" {
+  with_server(() => {
+    phone = add_device("phone")
+    _ = upload(phone, [water_system("s", "v")])
+    (discarded, uploaded) =
+      simulate(only: [], () => tasks.all(() => discard("s"), () => upload(phone, [village("v")])))
+    expect (discarded.status(), uploaded.int_at("released.size"), show("s").status()) is (
+      409,
+      1,
+      200,
+    ) | (204, 0, 404)
+  })
+}
+
+test "of two discards at once one is made, and a batch that's repeated meanwhile adds nothing" {
+  with_server(() => {
+    (phone, records) = (add_device("phone"), [village("v", name: ""), village("v", name: "-")])
+    _ = upload(phone, records)
+    codes = simulate(only: [], () => tasks.map_index(3, i => {
+      if i == 2 { upload(phone, records).status() } else { discard("v").status() }
+    }))
+
+    expect codes.sorted() == [200, 204, 404]
+    expect listed("/records", "temp_id") == [] and listed("/conflicts", "temp_id") == []
+  })
+}
+
+test "whatever fails, a discard is saved whole or not at all, and its retry gets 204" {
+  set_time_limit(5m)
+  with_server(() => {
+    (phone, records) = (add_device("phone"), [village("v", name: ""), village("v", name: "-")])
+    _ = upload(phone, records)
+    _ = simulate(() => discard("v", by: with_key("k")))
+
+    // That's the route's time limit. A retry gets 503 while a stalled request has its key.
+    wait(2m)
+    expect becomes_true(1m, () => admin().get("/records").end is :status(200))
+    expect listed("/records", "temp_id") == listed("/conflicts", "temp_id")
+
+    expect discard("v", by: with_key("k")).status() == 204
+    expect column(upload(phone, records), "rejected", "index") == "0 1"
+    expect listed("/records", "temp_id") == [] and listed("/conflicts", "temp_id") == []
+  })
+}
+
 // ## What the database refuses, whichever route tries
 
 // Sends a statement that no route does, and returns how many rows it wrote.

@@ -29,7 +29,7 @@ def call(token, method, path, body=None, status=200, copy=0, headers={}):
         print(f"{took:.2f} s: {method} {path}", flush=True)
     expected = status if isinstance(status, tuple) else (status,)
     assert response.status in expected, (method, path, response.status, text[:300])
-    return json.loads(text)
+    return None if response.status == 204 else json.loads(text)
 
 
 def wait_until_up(port):

@@ -1,0 +1,63 @@
+#!/usr/bin/env python3
+"""Discards at the limits, and on two real copies at once."""
+import sys
+from concurrent.futures import ThreadPoolExecutor
+
+sys.dont_write_bytecode = True
+from service import ADMIN, add_device, call, running, statuses, system, tap, upload, village
+
+
+def discard(device, temp_id, status=204, copy=0):
+    return call(ADMIN, "DELETE", f"/devices/{device}/records/{temp_id}", status=status, copy=copy)
+
+
+def a_discard_races_a_repair():
+    device, token = add_device()
+    upload(token, [village("v", "Test", district=None), system("s", "v"), tap("t", "v", "s", f"K{device}")])
+    before = call(ADMIN, "GET", "/villages")
+    with ThreadPoolExecutor(2) as pool:
+        discarded = pool.submit(discard, device, "v", (204, 409), 1)
+        repaired = pool.submit(call, ADMIN, "PATCH", f"/devices/{device}/records/v", {"district": "Kaski"}, (200, 404))
+    left = [(record["temp_id"], record["status"]) for record in call(token, "GET", "/records")["items"]]
+    if discarded.result() is None:
+        assert "released" not in repaired.result()
+        assert left == [("s", "held"), ("t", "held")] and call(ADMIN, "GET", "/villages") == before
+    else:
+        assert discarded.result()["code"] == "already_accepted" and len(repaired.result()["released"]) == 3
+        assert left == [("s", "accepted"), ("t", "accepted"), ("v", "accepted")]
+
+
+def a_discard_makes_room_for_one_record():
+    device, token = add_device()
+    for start in range(0, 20000, 5000):
+        upload(token, [village(f"v{n}", name="") for n in range(start, start + 5000)])
+    assert len(upload(token, [village("a", name="")])["rejected"]) == 1
+    discard(device, "v7")
+
+    # A repeat doesn't take the room back.
+    repeated = upload(token, [village(f"v{n}", name="") for n in range(5000)])
+    assert [rejected["index"] for rejected in repeated["rejected"]] == [7]
+    [b] = upload(token, [village("b", name="")])["records"]
+    assert (b["upload"], b["status"]) == ("new", "held")
+    assert len(upload(token, [village("c", name="")])["rejected"]) == 1
+    assert len(upload(token, [village(f"d{n}", name="") for n in range(5000)])["rejected"]) == 5000
+
+
+def a_record_with_many_conflicts_stays_discarded():
+    """No quota covers conflicts."""
+    device, token = add_device()
+    batches = [[village("v", name="", n=n) for n in range(start, start + 5000)] for start in range(0, 50000, 5000)]
+    batches += [[village("v", name="", photo="x" * 65400, n=n) for n in range(60)]]
+    for records in batches:
+        assert statuses(upload(token, records)) == ["held"] * len(records)
+    discard(device, "v")
+    for records in batches:
+        assert len(upload(token, records)["rejected"]) == len(records)
+    assert call(token, "GET", "/records")["items"] == call(ADMIN, "GET", "/conflicts")["items"] == []
+
+
+with running(copies=2):
+    for _ in range(20):
+        a_discard_races_a_repair()
+    a_discard_makes_room_for_one_record()
+    a_record_with_many_conflicts_stays_discarded()
