@@ -46,6 +46,13 @@ claim before intake.enforce_quota(_, turn, _) inside db.change { has_taken(turn)
 claim before intake.note_uploaded(_, turn, _) inside db.change { has_taken(turn) }
 claim before intake.discard(_, turn, _) inside db.change { has_taken(turn) }
 
+// A record is only discarded if that transaction has found it to be held.
+claim before intake.discard(_, turn, temp_id) inside db.change {
+  any intake.find(_, finding, sought) returned some(stored) {
+    finding.device.id == turn.device.id and sought == temp_id and stored.permanent_id is none
+  }
+}
+
 // A merge, and what it releases, has a turn too.
 claim before intake.merge(_, _, _, _, _) inside db.change {
   intake.take_merge_turn(_, _) returned _

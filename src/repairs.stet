@@ -3,7 +3,7 @@
 import error
 import json { Json, Tree }
 import uuid { Uuid }
-import server/db { Tx }
+import server/db { Db, Tx }
 import server/http { Attempt, Created }
 import server/row_ids
 import server/verbs { Verbs }
@@ -117,6 +117,15 @@ fn repair(
 }
 
 fn discard(coordinator: Coordinator, edit tx: Tx, device_id: Int, temp_id: TempId) {
+  // It only succeeds by discarding, and only discards the one record that was named.
+  claim if succeeds { intake.discard returned _ }
+  claim never uses Db.write except [intake.discard]
+  claim before intake.discard(_, turn, discarded) {
+    discarded == temp_id and any access.act_for(_, _, named) returned device {
+      named == device_id and device.id == turn.device.id
+    }
+  }
+
   turn = intake.take_turn(edit tx, access.act_for(coordinator, edit tx, device_id))
   _ = find_held(edit tx, turn, temp_id)
   intake.discard(edit tx, turn, temp_id)
