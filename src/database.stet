@@ -230,8 +230,7 @@ pub Migrations is db.Schema {
         from named
         """,
     ),
-    // One row for each record that was discarded. Its `arrival` tells it from any later one that
-    // has its temporary id.
+    // One row for each record that was discarded, so that a retry can tell if its own was.
     db.step(
       "create_discard",
       """
@@ -243,14 +242,16 @@ pub Migrations is db.Schema {
         """,
     ),
     db_rules.drop("accepted_or_repaired_record_is_kept"),
-    // Only a discard may delete a repaired record, and nothing may delete an accepted one.
+    // A discard sets this just before it deletes the row, which nothing else may do to a repaired
+    // one. Having the rule look in `discard` made a batch that's over its quota a third slower.
+    db.step(
+      "mark_discards",
+      "alter table record add column is_discarded boolean not null default false",
+    ),
     db_rules.on_delete(
       "record_is_kept",
       "record",
-      """
-        old.permanent_id is null and (old.repaired_by is null or exists (select 1 from discard
-          where device_id = old.device_id and temp_id = old.temp_id and arrival = old.arrival))
-        """,
+      "old.permanent_id is null and (old.repaired_by is null or old.is_discarded)",
     ),
     // An older build would bring a discarded record back when its batch is repeated.
     db.step(

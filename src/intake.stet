@@ -198,6 +198,7 @@ pub fn discard(edit tx: Tx, turn: Turn, temp_id: Str) {
     """)
 
   tx.execute("delete from {conflicts}")
+  tx.execute("update {record} set is_discarded = true")
   tx.must_change("delete from {record}")
 }
 

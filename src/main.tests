@@ -1570,14 +1570,15 @@ test "the database refuses to delete a record that's been accepted or repaired" 
 }
 
 test "no discard lets the database delete an accepted record, or a later one that was repaired" {
-  with_unaudited_server(() => {
+  with_server(() => {
     phone = add_device("phone")
     _ = upload(phone, [village("good"), village("reused", name: "")])
     expect discard("reused").status() == 204
     _ = upload(phone, [village("reused", name: "-")])
     expect repair_district("reused").text_at("record.status") == "held"
-    _ = execute(
-      "insert into discard select device_id, temp_id, arrival from record where temp_id = 'good'"
+    expect_refusal(
+      "accepted_record_is_final",
+      "update record set is_discarded = true where temp_id = 'good'",
     )
     for temp_id in ["good", "reused"] {
       expect_refusal("record_is_kept", "delete from record where temp_id = {temp_id}")
