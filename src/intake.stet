@@ -89,12 +89,22 @@ pub fn used_temp_ids(edit tx: Tx, turn: Turn, among: [Text]) -> Set<Text> {
 
 // Returns the indexes of the items that the device has sent before, and that were then discarded.
 pub fn discarded_indexes(edit tx: Tx, turn: Turn, among: [Item]) -> Set<Int> {
-  digests = among.map(item => item.entry.digest())
+  // Hashing every record would make a large batch about a tenth slower.
+  temp_ids = among.map(item => copy item.entry.temp_id)
+  freed = Set.of(
+    tx.all<Text>(
+      "select distinct temp_id from {access.discards_of(turn.device)} where temp_id = any({temp_ids})"
+    )
+  )
+  if freed.is_empty() { return Set() }
+
+  items = among.filter(item => freed.has(item.entry.temp_id))
+  digests = items.map(item => item.entry.digest())
   versions = access.discarded_versions_of(turn.device)
   found = Set.of(tx.all<List<u8>>("select digest from {versions} where digest = any({digests})"))
 
   var indexes = Set<Int>()
-  for at, item in among {
+  for at, item in items {
     if found.has(digests[at]) { indexes.add(item.index) }
   }
 
