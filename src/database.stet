@@ -241,7 +241,6 @@ pub Migrations is db.Schema {
           primary key (device_id, temp_id, arrival))
         """,
     ),
-    db_rules.drop("accepted_or_repaired_record_is_kept"),
     // A discard sets this just before it deletes the row, which nothing else may do to a repaired
     // one. Having the rule look in `discard` made a batch that's over its quota a third slower.
     db.step(
@@ -253,6 +252,7 @@ pub Migrations is db.Schema {
       "record",
       "old.permanent_id is null and (old.repaired_by is null or old.is_discarded)",
     ),
+    db_rules.drop("accepted_or_repaired_record_is_kept"),
     // An older build would bring a discarded record back when its batch is repeated.
     db.step(
       "shut_out_builds_that_cannot_discard",
