@@ -3,7 +3,7 @@
 A survey intake service on Postgres. Devices upload batches of villages, water systems, taps and
 inspections under temporary ids, in any order and as often as they like. Sound records get permanent
 ids. Faulty ones are held with their dependents, until a coordinator repairs them. A coordinator
-can also find and merge what was registered twice.
+can also discard a held record, and find and merge what was registered twice.
 
 ## Running it
 Build it with `stet build`. It needs Postgres 14 or later, and makes its own tables.
@@ -18,7 +18,8 @@ copies first, since that rewrites a table. Do the same for one that lacks
 `keep_hyphens_between_digits`. That respells the registered codes, so an older build then won't
 start, and one that's still running fails every upload and repair. The first start after it releases
 the taps that were only held for a hyphen, and then listens. Stop them too for one that lacks
-`shut_out_builds_that_cannot_merge`, which shuts out an older build in the same way.
+`shut_out_builds_that_cannot_merge` or `shut_out_builds_that_cannot_discard`, which shut out an older
+build in the same way.
 
 Give a device an account and a token. **Each installation of the app needs its own account,** since
 that's what keeps its temporary ids apart.
@@ -61,6 +62,7 @@ id. A tap with a registered code, within about 100 m of that tap, is `recognized
 | `GET /repairs?device_id=&limit=` | coordinator | Ranks faulty records (`repair`) and missing parents (`supply`). `frees` counts what that change alone would let in, itself included. `blocks` counts all that depends on it |
 | `PATCH /devices/:id/records/:temp_id` | coordinator | Sets the given fields of a held record, or removes those that are null, and lists all that's `released` |
 | `POST /devices/:id/records/:temp_id` | coordinator | Supplies a missing parent, and lists the same. It's refused unless it's of an awaited kind, and has no problem of its own |
+| `DELETE /devices/:id/records/:temp_id` | coordinator | Discards a held record and its conflicts, and frees its temporary id. What refers to it waits for it as `missing`. It gets 204, or 409 for an accepted record |
 | `GET /conflicts` | coordinator | Lists other content that was sent under a used temporary id |
 | `GET /villages`, `/water-systems?village_id=`, `/taps?village_id=`, `/inspections?tap_id=` | both | List what's been accepted |
 | `GET /duplicates` | coordinator | Suggests villages or systems to merge, each with a `kind`, a `reason` and sorted `ids`. `same_name` is all the villages with one name and district, or the systems with one name and village. `shared_tap` is a pair where an accepted tap record names one, and its tap is under the other |
@@ -71,7 +73,8 @@ id. A tap with a registered code, within about 100 m of that tap, is `recognized
 A record in a reply is `held` or `accepted`. A held one has its `problems` and the parents that it's
 `waiting_for`, and an accepted one has its `id`. In a batch's reply, its `upload` is `new`, `repeat`
 or `conflict`. Lists other than /repairs come in pages: pass a page's `next` as `after`. To retry a
-repair or a merge and still see what it released, send an `idempotency-key` header.
+repair or a merge and still see what it released, send an `idempotency-key` header. Send one with a
+discard too, so that a retry spares any record that has taken its temporary id. A key lasts a day.
 
 A merged entry leaves its list, and what was under it is listed under the kept one. Its id *leads
 to* the kept entry, through any later merge, and goes on working in references and filters. A record
@@ -89,10 +92,13 @@ keeps its `id`, and its `merged_into` is where that now leads if it's merged, or
   tap, and so do its inspections. Nothing lists such records. The next new record of W11-2 registers
   a tap of its own.
 - The first content under a temporary id stands, and references mean that. Later content is only
-  kept as a conflict, so an app must never reuse one.
+  kept as a conflict, so an app must never reuse one, unless its record has been discarded.
+- A discard can't be undone. If the device sends that record or one of its conflicts again,
+  unchanged, it's `rejected`, so that a repeated batch doesn't bring it back. Other content is `new`.
 - The ranking doesn't guess that a valid kind is wrong. A water system that was sent as a `village`
   is ranked as a village.
-- Conflicts and accepted records have no quota, so one device can fill the disk.
+- Conflicts and accepted records have no quota, so one device can fill the disk. Uploads wait while
+  a discard deletes its record's conflicts, and a digest of each is kept for good.
 - ADMIN_TOKEN works until the setting changes, even if account 1's token is replaced.
 
 ## What's proved, and what's tested
@@ -113,7 +119,8 @@ spelling of codes, and the moment that a date is judged by.
 - Taps with one code get one id, and only if they're near the tap that was loaded for it. A tap that
   stays held doesn't take its code. That "near" is 100 m is only tested, but it's proved to be under
   0.0011° in each direction.
-- A temporary id that was found stored never makes a new record, and one that wasn't counts as new.
+- A temporary id that was found stored never makes a new record, and nor does content that was found
+  to have been discarded. Any other temporary id counts as new. Finding those is only tested.
 - A record that can't be accepted always has a reason to show. That it's the right one is only
   tested.
 
@@ -126,10 +133,14 @@ spelling of codes, and the moment that a date is judged by.
 - Once it has saved a merge of taps, it only succeeds by deciding again for each device that it
   finds to have a held tap.
 
+**Proved of a discard:** it only asks for the temporary id that was named to be deleted, on the device
+that was found for the path, and only succeeds once it has. Which rows that deletes is only tested.
+
 **Proved of every route,** including any that's added later:
-- Only the eight functions that src/main.stet lists write to the service's tables.
-- The four of those that store, repair, take back or merge only run in a transaction that has
-  called for the lock. The one that finishes an upgrade calls for it before it accepts any.
+- Only the ten functions that src/main.stet lists write to the service's tables.
+- The six of those that store, repair, take back, mark, discard or merge only run in a transaction
+  that has called for the lock. The one that finishes an upgrade calls for it before it accepts any.
+- A record is only discarded in a transaction that has looked it up and found it held.
 - Once it has stored or repaired a record, a step only succeeds by deciding again on all the held
   records that it then loads for that device.
 
@@ -142,17 +153,19 @@ values are only tested, apart from what the database checks.
   a tap that was recognized.
 - A registered row only points to registered rows, and is never changed. It can't be deleted while a
   record has its id.
-- An accepted record is never changed or deleted, and a repaired one is never deleted.
+- An accepted record is never changed or deleted, and a repaired one is only deleted once it's been
+  marked as discarded.
 - A tap's code is registered once, and a device's temporary id names one record.
 - A merged id leads to one registered entry of its kind, which isn't merged. A merge is never
   deleted.
 
 **Only tested:** splitting a batch so that one record or a `NaN` can't spoil it, telling a repeat
 from a conflict, the quotas, refusing a supplied parent, what an upgrade respells and releases, what
-replies and retries show, what the lists show after a merge, the suggested duplicates, the ranking,
-who may call what, and that a device can't tell what another has held. The tests:
+replies and retries show, what the lists show after a merge or a discard, the suggested duplicates,
+the ranking, who may call what, and that a device can't tell what another has held. The tests:
 - compare the server with a plain model after each of many random uploads, repairs, supplied
-  parents and merges, including what's released, the lists, the suggestions and the whole ranking
+  parents, merges and discards, including what's released, the lists, the suggestions and the whole
+  ranking
 - check the saved tables against rules 3 to 6 of NOTES.md after each of those steps, and at the
   end of every scene that only uses routes, including a search that makes up requests for them
 - try every short spelling of a code, and every short mix of `NaN`, quotes and brackets in a batch
@@ -163,3 +176,4 @@ who may call what, and that a device can't tell what another has held. The tests
 On four cores, ranking 20,000 held records took 0.2 s, and a repair that released them all took
 under 2 s. With 20,000 shared taps, /duplicates and a merge of villages each took under 0.1 s. A
 merge of taps took 0.1 s for each device with a full backlog, and 11 s to release 300,000 records.
+A discard from a full backlog took 5 ms, and one with 300,000 conflicts took 6 s.
