@@ -102,51 +102,54 @@ keeps its `id`, and its `merged_into` is where that now leads if it's merged, or
 - ADMIN_TOKEN works until the setting changes, even if account 1's token is replaced.
 
 ## What's proved, and what's tested
+The proofs cover what the service decides, and the order of its steps. They stop short of the SQL
+and the code around it, so they take whatever was loaded as right. Finding records, parents and taps,
+following a merged id, and saving just what was decided are only tested, apart from what the database
+checks. Changes take turns by one lock. It's proved that they ask for it, and only tested that it
+keeps them apart.
+
 **Proved of reading a record,** for any JSON:
 - A record with no problems has the values of its kind, and a reference to each parent that its kind
-  needs.
-- Each reference is to the id in its own field, and a temporary id there is its own device's.
-- Its names, households, notes and date are within the limits in NOTES.md.
+  needs. Its name, district, households, notes and date are within the limits in NOTES.md.
+- A reference means the id that's written in its field, and never another device's temporary id.
 
 That a good value is read as good, and as what was sent, is only tested. So are trimming, the
-spelling of codes, and the moment that a date is judged by.
+spelling of codes, and which day counts as today.
 
-**Proved of deciding,** given the rows that were loaded:
+**Proved of accepting and holding:**
 - A record is accepted only if it has no problem, and each parent that its kind needs is accepted as
   the right kind. Every record that meets that is accepted, in whatever order they're listed.
 - Accepting a record gives it an id, and changes nothing that was sent or repaired. What was
   accepted keeps its id.
-- Taps with one code get one id, and only if they're near the tap that was loaded for it. A tap that
-  stays held doesn't take its code. That "near" is 100 m is only tested, but it's proved to be under
-  0.0011° in each direction.
-- A temporary id that was found stored never makes a new record, and nor does content that was found
-  to have been discarded. Any other temporary id counts as new. Finding those is only tested.
+- Accepted taps with one code get one id. A tap that isn't near the one that has its code is held,
+  and a held tap doesn't take a code.
 - A record that can't be accepted always has a reason to show. That it's the right one is only
   tested.
+- A batch's record doesn't count as new if its temporary id is in use, or if the same content was
+  discarded. Every other temporary id gets one new record. That it's the first in the batch, and
+  that the upload then stores just those, quota allowing, is only tested.
 
-**Proved of a merge,** given where its two ids were found to lead:
-- It only looks them up once it has called for the lock.
-- It only merges the entry that was named, while that's unmerged, and into the other entry that
-  `into` leads to. Two taps have to be under 0.0011° apart in each direction.
-- It chooses as NOTES.md says among merging, a repeat and the three conflicts. The reply to each is
-  only tested.
-- Once it has saved a merge of taps, it only succeeds by deciding again for each device that it
-  finds to have a held tap.
+"Near" is about 100 m, which is only tested. It's proved that near taps are under 0.0011° apart in
+latitude and in longitude.
 
-**Proved of a discard:** it only asks for the temporary id that was named to be deleted, on the device
-that was found for the path, and only succeeds once it has. Which rows that deletes is only tested.
+**Proved of a merge:**
+- It asks for the lock before it looks up its two ids.
+- It only merges the entry that was named, and only if that isn't merged already. It goes into the
+  entry that `into` leads to, and never into itself. Two taps have to be near, by the positions that
+  were loaded for them.
+- The choice among merging, a repeat and the three 409s follows NOTES.md. That a merge which is
+  allowed is then made, and the reply to each choice, are only tested.
+- After a merge of taps, the held records of each device that has a held tap are judged again.
+
+**Proved of a discard:** it asks to delete the record that was named and no other, and never succeeds
+without asking. That this removes just that record and its conflicts is only tested.
 
 **Proved of every route,** including any that's added later:
 - Only the ten functions that src/main.stet lists write to the service's tables.
-- The six of those that store, repair, take back, mark, discard or merge only run in a transaction
-  that has called for the lock. The one that finishes an upgrade calls for it before it accepts any.
+- Those that store, change or delete a record, or merge an entry, only run once the lock has been
+  asked for. An upgrade asks for it too, before it accepts anything.
 - A record is only discarded in a transaction that has looked it up and found it held.
-- Once it has stored or repaired a record, a step only succeeds by deciding again on all the held
-  records that it then loads for that device.
-
-These proofs stop short of the SQL, and of the code around it. Taking the lock, finding a record's
-parents and the registered taps, following a merged id, and saving what was decided with the right
-values are only tested, apart from what the database checks.
+- After a record is stored or repaired, all of that device's held records are judged again.
 
 **Checked by the database on every write:**
 - An accepted record's id is in the registry, as its kind. No other record has that id, unless it's
