@@ -53,3 +53,67 @@ README.md or NOTES.md names each of these, and each can hurt a user. The worst i
    Merging M1 into M2, and M2 into M3, both succeed. A record of M1 at its registered position is then
    held as too far away, and no merge can be undone. Should a merge also check the taps that already
    lead to the duplicate?
+
+## 2027-01-09, at 29554bf
+This looks where the review above didn't. Tried on the built program and a real Postgres:
+- Upgrades from the builds at 026c80a and 0bc7111, straight and by way of a812b30 and 8e50382, with
+  odd codes and odd text. No id changed, nothing ready stayed held, and every old batch was a repeat.
+  One upgrade of 800,000 records was killed partway, and the next start finished it in 10 s.
+- Keys of 23 and 25 hours, aged in the database, and keys from older builds. A repair's key from
+  026c80a gets 409 `already_done`, and the later builds' keys list what was released.
+- Database connections killed during uploads and repairs, a dump and restore, an upload cut short,
+  40 uploads that each took two minutes to arrive, and 2,000 races of a discard with a repair and its
+  retry. Nothing was lost or doubled.
+- Full backlogs after Postgres had planned for tiny tables, the lists and merges at 800,000 records,
+  records full of numbers or members, each depth of nesting near the limit, and pages of one item.
+
+Two things come from the server library's limits. A copy that was frozen during its turn held up the
+other copy's upload for all 40 s. A page of 100 conflicts with 32,000 numbers each got 500 once in 24
+tries, for its CPU time.
+
+### Bug: repairs can take a backlog far over its quota, and it then can't be released
+It ends like the bug above, but here the repairs make small records large. It's as unlikely.
+
+**Input.** On an empty database, with one device:
+1. Upload 2,500 of `{"temp_id": "s…", "kind": "water_system", "name": "", "source": "spring",
+   "village": {"temp_id": "v"}}`.
+2. Repair each with `{"name": "a", "photo": "…"}`, where `photo` has 65,000 characters.
+3. Upload the sound village `v`, or supply it.
+
+**Right answer.** NOTES.md allows a device 16 MiB of held records, so a repair that goes over that
+could be refused. If they're all saved, `v` has to release all 2,500, by rule 4.
+
+**What it did.** Every repair got 200, which left 155 MiB held, and /repairs said that supplying `v`
+frees 2,501. The upload and the supply each got 500, "this needs more than a request's memory limit
+of 268435456 bytes". The upload failed again after a restart.
+
+### For the owner to decide
+These are besides the four above, and the worst is first. README.md or NOTES.md names all but 4.
+
+1. **Supplying a parent that's only late shuts out the real one.** The inspection `i9` arrives before
+   its tap `t9`, and /repairs advises supplying `t9`. The coordinator supplies it as K9. The next
+   batch has the real `t9`, which is K90, 22 km away. That's only a conflict, so K90 isn't
+   registered, and the inspection stays with K9 for good. Batches may come in any order, and nothing
+   tells a late parent from a lost one. Should the device's own copy be able to replace what was
+   supplied?
+2. **A correction to an accepted record can't be applied.** An inspection is accepted as `working`,
+   and the worker sends it again as `broken`. That's a conflict, and a repair gets 409
+   `already_accepted`, so the wrong condition stays. Should a coordinator be able to adopt a conflict?
+3. **One stray character costs the whole batch, on every try.** An inspection's `notes` had a line
+   break that the app hadn't escaped. The batch got 400, and its sound village was refused with it.
+   No coordinator can see or repair that. Should such a record be rejected alone?
+4. **A whole number written as `42.0` is held.** A village with `"households": 42.0` is held, with
+   its water system, for "must be a whole number from 0 to 100000". Repairing it to `42` releases
+   both. An app that keeps the count as a float, as one that sends `NaN` for it does, may write every
+   count that way. Should 42.0 count as 42?
+5. **A tap that was wrongly recognized before hyphens counted goes on taking inspections.** An old
+   build took W11-2 for W1-12. After the upgrade, and with W11-2 registered in the same batch, that
+   device's new inspection of its old record was still accepted for W1-12. Should such records be
+   listed?
+6. **A full backlog keeps out the faulty parent that it waits for.** 20,000 held records wait for
+   `v`, which then arrives with no district. It's rejected with "send it again after some repairs",
+   but there's nothing to repair. The coordinator can only supply `v`, without seeing what was sent.
+   Should an awaited parent be let in over the quota?
+7. **A discard that's retried after a day takes the real record.** The worker had since recorded
+   Ghandruk, with no district, under that temporary id. The retry deleted it, and sent again it was
+   rejected for good. The ticket gives no time limit. Should a discard's key last longer?
