@@ -666,6 +666,10 @@ fn discard(temp_id: Str, by: TestClient = admin()) -> Reply {
   by.delete("/devices/2/records/{temp_id}")
 }
 
+fn discard_losing(conflicts: Int, temp_id: Str, by: TestClient = admin()) -> Reply {
+  by.delete("/devices/2/records/{temp_id}?conflicts={conflicts}")
+}
+
 fn with_key(key: Str) -> TestClient { admin().with_header("idempotency-key", key) }
 
 fn show(temp_id: Str) -> Reply { admin().get("/devices/2/records/{temp_id}") }
@@ -755,6 +759,51 @@ test "a discard takes its record's conflicts, and spares another device's" {
     expect discard("x").status() == 204
     expect listed("/conflicts", "device_id") == ["3"] and listed("/repairs", "device_id") == ["3"]
     expect admin().get("/devices/3/records/x").body == before
+  })
+}
+
+test "a record's page counts a worker's correction, and a discard doesn't take it unseen" {
+  with_server(() => {
+    phone = add_device("phone")
+    _ = upload(phone, survey_of("K1") + [inspection("i1", "t").replace("working", "test")])
+    expect show("i1").int_at("conflicts") == 0
+    for _ in 0..2 {
+      _ = upload(phone, [inspection("i1", "t").replace("working", "broken")])
+    }
+
+    for caller in [phone, admin()] {
+      expect caller.get("/devices/2/records/i1").int_at("conflicts") == 1
+    }
+
+    before = stored_rows()
+    expect_conflict(discard("i1"), "has_conflicts")
+    expect_conflict(discard_losing(0, "i1"), "has_conflicts")
+    for count in ["-1", "x", "1.5", ""] {
+      expect admin().delete("/devices/2/records/i1?conflicts={count}").status() == 400
+    }
+
+    expect stored_rows() == before and listed("/records?status=held", "temp_id") == ["i1"]
+    expect listed("/conflicts", "content.condition") == ["broken"]
+
+    repair = admin().patch("/devices/2/records/i1", `{"condition":"broken"}`)
+    expect repair.text_at("record.status") == "accepted"
+    expect_conflict(discard("i1"), "already_accepted")
+  })
+}
+
+test "a discard takes up to as many conflicts as the coordinator agrees to lose" {
+  with_server(() => {
+    phone = add_device("phone")
+    versions = ["Test", "Trial", "Demo"].map(name => without_district("x", name))
+    for version in versions { _ = upload(phone, [version]) }
+    _ = upload(phone, [without_district("y", "Test")])
+
+    // A refusal doesn't use up its key.
+    expect_conflict(discard_losing(1, "x", by: with_key("k")), "has_conflicts")
+    expect discard_losing(2, "x", by: with_key("k")).status() == 204
+    expect listed("/conflicts", "temp_id") == []
+    expect column(upload(phone, versions), "rejected", "index") == "0 1 2"
+    expect discard_losing(5, "y").status() == 204 and discard_losing(5, "y").status() == 404
   })
 }
 
