@@ -357,9 +357,33 @@ fn Comparison.discard(edit self, device: Int) {
     @pick(held).sample.temp_id
   }
 
-  reply = @send_new("DELETE", "/devices/{device}/records/{temp_id}", "")
-  expect reply.status() == @expected.discard(device, temp_id)
+  // A coordinator who agrees to lose too few conflicts goes on to agree to more.
+  most = @expected.conflicts(device, temp_id) + 1
+  for agreed in @rng.below(most + 1)..=most {
+    if @discard_losing(agreed, device, temp_id) != "has_conflicts" { break }
+  }
+
   expect @expected.settle() == []
+}
+
+// Returns the code of a 409.
+fn Comparison.discard_losing(edit self, agreed: Int, device: Int, temp_id: Str) -> Text? {
+  path = "/devices/{device}/records/{temp_id}"
+  if @expected.find(device, temp_id) is not none {
+    expect @admin.get(path).int_at("conflicts") == @expected.conflicts(device, temp_id)
+  }
+
+  before = @admin.get("/conflicts").int_at("items.size")
+  query = if agreed == 0 and @one_in(2) { "" } else { "?conflicts={agreed}" }
+  reply = @send_new("DELETE", path + query, "")
+
+  // This holds whatever the model says.
+  expect before - @admin.get("/conflicts").int_at("items.size") <= agreed
+
+  (status, code) = @expected.discard(device, temp_id, agreed)
+  expect reply.status() == status
+  if code is some(name) { expect reply.text_at("code") == name }
+  code
 }
 
 fn Comparison.registered_as(self, kind: Kind) -> List<Int> {

@@ -1538,6 +1538,23 @@ test "a discard that races the upload of a parent never costs an accepted record
   })
 }
 
+test "a discard that races the upload of a correction never takes more than was agreed" {
+  seen = each(0, 1)
+  with_server(() => {
+    (phone, correction) = (add_device("phone"), village("v", name: "Ghandruk"))
+    _ = upload(phone, [village("v", name: ""), village("v", name: "-")][..=seen])
+    (discarded, uploaded) = simulate(
+      only: [],
+      () => tasks.all(() => discard_losing(seen, "v"), () => upload(phone, [correction])),
+    )
+
+    kept = listed("/conflicts", "content.name") + listed("/villages", "name")
+    expect kept.has("Ghandruk")
+    expect (discarded.status(), uploaded.text_at("records.0.upload")) is (204, "new")
+      | (409, "conflict")
+  })
+}
+
 test "of two discards at once one is made, and a batch that's repeated meanwhile adds nothing" {
   with_server(() => {
     (phone, records) = (add_device("phone"), [village("v", name: ""), village("v", name: "-")])

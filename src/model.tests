@@ -117,16 +117,23 @@ pub fn Model.upload(edit self, device: Int, sample: Sample) -> Str {
   "new"
 }
 
-// Returns the status that the service should answer with.
-pub fn Model.discard(edit self, device: Int, temp_id: Str) -> Int {
-  place = @find(device, temp_id) else return 404
-  if @records[place].identity is not none { return 409 }
+pub fn Model.conflicts(self, device: Int, temp_id: Str) -> Int {
+  @versions.count(version => {
+    version.device == device and version.sample.temp_id == temp_id and version.is_conflict and not version.is_gone
+  })
+}
+
+// Returns the status that the service should answer with, and the code of a 409.
+pub fn Model.discard(edit self, device: Int, temp_id: Str, agreed: Int) -> (Int, Text?) {
+  place = @find(device, temp_id) else return (404, none)
+  if @records[place].identity is not none { return (409, "already_accepted") }
+  if @conflicts(device, temp_id) > agreed { return (409, "has_conflicts") }
   @records[place].is_discarded = true
   for edit version in @versions {
     if version.device == device and version.sample.temp_id == temp_id { version.is_gone = true }
   }
 
-  204
+  (204, none)
 }
 
 // Returns the status that the service should answer with.
