@@ -1,11 +1,7 @@
 # Notes
 
 ## Open questions
-- Should a discarded record come back if its device sends it again, unchanged? The ticket for
-  discards frees its temporary id, but rule 1 says that a repeated batch creates nothing new, and the
-  service can't tell a repeat from the same thing recorded again. Rule 1 stands, so it's rejected.
-  So are its conflicts, even if one of those was the real thing. The worker then has to change a
-  value or the temporary id, or a coordinator has to supply it.
+None.
 
 ## Rules that must always hold
 1. Uploading a batch twice creates nothing new, and never undoes a repair or a discard.
@@ -25,6 +21,8 @@
     entry.
 11. A discard takes away one held record and its conflicts, and nothing else. It never costs an
     accepted record, even in a race with an upload or a repair.
+12. A discard never deletes more conflicts than the coordinator agreed to lose, even in a race with
+    an upload.
 
 ## Other rules
 - A name or a district is one line of 1 to 200 characters, and is trimmed. It needs a letter or a
@@ -68,6 +66,8 @@
   wait for its own parents.
 - For a day, a retry under the same idempotency key lists what the repair, supplied parent or merge
   first released, however much that was. It shows each record, and a merge's `into`, as it is now.
+- A discard is refused with 400 unless `conflicts` is left out or is an integer from 0 to 2^63 - 1,
+  and then with 404, `already_accepted` and `has_conflicts`, in that order.
 - A discarded record's temporary id is free for anything but what its device had already sent under
   it, as the record or as a conflict. That's rejected for good, and isn't kept as a conflict with a
   later record. It's only a `repeat` if a coordinator has since supplied just that.

@@ -18,8 +18,8 @@ copies first, since that rewrites a table. Do the same for one that lacks
 `keep_hyphens_between_digits`. That respells the registered codes, so an older build then won't
 start, and one that's still running fails every upload and repair. The first start after it releases
 the taps that were only held for a hyphen, and then listens. Stop them too for one that lacks
-`shut_out_builds_that_cannot_merge` or `shut_out_builds_that_cannot_discard`, which shut out an older
-build in the same way.
+any migration whose name begins with `shut_out_builds`, each of which shuts out an older build in the
+same way.
 
 Give a device an account and a token. **Each installation of the app needs its own account,** since
 that's what keeps its temporary ids apart.
@@ -58,11 +58,11 @@ id. A tap with a registered code, within about 100 m of that tap, is `recognized
 |-|-|-|
 | `POST /batches` | device | Takes up to 5,000 `records` in 4 MiB. The reply has those `records`, the earlier ones that they `released`, and the `index` and `reason` of any that were `rejected` and not stored |
 | `GET /records?status=&device_id=` | both | Lists records. A device sees only its own |
-| `GET /devices/:id/records/:temp_id` | both | Shows one, with its `content` and what was first `sent` |
+| `GET /devices/:id/records/:temp_id` | both | Shows one, with its `content`, what was first `sent`, and the number of its `conflicts` |
 | `GET /repairs?device_id=&limit=` | coordinator | Ranks faulty records (`repair`) and missing parents (`supply`). `frees` counts what that change alone would let in, itself included. `blocks` counts all that depends on it |
 | `PATCH /devices/:id/records/:temp_id` | coordinator | Sets the given fields of a held record, or removes those that are null, and lists all that's `released` |
 | `POST /devices/:id/records/:temp_id` | coordinator | Supplies a missing parent, and lists the same. It's refused unless it's of an awaited kind, and has no problem of its own |
-| `DELETE /devices/:id/records/:temp_id` | coordinator | Discards a held record and its conflicts, and frees its temporary id. What refers to it waits for it as `missing`. It gets 204, or 409 for an accepted record |
+| `DELETE /devices/:id/records/:temp_id?conflicts=` | coordinator | Discards a held record and its conflicts, and frees its temporary id. What refers to it waits for it as `missing`. It gets 204, or 409 for an accepted record, or 409 `has_conflicts` if it has more than the `conflicts` that you agree to lose, which is 0 if left out |
 | `GET /conflicts` | coordinator | Lists other content that was sent under a used temporary id |
 | `GET /villages`, `/water-systems?village_id=`, `/taps?village_id=`, `/inspections?tap_id=` | both | List what's been accepted |
 | `GET /duplicates` | coordinator | Suggests villages or systems to merge, each with a `kind`, a `reason` and sorted `ids`. `same_name` is all the villages with one name and district, or the systems with one name and village. `shared_tap` is a pair where an accepted tap record names one, and its tap is under the other |
@@ -75,6 +75,9 @@ A record in a reply is `held` or `accepted`. A held one has its `problems` and t
 or `conflict`. Lists other than /repairs come in pages: pass a page's `next` as `after`. To retry a
 repair or a merge and still see what it released, send an `idempotency-key` header. Send one with a
 discard too, so that a retry spares any record that has taken its temporary id. A key lasts a day.
+
+**Before you discard a record that has conflicts, read /conflicts.** One of them may be the worker's
+correction, and once it's discarded it's rejected for good. Copy a true correction into a repair.
 
 A merged entry leaves its list, and what was under it is listed under the kept one. Its id *leads
 to* the kept entry, through any later merge, and goes on working in references and filters. A record
@@ -142,12 +145,13 @@ latitude and in longitude.
 - After a merge of taps, the held records of each device that has a held tap are judged again.
 
 **Proved of a discard:** it asks to delete the record that was named and no other, and never succeeds
-without asking. That this removes just that record and its conflicts is only tested.
+without asking. It only asks once it has counted that record's conflicts in the same turn, and found
+no more than were agreed. The count, and that just that record and its conflicts go, are only tested.
 
 **Proved of every route,** including any that's added later:
 - Only the ten functions that src/main.stet lists write to the service's tables.
-- Those that store, change or delete a record, or merge an entry, only run once the lock has been
-  asked for. An upgrade asks for it too, before it accepts anything.
+- Those that store, change or delete a record or a conflict, or merge an entry, only run once the
+  lock has been asked for. An upgrade asks for it too, before it accepts anything.
 - A record is only discarded in a transaction that has looked it up and found it held.
 - After a record is stored or repaired, all of that device's held records are judged again.
 

@@ -145,6 +145,11 @@ pub fn conflicts_of(device: Device) -> sql.Writable<Conflicts, sql.Everyone> {
 
 pub fn all_conflicts(_: Coordinator) -> sql.Rows<Conflicts> { Conflicts.rows().read_only() }
 
+pub fn visible_conflicts(user: MaybeStaff<Text>) -> sql.Rows<Conflicts> {
+  if user.staff is not none { return Conflicts.rows().read_only() }
+  Conflicts.rows().where("device_id = {account_number(user.caller.id)}").read_only()
+}
+
 pub type Discards {}
 Discards is tables.Shared { name = "discard" }
 
@@ -160,7 +165,7 @@ pub fn discarded_versions_of(device: Device) -> sql.Writable<DiscardedVersions, 
 }
 
 pub type IntakeLock {}
-IntakeLock is tables.Shared { name = "record_turn" }
+IntakeLock is tables.Shared { name = "change_turn" }
 
 pub fn intake_lock() -> sql.Writable<IntakeLock, sql.Everyone> { IntakeLock.rows() }
 

@@ -7,19 +7,19 @@ import server/db { Page, Tx }
 import server/http
 import server/owned
 import server/verbs { Verbs }
-import ./access { Coordinator, Device }
+import ./access { Coordinator }
 import ./batch { Entry }
-import ./intake
+import ./intake { Turn }
 
 // The digest is what's unique, since content can be too large for an index.
 data NewConflict is Row { device_id: Int, temp_id: Text, digest: List<u8>, content: Text }
 
 // Each version is kept once, however often it's sent.
-pub fn keep(edit tx: Tx, device: Device, entries: [Entry]) {
+pub fn keep(edit tx: Tx, turn: Turn, entries: [Entry]) {
   rows = entries.map(entry => {
     digest = sha256.sha256(entry.content)
     NewConflict {
-      device_id: device.id,
+      device_id: turn.device.id,
       temp_id: entry.temp_id,
       digest: copy digest[..],
       content: entry.content,
@@ -27,7 +27,7 @@ pub fn keep(edit tx: Tx, device: Device, entries: [Entry]) {
   })
 
   _ = tx.insert_all(
-    access.conflicts_of(device),
+    access.conflicts_of(turn.device),
     rows,
     on_conflict: "(device_id, temp_id, digest) do nothing",
   )

@@ -274,5 +274,8 @@ pub Migrations is db.Schema {
       "note_uploads",
       "alter table record add column is_uploaded boolean not null default true",
     ),
+    // An older build would discard a record's conflicts without the coordinator's agreement.
+    db.step("shut_out_builds_that_discard_unseen", "alter table record_turn rename to change_turn")
+      .block_rollback(),
   ]
 }

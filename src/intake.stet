@@ -78,7 +78,7 @@ fn wait_for_turn(edit tx: Tx) -> Uuid {
   uuid.v4(Random.bytes(16))
 }
 
-// These four take a Turn, since what they find mustn't change before it's acted on.
+// These five take a Turn, since what they find mustn't change before it's acted on.
 pub fn used_temp_ids(edit tx: Tx, turn: Turn, among: [Text]) -> Set<Text> {
   Set.of(
     tx.all<Text>(
@@ -120,6 +120,12 @@ pub fn find_all(edit tx: Tx, turn: Turn, temp_ids: [Text]) -> List<Stored> {
 
 pub fn find(edit tx: Tx, turn: Turn, temp_id: Str) -> Stored? {
   tx.one<Stored>("select * from {access.records_of(turn.device)} where temp_id = {temp_id}")
+}
+
+pub fn count_conflicts(edit tx: Tx, turn: Turn, temp_id: Str) -> Int {
+  row.required(
+    tx.one<Int>("select count(*) from {access.conflicts_of(turn.device)} where temp_id = {temp_id}")
+  )
 }
 
 // Stores `records` as held, and then settles.

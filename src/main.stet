@@ -39,12 +39,13 @@ claim never uses Db.write except [
   accounts.replace_token,
 ]
 
-// Records only change in a transaction that has taken the turn for their device.
+// Records and conflicts only change in a transaction that has taken the turn for their device.
 claim before intake.submit(_, turn, _) inside db.change { has_taken(turn) }
 claim before intake.replace_held(_, turn, _) inside db.change { has_taken(turn) }
 claim before intake.enforce_quota(_, turn, _) inside db.change { has_taken(turn) }
 claim before intake.note_uploaded(_, turn, _) inside db.change { has_taken(turn) }
 claim before intake.discard(_, turn, _) inside db.change { has_taken(turn) }
+claim before conflicts.keep(_, turn, _) inside db.change { has_taken(turn) }
 
 // A record is only discarded if that transaction has found it to be held.
 claim before intake.discard(_, turn, temp_id) inside db.change {

@@ -756,7 +756,7 @@ test "a discard takes its record's conflicts, and spares another device's" {
     }
 
     before = admin().get("/devices/3/records/x").body
-    expect discard("x").status() == 204
+    expect discard_losing(1, "x").status() == 204
     expect listed("/conflicts", "device_id") == ["3"] and listed("/repairs", "device_id") == ["3"]
     expect admin().get("/devices/3/records/x").body == before
   })
@@ -883,7 +883,7 @@ test "a batch that's repeated after a discard brings back neither the record nor
     records = [odd, water_system("s", "v"), village("v", name: "Trial")]
     expect column(upload(phone, records), "records", "upload") == "new new conflict"
     expect repair_district("v").text_at("record.status") == "held"
-    expect discard("v").status() == 204
+    expect discard_losing(1, "v").status() == 204
 
     // The second time, the real thing has that temporary id.
     for _ in 0..2 {
@@ -1560,7 +1560,7 @@ test "of two discards at once one is made, and a batch that's repeated meanwhile
     (phone, records) = (add_device("phone"), [village("v", name: ""), village("v", name: "-")])
     _ = upload(phone, records)
     codes = simulate(only: [], () => tasks.map_index(3, i => {
-      if i == 2 { upload(phone, records).status() } else { discard("v").status() }
+      if i == 2 { upload(phone, records).status() } else { discard_losing(1, "v").status() }
     }))
 
     expect codes.sorted() == [200, 204, 404]
@@ -1573,14 +1573,14 @@ test "whatever fails, a discard is saved whole or not at all, and its retry gets
   with_server(() => {
     (phone, records) = (add_device("phone"), [village("v", name: ""), village("v", name: "-")])
     _ = upload(phone, records)
-    _ = simulate(() => discard("v", by: with_key("k")))
+    _ = simulate(() => discard_losing(1, "v", by: with_key("k")))
 
     // That's the route's time limit. A retry gets 503 while a stalled request has its key.
     wait(2m)
     expect becomes_true(1m, () => admin().get("/records").end is :status(200))
     expect listed("/records", "temp_id") == listed("/conflicts", "temp_id")
 
-    expect discard("v", by: with_key("k")).status() == 204
+    expect discard_losing(1, "v", by: with_key("k")).status() == 204
     expect column(upload(phone, records), "rejected", "index") == "0 1"
     expect listed("/records", "temp_id") == [] and listed("/conflicts", "temp_id") == []
   })
@@ -2011,6 +2011,25 @@ test "a copy that can't discard can't take its turn after the upgrade" {
   })
 }
 
+// ## Upgrading from before a discard counted conflicts
+
+// The database is as that build left it, so its own upgrade is done.
+fn with_previous_database(scene: fn()) {
+  test_db.run(main, database.Migrations.steps[..34], autostart: false, () => {
+    _ = execute("update record_turn set is_release_due = false")
+    scene()
+  })
+}
+
+test "a copy that discards conflicts unseen can't take its turn after the upgrade" {
+  with_previous_database(() => {
+    old_turn: sql.Statement = "select id from record_turn for update"
+    expect execute(old_turn) == 1
+    upgrade()
+    expect execute(old_turn) fails error.Error { code: "42P01", .. }
+  })
+}
+
 // ## Access
 
 fn set_up_device(name: Str) -> Customer {
@@ -2024,7 +2043,7 @@ fn set_up_device(name: Str) -> Customer {
   _ = upload(device, [inspection("i-{name}", "gone-{name}")])
   _ = admin().post("{path}/gone-{name}", tap("gone-{name}", "lost-{name}", "s-{name}", "G{name}"))
   _ = upload(device, [village("junk-{name}", name: ""), village("junk-{name}", name: "-")])
-  _ = admin().delete("{path}/junk-{name}")
+  _ = admin().delete("{path}/junk-{name}?conflicts=1")
   twins = upload(device, [
     village("v2"),
     water_system("s2", "v2"),

@@ -119,7 +119,10 @@ pub fn Model.upload(edit self, device: Int, sample: Sample) -> Str {
 
 pub fn Model.conflicts(self, device: Int, temp_id: Str) -> Int {
   @versions.count(version => {
-    version.device == device and version.sample.temp_id == temp_id and version.is_conflict and not version.is_gone
+    version.device == device
+      and version.sample.temp_id == temp_id
+      and version.is_conflict
+      and not version.is_gone
   })
 }
 

@@ -8,6 +8,7 @@ import uuid { Uuid }
 import server/db { Page, Tx }
 import server/http { MaybeStaff }
 import server/owned
+import server/row
 import server/verbs { Verbs }
 import ./access { Records }
 import ./intake { Stored }
@@ -111,6 +112,7 @@ data Detail is Json {
   sent: json.Tree,
   written_at: Moment,
   repaired_by: Int?,
+  conflicts: Int,
 }
 
 fn show_record(
@@ -125,11 +127,13 @@ fn show_record(
   )
 
   summary = Flat(summarize_one(edit tx, visible, stored))
+  versions = access.visible_conflicts(user).where("device_id = {device_id} and temp_id = {temp_id}")
   Detail {
     summary,
     content: stored.tree(),
     sent: intake.parse(stored.sent),
     written_at: stored.written_at,
     repaired_by: stored.repaired_by,
+    conflicts: row.required(tx.one<Int>("select count(*) from {versions}")),
   }
 }

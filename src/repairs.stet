@@ -116,7 +116,12 @@ fn repair(
   saved(edit tx, turn, temp_id)
 }
 
-fn discard(coordinator: Coordinator, edit tx: Tx, device_id: Int, temp_id: TempId) {
+type Count = Int where it >= 0
+
+// How many of the record's conflicts the coordinator agrees to lose. Any may be a true correction.
+data Agreed is http.Query { conflicts: Count = 0 }
+
+fn discard(coordinator: Coordinator, edit tx: Tx, device_id: Int, temp_id: TempId, agreed: Agreed) {
   // It only succeeds by discarding, and only discards the one record that was named.
   claim if succeeds { intake.discard returned _ }
   claim never uses Db.write except [intake.discard]
@@ -126,8 +131,25 @@ fn discard(coordinator: Coordinator, edit tx: Tx, device_id: Int, temp_id: TempI
     }
   }
 
+  // The conflicts that go with it were counted in the same turn, and are no more than was agreed.
+  claim before intake.discard(_, turn, discarded) {
+    any intake.count_conflicts(_, counting, counted) returned count {
+      counting.id == turn.id
+        and counting.device.id == turn.device.id
+        and counted == discarded
+        and count <= agreed.conflicts
+    }
+  }
+
   turn = intake.take_turn(edit tx, access.act_for(coordinator, edit tx, device_id))
   _ = find_held(edit tx, turn, temp_id)
+  if intake.count_conflicts(edit tx, turn, temp_id) > agreed.conflicts {
+    fail error.conflict(
+      "that record has more conflicts than ?conflicts= agrees to lose, so read /conflicts first",
+      code: "has_conflicts",
+    )
+  }
+
   intake.discard(edit tx, turn, temp_id)
 }
 

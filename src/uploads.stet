@@ -80,7 +80,7 @@ fn upload(device: Device, edit tx: Tx, body: http.Body) -> http.Response {
     }
   }
 
-  conflicts.keep(edit tx, turn.device, conflicting)
+  conflicts.keep(edit tx, turn, conflicting)
   intake.note_uploaded(edit tx, turn, own_copies)
   rejected.sort_by(each => each.index)
   earlier = accepted.filter(record => not new.has(record.temp_id))

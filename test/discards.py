@@ -7,8 +7,8 @@ sys.dont_write_bytecode = True
 from service import ADMIN, add_device, call, running, statuses, system, tap, upload, village
 
 
-def discard(device, temp_id, status=204, copy=0):
-    return call(ADMIN, "DELETE", f"/devices/{device}/records/{temp_id}", status=status, copy=copy)
+def discard(device, temp_id, status=204, copy=0, conflicts=0):
+    return call(ADMIN, "DELETE", f"/devices/{device}/records/{temp_id}?conflicts={conflicts}", status=status, copy=copy)
 
 
 def a_discard_races_a_repair():
@@ -25,6 +25,20 @@ def a_discard_races_a_repair():
     else:
         assert discarded.result()["code"] == "already_accepted" and len(repaired.result()["released"]) == 3
         assert left == [("s", "accepted"), ("t", "accepted"), ("v", "accepted")]
+
+
+def a_discard_races_a_correction():
+    device, token = add_device()
+    upload(token, [village("v", name="")])
+    with ThreadPoolExecutor(2) as pool:
+        discarded = pool.submit(discard, device, "v", (204, 409), 1)
+        [correction] = pool.submit(upload, token, [village("v")]).result()["records"]
+    if discarded.result() is None:
+        assert (correction["upload"], correction["status"]) == ("new", "accepted")
+    else:
+        assert discarded.result()["code"] == "has_conflicts" and correction["upload"] == "conflict"
+        assert call(token, "GET", f"/devices/{device}/records/v")["conflicts"] == 1
+        discard(device, "v", conflicts=1)
 
 
 def a_discard_makes_room_for_one_record():
@@ -50,7 +64,9 @@ def a_record_with_many_conflicts_stays_discarded():
     batches += [[village("v", name="", photo="x" * 65400, n=n) for n in range(60)]]
     for records in batches:
         assert statuses(upload(token, records)) == ["held"] * len(records)
-    discard(device, "v")
+    assert call(ADMIN, "GET", f"/devices/{device}/records/v")["conflicts"] == 50059
+    assert discard(device, "v", 409, conflicts=50058)["code"] == "has_conflicts"
+    discard(device, "v", conflicts=50059)
     for records in batches:
         assert len(upload(token, records)["rejected"]) == len(records)
     assert call(token, "GET", "/records")["items"] == call(ADMIN, "GET", "/conflicts")["items"] == []
@@ -59,5 +75,6 @@ def a_record_with_many_conflicts_stays_discarded():
 with running(copies=2):
     for _ in range(20):
         a_discard_races_a_repair()
+        a_discard_races_a_correction()
     a_discard_makes_room_for_one_record()
     a_record_with_many_conflicts_stays_discarded()
