@@ -88,6 +88,39 @@ pub fn run_discards(admin: TestClient, devices: Map<Int, TestClient>, seed: u64)
   both.compare_all()
 }
 
+// These reuse two temporary ids for many taps, in batches that have inspections of them.
+pub fn run_disputes(admin: TestClient, devices: Map<Int, TestClient>, seed: u64) {
+  var both = Comparison { admin, devices, rng: random.new(seed), care: 2 }
+  for device in devices.keys() {
+    both.upload_samples(device, ["v0", "v1", "w0", "w1", "w2", "w3"].map(id => both.draw_sample_for(id)))
+  }
+
+  for _ in 0..8 {
+    device = both.pick(devices.keys())
+    var sent = List<Sample>()
+    for _ in 0..4 {
+      tap_id = "t{both.rng.below(2)}"
+      if both.one_in(2) {
+        sent.push(both.draw_sample_for(tap_id))
+      } else {
+        drawn = both.draw_sample(both.draw_temp_id(:inspection), :inspection)
+        sent.push(Sample { ..drawn, parents: [Parent { kind: :tap, link: :temporary(tap_id) }] })
+      }
+    }
+
+    both.upload_samples(device, sent)
+    match both.rng.below(5) {
+      0 => both.repair(device)
+      1 => both.supply(device)
+      2 => both.discard(device)
+      3 => both.merge()
+      else => both.repeat_batch()
+    }
+
+    both.compare_all()
+  }
+}
+
 // ## Drawing records
 // With so few temporary ids and codes, they often refer to each other and collide.
 
@@ -209,10 +242,11 @@ fn Comparison.upload_samples(edit self, device: Int, sent: [Sample]) {
   stored_before = @expected.records.size
   @batches.push((device, copy sent))
   var stored = List<(Text, Text)>(), rejected = List<Rejected>()
-  for index, sample in sent {
-    match @expected.upload(device, sample) {
-      "rejected" => rejected.push(Rejected { index })
-      arrival => stored.push((copy sample.temp_id, Text(arrival)))
+  for index, arrival in @expected.upload(device, sent) {
+    if arrival == "rejected" {
+      rejected.push(Rejected { index })
+    } else {
+      stored.push((copy sent[index].temp_id, arrival))
     }
   }
 

@@ -1450,6 +1450,11 @@ test "it agrees through many discards" {
   with_server(() => comparison.run_discards(admin(), two_devices(), u64(each(0..24))))
 }
 
+test "it agrees when temporary ids are reused for other taps" {
+  set_time_limit(5m)
+  with_server(() => comparison.run_disputes(admin(), two_devices(), u64(each(0..24))))
+}
+
 // ## Races and failures
 
 test "a parent and its children that arrive at once don't miss each other" {

@@ -72,6 +72,7 @@ pub data Record {
   sample: Sample,
   leftovers: List<Parent> = [],  // A repair leaves the fields of the record's earlier kinds.
   identity: Int? = none,
+  is_disputed: Bool = false,  // It's an inspection that may be of another tap than it refers to.
   is_discarded: Bool = false,  // It stays in the list, so that the others keep their places.
 }
 
@@ -93,8 +94,28 @@ pub fn Model.find(self, device: Int, temp_id: Str) -> Int? {
   @records.find_where(record => record.belongs_to(device) and record.sample.temp_id == temp_id)
 }
 
-// Returns what the service should call this upload of the record.
-pub fn Model.upload(edit self, device: Int, sample: Sample) -> Str {
+// Returns what the service should call each of the batch's records.
+pub fn Model.upload(edit self, device: Int, sent: [Sample]) -> List<Text> {
+  first_new = @records.size
+  var arrivals = List<Text>()
+  for sample in sent { arrivals.push(@receive(device, sample)) }
+
+  for index, other in sent {
+    if arrivals[index] != "conflict" { continue }
+    stored = copy @records[@find(device, other.temp_id) else panic("it has a conflict")].sample
+    if stored.kind == :tap and other.kind == :tap and shown_code(stored.code) != shown_code(other.code) {
+      for edit record in @records[first_new..] {
+        if record.sample.kind == :inspection and record.sample.parents[0].link == :temporary(other.temp_id) {
+          record.is_disputed = true
+        }
+      }
+    }
+  }
+
+  arrivals
+}
+
+fn Model.receive(edit self, device: Int, sample: Sample) -> Str {
   earlier = @find(device, sample.temp_id)
   is_repeat = earlier is some(place) and @records[place].sent == sample
   if @versions.any(
@@ -149,6 +170,7 @@ pub fn Model.repair(edit self, device: Int, sample: Sample) -> Int {
   })
 
   record.sample = sample
+  record.is_disputed = false
   200
 }
 
@@ -215,6 +237,7 @@ fn Model.is_ready(self, record: Record) -> Bool {
     and not record.is_discarded
     and record.sample.kind is not none
     and not record.sample.has_bad_value
+    and not record.is_disputed
     and not @clashes(record)
     and record.sample.parents.all(parent => @parent_identity(record, parent) is not none)
 }
@@ -321,6 +344,7 @@ pub fn Model.problems(self, record: Record) -> List<Text> {
   kind = record.sample.kind else return ["kind"]
   if record.sample.has_bad_value { fields.push(kind.spoiled_field) }
   if not record.sample.has_bad_value and @clashes(record) { fields.push("code") }
+  if record.is_disputed { fields.push("tap") }
   for parent in record.sample.parents {
     if @is_wrong(record, parent) { fields.push(parent.kind.name) }
   }
