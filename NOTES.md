@@ -53,6 +53,11 @@ None.
   tap, even if it names another village or system.
 - A reference to the wrong kind of record, or to an unknown permanent id, is a problem of the record
   that has it.
+- A new inspection is *disputed* if its own batch has a conflict for the temporary id of its tap,
+  and the stored record and that conflict are taps whose valid codes differ. The stored tap's code
+  is as last repaired, and their other values don't matter. Its problem in `tap` names the stored
+  code and the first that differs. Any repair clears that, and nothing else does. It goes on
+  referring to the stored tap meanwhile.
 - A repeat may differ in spacing and in the order of its members, but 28 and 28.0 are a conflict.
 - A record is rejected if it has no usable temporary id, repeats a member, is nested over about 100
   levels, or is over 64 KiB.

@@ -53,6 +53,10 @@ Each has a `temp_id` (1 to 100 ASCII letters, digits, `-`, `_` or `:`) and a `ki
 A reference is `{"temp_id": "v1"}` for the same device's record, or `{"id": "…"}` for any permanent
 id. A tap with a registered code, within about 100 m of that tap, is `recognized` and gets its id.
 
+If a batch reuses a tap's temporary id for a tap with another code, its new inspections of that id
+are held, with a problem that names both codes. Repair each with `{}` to accept it for the first tap,
+or point its `tap` at the other.
+
 ## Routes
 | Route | Who | What it does |
 |-|-|-|
@@ -96,6 +100,9 @@ keeps its `id`, and its `merged_into` is where that now leads if it's merged, or
   a tap of its own.
 - The first content under a temporary id stands, and references mean that. Later content is only
   kept as a conflict, so an app must never reuse one, unless its record has been discarded.
+- Only a conflict between two taps' valid codes holds anything, and only the new inspections in its
+  own batch. An inspection in an earlier or a later batch is accepted for the first tap. A conflict
+  for a village or a system holds nothing under it.
 - A discard can't be undone. If the device sends that record or one of its conflicts again,
   unchanged, it's `rejected`, so that a repeated batch doesn't bring it back. Other content is `new`.
 - The ranking doesn't guess that a valid kind is wrong. A water system that was sent as a `village`
@@ -128,6 +135,8 @@ spelling of codes, and which day counts as today.
   and a held tap doesn't take a code.
 - A record that can't be accepted always has a reason to show. That it's the right one is only
   tested.
+- An inspection that's marked as coming with two taps' codes isn't accepted. Marking it, and that
+  only a repair clears the mark, are only tested.
 - A batch's record doesn't count as new if its temporary id is in use, or if the same content was
   discarded. Every other temporary id gets one new record. That it's the first in the batch, and
   that the upload then stores just those, quota allowing, is only tested.

@@ -13,6 +13,7 @@ data Record {
   is_recognized: Bool,
   content: Text,
   written_at: Moment,
+  is_disputed: Bool,
 }
 
 // A row of the registry, as its kind, its id and its parents' ids.
@@ -27,7 +28,7 @@ fn number(value: Text?) -> Int {
 fn saved_records() -> List<Record> {
   rows = test_db.rows("""
     select device_id, temp_id, kind, permanent_id, is_recognized::int, content,
-      floor(extract(epoch from written_at))::bigint
+      floor(extract(epoch from written_at))::bigint, (dispute is not null)::int
     from record
     """)
 
@@ -39,6 +40,7 @@ fn saved_records() -> List<Record> {
     is_recognized: number(row[4]) == 1,
     content: present(row[5]),
     written_at: Moment.from_seconds(number(row[6])),
+    is_disputed: number(row[7]) == 1,
   })
 }
 
@@ -125,7 +127,7 @@ pub fn expect_rules_hold() {
     draft = record.draft()
     expect record.kind == draft.kind.map(kind => Text(kind.name))
 
-    var is_valid = draft.problems.is_empty()
+    var is_valid = draft.problems.is_empty() and not record.is_disputed
     if draft.site() is some(site) and ids_by_code.get(site.code) is some(registered) {
       // An accepted record was judged by the tap whose id it got, which may since have been merged.
       kept = merges.get(registered) else registered

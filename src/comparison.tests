@@ -92,7 +92,10 @@ pub fn run_discards(admin: TestClient, devices: Map<Int, TestClient>, seed: u64)
 pub fn run_disputes(admin: TestClient, devices: Map<Int, TestClient>, seed: u64) {
   var both = Comparison { admin, devices, rng: random.new(seed), care: 2 }
   for device in devices.keys() {
-    both.upload_samples(device, ["v0", "v1", "w0", "w1", "w2", "w3"].map(id => both.draw_sample_for(id)))
+    both.upload_samples(
+      device,
+      ["v0", "v1", "w0", "w1", "w2", "w3"].map(id => both.draw_sample_for(id)),
+    )
   }
 
   for _ in 0..8 {

@@ -277,5 +277,7 @@ pub Migrations is db.Schema {
     // An older build would discard a record's conflicts without the coordinator's agreement.
     db.step("shut_out_builds_that_discard_unseen", "alter table record_turn rename to change_turn")
       .block_rollback(),
+    // This is a survey.Dispute, as JSON.
+    db.step("note_disputes", "alter table record add column dispute text"),
   ]
 }

@@ -8,7 +8,7 @@ import ./access { Coordinator, Device, Records, TapRun }
 import ./batch { Entry, Item }
 import ./registry
 import ./release { Held, Identity, Known }
-import ./survey { Draft, Kind, RecordKey }
+import ./survey { Dispute, Draft, Kind, RecordKey }
 
 // A record is held until it has a permanent id.
 pub data Stored is Row {
@@ -21,7 +21,8 @@ pub data Stored is Row {
   repaired_by: Int? = none,  // The coordinator who last changed it, or who supplied it.
   kind: Kind?,
   permanent_id: Uuid? = none,
-  is_recognized: Bool = false,  // It's a tap that another record had already registered.
+  is_recognized: Bool = false,            // It's a tap that another record had already registered.
+  dispute: json.AsText<Dispute>? = none,  // It holds an inspection until that's repaired.
 }
 
 pub fn new_record(device: Device, entry: Entry, now: Moment) -> Stored {
@@ -54,7 +55,10 @@ pub fn Stored.draft(self) -> Draft {
     survey.is_named_by(@tree().root().at(reference.kind.name), @device_id, reference.target)
   }
 
-  survey.read(@tree().root(), @device_id, @written_at)
+  claim if @dispute is not none { not result.problems.is_empty() }
+
+  draft = survey.read(@tree().root(), @device_id, @written_at)
+  if @dispute is some(dispute) { draft.with_dispute(dispute.value) } else { draft }
 }
 
 // The right to change a device's records. Only one transaction has a Turn at a time, across all
@@ -165,7 +169,7 @@ pub fn enforce_quota(edit tx: Tx, turn: Turn, added: [Text]) {
   }
 }
 
-// Gives a held record its repaired content, and then settles.
+// Gives a held record its repaired content, which ends any dispute, and then settles.
 pub fn replace_held(edit tx: Tx, turn: Turn, repaired: Stored) {
   claim never uses Db.write except [update_held, settle]
   claim if succeeds {
@@ -180,7 +184,7 @@ fn update_held(edit tx: Tx, turn: Turn, repaired: Stored) {
   tx.must_change("""
     update {access.records_of(turn.device)}
     set kind = {repaired.kind}, content = {repaired.content}, written_at = {repaired.written_at},
-      repaired_by = {repaired.repaired_by}
+      repaired_by = {repaired.repaired_by}, dispute = null
     where temp_id = {repaired.temp_id}
     """)
 }
@@ -321,6 +325,9 @@ fn accept_ready(edit known: Known, rows: [Stored], held: Map<RecordKey, Held>) -
   claim every saved in result {
     release.is_ready(known, saved.draft()) and release.has_values_and_parents(known, saved.draft())
   }
+
+  // No inspection is accepted while it may be of another tap.
+  claim every saved in result { saved.dispute is none }
 
   // No row that's ready is left held.
   claim every stored in rows {

@@ -72,7 +72,7 @@ pub data Record {
   sample: Sample,
   leftovers: List<Parent> = [],  // A repair leaves the fields of the record's earlier kinds.
   identity: Int? = none,
-  is_disputed: Bool = false,  // It's an inspection that may be of another tap than it refers to.
+  is_disputed: Bool = false,   // It's an inspection that may be of another tap than it refers to.
   is_discarded: Bool = false,  // It stays in the list, so that the others keep their places.
 }
 
@@ -103,9 +103,12 @@ pub fn Model.upload(edit self, device: Int, sent: [Sample]) -> List<Text> {
   for index, other in sent {
     if arrivals[index] != "conflict" { continue }
     stored = copy @records[@find(device, other.temp_id) else panic("it has a conflict")].sample
-    if stored.kind == :tap and other.kind == :tap and shown_code(stored.code) != shown_code(other.code) {
+    if stored.kind == :tap
+        and other.kind == :tap
+        and shown_code(stored.code) != shown_code(other.code) {
       for edit record in @records[first_new..] {
-        if record.sample.kind == :inspection and record.sample.parents[0].link == :temporary(other.temp_id) {
+        if record.sample.kind == :inspection
+            and record.sample.parents[0].link == :temporary(other.temp_id) {
           record.is_disputed = true
         }
       }

@@ -45,6 +45,10 @@ pub type Values = village(Village) | water_system(WaterSystem) | tap(Site) | ins
 
 pub data Problem is Json { field: Text, message: Text }
 
+// An inspection's batch had a conflict for the temporary id of its tap, with another code.
+pub data Dispute { stored_code: Text, conflicting_code: Text }
+pub Dispute is Json { is_saved = true }
+
 // A record as far as it could be read. `values` is none if any of them is bad, and a reference that
 // can't be read is a problem instead of being in `references`. Only `read` makes one.
 pub type Draft {
@@ -54,11 +58,20 @@ pub type Draft {
   pub readonly problems: List<Problem>,
   // If its kind can't be read, these may become its references once that's repaired.
   pub readonly possible_references: List<Reference> = [],
+  pub readonly is_disputed: Bool = false,
 }
   // A record only refers to kinds that come before its own, so references can't form a cycle.
   where references.all(reference => kind is some(own) and Int(reference.kind) < Int(own))
   // Nothing is dropped without a problem to show for it, and no problem is made up.
-  claim @problems.is_empty() == is_whole(@kind, @values, @references)
+  claim @problems.is_empty() == (is_whole(@kind, @values, @references) and not @is_disputed)
+
+// It keeps its reference, which is what it means if a repair leaves that alone.
+pub fn Draft.with_dispute(take self, dispute: Dispute) -> Draft {
+  Dispute { stored_code, conflicting_code } = dispute
+  message =
+    "refers to tap {stored_code}, but its batch used that temporary id for {conflicting_code}"
+  Draft { ..self, problems: @problems + [Problem { field: "tap", message }], is_disputed: true }
+}
 
 pub fn Draft.site(self) -> read Site? {
   if @values is some(:tap(site)) { site } else { none }
@@ -75,6 +88,11 @@ pub fn Kind.parents(self) -> List<Kind> {
 }
 
 pub fn kind_of(record: Node) -> Kind? { Kind.from_name(try record.at("kind").as_text()) }
+
+// Returns none unless it's a tap with a valid code, whatever its other values are.
+pub fn tap_code(record: Node) -> Text? {
+  if kind_of(record) == :tap { plate_code(record.at("code")) } else { none }
+}
 
 // Reads a record that belongs to `device`. It's judged as of `written_at`, when it was uploaded or
 // last repaired, so a bad date doesn't turn good by waiting.
@@ -162,7 +180,7 @@ fn Form.water_system(edit self) -> Values? {
 
 fn Form.tap(edit self) -> Values? {
   message = "must have 1 to 32 letters and digits, and otherwise only spaces and hyphens"
-  code = @required("code", message, value => tap_site.normalize_code(try value.as_text()))
+  code = @required("code", message, plate_code)
   latitude = @required("latitude", "must be a number from 26.3 to 30.5, to be in Nepal", value => {
     Latitude.of(try degrees(value))
   })
@@ -218,6 +236,8 @@ fn Form.name(edit self, field: Str) -> Text? {
     if is_good { some(Text(name)) } else { none }
   })
 }
+
+fn plate_code(value: Node) -> Text? { tap_site.normalize_code(try value.as_text()) }
 
 fn degrees(value: Node) -> Degrees? { Degrees.from_float(try value.as_float(), :half_even) }
 

@@ -7,6 +7,7 @@ import server/verbs { Verbs }
 import ./access { Device }
 import ./batch { Entry, Item, Rejected }
 import ./conflicts
+import ./disputes
 import ./intake
 import ./records { Summary }
 
@@ -38,7 +39,13 @@ fn upload(device: Device, edit tx: Tx, body: http.Body) -> http.Response {
   discarded = intake.discarded_indexes(edit tx, turn, items)
   new = batch.new_items(items, intake.used_temp_ids(edit tx, turn, temp_ids), discarded)
   now = Clock.now()
-  added = new.map((_, item) => intake.new_record(turn.device, item.entry, now))
+  var added = new.map((_, item) => intake.new_record(turn.device, item.entry, now))
+  others = items.filter_map(item => {
+    is_new = new.get(item.entry.temp_id)?.index == item.index
+    if is_new or discarded.has(item.index) { none } else { some(copy item.entry) }
+  })
+
+  disputes.mark(edit tx, turn, edit added, others)
   accepted = intake.submit(edit tx, turn, added)
   intake.enforce_quota(edit tx, turn, new.keys())
 
