@@ -23,6 +23,8 @@ None.
     accepted record, even in a race with an upload or a repair.
 12. A discard never deletes more conflicts than the coordinator agreed to lose, even in a race with
     an upload.
+13. A backlog that the service has taken within its quota can always be ranked, repaired and
+    released, however large its records first were.
 
 ## Other rules
 - A name or a district is one line of 1 to 200 characters, and is trimmed. It needs a letter or a
@@ -61,8 +63,8 @@ None.
 - A repeat may differ in spacing and in the order of its members, but 28 and 28.0 are a conflict.
 - A record is rejected if it has no usable temporary id, repeats a member, is nested over about 100
   levels, or is over 64 KiB.
-- A device may have 20,000 held records, of 16 MiB in all. If a batch would go over that, its new
-  records that would be held are rejected, and its sound ones are still accepted.
+- A device may have 20,000 held records, of 16 MiB in all as they now are. If a batch would go over
+  that, its new records that would be held are rejected, and its sound ones are still accepted.
 - A repair is saved even if problems remain. Repairing an accepted record gets 409.
 - A parent can only be supplied while a held record refers to it. It stands if the device's own copy
   arrives later. So after `not_missing` and `not_awaited`, it gets 409 `wrong_kind` if its kind is

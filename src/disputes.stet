@@ -4,7 +4,7 @@
 import json
 import server/db { Tx }
 import ./batch { Entry }
-import ./intake { Stored, Turn }
+import ./intake { Stored, Turn, WithSent }
 import ./survey { Dispute }
 
 // Marks those of a batch's new records that are disputed, before they're stored. `others` has the
@@ -23,14 +23,17 @@ pub fn mark(edit tx: Tx, turn: Turn, edit added: List<Stored>, others: [Entry]) 
 
   var disputes = Map<Text, Dispute>()
   for tap in added {
-    if inspections.has(tap.temp_id) and dispute_of(tap, versions[tap.temp_id]) is some(dispute) {
+    if inspections.has(tap.temp_id)
+        and dispute_of(tap, tap.content, versions[tap.temp_id]) is some(dispute) {
       disputes[tap.temp_id] = dispute
     }
   }
 
   for part in inspections.keys().chunks(250) {
-    for tap in intake.find_all(edit tx, turn, part) {
-      if dispute_of(tap, versions[tap.temp_id]) is some(dispute) { disputes[tap.temp_id] = dispute }
+    for WithSent { record: tap, sent } in intake.find_all(edit tx, turn, part) {
+      if dispute_of(tap, sent, versions[tap.temp_id]) is some(dispute) {
+        disputes[tap.temp_id] = dispute
+      }
     }
   }
 
@@ -48,12 +51,10 @@ fn inspected_tap(record: Stored) -> Text? {
 
 // `versions` are what a batch has under the stored record's temporary id. The first conflict with
 // another code disputes it.
-fn dispute_of(stored: Stored, versions: [Entry]) -> Dispute? {
+fn dispute_of(stored: Stored, sent: Str, versions: [Entry]) -> Dispute? {
   stored_code = try tap_code(stored.content)
   for version in versions {
-    if version.content != stored.sent
-        and tap_code(version.content) is some(code)
-        and code != stored_code {
+    if version.content != sent and tap_code(version.content) is some(code) and code != stored_code {
       return Dispute { stored_code, conflicting_code: code }
     }
   }

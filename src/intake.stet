@@ -14,7 +14,6 @@ import ./survey { Dispute, Draft, Kind, RecordKey }
 pub data Stored is Row {
   device_id: Int,
   temp_id: Text,
-  sent: Text,                // What the device first uploaded, which a repeat is compared with.
   is_uploaded: Bool = true,  // It's false if it was supplied, until it's sent while it's held.
   content: Text,
   written_at: Moment,
@@ -25,11 +24,20 @@ pub data Stored is Row {
   dispute: json.AsText<Dispute>? = none,  // It holds an inspection until that's repaired.
 }
 
+// A statement that loads a backlog names these, since `*` would also fetch what was sent.
+const stored_columns: Sql = """
+  device_id, temp_id, is_uploaded, content, written_at, repaired_by, kind, permanent_id,
+  is_recognized, dispute
+  """
+
+// `sent` is what the device first uploaded, which a repeat is compared with. A repair may have made
+// the record far smaller since, so the quota doesn't bound it, and few may be loaded at a time.
+pub data WithSent is Row { record: Stored, sent: Text }
+
 pub fn new_record(device: Device, entry: Entry, now: Moment) -> Stored {
   Stored {
     device_id: device.id,
     temp_id: entry.temp_id,
-    sent: entry.content,
     content: entry.content,
     written_at: now,
     kind: entry.kind,
@@ -115,11 +123,11 @@ pub fn discarded_indexes(edit tx: Tx, turn: Turn, among: [Item]) -> Set<Int> {
   indexes
 }
 
-pub fn find_all(edit tx: Tx, turn: Turn, temp_ids: [Text]) -> List<Stored> {
+pub fn find_all(edit tx: Tx, turn: Turn, temp_ids: [Text]) -> List<WithSent> {
   // A row has two copies of its record, and no quota limits those that were accepted.
   proved require temp_ids.size * 2 * batch.max_record_bytes <= 32 << 20
 
-  tx.all<Stored>("select * from {access.records_of(turn.device)} where temp_id = any({temp_ids})")
+  tx.all<WithSent>("select * from {access.records_of(turn.device)} where temp_id = any({temp_ids})")
 }
 
 pub fn find(edit tx: Tx, turn: Turn, temp_id: Str) -> Stored? {
@@ -145,7 +153,8 @@ pub fn submit(edit tx: Tx, turn: Turn, records: [Stored]) -> List<Stored> {
 }
 
 fn insert_held(edit tx: Tx, turn: Turn, records: [Stored]) {
-  _ = tx.insert_all(access.records_of(turn.device), records)
+  rows = records.map(record => WithSent { record, sent: record.content })
+  _ = tx.insert_all(access.records_of(turn.device), rows)
 }
 
 // All of a device's held records are loaded for each change, so there's a limit on them.
@@ -292,7 +301,8 @@ pub fn finish_upgrade(edit tx: Tx) {
   for TapRun { device, first_arrival, last_arrival } in access.runs_of_held_taps(edit tx) {
     turn = take_turn(edit tx, device)
     taps = tx.all<Stored>("""
-      select * from {access.records_of(turn.device)} where permanent_id is null and kind = 'tap'
+      select {stored_columns} from {access.records_of(turn.device)}
+      where permanent_id is null and kind = 'tap'
         and arrival between {first_arrival} and {last_arrival} order by arrival
       """)
 
@@ -302,12 +312,30 @@ pub fn finish_upgrade(edit tx: Tx) {
   for _, turn in turns { _ = settle(edit tx, turn) }
 }
 
+// An upsert gives each of many rows its own id without a join. They all exist, so the columns with
+// defaults here are never saved, and are only sent because an insert needs them.
+data Acceptance is Row {
+  device_id: Int,
+  temp_id: Text,
+  permanent_id: Uuid?,
+  is_recognized: Bool,
+  kind: Kind?,
+  sent: Text = "",
+  content: Text = "",
+  written_at: Moment = Moment.epoch(),
+}
+
 fn accept_and_save(edit tx: Tx, turn: Turn, rows: [Stored]) -> List<Stored> {
   held = read_held(rows)
   var known = load_known(edit tx, access.records_of(turn.device).read_only(), held)
   accepted = accept_ready(edit known, rows, held)
   registry.add(edit tx, known, held)
-  _ = tx.insert_all(access.records_of(turn.device), accepted, on_conflict: """
+  acceptances = accepted.map(saved => {
+    Stored { device_id, temp_id, permanent_id, is_recognized, kind, .. } = saved
+    Acceptance { device_id, temp_id, permanent_id, is_recognized, kind }
+  })
+
+  _ = tx.insert_all(access.records_of(turn.device), acceptances, on_conflict: """
     (device_id, temp_id) do update
     set permanent_id = excluded.permanent_id, is_recognized = excluded.is_recognized,
       accepted_in = {turn.id}
@@ -343,7 +371,7 @@ fn accept_ready(edit known: Known, rows: [Stored], held: Map<RecordKey, Held>) -
     }
   }
 
-  // Accepting a row gives it an id, and changes nothing that was sent or repaired.
+  // Accepting a row gives it an id, and changes nothing else in it.
   claim every saved in result {
     saved.permanent_id is not none and any stored in rows {
       saved
@@ -367,9 +395,10 @@ fn rank_of_kind(accepted: Stored) -> Int {
 
 // They're in the order in which they arrived.
 pub fn held_by(edit tx: Tx, device: Device) -> List<Stored> {
-  tx.all<Stored>(
-    "select * from {access.records_of(device)} where permanent_id is null order by arrival"
-  )
+  tx.all<Stored>("""
+    select {stored_columns} from {access.records_of(device)} where permanent_id is null
+    order by arrival
+    """)
 }
 
 pub fn read_held(rows: [Stored]) -> Map<RecordKey, Held> {

@@ -11,7 +11,7 @@ import server/owned
 import server/row
 import server/verbs { Verbs }
 import ./access { Records }
-import ./intake { Stored }
+import ./intake { Stored, WithSent }
 import ./reasons { Reasons }
 import ./registry
 import ./survey { Kind }
@@ -122,8 +122,10 @@ fn show_record(
   temp_id: survey.TempId,
 ) -> Detail {
   visible = access.visible_records(user)
-  stored = error.found(
-    tx.one<Stored>("select * from {visible} where device_id = {device_id} and temp_id = {temp_id}")
+  WithSent { record: stored, sent } = error.found(
+    tx.one<WithSent>(
+      "select * from {visible} where device_id = {device_id} and temp_id = {temp_id}"
+    )
   )
 
   summary = Flat(summarize_one(edit tx, visible, stored))
@@ -131,7 +133,7 @@ fn show_record(
   Detail {
     summary,
     content: stored.tree(),
-    sent: intake.parse(stored.sent),
+    sent: intake.parse(sent),
     written_at: stored.written_at,
     repaired_by: stored.repaired_by,
     conflicts: row.required(tx.one<Int>("select count(*) from {versions}")),

@@ -55,13 +55,14 @@ fn upload(device: Device, edit tx: Tx, body: http.Body) -> http.Response {
 
   // The stored records may be far larger than the batch, so they're loaded a part at a time.
   for part in items.chunks(250) {
-    stored = intake.find_all(edit tx, turn, part.map(item => copy item.entry.temp_id))
+    rows = intake.find_all(edit tx, turn, part.map(item => copy item.entry.temp_id))
+    stored = rows.map(row => copy row.record)
     summaries = records.summarize(edit tx, own, stored)
     for Item { index, entry } in part {
       found = stored.find_where(record => record.temp_id == entry.temp_id)
 
       // What was discarded is only a repeat if a coordinator has supplied just that since.
-      if discarded.has(index) and not (found is some(at) and stored[at].sent == entry.content) {
+      if discarded.has(index) and not (found is some(at) and rows[at].sent == entry.content) {
         rejected.push(Rejected { index, reason: was_discarded })
         continue
       }
@@ -73,7 +74,7 @@ fn upload(device: Device, edit tx: Tx, body: http.Body) -> http.Response {
 
       var arrival = Arrival.new
       if new.get(entry.temp_id)?.index != index {
-        arrival = if stored[place].sent == entry.content { :repeat } else { :conflict }
+        arrival = if rows[place].sent == entry.content { :repeat } else { :conflict }
       }
 
       if arrival == :conflict { conflicting.push(entry) }
