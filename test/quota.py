@@ -1,10 +1,14 @@
 #!/usr/bin/env python3
 """Holds repairs and supplies to the quota of bytes, at its real size."""
+import json
+import random
 import sys
+from concurrent.futures import ThreadPoolExecutor
 
 sys.dont_write_bytecode = True
-from service import ADMIN, add_device, call, running, system, upload, village
+from service import ADMIN, add_device, call, running, sql, statuses, system, tap, upload, village
 
+QUOTA = 16 << 20
 PHOTO = "x" * 65000
 
 
@@ -22,5 +26,111 @@ def repairs_stop_at_the_quota():
     assert len(call(ADMIN, "POST", f"{path}/v", village("v", photo=PHOTO), 201)["released"]) == 257
 
 
-with running(copies=1):
+# A plain model: a device's records by their temporary ids, of which only a blank name is faulty.
+
+def is_accepted(records, temp_id):
+    record = records.get(temp_id)
+    return record is not None and record.get("name") != "" and all(
+        is_accepted(records, record[kind]["temp_id"]) for kind in ("village", "water_system") if kind in record)
+
+
+def held_bytes(records):
+    return sum(len(json.dumps({name: value for name, value in record.items() if name != "temp_id"},
+                              separators=(",", ":")))
+               for temp_id, record in records.items() if not is_accepted(records, temp_id))
+
+
+def nearly_full_backlog():
+    """Returns a new device, its token and its records, which leave room for about one photo."""
+    device, token = add_device()
+    records = [system(f"full{n}", "lost") | {"photo": PHOTO} for n in range(257)]
+    for n in range(12):
+        records += [village(f"v{n}", name=""), system(f"s{n}", f"v{n}"), tap(f"t{n}", f"w{n}", f"u{n}", f"K{device}x{n}")]
+    for start in range(0, len(records), 60):
+        assert set(statuses(upload(token, records[start:start + 60]))) == {"held"}
+    return device, token, {record["temp_id"]: record for record in records}
+
+
+def any_change_is_refused_just_if_it_adds_too_much(seed, starts_over):
+    rng = random.Random(seed)
+    device, token, records = nearly_full_backlog()
+    if starts_over:  # An older build's repairs could leave it so.
+        sql(f"""update record set content = '{{"photo":"{PHOTO}",' || substr(content, 2)
+            where device_id = {device} and temp_id in ('s0', 's1', 's2')""")
+        for temp_id in ("s0", "s1", "s2"):
+            records[temp_id] |= {"photo": PHOTO}
+
+    refusals = set()
+    for _ in range(60):
+        n = rng.randrange(12)
+        method, record = rng.choice([
+            ("PATCH", records[f"s{n}"]), ("PATCH", records[f"t{n}"]), ("PATCH", village(f"v{n}")),
+            ("POST", system(f"u{n}", f"w{n}")), ("POST", village(f"w{n}")), ("upload", system(f"new{n}", "lost"))])
+        temp_id = record["temp_id"]
+        if is_accepted(records, temp_id) or (temp_id in records) != (method == "PATCH"):
+            continue
+
+        # The photo often takes the backlog to just where a refusal begins, or to a byte short of that.
+        before = held_bytes(records)
+        room = max(QUOTA, before) - held_bytes(records | {temp_id: record | {"photo": ""}})
+        size = rng.choice([room, room + 1, rng.randrange(65000), 65000])
+        record = record | {"photo": "x" * min(max(size, 0), 65000)}
+        changed = records | {temp_id: record}
+        is_refused = held_bytes(changed) > max(QUOTA, before)
+
+        path = f"/devices/{device}/records/{temp_id}"
+        page = call(ADMIN, "GET", path, status=(200, 404))
+        if method == "upload":
+            assert len(upload(token, [record])["rejected"]) == is_refused
+        else:
+            reply = call(ADMIN, method, path, record, 409 if is_refused else 200 if method == "PATCH" else 201)
+            assert reply.get("code") == ("over_quota" if is_refused else None)
+
+        refusals.add((method, is_refused))
+        if is_refused:
+            assert call(ADMIN, "GET", path, status=(200, 404)) == page
+        else:
+            records = changed
+
+        # This holds whatever the model says, and then the model has to agree.
+        saved = int(sql(f"select sum(octet_length(content)) from record where device_id = {device} and permanent_id is null"))
+        assert saved <= max(QUOTA, before) and saved == held_bytes(records)
+
+    assert len(upload(token, [village("lost")])["released"]) >= 257
+    return refusals
+
+
+def repairs_race_for_the_last_room():
+    device, _, _ = nearly_full_backlog()
+    with ThreadPoolExecutor(6) as pool:
+        replies = pool.map(lambda n: call(ADMIN, "PATCH", f"/devices/{device}/records/s{n}", {"photo": "x" * 30000},
+                                          (200, 409), copy=n % 2), range(6))
+    assert sorted(reply.get("code", "") for reply in replies) == [""] + ["over_quota"] * 5
+
+
+def a_supplys_other_refusals_come_first():
+    device, _, _ = nearly_full_backlog()
+    path, large = f"/devices/{device}/records", system("u0", "w0") | {"photo": PHOTO}
+    assert call(ADMIN, "POST", f"{path}/u0", large, 409)["code"] == "over_quota"
+    assert call(ADMIN, "POST", f"{path}/u0", large | {"name": ""}, 400)["error"].startswith("name:")
+    for temp_id, code in [("s0", "not_missing"), ("other", "not_awaited"), ("w1", "wrong_kind")]:
+        assert call(ADMIN, "POST", f"{path}/{temp_id}", large | {"temp_id": temp_id}, 409)["code"] == code
+
+
+def a_supply_may_pass_the_count():
+    device, token = add_device()
+    for start in range(0, 20000, 5000):
+        upload(token, [tap(f"t{n}", "v", "s", f"A{n}") for n in range(start, start + 5000)])
+    assert call(ADMIN, "POST", f"/devices/{device}/records/s", system("s", "v"), 201)["record"]["status"] == "held"
+    assert len(upload(token, [village("v")])["released"]) == 20001
+
+
+with running(copies=2):
+    tried = set()
+    for seed in range(6):
+        tried |= any_change_is_refused_just_if_it_adds_too_much(seed, starts_over=seed % 3 == 2)
+    assert len(tried) == 6, "each of the three ways in should have been both taken and refused"
+    repairs_race_for_the_last_room()
+    a_supplys_other_refusals_come_first()
+    a_supply_may_pass_the_count()
     repairs_stop_at_the_quota()

@@ -58,7 +58,8 @@ def running(copies):
 
 
 def sql(statement):
-    subprocess.run(["psql", "-Xq", "-c", statement, os.environ["DATABASE_URL"]], check=True)
+    command = ["psql", "-XqAt", "-c", statement, os.environ["DATABASE_URL"]]
+    return subprocess.run(command, check=True, stdout=subprocess.PIPE, text=True).stdout
 
 
 def add_device():
