@@ -16,7 +16,7 @@ None.
 7. A faulty record never costs a worker the rest of the batch, and a `NaN` never costs another
    record.
 8. A device learns nothing of another's held records or conflicts.
-9. A refused supply, merge or discard changes nothing.
+9. A refused repair, supply, merge or discard changes nothing.
 10. A merge takes only the duplicate off the lists, and nothing that's listed points to a merged
     entry.
 11. A discard takes away one held record and its conflicts, and nothing else. It never costs an
@@ -65,6 +65,9 @@ None.
   levels, or is over 64 KiB.
 - A device may have 20,000 held records, of 16 MiB in all as they now are. If a batch would go over
   that, its new records that would be held are rejected, and its sound ones are still accepted.
+- A repair or a supply gets 409 `over_quota` if, after what it would release, the device's held
+  records would be over 16 MiB and larger than before. Its other refusals come first. A supply may
+  pass the count of 20,000.
 - A repair is saved even if problems remain. Repairing an accepted record gets 409.
 - A parent can only be supplied while a held record refers to it. It stands if the device's own copy
   arrives later. So after `not_missing` and `not_awaited`, it gets 409 `wrong_kind` if its kind is

@@ -64,8 +64,8 @@ or point its `tap` at the other.
 | `GET /records?status=&device_id=` | both | Lists records. A device sees only its own |
 | `GET /devices/:id/records/:temp_id` | both | Shows one, with its `content`, what was first `sent`, and the number of its `conflicts` |
 | `GET /repairs?device_id=&limit=` | coordinator | Ranks faulty records (`repair`) and missing parents (`supply`). `frees` counts what that change alone would let in, itself included. `blocks` counts all that depends on it |
-| `PATCH /devices/:id/records/:temp_id` | coordinator | Sets the given fields of a held record, or removes those that are null, and lists all that's `released` |
-| `POST /devices/:id/records/:temp_id` | coordinator | Supplies a missing parent, and lists the same. It's refused unless it's of an awaited kind, and has no problem of its own |
+| `PATCH /devices/:id/records/:temp_id` | coordinator | Sets the given fields of a held record, or removes those that are null, and lists all that's `released`. It gets 409 `over_quota` if it would add to the device's held records and leave them over 16 MiB |
+| `POST /devices/:id/records/:temp_id` | coordinator | Supplies a missing parent, and lists the same. It's refused unless it's of an awaited kind, has no problem of its own, and fits that quota |
 | `DELETE /devices/:id/records/:temp_id?conflicts=` | coordinator | Discards a held record and its conflicts, and frees its temporary id. What refers to it waits for it as `missing`. It gets 204, or 409 for an accepted record, or 409 `has_conflicts` if it has more than the `conflicts` that you agree to lose, which is 0 if left out |
 | `GET /conflicts` | coordinator | Lists other content that was sent under a used temporary id |
 | `GET /villages`, `/water-systems?village_id=`, `/taps?village_id=`, `/inspections?tap_id=` | both | List what's been accepted |
@@ -156,6 +156,9 @@ latitude and in longitude.
 **Proved of a discard:** it asks to delete the record that was named and no other, and never succeeds
 without asking. It only asks once it has counted that record's conflicts in the same turn, and found
 no more than were agreed. The count, and that just that record and its conflicts go, are only tested.
+
+**Proved of a repair or a supply:** it only succeeds after a check of the quota, which fails just if
+the bytes are over 16 MiB and have grown. Counting them, and undoing the change, are only tested.
 
 **Proved of every route,** including any that's added later:
 - Only the ten functions that src/main.stet lists write to the service's tables.

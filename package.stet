@@ -11,4 +11,5 @@ limits src/main.stet
   only src/main may use src/intake.finish_upgrade
   only src/merges may use src/intake.merge
   only src/repairs may use src/intake.discard
+  only src/uploads may use src/intake.submit
   nobody may use db.unchecked

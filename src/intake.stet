@@ -1,4 +1,5 @@
 // Stores records, and accepts those that are ready. Every write to a record goes through here.
+import error
 import json
 import sql { Row }
 import uuid { Uuid }
@@ -163,19 +164,42 @@ const max_held_bytes = 16 << 20
 
 data Backlog is Row { records: Int, bytes: Int }
 
+fn backlog_of(edit tx: Tx, turn: Turn) -> Backlog {
+  row.required(tx.one<Backlog>("""
+    select count(*) as records, coalesce(sum(octet_length(content)), 0) as bytes
+    from {access.records_of(turn.device)} where permanent_id is null
+    """))
+}
+
 // If the device is now over its quota, takes back those of the records just `added` that are held.
 // The accepted ones stay, so a full backlog never keeps out the parent that would clear it.
 pub fn enforce_quota(edit tx: Tx, turn: Turn, added: [Text]) {
-  held = access.records_of(turn.device).where("permanent_id is null")
-  backlog = row.required(
-    tx.one<Backlog>(
-      "select count(*) as records, coalesce(sum(octet_length(content)), 0) as bytes from {held}"
-    )
-  )
-
+  backlog = backlog_of(edit tx, turn)
   if backlog.records > max_held_records or backlog.bytes > max_held_bytes {
+    held = access.records_of(turn.device).where("permanent_id is null")
     tx.execute("delete from {held} where temp_id = any({added})")
   }
+}
+
+// Failing undoes the whole change. An older build may have left a backlog over its quota, and that
+// can still be repaired in any way that doesn't add to it.
+fn refuse_growth_past_quota(before: Backlog, after: Backlog) {
+  claim fails == (after.bytes > 16 * 1024 * 1024 and after.bytes > before.bytes)
+
+  if after.bytes > max(before.bytes, max_held_bytes) {
+    fail error.conflict("the device's held records would be over 16 MiB", code: "over_quota")
+  }
+}
+
+// Stores a parent that a coordinator has supplied, and then settles.
+pub fn add_supplied(edit tx: Tx, turn: Turn, supplied: Stored) {
+  claim if succeeds {
+    after submit(_, _, _) returned _ { refuse_growth_past_quota(_, _) returned _ }
+  }
+
+  before = backlog_of(edit tx, turn)
+  _ = submit(edit tx, turn, [copy supplied])
+  refuse_growth_past_quota(before, backlog_of(edit tx, turn))
 }
 
 // Gives a held record its repaired content, which ends any dispute, and then settles.
@@ -185,8 +209,14 @@ pub fn replace_held(edit tx: Tx, turn: Turn, repaired: Stored) {
     after update_held(_, _, _) returned _ { settle(_, turn) returned _ }
   }
 
+  claim if succeeds {
+    after settle(_, _) returned _ { refuse_growth_past_quota(_, _) returned _ }
+  }
+
+  before = backlog_of(edit tx, turn)
   update_held(edit tx, turn, repaired)
   _ = settle(edit tx, turn)
+  refuse_growth_past_quota(before, backlog_of(edit tx, turn))
 }
 
 fn update_held(edit tx: Tx, turn: Turn, repaired: Stored) {

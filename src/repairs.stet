@@ -208,7 +208,7 @@ fn supply(
     fail refusals.bad_request("the record has problems", message)
   }
 
-  _ = intake.submit(edit tx, turn, [supplied])
+  intake.add_supplied(edit tx, turn, supplied)
   saved(edit tx, turn, temp_id)
 }
 

@@ -34,10 +34,14 @@ def is_accepted(records, temp_id):
         is_accepted(records, record[kind]["temp_id"]) for kind in ("village", "water_system") if kind in record)
 
 
+def size_of(record):
+    """It's stored without its temporary id. Writing out each photo would make this slow."""
+    rest = {name: "" if name == "photo" else value for name, value in record.items() if name != "temp_id"}
+    return len(json.dumps(rest, separators=(",", ":"))) + len(record.get("photo", ""))
+
+
 def held_bytes(records):
-    return sum(len(json.dumps({name: value for name, value in record.items() if name != "temp_id"},
-                              separators=(",", ":")))
-               for temp_id, record in records.items() if not is_accepted(records, temp_id))
+    return sum(size_of(record) for temp_id, record in records.items() if not is_accepted(records, temp_id))
 
 
 def nearly_full_backlog():
