@@ -177,6 +177,29 @@ test "a name or a district with no letter or digit is held" {
   })
 }
 
+fn with_households(record: Str, count: Str) -> Text { "\{\"households\":{count},{record[1..]}" }
+
+test "a whole number of households is accepted however it's written, and repeats go by spelling" {
+  with_server(() => {
+    phone = add_device("phone")
+    for (written, count) in [("42.0", "42"), ("4.2e1", "42"), ("0.0", "0"), ("1e5", "100000")] {
+      reply = upload(phone, [with_households(village(written.replace(".", "_")), written)])
+      expect statuses(reply) == "accepted"
+      place = listed("/villages", "id").find(id_at(reply, 0)) else panic("it isn't listed")
+      expect phone.get("/villages").json_at("items.{place}.households") == count
+    }
+
+    for index, written in ["42.5", "100001.0", `"42"`] {
+      reply = upload(phone, [with_households(village("bad{index}"), written)])
+      expect statuses(reply) == "held"
+        and column(reply, "records.0.problems", "field") == "households"
+    }
+
+    again = upload(phone, ["42.0", "42"].map(written => with_households(village("42_0"), written)))
+    expect column(again, "records", "upload") == "repeat conflict"
+  })
+}
+
 type Field = temp_id | kind | name | households | code | latitude | notes | village | tap | other
 type Damage = List<(Field, json.Sample)> where it.size <= 6
 
@@ -1077,11 +1100,9 @@ fn all_lists() -> List<Text> {
 // Two devices have each registered Sikles and its system, and the second's K4 is held.
 data Twins { tablet: TestClient, batch: List<Text>, va: Text, sa: Text, vb: Text, sb: Text }
 
-fn with_households(record: Str, count: Int) -> Text { "\{\"households\":{count},{record[1..]}" }
-
 fn upload_twins() -> Twins {
   first = upload(add_device("phone"), [
-    with_households(village("v"), 80),
+    with_households(village("v"), "80"),
     water_system("s", "v"),
     tap("k1", "v", "s", "K1"),
     tap("k2", "v", "s", "K2"),
@@ -1089,7 +1110,7 @@ fn upload_twins() -> Twins {
 
   tablet = add_device("tablet")
   batch = [
-    with_households(village("v", name: "SIKLES"), 95),
+    with_households(village("v", name: "SIKLES"), "95"),
     water_system("s", "v").replace("Upper", "upper"),
     tap("k2", "v", "s", "K2"),
     tap("k3", "v", "s", "K3"),
@@ -2121,13 +2142,32 @@ test "a copy that can't discard can't take its turn after the upgrade" {
   })
 }
 
-// ## Upgrading from before a discard counted conflicts
+// ## Upgrading from when 42.0 wasn't whole, and a discard didn't count conflicts
 
 // The database is as that build left it, so its own upgrade is done.
 fn with_previous_database(scene: fn()) {
   test_db.run(main, database.Migrations.steps[..34], autostart: false, () => {
     _ = execute("update record_turn set is_release_due = false")
+    _ = execute("insert into account (name, role) values ('phone', 'device'), ('tablet', 'device')")
     scene()
+  })
+}
+
+test "the upgrade releases a village that was only held for its 42.0, and all that waited for it" {
+  records = survey_of("K1")[..3] + [
+    with_households(village("v"), "42.0"),
+    with_households(without_district("w", "Tangting"), "42.0"),
+  ]
+
+  with_previous_database(() => {
+    for record in records { store_old(2, record) }
+    upgrade()
+    expect registered() == [1, 1, 1, 1] and listed("/villages", "households") == ["42"]
+    expect listed("/records?status=held", "temp_id") == ["w"]
+    expect column(show("w"), "problems", "field") == "district"
+    expect column(upload(device_with_id(2), records), "records", "upload")
+      == "repeat repeat repeat repeat repeat"
+    audit.expect_rules_hold()
   })
 }
 
