@@ -2171,6 +2171,26 @@ test "the upgrade releases a village that was only held for its 42.0, and all th
   })
 }
 
+test "of the taps that such villages free, the first that was uploaded has the code" {
+  (first, second) = each((2, 3), (3, 2))
+  with_previous_database(() => {
+    store_old(first, tap("a", "v", "s", "A"))
+    store_old(second, tap("a", "v", "s", "A", latitude: 29.0))
+    store_old(second, tap("b", "v", "s", "B"))
+    store_old(first, tap("b", "v", "s", "B", latitude: 29.0))
+    for device in [2, 3] {
+      for of_tap in ["a", "b"] { store_old(device, inspection("i{of_tap}", of_tap)) }
+      store_old(device, water_system("s", "v"))
+      store_old(device, with_households(village("v"), "1e2"))
+    }
+
+    upgrade()
+    expect listed("/records?status=held&device_id={first}", "temp_id") == ["b", "ib"]
+    expect listed("/records?status=held&device_id={second}", "temp_id") == ["a", "ia"]
+    audit.expect_rules_hold()
+  })
+}
+
 test "a copy that discards conflicts unseen can't take its turn after the upgrade" {
   with_previous_database(() => {
     old_turn: sql.Statement = "select id from record_turn for update"

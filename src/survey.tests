@@ -57,6 +57,47 @@ test "each field takes the values at its limits, and none beyond them" {
   check_field(inspection, "notes", [notes[..], `"a\nb"`], [more_notes[..], `"\u0000"`])
 }
 
+// Ways to write `digits` times ten to the `power`, with the point at each place among them.
+fn spellings(digits: Str, power: Int) -> List<Text> {
+  var found: List<Text> = ["{digits}e{power}", "0.00{digits}E{power + digits.size + 2}"]
+  for point in 1..=digits.size {
+    mantissa = "{digits[..point]}.{digits[point..]}{"0".repeat(20)}"
+    exponent = power + digits.size - point
+    found.push(if exponent == 0 { mantissa } else { "{mantissa}e{exponent}" })
+  }
+
+  found
+}
+
+fn households_in(written: Str) -> Int? {
+  some(:village(values)) = draft_of(village.replace("120", written)).values else return none
+  values.households
+}
+
+type NearBounds = Int where 1 <= it <= 100_010
+
+test "households go by a number's exact value, however that's written" (drawn: NearBounds) {
+  count = each(drawn, 100_000, 100_001)
+  expected = if count <= 100_000 { some(count) } else { none }
+  for written in spellings("{count}", 0) + spellings("{count}00", -2) {
+    expect households_in(written) == expected
+    expect households_in("-{written}") is none and households_in(json.quote(written)) is none
+  }
+
+  // A float would round the second of these to a whole number.
+  for written in spellings("{count}5", -1) + spellings("{count}{"0".repeat(19)}1", -20) {
+    expect households_in(written) is none
+  }
+}
+
+test "zero is whole with any sign or exponent, and what a float takes for zero isn't" {
+  for written in ["0.0", "-0", "-0.0", "0e999999", "0.000E-999999"] {
+    expect households_in(written) == 0
+  }
+
+  check_field(village, "households", [], ["1e-999", "1e999", "true", "[1]"])
+}
+
 test "one character is a name just if it's a letter or a digit that shows, in any script" {
   hangul_fillers = [0x115F, 0x1160, 0x3164, 0xFFA0]  // Unicode calls these blanks letters.
   for code in 0..0x20000 {
