@@ -30,7 +30,8 @@ None.
 - A name or a district is one line of 1 to 200 characters, and is trimmed. It needs a letter or a
   decimal digit, of any script, and Hangul's blank fillers don't count as letters. One that was
   accepted before that rule stays.
-- `households` is 0 to 100,000, and `notes` has up to 2,000 characters.
+- `households` is any JSON number whose exact value is whole and from 0 to 100,000, such as 42.0 or
+  4.2e1, and is listed as an integer. `notes` has up to 2,000 characters.
 - Broken UTF-8, or half a surrogate pair, is read as U+FFFD. That's a bad value in a name or a
   district, and is kept in `notes`.
 - In a batch, a bare `NaN`, `Infinity` or `-Infinity` is read as `null` wherever a value may stand,
@@ -45,8 +46,9 @@ None.
   one hyphen, which /taps shows. Elsewhere they don't count, and never toward the 32. Leading zeros
   count, case doesn't, and Devanagari digits equal ASCII ones.
 - Upgrading from when no hyphen counted gives each tap the code of its registering record, as last
-  repaired. A record that was recognized keeps its id, even if its code is now another. What this
-  makes valid is accepted together, across all devices, before the server listens.
+  repaired. A record that was recognized keeps its id, even if its code is now another.
+- What an upgrade makes valid, and whatever that frees, is accepted together, across all devices,
+  before the server listens.
 - A tap with a registered code at another place is held. The first to be accepted has the code, and
   of those accepted together, the first that was uploaded.
 - A merged tap's code stays taken. A record with that code is judged against the kept tap's

@@ -16,10 +16,10 @@ It listens on 127.0.0.1:8080, unless you set HOST or PORT. Set HOSTS to its publ
 To upgrade a database that lacks the migration `accepted_record_is_registered`, stop the running
 copies first, since that rewrites a table. Do the same for one that lacks
 `keep_hyphens_between_digits`. That respells the registered codes, so an older build then won't
-start, and one that's still running fails every upload and repair. The first start after it releases
-the taps that were only held for a hyphen, and then listens. Stop them too for one that lacks
-any migration whose name begins with `shut_out_builds`, each of which shuts out an older build in the
-same way.
+start, and one that's still running fails every upload and repair. Stop them too for one that lacks
+any migration whose name begins with `shut_out_builds`, each of which shuts out an older build in
+the same way. The first start after an upgrade releases what was only held for a hyphen, or for
+`households` such as 42.0, and then listens.
 
 Give a device an account and a token. **Each installation of the app needs its own account,** since
 that's what keeps its temporary ids apart.

@@ -113,6 +113,14 @@ pub fn records_of_devices(_: Coordinator, device_ids: [Int]) -> sql.Rows<Records
   Records.rows().where("device_id = any({device_ids})").read_only()
 }
 
+// It's for the upgrade, which has no caller.
+pub fn devices_with_held_villages(edit tx: Tx) -> List<Device> {
+  ids = tx.all<Int>(
+    "select distinct device_id from {Records.rows()} where permanent_id is null and kind = 'village'"
+  )
+  ids.map(id => Device { id })
+}
+
 // Held taps that one device uploaded, with no other device's between them.
 pub data TapRun { device: Device, first_arrival: Int, last_arrival: Int }
 

@@ -316,8 +316,8 @@ fn settle(edit tx: Tx, turn: Turn) -> List<Stored> {
   accept_and_save(edit tx, turn, rows)
 }
 
-// Releases the taps that were only held because a hyphen didn't count, and their inspections. It
-// does that once for a database, and a copy that starts meanwhile waits for it.
+// Releases the villages and taps that an older build held but that are now valid, and whatever that
+// frees. It does that once when a migration asks, and a copy that starts meanwhile waits for it.
 pub fn finish_upgrade(edit tx: Tx) {
   claim before accept_and_save(_, _, _) { take_turn(_, _) returned _ }
 
@@ -325,6 +325,17 @@ pub fn finish_upgrade(edit tx: Tx) {
   due = access.intake_lock().where("is_release_due")
   if tx.one<Int>("select id from {due}") is none { return }
   if tx.execute_and_count("update {due} set is_release_due = false") == 0 { return }
+
+  // Taps are left until all of their parents are in.
+  for device in access.devices_with_held_villages(edit tx) {
+    turn = take_turn(edit tx, device)
+    parents = tx.all<Stored>("""
+      select {stored_columns} from {access.records_of(turn.device)}
+      where permanent_id is null and kind in ('village', 'water_system') order by arrival
+      """)
+
+    _ = accept_and_save(edit tx, turn, parents)
+  }
 
   // Of two taps with one code, the first that was uploaded gets it, whichever device that was.
   var turns = Map<Int, Turn>()

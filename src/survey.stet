@@ -164,8 +164,9 @@ fn Form.village(edit self) -> Values? {
   name = @name("name")
   district = @name("district")
   households = @optional("households", "must be a whole number from 0 to 100000", value => {
-    count = try value.as_int()
-    if 0 <= count <= 100_000 { some(count) } else { none }
+    // `decimal` is exact for any spelling, such as 4.2e1, but would also take a long one in quotes.
+    if value.value() is not :number(_) { return none }
+    some(value.decimal(0, 100_000, places: 0) catch _ { return none })
   })
 
   :village(Village { name: try name, district: try district, households: try households })
