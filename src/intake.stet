@@ -503,7 +503,9 @@ pub fn load_known(edit tx: Tx, records: sql.Rows<Records>, held: Map<RecordKey, 
 
 spec fn are_drafts_of(rows: [Stored], held: Map<RecordKey, Held>) -> Bool {
   every stored in rows {
-    held.get(stored.key()) is some(record) and record.draft == stored.draft()
+    held.get(stored.key()) is some(record)
+      and record.draft == stored.draft()
+      and if stored.dispute is not none { not record.draft.problems.is_empty() }
   }
     and every key, _ in held {
       any stored in rows { stored.key() == key }
