@@ -366,7 +366,7 @@ data Acceptance is Row {
   written_at: Moment = Moment.epoch(),
 }
 
-fn accept_and_save(edit tx: Tx, turn: Turn, rows: [Stored]) -> List<Stored> {
+fn accept_and_save(edit tx: Tx, turn: Turn, take rows: List<Stored>) -> List<Stored> {
   held = read_held(rows)
   var known = load_known(edit tx, access.records_of(turn.device).read_only(), held)
   accepted = accept_ready(edit known, rows, held)
@@ -386,7 +386,11 @@ fn accept_and_save(edit tx: Tx, turn: Turn, rows: [Stored]) -> List<Stored> {
 }
 
 // Adds the held `rows` that are ready to `known`, and returns them as they're to be saved.
-fn accept_ready(edit known: Known, rows: [Stored], held: Map<RecordKey, Held>) -> List<Stored> {
+fn accept_ready(
+  edit known: Known,
+  take rows: List<Stored>,
+  held: Map<RecordKey, Held>,
+) -> List<Stored> {
   require rows.all(stored => known.identity(stored.key()) is none)
   proved require are_drafts_of(rows, held)
 
@@ -421,10 +425,30 @@ fn accept_ready(edit known: Known, rows: [Stored], held: Map<RecordKey, Held>) -
   }
 
   release.release(edit known, held)
-  var accepted = rows.filter_map(stored => {
-    id = (try known.identity(stored.key())).id
-    some(Stored { ..copy stored, permanent_id: id, is_recognized: id != held[stored.key()].new_id })
-  })
+
+  // The rows are moved, since a backlog from before repairs had a quota may not fit in memory
+  // twice.
+  var accepted = List<Stored>()
+  for at, stored in take rows {
+    invariant every saved in accepted {
+      held.get(saved.key()) is some(record)
+        and record.draft == saved.draft()
+        and known.identity(saved.key()) is not none
+        and (old known).identity(saved.key()) is none
+    }
+
+    invariant every done in (old rows)[..at] {
+      if known.identity(done.key()) is some(identity) {
+        any saved in accepted {
+          saved.key() == done.key() and saved.permanent_id == identity.id
+        }
+      }
+    }
+
+    id = (known.identity(stored.key()) else continue).id
+    is_recognized = id != held[stored.key()].new_id
+    accepted.push(Stored { ..stored, permanent_id: id, is_recognized })
+  }
 
   accepted.sort_by(rank_of_kind)
   accepted

@@ -46,7 +46,7 @@ fn upload(device: Device, edit tx: Tx, body: http.Body) -> http.Response {
   })
 
   disputes.mark(edit tx, turn, edit added, others)
-  accepted = intake.submit(edit tx, turn, added)
+  var accepted = intake.submit(edit tx, turn, added)
   intake.enforce_quota(edit tx, turn, new.keys())
 
   own = access.records_of(turn.device).read_only()
@@ -91,7 +91,7 @@ fn upload(device: Device, edit tx: Tx, body: http.Body) -> http.Response {
   conflicts.keep(edit tx, turn, conflicting)
   intake.note_uploaded(edit tx, turn, own_copies)
   rejected.sort_by(each => each.index)
-  earlier = accepted.filter(record => not new.has(record.temp_id))
-  released = records.summarize(edit tx, own, earlier)
+  accepted.retain(record => not new.has(record.temp_id))
+  released = records.summarize(edit tx, own, accepted)
   http.json(200, json.encode(Receipt { records: outcomes, rejected, released }))
 }

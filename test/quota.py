@@ -129,6 +129,13 @@ def a_supply_may_pass_the_count():
     assert len(upload(token, [village("v")])["released"]) == 20001
 
 
+def what_an_older_build_let_past_the_quota_is_released():
+    device, token = add_device()
+    upload(token, [system(f"s{n}", "v") for n in range(2500)])
+    sql(f"""update record set content = '{{"photo":"{PHOTO}",' || substr(content, 2) where device_id = {device}""")
+    assert len(upload(token, [village("v")])["released"]) == 2500
+
+
 with running(copies=2):
     tried = set()
     for seed in range(6):
@@ -137,4 +144,5 @@ with running(copies=2):
     repairs_race_for_the_last_room()
     a_supplys_other_refusals_come_first()
     a_supply_may_pass_the_count()
+    what_an_older_build_let_past_the_quota_is_released()
     repairs_stop_at_the_quota()
