@@ -129,8 +129,8 @@ spelling of codes, and which day counts as today.
 **Proved of accepting and holding:**
 - A record is accepted only if it has no problem, and each parent that its kind needs is accepted as
   the right kind. Every record that meets that is accepted, in whatever order they're listed.
-- Accepting a record gives it an id, and changes nothing that was sent or repaired. What was
-  accepted keeps its id.
+- Accepting a record gives it an id, and leaves its content alone. What was accepted keeps its id.
+  That what was first `sent` is kept too is only tested.
 - Accepted taps with one code get one id. A tap that isn't near the one that has its code is held,
   and a held tap doesn't take a code.
 - A record that can't be accepted always has a reason to show. That it's the right one is only
@@ -157,8 +157,9 @@ latitude and in longitude.
 without asking. It only asks once it has counted that record's conflicts in the same turn, and found
 no more than were agreed. The count, and that just that record and its conflicts go, are only tested.
 
-**Proved of a repair or a supply:** it only succeeds after a check of the quota, which fails just if
-the bytes are over 16 MiB and have grown. Counting them, and undoing the change, are only tested.
+**Proved of a repair or a supply:** saving one only succeeds after a check of the quota, which fails
+just if it's given a total that's over 16 MiB and has grown. That it's given the device's totals from
+before and after, and that a refusal undoes the change, are only tested.
 
 **Proved of every route,** including any that's added later:
 - Only the ten functions that src/main.stet lists write to the service's tables.
@@ -179,16 +180,21 @@ the bytes are over 16 MiB and have grown. Counting them, and undoing the change,
   deleted.
 
 **Only tested:** splitting a batch so that one record or a `NaN` can't spoil it, telling a repeat
-from a conflict, the quotas, refusing a supplied parent, what an upgrade respells and releases, what
-replies and retries show, what the lists show after a merge or a discard, the suggested duplicates,
-the ranking, who may call what, and that a device can't tell what another has held. The tests:
+from a conflict, the quotas, that a backlog fits in memory, refusing a supplied parent, what an
+upgrade respells and releases, what replies and retries show, what the lists show after a merge or a
+discard, the suggested duplicates, the ranking, who may call what, and that a device can't tell what
+another has held. The tests:
 - compare the server with a plain model after each of many random uploads, repairs, supplied
   parents, merges and discards, including what's released, the lists, the suggestions and the whole
   ranking
 - check the saved tables against rules 3 to 6 of NOTES.md after each of those steps, and at the
   end of every scene that only uses routes, including a search that makes up requests for them
-- try every short spelling of a code, and every short mix of `NaN`, quotes and brackets in a batch
+- try every short spelling of a code, many of each count, and every short mix of `NaN`, quotes and
+  brackets in a batch
 - race callers, inject crashes and lost replies, and run two real copies at the limits
+- draw uploads, repairs and supplies at the edge of the quota, and rank and release full backlogs
+  whose records were all first sent at the largest size. slow/removed_photos.py gets to such a
+  backlog by repairs alone, and is run by hand
 - time the ranking of a full backlog from a device that's newer than the table's statistics, and
   the finding and merging of two villages that share 20,000 taps. Those scripts need `psql`.
 
@@ -196,3 +202,4 @@ On four cores, ranking 20,000 held records took 0.2 s, and a repair that release
 under 2 s. With 20,000 shared taps, /duplicates and a merge of villages each took under 0.1 s. A
 merge of taps took 0.1 s for each device with a full backlog, and 11 s to release 300,000 records.
 A discard from a full backlog took 5 ms, and one with 300,000 conflicts took 6 s.
+Checking a batch's inspections against 2,500 of the largest taps took 3 s.

@@ -1,7 +1,7 @@
 #!/usr/bin/env python3
 """Repairs take the photos out of 3,660 water systems, and their village then releases them all.
 
-It takes minutes, so the gate doesn't run it. After `stet build`, run it on a new database:
+It takes a minute or more, so the gate doesn't run it. After `stet build`, run it on a new database:
 
     DATA=$(mktemp -d) PROGRAM=tmp/main PORT=8080 kit/bin/with-database slow/removed_photos.py
 """
