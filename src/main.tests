@@ -98,6 +98,22 @@ test "only coordinators hand out tokens, and a new token ends the last one" {
   })
 }
 
+test "an account needs a name of 1 to 100 characters and a known role, and a token needs an account" {
+  with_server(() => {
+    for (name, role, status) in [
+      (Text(""), "device", 400),
+      ("क".repeat(101), "device", 400),
+      (Text("phone"), "admin", 400),
+      ("क".repeat(100), "device", 201),
+    ] {
+      body = json.object().text("name", name).text("role", role).finish()
+      expect admin().post("/accounts", body).status() == status
+    }
+
+    expect admin().post("/accounts/999/token", "").status() == 404
+  })
+}
+
 // ## Uploads
 
 // A village, its system, a tap and an inspection, with the children first.
@@ -350,6 +366,23 @@ test "each conflicting version is kept once, for a coordinator to see" {
     expect stored_rows() == before
     expect column(admin().get("/conflicts"), "items", "content.name") == "C B"
     expect phone.get("/conflicts").status() == 403
+  })
+}
+
+test "a long batch's receipt has every sort of outcome, in the batch's order" {
+  with_server(() => {
+    (phone, junk) = (add_device("phone"), village("junk", name: ""))
+    _ = upload(phone, [junk, water_system("s", "late")])
+    expect discard("junk").status() == 204
+
+    temp_ids = List.filled_by(600, n => Text("v{n}"))
+    rest: List<Text> = [junk, "7", village("v0"), village("v0", name: "Tangting"), village("late")]
+    reply = upload(phone, temp_ids.map(temp_id => village(temp_id)) + rest)
+    expect column(reply, "records", "temp_id") == "{temp_ids.join(" ")} v0 v0 late"
+    expect column(reply, "records", "upload") == "new ".repeat(600) + "repeat conflict new"
+    expect statuses(reply) == "accepted ".repeat(603).trim()
+    expect column(reply, "rejected", "index") == "600 601"
+    expect column(reply, "released", "temp_id") == "s" and listed("/conflicts", "temp_id") == ["v0"]
   })
 }
 
@@ -648,6 +681,25 @@ test "a supplied tap can't have a far tap's code or be its own parent, but may w
   })
 }
 
+test "a supplied parent leaves out its nulls, and counts as what was first sent" {
+  with_server(() => {
+    (phone, sita) = (add_device("phone"), add_account("sita", "coordinator"))
+    _ = upload(phone, [water_system("s", "v")])
+    body = `{"kind":"village","name":"Sikles","district":"Kaski","households":null}`
+    expect sita.post("/devices/2/records/v", body).status() == 201
+
+    shown = show("v")
+    for member in ["sent", "content"] {
+      expect shown.json_at(member) == `{"district":"Kaski","kind":"village","name":"Sikles"}`
+    }
+
+    expect shown.int_at("repaired_by") == 3 and shown.int_at("conflicts") == 0
+    expect column(upload(phone, [village("v")]), "records", "upload") == "repeat"
+    with_null = with_households(village("v"), "null")
+    expect column(upload(phone, [with_null]), "records", "upload") == "conflict"
+  })
+}
+
 test "a coordinator sees the best repairs across devices, and each frees what it said" {
   with_server(() => {
     phone = add_device("phone")
@@ -664,6 +716,17 @@ test "a coordinator sees the best repairs across devices, and each frees what it
     expect admin().post("/devices/3/records/v", village("v")).int_at("released.size") == 4
     expect admin().patch("/devices/2/records/v", `{"name":"A"}`).int_at("released.size") == 2
     expect admin().get("/repairs").int_at("items.size") == 0
+  })
+}
+
+test "the ranking lists 20 unless it's asked for 1 to 500, and ties go by temporary id" {
+  with_server(() => {
+    _ = upload(add_device("phone"), List.filled_by(25, n => village("v{34 - n}", name: "")))
+    expect listed("/repairs", "temp_id") == List.filled_by(20, n => Text("v{10 + n}"))
+    for limit in [0, 501] { expect admin().get("/repairs?limit={limit}").status() == 400 }
+
+    nobody = admin().get("/repairs?device_id=999")
+    expect nobody.status() == 200 and nobody.int_at("items.size") == 0
   })
 }
 
@@ -851,6 +914,14 @@ test "a discard that's refused changes nothing" {
   })
 }
 
+test "a discard's bad count of conflicts is refused before its record is looked for" {
+  with_server(() => {
+    _ = upload(add_device("phone"), [village("a"), village("b")])
+    for temp_id in ["a", "none"] { expect discard_losing(-1, temp_id).status() == 400 }
+    expect discard_losing(1, "none").status() == 404
+  })
+}
+
 test "a record that's been repaired or supplied can be discarded" {
   with_server(() => {
     _ = upload(add_device("phone"), [village("v", name: ""), tap("t", "w", "s", "K1")])
@@ -1015,6 +1086,20 @@ test "an inspection that comes with another tap under its tap's temporary id wai
       expect listed("/inspections?tap_id={show(tap_id).text_at("id")}", "id")
         == [show(inspection_id).text_at("id")]
     }
+  })
+}
+
+test "a dispute names the first code that differs, and spares an inspection of the permanent id" {
+  with_server(() => {
+    phone = device_with_tap()
+    taps = ["k-1", "K7", "K8"].map(code => tap("t", "v", "s", code))
+    reply = upload(phone, taps + [inspection("i", "t"), inspection("j", show("t").text_at("id"))])
+    expect column(reply, "records", "upload") == "conflict conflict conflict new new"
+    expect statuses(reply) == "accepted accepted accepted held accepted"
+    expect show("t").int_at("conflicts") == 3 and reply.int_at("records.3.problems.size") == 1
+
+    message = reply.text_at("records.3.problems.0.message")
+    expect message.contains("K1") and message.contains("K7") and not message.contains("K8")
   })
 }
 
@@ -1261,6 +1346,15 @@ test "a merge that's refused changes nothing" {
     expect merge("inspections", id_at(reply, 0), id_at(reply, 5)).status() == 404
     expect merge("villages", village_id, other_id, by: phone).status() == 403
     expect all_lists() == before and phone.get("/merges").int_at("items.size") == 0
+  })
+}
+
+test "a merge with another field beside `into` is refused" {
+  with_server(() => {
+    reply = upload(add_device("phone"), [village("a"), village("b")])
+    body = json.object().text("into", id_at(reply, 1)).text("why", "same").finish()
+    expect admin().post("/villages/{id_at(reply, 0)}/merge", body).status() == 400
+    expect listed("/merges", "id") == []
   })
 }
 
