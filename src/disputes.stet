@@ -24,16 +24,15 @@ pub fn mark(edit tx: Tx, turn: Turn, edit added: List<Stored>, others: [Entry]) 
   var disputes = Map<Text, Dispute>()
   for tap in added {
     if inspections.has(tap.temp_id)
-        and dispute_of(tap, tap.content, versions[tap.temp_id]) is some(dispute) {
+        and dispute_of(WithSent.of_new(tap), versions[tap.temp_id]) is some(dispute) {
       disputes[tap.temp_id] = dispute
     }
   }
 
-  for part in inspections.keys().chunks(250) {
-    for WithSent { record: tap, sent } in intake.find_all(edit tx, turn, part) {
-      if dispute_of(tap, sent, versions[tap.temp_id]) is some(dispute) {
-        disputes[tap.temp_id] = dispute
-      }
+  for part in inspections.keys().chunks(intake.max_found_at_once) {
+    for tap in intake.find_all(edit tx, turn, part) {
+      temp_id = tap.record.temp_id
+      if dispute_of(tap, versions[temp_id]) is some(dispute) { disputes[temp_id] = dispute }
     }
   }
 
@@ -51,10 +50,11 @@ fn inspected_tap(record: Stored) -> Text? {
 
 // `versions` are what a batch has under the stored record's temporary id. The first conflict with
 // another code disputes it.
-fn dispute_of(stored: Stored, sent: Str, versions: [Entry]) -> Dispute? {
-  stored_code = try tap_code(stored.content)
+fn dispute_of(tap: WithSent, versions: [Entry]) -> Dispute? {
+  stored_code = try tap_code(tap.record.content)
   for version in versions {
-    if version.content != sent and tap_code(version.content) is some(code) and code != stored_code {
+    if tap.is_repeated_by(version) { continue }
+    if tap_code(version.content) is some(code) and code != stored_code {
       return Dispute { stored_code, conflicting_code: code }
     }
   }

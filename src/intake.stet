@@ -35,6 +35,15 @@ const stored_columns: Sql = """
 // the record far smaller since, so the quota doesn't bound it, and few may be loaded at a time.
 pub data WithSent is Row { record: Stored, sent: Text }
 
+// A record that's just being stored was sent as it is now.
+pub fn WithSent.of_new(take record: Stored) -> WithSent {
+  sent = copy record.content
+  WithSent { record, sent }
+}
+
+// Anything else under its temporary id is a conflict, even what a repair has made the record.
+pub fn WithSent.is_repeated_by(self, entry: Entry) -> Bool { @sent == entry.content }
+
 pub fn new_record(device: Device, entry: Entry, now: Moment) -> Stored {
   Stored {
     device_id: device.id,
@@ -124,6 +133,10 @@ pub fn discarded_indexes(edit tx: Tx, turn: Turn, among: [Item]) -> Set<Int> {
   indexes
 }
 
+// The stored records may be far larger than the batch that names them, so a caller of `find_all`
+// goes through them in parts of this many.
+pub const max_found_at_once = 250
+
 pub fn find_all(edit tx: Tx, turn: Turn, temp_ids: [Text]) -> List<WithSent> {
   // A row has two copies of its record, and no quota limits those that were accepted.
   proved require temp_ids.size * 2 * batch.max_record_bytes <= 32 << 20
@@ -154,7 +167,7 @@ pub fn submit(edit tx: Tx, turn: Turn, records: [Stored]) -> List<Stored> {
 }
 
 fn insert_held(edit tx: Tx, turn: Turn, records: [Stored]) {
-  rows = records.map(record => WithSent { record, sent: record.content })
+  rows = records.map(record => WithSent.of_new(record))
   _ = tx.insert_all(access.records_of(turn.device), rows)
 }
 

@@ -53,8 +53,7 @@ fn upload(device: Device, edit tx: Tx, body: http.Body) -> http.Response {
   var outcomes = List<Outcome>(), rejected = unreadable, conflicting = List<Entry>()
   var own_copies = List<Text>()
 
-  // The stored records may be far larger than the batch, so they're loaded a part at a time.
-  for part in items.chunks(250) {
+  for part in items.chunks(intake.max_found_at_once) {
     rows = intake.find_all(edit tx, turn, part.map(item => copy item.entry.temp_id))
     stored = rows.map(row => copy row.record)
     summaries = records.summarize(edit tx, own, stored)
@@ -62,7 +61,7 @@ fn upload(device: Device, edit tx: Tx, body: http.Body) -> http.Response {
       found = stored.find_where(record => record.temp_id == entry.temp_id)
 
       // What was discarded is only a repeat if a coordinator has supplied just that since.
-      if discarded.has(index) and not (found is some(at) and rows[at].sent == entry.content) {
+      if discarded.has(index) and not (found is some(at) and rows[at].is_repeated_by(entry)) {
         rejected.push(Rejected { index, reason: was_discarded })
         continue
       }
@@ -74,7 +73,7 @@ fn upload(device: Device, edit tx: Tx, body: http.Body) -> http.Response {
 
       var arrival = Arrival.new
       if new.get(entry.temp_id)?.index != index {
-        arrival = if rows[place].sent == entry.content { :repeat } else { :conflict }
+        arrival = if rows[place].is_repeated_by(entry) { :repeat } else { :conflict }
       }
 
       if arrival == :conflict { conflicting.push(entry) }
