@@ -30,8 +30,7 @@ pub fn mark(edit tx: Tx, turn: Turn, edit added: List<Stored>, others: [Entry]) 
   }
 
   for part in inspections.keys().chunks(intake.max_found_at_once) {
-    for tap in intake.find_all(edit tx, turn, part) {
-      temp_id = tap.record.temp_id
+    for temp_id, tap in intake.find_all(edit tx, turn, part) {
       if dispute_of(tap, versions[temp_id]) is some(dispute) { disputes[temp_id] = dispute }
     }
   }

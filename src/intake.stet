@@ -137,11 +137,18 @@ pub fn discarded_indexes(edit tx: Tx, turn: Turn, among: [Item]) -> Set<Int> {
 // goes through them in parts of this many.
 pub const max_found_at_once = 250
 
-pub fn find_all(edit tx: Tx, turn: Turn, temp_ids: [Text]) -> List<WithSent> {
+// Returns the rows by their temporary ids.
+pub fn find_all(edit tx: Tx, turn: Turn, temp_ids: [Text]) -> Map<Text, WithSent> {
   // A row has two copies of its record, and no quota limits those that were accepted.
   proved require temp_ids.size * 2 * batch.max_record_bytes <= 32 << 20
 
-  tx.all<WithSent>("select * from {access.records_of(turn.device)} where temp_id = any({temp_ids})")
+  rows = access.records_of(turn.device)
+  var found = Map<Text, WithSent>()
+  for each in take tx.all<WithSent>("select * from {rows} where temp_id = any({temp_ids})") {
+    found[copy each.record.temp_id] = each
+  }
+
+  found
 }
 
 pub fn find(edit tx: Tx, turn: Turn, temp_id: Str) -> Stored? {

@@ -1,4 +1,5 @@
-// Devices upload batches.
+// Devices upload batches. An upload sorts the batch's items, stores the new ones, and then judges
+// each item by the row that has its temporary id.
 import format
 import json { Json }
 import server/db { Tx }
@@ -8,7 +9,7 @@ import ./access { Device }
 import ./batch { Entry, Item, Rejected }
 import ./conflicts
 import ./disputes
-import ./intake
+import ./intake { Stored, Turn, WithSent }
 import ./records { Summary }
 
 pub fn add_routes(edit router: http.Router<Text>) {
@@ -26,71 +27,134 @@ data Outcome { upload: Arrival, record: format.Flat<Summary> }
 // `released` has the records from earlier batches that were waiting for this one.
 data Receipt is Json { records: List<Outcome>, rejected: List<Rejected>, released: List<Summary> }
 
+fn upload(device: Device, edit tx: Tx, body: http.Body) -> http.Response {
+  (items, unreadable) = batch.read(body.bytes).split()
+  turn = intake.take_turn(edit tx, device)
+  sorted = sort(edit tx, turn, items)
+  released = store_new(edit tx, turn, sorted)
+
+  findings = judge_all(edit tx, turn, sorted)
+  conflicts.keep(edit tx, turn, findings.conflicting)
+  intake.note_uploaded(edit tx, turn, findings.own_copies)
+
+  receipt = Receipt {
+    records: findings.outcomes,
+    rejected: (unreadable + findings.rejected).sorted_by(each => each.index),
+    released: summarize(edit tx, turn, released),
+  }
+
+  http.json(200, json.encode(receipt))
+}
+
+fn summarize(edit tx: Tx, turn: Turn, rows: [Stored]) -> List<Summary> {
+  records.summarize(edit tx, access.records_of(turn.device).read_only(), rows)
+}
+
+// ## Sorting and storing
+
+// How an item stands before anything is stored. It's `used` if a stored record or an earlier item
+// has its temporary id, and `discarded` if the device has sent just that before and it was
+// discarded.
+type Standing = new | used | discarded
+
+data Sorted { item: Item, standing: Standing }
+
+fn sort(edit tx: Tx, turn: Turn, take items: List<Item>) -> List<Sorted> {
+  discarded = intake.discarded_indexes(edit tx, turn, items)
+  used = intake.used_temp_ids(edit tx, turn, items.map(item => copy item.entry.temp_id))
+  new = batch.new_items(items, used, discarded)
+
+  var sorted = List<Sorted>()
+  for item in take items {
+    standing: Standing = if discarded.has(item.index) {
+      :discarded
+    } else if new.get(item.entry.temp_id)?.index == item.index {
+      :new
+    } else {
+      :used
+    }
+
+    sorted.push(Sorted { item, standing })
+  }
+
+  sorted
+}
+
+// Stores the new items, as far as the quota allows. Returns the earlier records that they released.
+fn store_new(edit tx: Tx, turn: Turn, sorted: [Sorted]) -> List<Stored> {
+  now = Clock.now()
+  var added = List<Stored>(), others = List<Entry>()
+  for Sorted { item, standing } in sorted {
+    match standing {
+      :new => added.push(intake.new_record(turn.device, item.entry, now))
+      :used => others.push(item.entry)
+      :discarded => {}
+    }
+  }
+
+  disputes.mark(edit tx, turn, edit added, others)
+  var accepted = intake.submit(edit tx, turn, added)
+  added_ids = Set.of(added.map(record => copy record.temp_id))
+  intake.enforce_quota(edit tx, turn, added_ids.keys())
+  accepted.retain(record => not added_ids.has(record.temp_id))
+  accepted
+}
+
+// ## Judging
+
+type Verdict = taken(Arrival) | rejected(Literal)
+
 const over_quota: Literal =
   "the device has too many held records, so send it again after some repairs"
 
 const was_discarded: Literal = "a coordinator discarded it, so don't send it again"
 
-fn upload(device: Device, edit tx: Tx, body: http.Body) -> http.Response {
-  (items, unreadable) = batch.read(body.bytes).split()
-  temp_ids = items.map(item => copy item.entry.temp_id)
+// `row` is what has the item's temporary id, now that the new items are stored.
+fn judge(sorted: Sorted, row: read WithSent?) -> Verdict {
+  is_repeat = row is some(found) and found.is_repeated_by(sorted.item.entry)
+  match sorted.standing {
+    // What was discarded is only a repeat if a coordinator has supplied just that since.
+    :discarded => if is_repeat { :taken(:repeat) } else { :rejected(was_discarded) }
 
-  turn = intake.take_turn(edit tx, device)
-  discarded = intake.discarded_indexes(edit tx, turn, items)
-  new = batch.new_items(items, intake.used_temp_ids(edit tx, turn, temp_ids), discarded)
-  now = Clock.now()
-  var added = new.map((_, item) => intake.new_record(turn.device, item.entry, now))
-  others = items.filter_map(item => {
-    is_new = new.get(item.entry.temp_id)?.index == item.index
-    if is_new or discarded.has(item.index) { none } else { some(copy item.entry) }
-  })
+    // Its temporary id had a row, or has just been given one. Nothing else can delete that during
+    // this turn, so if it's gone, intake.enforce_quota took it back.
+    :new | :used if row is none => :rejected(over_quota)
+    :new => :taken(:new)
+    :used => :taken(if is_repeat { :repeat } else { :conflict })
+  }
+}
 
-  disputes.mark(edit tx, turn, edit added, others)
-  var accepted = intake.submit(edit tx, turn, added)
-  intake.enforce_quota(edit tx, turn, new.keys())
+// Each list is in the batch's order.
+data Findings {
+  outcomes: List<Outcome> = [],
+  rejected: List<Rejected> = [],
+  conflicting: List<Entry> = [],
+  own_copies: List<Text> = [],  // These held records were supplied, and have now been sent too.
+}
 
-  own = access.records_of(turn.device).read_only()
-  var outcomes = List<Outcome>(), rejected = unreadable, conflicting = List<Entry>()
-  var own_copies = List<Text>()
-
-  for part in items.chunks(intake.max_found_at_once) {
-    rows = intake.find_all(edit tx, turn, part.map(item => copy item.entry.temp_id))
-    stored = rows.map(row => copy row.record)
-    summaries = records.summarize(edit tx, own, stored)
-    for Item { index, entry } in part {
-      found = stored.find_where(record => record.temp_id == entry.temp_id)
-
-      // What was discarded is only a repeat if a coordinator has supplied just that since.
-      if discarded.has(index) and not (found is some(at) and rows[at].is_repeated_by(entry)) {
-        rejected.push(Rejected { index, reason: was_discarded })
-        continue
+fn judge_all(edit tx: Tx, turn: Turn, sorted: [Sorted]) -> Findings {
+  var findings = Findings {}
+  for part in sorted.chunks(intake.max_found_at_once) {
+    rows = intake.find_all(edit tx, turn, part.map(each => copy each.item.entry.temp_id))
+    shown = summarize(edit tx, turn, rows.map((_, row) => copy row.record))
+    summaries = Map.of(shown, summary => (copy summary.temp_id, copy summary))
+    for each in part {
+      Item { index, entry } = each.item
+      match judge(each, rows.get(entry.temp_id)) {
+        :rejected(reason) => findings.rejected.push(Rejected { index, reason })
+        :taken(arrival) =>
+          findings.add(entry, arrival, rows[entry.temp_id].record, summaries[entry.temp_id])
       }
-
-      place = found else {
-        rejected.push(Rejected { index, reason: over_quota })
-        continue
-      }
-
-      var arrival = Arrival.new
-      if new.get(entry.temp_id)?.index != index {
-        arrival = if rows[place].is_repeated_by(entry) { :repeat } else { :conflict }
-      }
-
-      if arrival == :conflict { conflicting.push(entry) }
-      if arrival == :repeat
-          and not stored[place].is_uploaded
-          and stored[place].permanent_id is none {
-        own_copies.push(entry.temp_id)
-      }
-
-      outcomes.push(Outcome { upload: arrival, record: format.Flat(summaries[place]) })
     }
   }
 
-  conflicts.keep(edit tx, turn, conflicting)
-  intake.note_uploaded(edit tx, turn, own_copies)
-  rejected.sort_by(each => each.index)
-  accepted.retain(record => not new.has(record.temp_id))
-  released = records.summarize(edit tx, own, accepted)
-  http.json(200, json.encode(Receipt { records: outcomes, rejected, released }))
+  findings
+}
+
+fn Findings.add(edit self, entry: Entry, arrival: Arrival, record: Stored, summary: Summary) {
+  @outcomes.push(Outcome { upload: arrival, record: format.Flat(summary) })
+  if arrival == :conflict { @conflicting.push(entry) }
+  if arrival == :repeat and not record.is_uploaded and record.permanent_id is none {
+    @own_copies.push(entry.temp_id)
+  }
 }
