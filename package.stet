@@ -8,6 +8,7 @@ limits src/main.stet
   // One file says which rows a statement can reach. Plain SQL can reach any.
   only src/access may use server/tables
   only src/intake may use src/access.devices_with_held_villages, src/access.runs_of_held_taps
+  only src/intake may use src/turns.MergeTurn.for_device
   only src/main may use src/intake.finish_upgrade
   only src/merges may use src/intake.merge
   only src/repairs may use src/intake.discard

@@ -9,7 +9,8 @@ import server/owned
 import server/verbs { Verbs }
 import ./access { Coordinator }
 import ./batch { Entry }
-import ./intake { Turn }
+import ./storage
+import ./turns { Turn }
 
 // The digest is what's unique, since content can be too large for an index.
 data NewConflict is Row { device_id: Int, temp_id: Text, digest: List<u8>, content: Text }
@@ -50,7 +51,7 @@ fn list_conflicts(coordinator: Coordinator, paging: owned.Wanted<100>) -> Page<C
   page = db.page<StoredConflict>(access.all_conflicts(coordinator), "id desc", paging.page())
   items = page.items.map(stored => {
     StoredConflict { device_id, temp_id, content, received_at, .. } = stored
-    Conflict { device_id, temp_id, content: intake.parse(content), received_at }
+    Conflict { device_id, temp_id, content: storage.parse(content), received_at }
   })
 
   Page { items, next: page.next }

@@ -4,8 +4,10 @@
 import json
 import server/db { Tx }
 import ./batch { Entry }
-import ./intake { Stored, Turn, WithSent }
+import ./intake
+import ./storage { Stored, WithSent }
 import ./survey { Dispute }
+import ./turns { Turn }
 
 // Marks those of a batch's new records that are disputed, before they're stored. `others` has the
 // batch's repeats and conflicts.
@@ -61,7 +63,7 @@ fn dispute_of(tap: WithSent, versions: [Entry]) -> Dispute? {
   none
 }
 
-// No quota covers accepted taps, and a Doc is much quicker to build than intake.parse's Tree.
+// No quota covers accepted taps, and a Doc is much quicker to build than storage.parse's Tree.
 fn tap_code(content: Str) -> Text? {
   record = json.parse(content) catch _ { panic("a record's content is JSON") }
   survey.tap_code(record.root())

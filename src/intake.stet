@@ -1,104 +1,16 @@
 // Stores records, and accepts those that are ready. Every write to a record goes through here.
 import error
-import json
 import sql { Row }
 import uuid { Uuid }
 import server/db { Db, Tx }
 import server/row
-import ./access { Coordinator, Device, Records, TapRun }
-import ./batch { Entry, Item }
+import ./access { Device, Records, TapRun }
+import ./batch { Item }
 import ./registry
 import ./release { Held, Identity, Known }
-import ./survey { Dispute, Draft, Kind, RecordKey }
-
-// A record is held until it has a permanent id.
-pub data Stored is Row {
-  device_id: Int,
-  temp_id: Text,
-  is_uploaded: Bool = true,  // It's false if it was supplied, until it's sent while it's held.
-  content: Text,
-  written_at: Moment,
-  repaired_by: Int? = none,  // The coordinator who last changed it, or who supplied it.
-  kind: Kind?,
-  permanent_id: Uuid? = none,
-  is_recognized: Bool = false,            // It's a tap that another record had already registered.
-  dispute: json.AsText<Dispute>? = none,  // It holds an inspection until that's repaired.
-}
-
-// A statement that loads a backlog names these, since `*` would also fetch what was sent.
-const stored_columns: Sql = """
-  device_id, temp_id, is_uploaded, content, written_at, repaired_by, kind, permanent_id,
-  is_recognized, dispute
-  """
-
-// `sent` is what the device first uploaded, which a repeat is compared with. A repair may have made
-// the record far smaller since, so the quota doesn't bound it, and few may be loaded at a time.
-pub data WithSent is Row { record: Stored, sent: Text }
-
-// A record that's just being stored was sent as it is now.
-pub fn WithSent.of_new(take record: Stored) -> WithSent {
-  sent = copy record.content
-  WithSent { record, sent }
-}
-
-// Anything else under its temporary id is a conflict, even what a repair has made the record.
-pub fn WithSent.is_repeated_by(self, entry: Entry) -> Bool { @sent == entry.content }
-
-pub fn new_record(device: Device, entry: Entry, now: Moment) -> Stored {
-  Stored {
-    device_id: device.id,
-    temp_id: entry.temp_id,
-    content: entry.content,
-    written_at: now,
-    kind: entry.kind,
-  }
-}
-
-pub fn Stored.key(self) -> RecordKey {
-  // Two devices' rows never have one key.
-  claim result.device == @device_id and result.temp_id == @temp_id
-
-  RecordKey { device: @device_id, temp_id: @temp_id }
-}
-
-pub fn parse(content: Str) -> json.Tree {
-  json.Tree.read_json(content) else panic("a record's content is stored as JSON")
-}
-
-pub fn Stored.tree(self) -> json.Tree { parse(@content) }
-
-pub fn Stored.draft(self) -> Draft {
-  // Its references are those in its current content, and never to another device's temporary ids.
-  claim every reference in result.references {
-    survey.is_named_by(@tree().root().at(reference.kind.name), @device_id, reference.target)
-  }
-
-  claim if @dispute is not none { not result.problems.is_empty() }
-
-  draft = survey.read(@tree().root(), @device_id, @written_at)
-  if @dispute is some(dispute) { draft.with_dispute(dispute.value) } else { draft }
-}
-
-// The right to change a device's records. Only one transaction has a Turn at a time, across all
-// copies of the server. Otherwise a parent and its child could arrive together and each miss the
-// other, and the child would stay held. Its `id` is saved with each record that it accepts.
-pub check Turn { pub device: Device, pub id: Uuid }
-
-pub fn take_turn(edit tx: Tx, take device: Device) -> Turn {
-  Turn { device, id: wait_for_turn(edit tx) }
-}
-
-// The right to merge, which takes the same lock as a Turn.
-pub check MergeTurn { coordinator: Coordinator, pub id: Uuid }
-
-pub fn take_merge_turn(edit tx: Tx, take coordinator: Coordinator) -> MergeTurn {
-  MergeTurn { coordinator, id: wait_for_turn(edit tx) }
-}
-
-fn wait_for_turn(edit tx: Tx) -> Uuid {
-  _ = row.required(tx.one<Int>("select id from {access.intake_lock()} for update"))
-  uuid.v4(Random.bytes(16))
-}
+import ./storage { Stored, WithSent }
+import ./survey { Kind, RecordKey }
+import ./turns { MergeTurn, Turn }
 
 // These five take a Turn, since what they find mustn't change before it's acted on.
 pub fn used_temp_ids(edit tx: Tx, turn: Turn, among: [Text]) -> Set<Text> {
@@ -314,7 +226,7 @@ pub fn merge(edit tx: Tx, turn: MergeTurn, kind: Kind, duplicate: Uuid, kept: Uu
       any settle(_, settled) returned _ { settled.device.id == done.id }
     }
 
-    if not settle(edit tx, Turn { device, id: turn.id }).is_empty() { device_ids.push(device.id) }
+    if not settle(edit tx, turn.for_device(device)).is_empty() { device_ids.push(device.id) }
   }
 
   device_ids
@@ -339,7 +251,7 @@ fn settle(edit tx: Tx, turn: Turn) -> List<Stored> {
 // Releases the villages and taps that an older build held but that are now valid, and whatever that
 // frees. It does that once when a migration asks, and a copy that starts meanwhile waits for it.
 pub fn finish_upgrade(edit tx: Tx) {
-  claim before accept_and_save(_, _, _) { take_turn(_, _) returned _ }
+  claim before accept_and_save(_, _, _) { turns.take_turn(_, _) returned _ }
 
   // An ordinary start only reads, as it may find a database that takes no writes just now.
   due = access.intake_lock().where("is_release_due")
@@ -348,9 +260,9 @@ pub fn finish_upgrade(edit tx: Tx) {
 
   // Taps are left until all of their parents are in.
   for device in access.devices_with_held_villages(edit tx) {
-    turn = take_turn(edit tx, device)
+    turn = turns.take_turn(edit tx, device)
     parents = tx.all<Stored>("""
-      select {stored_columns} from {access.records_of(turn.device)}
+      select {storage.columns} from {access.records_of(turn.device)}
       where permanent_id is null and kind in ('village', 'water_system') order by arrival
       """)
 
@@ -358,19 +270,19 @@ pub fn finish_upgrade(edit tx: Tx) {
   }
 
   // Of two taps with one code, the first that was uploaded gets it, whichever device that was.
-  var turns = Map<Int, Turn>()
+  var released_in = Map<Int, Turn>()
   for TapRun { device, first_arrival, last_arrival } in access.runs_of_held_taps(edit tx) {
-    turn = take_turn(edit tx, device)
+    turn = turns.take_turn(edit tx, device)
     taps = tx.all<Stored>("""
-      select {stored_columns} from {access.records_of(turn.device)}
+      select {storage.columns} from {access.records_of(turn.device)}
       where permanent_id is null and kind = 'tap'
         and arrival between {first_arrival} and {last_arrival} order by arrival
       """)
 
-    if not accept_and_save(edit tx, turn, taps).is_empty() { turns[turn.device.id] = turn }
+    if not accept_and_save(edit tx, turn, taps).is_empty() { released_in[turn.device.id] = turn }
   }
 
-  for _, turn in turns { _ = settle(edit tx, turn) }
+  for _, turn in released_in { _ = settle(edit tx, turn) }
 }
 
 // An upsert gives each of many rows its own id without a join. They all exist, so the columns with
@@ -481,7 +393,7 @@ fn rank_of_kind(accepted: Stored) -> Int {
 // They're in the order in which they arrived.
 pub fn held_by(edit tx: Tx, device: Device) -> List<Stored> {
   tx.all<Stored>("""
-    select {stored_columns} from {access.records_of(device)} where permanent_id is null
+    select {storage.columns} from {access.records_of(device)} where permanent_id is null
     order by arrival
     """)
 }

@@ -21,6 +21,7 @@ import ./records
 import ./refusals
 import ./registry
 import ./repairs
+import ./turns
 import ./uploads
 
 // ## Rules for every route, including any that's added later
@@ -55,12 +56,10 @@ claim before intake.discard(_, turn, temp_id) inside db.change {
 }
 
 // A merge, and what it releases, has a turn too.
-claim before intake.merge(_, _, _, _, _) inside db.change {
-  intake.take_merge_turn(_, _) returned _
-}
+claim before intake.merge(_, _, _, _, _) inside db.change { turns.take_merge_turn(_, _) returned _ }
 
-spec fn has_taken(turn: intake.Turn) -> Bool {
-  any intake.take_turn(_, _) returned taken { taken.device.id == turn.device.id }
+spec fn has_taken(turn: turns.Turn) -> Bool {
+  any turns.take_turn(_, _) returned taken { taken.device.id == turn.device.id }
 }
 
 fn add_routes(edit router: http.Router<Text>) {
@@ -90,7 +89,7 @@ fn main() {
   // Check the settings first, since a migration can't be undone.
   http_config.validate(host)
 
-  // Changes to records take turns by a lock (intake.take_turn). So a team that comes back into
+  // Changes to records take turns by a lock (turns.take_turn). So a team that comes back into
   // range together forms a queue, where serializable transactions would conflict and start again.
   var opened = db.open_from_settings(db.all_read_committed())
 

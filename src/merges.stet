@@ -13,6 +13,7 @@ import ./records
 import ./registry { Listed }
 import ./survey { Kind }
 import ./tap_site
+import ./turns
 
 pub fn add_routes(edit router: http.Router<Text>) {
   router.read("GET /merges", list_merges)
@@ -68,7 +69,7 @@ fn merge_tap(coordinator: Coordinator, edit tx: Tx, id: Str, wanted: Wanted) -> 
 fn merge(coordinator: Coordinator, edit tx: Tx, kind: Kind, typed_id: Str, into: Uuid) -> Saved {
   // It decides on what it read in its own turn, so two merges can't each keep the other's
   // duplicate.
-  claim before registry.follow(_, _, _) { intake.take_merge_turn(_, _) returned _ }
+  claim before registry.follow(_, _, _) { turns.take_merge_turn(_, _) returned _ }
 
   // Only the entry that was named is merged, and only while it's listed. It goes into another
   // listed entry of its kind, which is the one that `into` leads to.
@@ -87,7 +88,7 @@ fn merge(coordinator: Coordinator, edit tx: Tx, kind: Kind, typed_id: Str, into:
   }
 
   id = error.found(uuid.parse(typed_id))
-  turn = intake.take_merge_turn(edit tx, coordinator)
+  turn = turns.take_merge_turn(edit tx, coordinator)
   own = error.found(registry.follow(edit tx, kind, id))
   kept = error.found(registry.follow(edit tx, kind, into))
   device_ids: List<Int> = match judge(id, own, kept) {

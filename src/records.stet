@@ -11,9 +11,10 @@ import server/owned
 import server/row
 import server/verbs { Verbs }
 import ./access { Records }
-import ./intake { Stored, WithSent }
+import ./intake
 import ./reasons { Reasons }
 import ./registry
+import ./storage { Stored, WithSent }
 import ./survey { Kind }
 
 pub type Status = held | accepted
@@ -133,7 +134,7 @@ fn show_record(
   Detail {
     summary,
     content: stored.tree(),
-    sent: intake.parse(sent),
+    sent: storage.parse(sent),
     written_at: stored.written_at,
     repaired_by: stored.repaired_by,
     conflicts: row.required(tx.one<Int>("select count(*) from {versions}")),

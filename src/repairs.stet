@@ -9,12 +9,14 @@ import server/row_ids
 import server/verbs { Verbs }
 import ./access { Coordinator }
 import ./batch { Entry }
-import ./intake { Stored, Turn }
+import ./intake
 import ./ranking { Suggestion }
 import ./reasons
 import ./records { Summary }
 import ./refusals
+import ./storage { Stored }
 import ./survey { TempId }
+import ./turns { Turn }
 
 pub fn add_routes(edit router: http.Router<Text>) {
   router.with(http.Options { time_limit: 2m, cpu: 5s }, group => {
@@ -101,7 +103,7 @@ fn repair(
   temp_id: TempId,
   changes: Tree,
 ) -> Saved {
-  turn = intake.take_turn(edit tx, access.act_for(coordinator, edit tx, device_id))
+  turn = turns.take_turn(edit tx, access.act_for(coordinator, edit tx, device_id))
   stored = find_held(edit tx, turn, temp_id)
   entry = entry_of(temp_id, stored.tree(), changes)
   repaired = Stored {
@@ -141,7 +143,7 @@ fn discard(coordinator: Coordinator, edit tx: Tx, device_id: Int, temp_id: TempI
     }
   }
 
-  turn = intake.take_turn(edit tx, access.act_for(coordinator, edit tx, device_id))
+  turn = turns.take_turn(edit tx, access.act_for(coordinator, edit tx, device_id))
   _ = find_held(edit tx, turn, temp_id)
   if intake.count_conflicts(edit tx, turn, temp_id) > agreed.conflicts {
     fail error.conflict(
@@ -171,7 +173,7 @@ fn supply(
   temp_id: TempId,
   record: Tree,
 ) -> Saved {
-  turn = intake.take_turn(edit tx, access.act_for(coordinator, edit tx, device_id))
+  turn = turns.take_turn(edit tx, access.act_for(coordinator, edit tx, device_id))
   if intake.find(edit tx, turn, temp_id) is not none {
     fail error.conflict("that record has already arrived", code: "not_missing")
   }
@@ -188,7 +190,7 @@ fn supply(
     fail error.conflict("no held record refers to that temporary id", code: "not_awaited")
   }
 
-  entry = entry_of(temp_id, intake.parse(`{}`), record)
+  entry = entry_of(temp_id, storage.parse(`{}`), record)
   if entry.kind is some(kind) and not awaited_kinds.has(kind) {
     fail error.conflict(
       "no held record refers to that temporary id as that kind",
@@ -197,7 +199,7 @@ fn supply(
   }
 
   supplied = Stored {
-    ..intake.new_record(turn.device, entry, Clock.now()),
+    ..storage.new_record(turn.device, entry, Clock.now()),
     is_uploaded: false,
     repaired_by: access.account_number(coordinator.id),
   }

@@ -9,8 +9,10 @@ import ./access { Device }
 import ./batch { Entry, Item, Rejected }
 import ./conflicts
 import ./disputes
-import ./intake { Stored, Turn, WithSent }
+import ./intake
 import ./records { Summary }
+import ./storage { Stored, WithSent }
+import ./turns { Turn }
 
 pub fn add_routes(edit router: http.Router<Text>) {
   // A batch needs no idempotency key, and a repeat should show its records as they are now.
@@ -29,7 +31,7 @@ data Receipt is Json { records: List<Outcome>, rejected: List<Rejected>, release
 
 fn upload(device: Device, edit tx: Tx, body: http.Body) -> http.Response {
   (items, unreadable) = batch.read(body.bytes).split()
-  turn = intake.take_turn(edit tx, device)
+  turn = turns.take_turn(edit tx, device)
   sorted = sort(edit tx, turn, items)
   released = store_new(edit tx, turn, sorted)
 
@@ -86,7 +88,7 @@ fn store_new(edit tx: Tx, turn: Turn, sorted: [Sorted]) -> List<Stored> {
   var added = List<Stored>(), others = List<Entry>()
   for Sorted { item, standing } in sorted {
     match standing {
-      :new => added.push(intake.new_record(turn.device, item.entry, now))
+      :new => added.push(storage.new_record(turn.device, item.entry, now))
       :used => others.push(item.entry)
       :discarded => {}
     }
