@@ -11,6 +11,6 @@ limits src/main.stet
   only src/intake may use src/turns.MergeTurn.for_device
   only src/main may use src/intake.finish_upgrade
   only src/merges may use src/intake.merge
-  only src/repairs may use src/intake.discard
+  only src/repairs may use src/discards.discard
   only src/uploads may use src/intake.submit
   nobody may use db.unchecked

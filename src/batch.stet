@@ -87,7 +87,7 @@ pub fn Entry.new(temp_id: Str, record: json.Tree) -> Entry {
   Entry { temp_id, kind: survey.kind_of(record.root()), content }
 }
 
-// intake.discard works out the same in SQL. A temporary id has no spaces.
+// discards.discard works out the same in SQL. A temporary id has no spaces.
 pub fn Entry.digest(self) -> List<u8> {
   digest = sha256.sha256("{@temp_id} {@content}")
   copy digest[..]

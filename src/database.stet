@@ -95,7 +95,7 @@ pub Migrations is db.Schema {
           unique (device_id, temp_id, digest))
         """,
     ),
-    // intake.enforce_quota only deletes held records that it has just been sent.
+    // quota.enforce only deletes held records that it has just been sent.
     db_rules.on_delete(
       "accepted_or_repaired_record_is_kept",
       "record",

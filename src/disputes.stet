@@ -4,7 +4,7 @@
 import json
 import server/db { Tx }
 import ./batch { Entry }
-import ./intake
+import ./lookups
 import ./storage { Stored, WithSent }
 import ./survey { Dispute }
 import ./turns { Turn }
@@ -31,8 +31,8 @@ pub fn mark(edit tx: Tx, turn: Turn, edit added: List<Stored>, others: [Entry]) 
     }
   }
 
-  for part in inspections.keys().chunks(intake.max_found_at_once) {
-    for temp_id, tap in intake.find_all(edit tx, turn, part) {
+  for part in inspections.keys().chunks(lookups.max_found_at_once) {
+    for temp_id, tap in lookups.find_all(edit tx, turn, part) {
       if dispute_of(tap, versions[temp_id]) is some(dispute) { disputes[temp_id] = dispute }
     }
   }

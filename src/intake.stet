@@ -1,77 +1,14 @@
 // Stores records, and accepts those that are ready. Every write to a record goes through here.
-import error
 import sql { Row }
 import uuid { Uuid }
 import server/db { Db, Tx }
-import server/row
 import ./access { Device, Records, TapRun }
-import ./batch { Item }
+import ./quota
 import ./registry
 import ./release { Held, Identity, Known }
 import ./storage { Stored, WithSent }
 import ./survey { Kind, RecordKey }
 import ./turns { MergeTurn, Turn }
-
-// These five take a Turn, since what they find mustn't change before it's acted on.
-pub fn used_temp_ids(edit tx: Tx, turn: Turn, among: [Text]) -> Set<Text> {
-  Set.of(
-    tx.all<Text>(
-      "select temp_id from {access.records_of(turn.device)} where temp_id = any({among})"
-    )
-  )
-}
-
-// Returns the indexes of the items that the device has sent before, and that were then discarded.
-pub fn discarded_indexes(edit tx: Tx, turn: Turn, among: [Item]) -> Set<Int> {
-  // Hashing every record would make a large batch about a tenth slower.
-  temp_ids = among.map(item => copy item.entry.temp_id)
-  freed = Set.of(
-    tx.all<Text>(
-      "select distinct temp_id from {access.discards_of(turn.device)} where temp_id = any({temp_ids})"
-    )
-  )
-  if freed.is_empty() { return Set() }
-
-  items = among.filter(item => freed.has(item.entry.temp_id))
-  digests = items.map(item => item.entry.digest())
-  versions = access.discarded_versions_of(turn.device)
-  found = Set.of(tx.all<List<u8>>("select digest from {versions} where digest = any({digests})"))
-
-  var indexes = Set<Int>()
-  for at, item in items {
-    if found.has(digests[at]) { indexes.add(item.index) }
-  }
-
-  indexes
-}
-
-// The stored records may be far larger than the batch that names them, so a caller of `find_all`
-// goes through them in parts of this many.
-pub const max_found_at_once = 250
-
-// Returns the rows by their temporary ids.
-pub fn find_all(edit tx: Tx, turn: Turn, temp_ids: [Text]) -> Map<Text, WithSent> {
-  // A row has two copies of its record, and no quota limits those that were accepted.
-  proved require temp_ids.size * 2 * batch.max_record_bytes <= 32 << 20
-
-  rows = access.records_of(turn.device)
-  var found = Map<Text, WithSent>()
-  for each in take tx.all<WithSent>("select * from {rows} where temp_id = any({temp_ids})") {
-    found[copy each.record.temp_id] = each
-  }
-
-  found
-}
-
-pub fn find(edit tx: Tx, turn: Turn, temp_id: Str) -> Stored? {
-  tx.one<Stored>("select * from {access.records_of(turn.device)} where temp_id = {temp_id}")
-}
-
-pub fn count_conflicts(edit tx: Tx, turn: Turn, temp_id: Str) -> Int {
-  row.required(
-    tx.one<Int>("select count(*) from {access.conflicts_of(turn.device)} where temp_id = {temp_id}")
-  )
-}
 
 // Stores `records` as held, and then settles.
 pub fn submit(edit tx: Tx, turn: Turn, records: [Stored]) -> List<Stored> {
@@ -90,48 +27,15 @@ fn insert_held(edit tx: Tx, turn: Turn, records: [Stored]) {
   _ = tx.insert_all(access.records_of(turn.device), rows)
 }
 
-// All of a device's held records are loaded for each change, so there's a limit on them.
-const max_held_records = 20_000
-const max_held_bytes = 16 << 20
-
-data Backlog is Row { records: Int, bytes: Int }
-
-fn backlog_of(edit tx: Tx, turn: Turn) -> Backlog {
-  row.required(tx.one<Backlog>("""
-    select count(*) as records, coalesce(sum(octet_length(content)), 0) as bytes
-    from {access.records_of(turn.device)} where permanent_id is null
-    """))
-}
-
-// If the device is now over its quota, takes back those of the records just `added` that are held.
-// The accepted ones stay, so a full backlog never keeps out the parent that would clear it.
-pub fn enforce_quota(edit tx: Tx, turn: Turn, added: [Text]) {
-  backlog = backlog_of(edit tx, turn)
-  if backlog.records > max_held_records or backlog.bytes > max_held_bytes {
-    held = access.records_of(turn.device).where("permanent_id is null")
-    tx.execute("delete from {held} where temp_id = any({added})")
-  }
-}
-
-// Failing undoes the whole change. An older build may have left a backlog over its quota, and that
-// can still be repaired in any way that doesn't add to it.
-fn refuse_growth_past_quota(before: Backlog, after: Backlog) {
-  claim fails == (after.bytes > 16 * 1024 * 1024 and after.bytes > before.bytes)
-
-  if after.bytes > max(before.bytes, max_held_bytes) {
-    fail error.conflict("the device's held records would be over 16 MiB", code: "over_quota")
-  }
-}
-
 // Stores a parent that a coordinator has supplied, and then settles.
 pub fn add_supplied(edit tx: Tx, turn: Turn, supplied: Stored) {
   claim if succeeds {
-    after submit(_, _, _) returned _ { refuse_growth_past_quota(_, _) returned _ }
+    after submit(_, _, _) returned _ { quota.refuse_growth(_, _) returned _ }
   }
 
-  before = backlog_of(edit tx, turn)
+  before = quota.backlog_of(edit tx, turn)
   _ = submit(edit tx, turn, [copy supplied])
-  refuse_growth_past_quota(before, backlog_of(edit tx, turn))
+  quota.refuse_growth(before, quota.backlog_of(edit tx, turn))
 }
 
 // Gives a held record its repaired content, which ends any dispute, and then settles.
@@ -142,13 +46,13 @@ pub fn replace_held(edit tx: Tx, turn: Turn, repaired: Stored) {
   }
 
   claim if succeeds {
-    after settle(_, _) returned _ { refuse_growth_past_quota(_, _) returned _ }
+    after settle(_, _) returned _ { quota.refuse_growth(_, _) returned _ }
   }
 
-  before = backlog_of(edit tx, turn)
+  before = quota.backlog_of(edit tx, turn)
   update_held(edit tx, turn, repaired)
   _ = settle(edit tx, turn)
-  refuse_growth_past_quota(before, backlog_of(edit tx, turn))
+  quota.refuse_growth(before, quota.backlog_of(edit tx, turn))
 }
 
 fn update_held(edit tx: Tx, turn: Turn, repaired: Stored) {
@@ -166,36 +70,6 @@ pub fn note_uploaded(edit tx: Tx, turn: Turn, temp_ids: [Text]) {
   if temp_ids.is_empty() { return }
   tx.execute(
     "update {access.records_of(turn.device)} set is_uploaded = true where temp_id = any({temp_ids})"
-  )
-}
-
-// Deletes a held record and its conflicts. Nothing can become ready by that, since a held record is
-// nobody's accepted parent, and has no tap's code.
-pub fn discard(edit tx: Tx, turn: Turn, temp_id: Str) {
-  record = access.records_of(turn.device).where("temp_id = {temp_id}")
-  conflicts = access.conflicts_of(turn.device).where("temp_id = {temp_id}")
-  tx.execute("""
-    insert into {access.discards_of(turn.device)} (device_id, temp_id, arrival)
-    select device_id, temp_id, arrival from {record}
-    """)
-
-  // The device may repeat any batch that had one of these, which mustn't create anything.
-  tx.execute("""
-    insert into {access.discarded_versions_of(turn.device)} (device_id, digest)
-    select device_id, sha256(convert_to(temp_id || ' ' || sent, 'UTF8')) from (
-      select device_id, temp_id, sent from {record} where is_uploaded
-      union all select device_id, temp_id, content from {conflicts}) versions
-    on conflict (device_id, digest) do nothing
-    """)
-
-  tx.execute("delete from {conflicts}")
-  tx.execute("update {record} set is_discarded = true")
-  tx.must_change("delete from {record}")
-}
-
-pub fn count_discards(edit tx: Tx, device: Device, temp_id: Str) -> Int {
-  row.required(
-    tx.one<Int>("select count(*) from {access.discards_of(device)} where temp_id = {temp_id}")
   )
 }
 

@@ -14,9 +14,12 @@ import ./access { Role }
 import ./accounts
 import ./conflicts
 import ./database
+import ./discards
 import ./duplicates
 import ./intake
+import ./lookups
 import ./merges
+import ./quota
 import ./records
 import ./refusals
 import ./registry
@@ -32,9 +35,9 @@ claim never uses Db.write except [
   intake.replace_held,
   intake.merge,
   intake.finish_upgrade,
-  intake.enforce_quota,
+  quota.enforce,
   intake.note_uploaded,
-  intake.discard,
+  discards.discard,
   conflicts.keep,
   accounts.add_account,
   accounts.replace_token,
@@ -43,14 +46,14 @@ claim never uses Db.write except [
 // Records and conflicts only change in a transaction that has taken the turn for their device.
 claim before intake.submit(_, turn, _) inside db.change { has_taken(turn) }
 claim before intake.replace_held(_, turn, _) inside db.change { has_taken(turn) }
-claim before intake.enforce_quota(_, turn, _) inside db.change { has_taken(turn) }
+claim before quota.enforce(_, turn, _) inside db.change { has_taken(turn) }
 claim before intake.note_uploaded(_, turn, _) inside db.change { has_taken(turn) }
-claim before intake.discard(_, turn, _) inside db.change { has_taken(turn) }
+claim before discards.discard(_, turn, _) inside db.change { has_taken(turn) }
 claim before conflicts.keep(_, turn, _) inside db.change { has_taken(turn) }
 
 // A record is only discarded if that transaction has found it to be held.
-claim before intake.discard(_, turn, temp_id) inside db.change {
-  any intake.find(_, finding, sought) returned some(stored) {
+claim before discards.discard(_, turn, temp_id) inside db.change {
+  any lookups.find(_, finding, sought) returned some(stored) {
     finding.device.id == turn.device.id and sought == temp_id and stored.permanent_id is none
   }
 }

@@ -9,7 +9,9 @@ import server/row_ids
 import server/verbs { Verbs }
 import ./access { Coordinator }
 import ./batch { Entry }
+import ./discards
 import ./intake
+import ./lookups
 import ./ranking { Suggestion }
 import ./reasons
 import ./records { Summary }
@@ -58,10 +60,10 @@ Change is row_ids.Searchable { skip temp_id }
 type Saved = http.Noted<db.NoNote, Change>
 
 fn saved(edit tx: Tx, turn: Turn, temp_id: Str) -> Saved {
-  discards = intake.count_discards(edit tx, turn.device, temp_id)
+  earlier = discards.count(edit tx, turn.device, temp_id)
   Saved {
     note: (),
-    reply: Change { device_id: turn.device.id, temp_id, turn_id: turn.id, discards },
+    reply: Change { device_id: turn.device.id, temp_id, turn_id: turn.id, discards: earlier },
   }
 }
 
@@ -83,7 +85,7 @@ fn outcome_of_supply(
 // Returns none if the record has been discarded, even if another now has its temporary id.
 fn outcome(coordinator: Coordinator, edit tx: Tx, change: Change) -> Outcome? {
   device = access.act_for(coordinator, edit tx, change.device_id)
-  if intake.count_discards(edit tx, device, change.temp_id) != change.discards { return none }
+  if discards.count(edit tx, device, change.temp_id) != change.discards { return none }
 
   own = access.records_of(device).read_only()
   stored = tx.one<Stored>("select * from {own} where temp_id = {change.temp_id}")
@@ -125,17 +127,17 @@ data Agreed is http.Query { conflicts: Count = 0 }
 
 fn discard(coordinator: Coordinator, edit tx: Tx, device_id: Int, temp_id: TempId, agreed: Agreed) {
   // It only succeeds by discarding, and only discards the one record that was named.
-  claim if succeeds { intake.discard returned _ }
-  claim never uses Db.write except [intake.discard]
-  claim before intake.discard(_, turn, discarded) {
+  claim if succeeds { discards.discard returned _ }
+  claim never uses Db.write except [discards.discard]
+  claim before discards.discard(_, turn, discarded) {
     discarded == temp_id and any access.act_for(_, _, named) returned device {
       named == device_id and device.id == turn.device.id
     }
   }
 
   // The conflicts that go with it were counted in the same turn, and are no more than was agreed.
-  claim before intake.discard(_, turn, discarded) {
-    any intake.count_conflicts(_, counting, counted) returned count {
+  claim before discards.discard(_, turn, discarded) {
+    any lookups.count_conflicts(_, counting, counted) returned count {
       counting.id == turn.id
         and counting.device.id == turn.device.id
         and counted == discarded
@@ -145,18 +147,18 @@ fn discard(coordinator: Coordinator, edit tx: Tx, device_id: Int, temp_id: TempI
 
   turn = turns.take_turn(edit tx, access.act_for(coordinator, edit tx, device_id))
   _ = find_held(edit tx, turn, temp_id)
-  if intake.count_conflicts(edit tx, turn, temp_id) > agreed.conflicts {
+  if lookups.count_conflicts(edit tx, turn, temp_id) > agreed.conflicts {
     fail error.conflict(
       "that record has more conflicts than ?conflicts= agrees to lose, so read /conflicts first",
       code: "has_conflicts",
     )
   }
 
-  intake.discard(edit tx, turn, temp_id)
+  discards.discard(edit tx, turn, temp_id)
 }
 
 fn find_held(edit tx: Tx, turn: Turn, temp_id: Str) -> Stored {
-  stored = error.found(intake.find(edit tx, turn, temp_id))
+  stored = error.found(lookups.find(edit tx, turn, temp_id))
   if stored.permanent_id is not none {
     fail error.conflict("that record has already been accepted", code: "already_accepted")
   }
@@ -174,7 +176,7 @@ fn supply(
   record: Tree,
 ) -> Saved {
   turn = turns.take_turn(edit tx, access.act_for(coordinator, edit tx, device_id))
-  if intake.find(edit tx, turn, temp_id) is not none {
+  if lookups.find(edit tx, turn, temp_id) is not none {
     fail error.conflict("that record has already arrived", code: "not_missing")
   }
 

@@ -8,8 +8,11 @@ import server/verbs { Verbs }
 import ./access { Device }
 import ./batch { Entry, Item, Rejected }
 import ./conflicts
+import ./discards
 import ./disputes
 import ./intake
+import ./lookups
+import ./quota
 import ./records { Summary }
 import ./storage { Stored, WithSent }
 import ./turns { Turn }
@@ -62,8 +65,8 @@ type Standing = new | used | discarded
 data Sorted { item: Item, standing: Standing }
 
 fn sort(edit tx: Tx, turn: Turn, take items: List<Item>) -> List<Sorted> {
-  discarded = intake.discarded_indexes(edit tx, turn, items)
-  used = intake.used_temp_ids(edit tx, turn, items.map(item => copy item.entry.temp_id))
+  discarded = discards.discarded_indexes(edit tx, turn, items)
+  used = lookups.used_temp_ids(edit tx, turn, items.map(item => copy item.entry.temp_id))
   new = batch.new_items(items, used, discarded)
 
   var sorted = List<Sorted>()
@@ -97,7 +100,7 @@ fn store_new(edit tx: Tx, turn: Turn, sorted: [Sorted]) -> List<Stored> {
   disputes.mark(edit tx, turn, edit added, others)
   var accepted = intake.submit(edit tx, turn, added)
   added_ids = Set.of(added.map(record => copy record.temp_id))
-  intake.enforce_quota(edit tx, turn, added_ids.keys())
+  quota.enforce(edit tx, turn, added_ids.keys())
   accepted.retain(record => not added_ids.has(record.temp_id))
   accepted
 }
@@ -119,7 +122,7 @@ fn judge(sorted: Sorted, row: read WithSent?) -> Verdict {
     :discarded => if is_repeat { :taken(:repeat) } else { :rejected(was_discarded) }
 
     // Its temporary id had a row, or has just been given one. Nothing else can delete that during
-    // this turn, so if it's gone, intake.enforce_quota took it back.
+    // this turn, so if it's gone, quota.enforce took it back.
     :new | :used if row is none => :rejected(over_quota)
     :new => :taken(:new)
     :used => :taken(if is_repeat { :repeat } else { :conflict })
@@ -136,8 +139,8 @@ data Findings {
 
 fn judge_all(edit tx: Tx, turn: Turn, sorted: [Sorted]) -> Findings {
   var findings = Findings {}
-  for part in sorted.chunks(intake.max_found_at_once) {
-    rows = intake.find_all(edit tx, turn, part.map(each => copy each.item.entry.temp_id))
+  for part in sorted.chunks(lookups.max_found_at_once) {
+    rows = lookups.find_all(edit tx, turn, part.map(each => copy each.item.entry.temp_id))
     shown = summarize(edit tx, turn, rows.map((_, row) => copy row.record))
     summaries = Map.of(shown, summary => (copy summary.temp_id, copy summary))
     for each in part {
