@@ -7,10 +7,11 @@ limits src/main.stet
 
   // One file says which rows a statement can reach. Plain SQL can reach any.
   only src/access may use server/tables
-  only src/intake may use src/access.devices_with_held_villages, src/access.runs_of_held_taps
-  only src/intake may use src/turns.MergeTurn.for_device
-  only src/main may use src/intake.finish_upgrade
-  only src/merges may use src/intake.merge
+  only src/upgrades may use src/access.devices_with_held_villages, src/access.runs_of_held_taps
+  only src/main may use src/upgrades.finish
+  only src/merges may use src/merges.save, src/turns.MergeTurn.for_device
+  only src/merges, src/upgrades may use src/intake.settle
+  only src/upgrades may use src/intake.accept_and_save
   only src/repairs may use src/discards.discard
   only src/uploads may use src/intake.submit
   nobody may use db.unchecked

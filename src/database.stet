@@ -279,7 +279,7 @@ pub Migrations is db.Schema {
       .block_rollback(),
     // This is a survey.Dispute, as JSON.
     db.step("note_disputes", "alter table record add column dispute text"),
-    // intake.finish_upgrade then releases the villages that were held for a count such as 42.0.
+    // upgrades.finish then releases the villages that were held for a count such as 42.0.
     db.step("release_whole_households", "update change_turn set is_release_due = true"),
   ]
 }

@@ -25,6 +25,7 @@ import ./refusals
 import ./registry
 import ./repairs
 import ./turns
+import ./upgrades
 import ./uploads
 
 // ## Rules for every route, including any that's added later
@@ -33,8 +34,8 @@ import ./uploads
 claim never uses Db.write except [
   intake.submit,
   intake.replace_held,
-  intake.merge,
-  intake.finish_upgrade,
+  merges.save,
+  upgrades.finish,
   quota.enforce,
   intake.note_uploaded,
   discards.discard,
@@ -59,7 +60,7 @@ claim before discards.discard(_, turn, temp_id) inside db.change {
 }
 
 // A merge, and what it releases, has a turn too.
-claim before intake.merge(_, _, _, _, _) inside db.change { turns.take_merge_turn(_, _) returned _ }
+claim before merges.save(_, _, _, _, _) inside db.change { turns.take_merge_turn(_, _) returned _ }
 
 spec fn has_taken(turn: turns.Turn) -> Bool {
   any turns.take_turn(_, _) returned taken { taken.device.id == turn.device.id }
@@ -103,7 +104,7 @@ fn main() {
   // This is safe to repeat, and waits for a database that's down, as the migrations do.
   with Db = opened {
     backoff.retry(
-      () => db.transaction(tx => intake.finish_upgrade(edit tx)),
+      () => db.transaction(tx => upgrades.finish(edit tx)),
       should_retry: e => error.is_unavailable(e.status, e.cause),
       max_attempts: Int.max_value(),
     )

@@ -2141,7 +2141,7 @@ test "of two copies that finish the upgrade at once, neither goes on until it's 
     simulate(only: [], () => {
       _ = tasks.map_index(2, _ => {
         with db.Pool = db.new_pool(), db.Db = test_db.of_scene() {
-          db.read_committed(tx => intake.finish_upgrade(edit tx))
+          db.read_committed(tx => upgrades.finish(edit tx))
         }
 
         expect test_db.rows("select temp_id from record where permanent_id is null") == []

@@ -3,7 +3,7 @@ import error
 import json { Json }
 import sql { Row }
 import uuid { Uuid }
-import server/db { Page, Tx }
+import server/db { Db, Page, Tx }
 import server/http { SignedIn }
 import server/owned
 import server/verbs { Verbs }
@@ -13,7 +13,7 @@ import ./records
 import ./registry { Listed }
 import ./survey { Kind }
 import ./tap_site
-import ./turns
+import ./turns { MergeTurn }
 
 pub fn add_routes(edit router: http.Router<Text>) {
   router.read("GET /merges", list_merges)
@@ -73,7 +73,7 @@ fn merge(coordinator: Coordinator, edit tx: Tx, kind: Kind, typed_id: Str, into:
 
   // Only the entry that was named is merged, and only while it's listed. It goes into another
   // listed entry of its kind, which is the one that `into` leads to.
-  claim before intake.merge(_, _, merged_kind, duplicate, target) {
+  claim before save(_, _, merged_kind, duplicate, target) {
     merged_kind == kind
       and uuid.parse(typed_id) == duplicate
       and duplicate != target
@@ -92,7 +92,7 @@ fn merge(coordinator: Coordinator, edit tx: Tx, kind: Kind, typed_id: Str, into:
   own = error.found(registry.follow(edit tx, kind, id))
   kept = error.found(registry.follow(edit tx, kind, into))
   device_ids: List<Int> = match judge(id, own, kept) {
-    :merge => intake.merge(edit tx, turn, kind, id, kept.id)
+    :merge => save(edit tx, turn, kind, id, kept.id)
     :already_done => []
     :already_merged =>
       fail error.conflict("that has already been merged into another", code: "already_merged")
@@ -127,6 +127,39 @@ fn judge(id: Uuid, own: Listed, kept: Listed) -> Verdict {
   }
 
   :merge
+}
+
+// Makes `duplicate` lead to `kept`. Both have to be listed, as a `kind`. Returns the ids of the
+// devices on which that released records.
+pub fn save(edit tx: Tx, turn: MergeTurn, kind: Kind, duplicate: Uuid, kept: Uuid) -> List<Int> {
+  claim never uses Db.write except [registry.add_merge, intake.settle]
+  claim before intake.settle(_, _) { registry.add_merge(_, _, kind, duplicate, kept) returned _ }
+
+  // A merge of taps never skips a device that it found to have a held tap.
+  claim if succeeds and kind == :tap {
+    any access.devices_with_held_taps(_, _) returned devices {
+      every device in devices {
+        any intake.settle(_, settled) returned _ { settled.device.id == device.id }
+      }
+    }
+  }
+
+  registry.add_merge(edit tx, turn.coordinator, kind, duplicate, kept)
+
+  // A merged parent counted as accepted already, so all that can turn valid is a tap whose code now
+  // has another position. It's recognized and takes no code, so the devices' order doesn't matter.
+  if kind != :tap { return [] }
+  var device_ids = List<Int>()
+  waiting = access.devices_with_held_taps(turn.coordinator, edit tx)
+  for at, device in waiting {
+    invariant every done in waiting[..at] {
+      any intake.settle(_, settled) returned _ { settled.device.id == done.id }
+    }
+
+    if not intake.settle(edit tx, turn.for_device(device)).is_empty() { device_ids.push(device.id) }
+  }
+
+  device_ids
 }
 
 data Outcome is Json { id: Uuid, into: Uuid, released: List<records.Summary> }

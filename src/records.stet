@@ -11,7 +11,7 @@ import server/owned
 import server/row
 import server/verbs { Verbs }
 import ./access { Records }
-import ./intake
+import ./backlog
 import ./reasons { Reasons }
 import ./registry
 import ./storage { Stored, WithSent }
@@ -33,8 +33,8 @@ pub data Summary is Json {
 
 // `visible` has to include the records of each device that's in `rows`.
 pub fn summarize(edit tx: Tx, visible: sql.Rows<Records>, rows: [Stored]) -> List<Summary> {
-  held = intake.read_held(rows.filter(stored => stored.permanent_id is none))
-  known = intake.load_known(edit tx, visible, held)
+  held = backlog.read_held(rows.filter(stored => stored.permanent_id is none))
+  known = backlog.load_known(edit tx, visible, held)
   kept = registry.kept_ids(edit tx, rows.filter_map(stored => stored.permanent_id))
   rows.map(stored => {
     why = held.get(stored.key()).map(record => reasons.explain(known, record.draft))

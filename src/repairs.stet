@@ -8,6 +8,7 @@ import server/http { Attempt, Created }
 import server/row_ids
 import server/verbs { Verbs }
 import ./access { Coordinator }
+import ./backlog
 import ./batch { Entry }
 import ./discards
 import ./intake
@@ -39,8 +40,8 @@ fn list_best_repairs(coordinator: Coordinator, edit tx: Tx, wanted: Wanted) -> B
   for device in access.devices_with_held_records(coordinator, edit tx) {
     if wanted.device_id is some(id) and id != device.id { continue }
 
-    held = intake.read_held(intake.held_by(edit tx, device))
-    known = intake.load_known(edit tx, access.records_of(device).read_only(), held)
+    held = backlog.read_held(backlog.held_by(edit tx, device))
+    known = backlog.load_known(edit tx, access.records_of(device).read_only(), held)
     items.append(ranking.suggest(known, held))
     ranking.keep_best(edit items, wanted.limit)
   }
@@ -182,7 +183,7 @@ fn supply(
 
   target = survey.Target.temporary(survey.RecordKey { device: device_id, temp_id })
   var awaited_kinds = Set<survey.Kind>()
-  for stored in intake.held_by(edit tx, turn.device) {
+  for stored in backlog.held_by(edit tx, turn.device) {
     for reference in stored.draft().references {
       if reference.target == target { awaited_kinds.add(reference.kind) }
     }
@@ -217,8 +218,8 @@ fn supply(
 }
 
 fn problems_if_stored(edit tx: Tx, turn: Turn, record: Stored) -> List<survey.Problem> {
-  held = intake.read_held([copy record])
-  var known = intake.load_known(edit tx, access.records_of(turn.device).read_only(), held)
+  held = backlog.read_held([copy record])
+  var known = backlog.load_known(edit tx, access.records_of(turn.device).read_only(), held)
   known.held_kinds[record.key()] = record.kind  // It may name itself as a parent.
   reasons.explain(known, held[record.key()].draft).problems
 }
