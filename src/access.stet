@@ -97,27 +97,25 @@ pub fn visible_records(user: MaybeStaff<Text>) -> sql.Rows<Records> {
   Records.rows().where("device_id = {account_number(user.caller.id)}").read_only()
 }
 
-pub fn devices_with_held_records(_: Coordinator, edit tx: Tx) -> List<Device> {
-  ids = tx.all<Int>("select distinct device_id from {Records.rows()} where permanent_id is null")
-  ids.map(id => Device { id })
-}
-
-pub fn devices_with_held_taps(_: Coordinator, edit tx: Tx) -> List<Device> {
-  ids = tx.all<Int>(
-    "select distinct device_id from {Records.rows()} where permanent_id is null and kind = 'tap'"
-  )
-  ids.map(id => Device { id })
-}
-
 pub fn records_of_devices(_: Coordinator, device_ids: [Int]) -> sql.Rows<Records> {
   Records.rows().where("device_id = any({device_ids})").read_only()
 }
 
+pub fn devices_with_held_records(_: Coordinator, edit tx: Tx) -> List<Device> {
+  devices_holding(edit tx, Records.rows().read_only())
+}
+
+pub fn devices_with_held_taps(_: Coordinator, edit tx: Tx) -> List<Device> {
+  devices_holding(edit tx, Records.rows().where("kind = 'tap'").read_only())
+}
+
 // It's for the upgrade, which has no caller.
 pub fn devices_with_held_villages(edit tx: Tx) -> List<Device> {
-  ids = tx.all<Int>(
-    "select distinct device_id from {Records.rows()} where permanent_id is null and kind = 'village'"
-  )
+  devices_holding(edit tx, Records.rows().where("kind = 'village'").read_only())
+}
+
+fn devices_holding(edit tx: Tx, among: sql.Rows<Records>) -> List<Device> {
+  ids = tx.all<Int>("select distinct device_id from {among} where permanent_id is null")
   ids.map(id => Device { id })
 }
 

@@ -8,7 +8,7 @@ import server/http
 import server/owned
 import server/verbs { Verbs }
 import ./access { Coordinator }
-import ./registry
+import ./registry { Sighting }
 import ./survey { Kind }
 
 pub fn add_routes(edit router: http.Router<Text>) {
@@ -34,11 +34,9 @@ fn same_names() -> sql.Rows<Suggestion> {
     """
 }
 
-data Naming is Row { tap_id: Uuid, village_id: Uuid, water_system_id: Uuid }
-
 // The parents that accepted tap records named, each with the tap that its id leads to. The record
 // that registered a tap only matters once that's merged, since until then the tap has its parents.
-fn namings() -> sql.Rows<Naming> {
+fn all_sightings() -> sql.Rows<Sighting> {
   """
     select coalesce(merged.into_id, tap_id) as tap_id, village_id, water_system_id
     from {access.sightings()} left join {access.merges()} merged on merged.id = tap_id
@@ -52,11 +50,11 @@ fn shared_taps() -> sql.Rows<Suggestion> {
   """
     select distinct parent.kind, 'shared_tap' as reason,
       array[least(named, actual), greatest(named, actual)] as ids
-    from {namings()} naming
-      join {registry.listed_taps(access.taps().read_only())} kept on kept.id = naming.tap_id
+    from {all_sightings()} sighting
+      join {registry.listed_taps(access.taps().read_only())} kept on kept.id = sighting.tap_id
       cross join lateral (values
-        ('village', naming.village_id, kept.village_id),
-        ('water_system', naming.water_system_id, kept.water_system_id)) parent (kind, id, actual)
+        ('village', sighting.village_id, kept.village_id),
+        ('water_system', sighting.water_system_id, kept.water_system_id)) parent (kind, id, actual)
       left join {access.merges()} merged on merged.id = parent.id
       cross join lateral (select coalesce(merged.into_id, parent.id) as named) followed
     where named <> actual

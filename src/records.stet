@@ -31,31 +31,52 @@ pub data Summary is Json {
   reasons: Flat<Reasons>,
 }
 
+fn held_summary(record: Stored, take why: Reasons) -> Summary {
+  Summary {
+    device_id: record.device_id,
+    temp_id: record.temp_id,
+    kind: record.kind,
+    status: :held,
+    id: none,
+    merged_into: some(none),
+    recognized: false,
+    reasons: Flat(why),
+  }
+}
+
+data Accepted is Row { device_id: Int, temp_id: Text, kind: Kind, id: Uuid, is_recognized: Bool }
+
+// `kept` says where the merged ids lead.
+fn accepted_summary(record: Accepted, kept: Map<Uuid, Uuid>) -> Summary {
+  Summary {
+    device_id: record.device_id,
+    temp_id: record.temp_id,
+    kind: record.kind,
+    status: :accepted,
+    id: record.id,
+    merged_into: some(kept.get(record.id)),
+    recognized: record.is_recognized,
+    reasons: Flat(Reasons {}),
+  }
+}
+
 // `visible` has to include the records of each device that's in `rows`.
 pub fn summarize(edit tx: Tx, visible: sql.Rows<Records>, rows: [Stored]) -> List<Summary> {
   held = backlog.read_held(rows.filter(stored => stored.permanent_id is none))
   known = backlog.load_known(edit tx, visible, held)
   kept = registry.kept_ids(edit tx, rows.filter_map(stored => stored.permanent_id))
   rows.map(stored => {
-    why = held.get(stored.key()).map(record => reasons.explain(known, record.draft))
-    Summary {
-      device_id: stored.device_id,
-      temp_id: stored.temp_id,
-      kind: stored.kind,
-      status: if stored.permanent_id is none { :held } else { :accepted },
-      id: stored.permanent_id,
-      merged_into: some(if stored.permanent_id is some(id) { kept.get(id) } else { none }),
-      recognized: stored.is_recognized,
-      reasons: Flat(why else Reasons {}),
-    }
+    id = stored.permanent_id
+      else return held_summary(stored, reasons.explain(known, held[stored.key()].draft))
+    Stored { device_id, temp_id, is_recognized, .. } = stored
+    kind = stored.kind else panic("an accepted record has a kind")
+    accepted_summary(Accepted { device_id, temp_id, kind, id, is_recognized }, kept)
   })
 }
 
 pub fn summarize_one(edit tx: Tx, visible: sql.Rows<Records>, stored: Stored) -> Summary {
   summarize(edit tx, visible, [copy stored])[0]
 }
-
-data Accepted is Row { device_id: Int, temp_id: Text, kind: Kind, id: Uuid, is_recognized: Bool }
 
 // Returns those of `rows` that a turn accepted, with parents before children, and each kind in the
 // order in which it arrived. There may be too many to load with their content.
@@ -68,16 +89,7 @@ pub fn released_in(edit tx: Tx, rows: sql.Rows<Records>, turn_id: Uuid) -> List<
 
   accepted.sort_by(record => Int(record.kind))
   kept = registry.kept_ids(edit tx, accepted.map(record => record.id))
-  accepted.map(record => Summary {
-    device_id: record.device_id,
-    temp_id: record.temp_id,
-    kind: record.kind,
-    status: :accepted,
-    id: record.id,
-    merged_into: some(kept.get(record.id)),
-    recognized: record.is_recognized,
-    reasons: Flat(Reasons {}),
-  })
+  accepted.map(record => accepted_summary(record, kept))
 }
 
 pub fn add_routes(edit router: http.Router<Text>) {

@@ -36,8 +36,8 @@ data Inspection is Json, Row {
   notes: Text?,
 }
 
-// The parents that a recognized record named, which may not be its tap's.
-data Sighting is Row { tap_id: Uuid, village_id: Uuid, water_system_id: Uuid }
+// The parents that an accepted tap record named, which may not be its tap's.
+pub data Sighting is Row { tap_id: Uuid, village_id: Uuid, water_system_id: Uuid }
 
 // Registers those of `records` that `known` says were accepted under their new ids. A tap that was
 // recognized has another id, and only adds a sighting.
@@ -204,29 +204,18 @@ fn list_villages(_: SignedIn<Text>, paging: Paging) -> Page<Village> {
   db.page<Village>(listed_villages(), "id", paging.page())
 }
 
-// Postgres only reads an index in order for `=`, so a filter uses that where it can.
 fn list_water_systems(
   _: SignedIn<Text>,
   edit tx: Tx,
   filter: InVillage,
   paging: Paging,
 ) -> Page<WaterSystem> {
-  var rows = access.water_systems().read_only()
-  if filter.village_id is some(id) {
-    ids = aliases(edit tx, id)
-    rows = rows.where(if ids.size == 1 { "village_id = {id}" } else { "village_id = any({ids})" })
-  }
-
+  rows = under(edit tx, access.water_systems().read_only(), "village_id", filter.village_id)
   tx.page<WaterSystem>(listed_water_systems(rows), "id", paging.page())
 }
 
 fn list_taps(_: SignedIn<Text>, edit tx: Tx, filter: InVillage, paging: Paging) -> Page<Tap> {
-  var rows = access.taps().read_only()
-  if filter.village_id is some(id) {
-    ids = aliases(edit tx, id)
-    rows = rows.where(if ids.size == 1 { "village_id = {id}" } else { "village_id = any({ids})" })
-  }
-
+  rows = under(edit tx, access.taps().read_only(), "village_id", filter.village_id)
   tx.page<Tap>(listed_taps(rows), "id", paging.page())
 }
 
@@ -236,11 +225,20 @@ fn list_inspections(
   filter: OfTap,
   paging: Paging,
 ) -> Page<Inspection> {
-  var rows = access.inspections().read_only()
-  if filter.tap_id is some(id) {
-    ids = aliases(edit tx, id)
-    rows = rows.where(if ids.size == 1 { "tap_id = {id}" } else { "tap_id = any({ids})" })
-  }
-
+  rows = under(edit tx, access.inspections().read_only(), "tap_id", filter.tap_id)
   tx.page<Inspection>(listed_inspections(rows), "id", paging.page())
+}
+
+// Keeps the rows whose `column` leads where `parent_id` does, or all of them if that's none.
+fn under<T: sql.Named>(
+  edit tx: Tx,
+  take rows: sql.Rows<T>,
+  column: sql.Fragment<T>,
+  parent_id: Uuid?,
+) -> sql.Rows<T> {
+  id = parent_id else return rows
+  ids = aliases(edit tx, id)
+
+  // Postgres only reads an index in order for `=`, so this uses that where it can.
+  rows.where(if ids.size == 1 { "{column} = {id}" } else { "{column} = any({ids})" })
 }
