@@ -170,10 +170,18 @@ pub fn discarded_versions_of(device: Device) -> sql.Writable<DiscardedVersions, 
   DiscardedVersions.rows().restrict_to("device_id = {device.id}")
 }
 
-pub type IntakeLock {}
-IntakeLock is tables.Shared { name = "change_turn" }
+// This table has one row, and whoever locks that has the turn (turns.stet). A migration shuts out
+// an older build by renaming the table, so that its running copies can't take a turn.
+pub type ChangeTurn {}
+ChangeTurn is tables.Shared { name = "change_turn" }
 
-pub fn intake_lock() -> sql.Writable<IntakeLock, sql.Everyone> { IntakeLock.rows() }
+pub fn turn_lock() -> sql.Writable<ChangeTurn, sql.Everyone> { ChangeTurn.rows() }
+
+// It's the same row, while a migration has left records for upgrades.finish to release. The flag is
+// kept there because clearing it then takes the lock, so another copy that's starting has to wait.
+pub fn due_release() -> sql.Writable<ChangeTurn, sql.Everyone> {
+  ChangeTurn.rows().where("is_release_due")
+}
 
 // ## The registry, which all accounts share
 

@@ -1,5 +1,5 @@
 // A survey intake service on Postgres. Any number of copies can share the database. NOTES.md lists
-// the rules that must always hold, and README.md says what checks each of them.
+// the rules that must always hold, and README.md says what's proved and what's tested.
 
 import backoff
 import cores
@@ -30,12 +30,15 @@ import ./uploads
 
 // ## Rules for every route, including any that's added later
 
-// Only these write to the database. The first four end by releasing whatever has become ready.
+// Only these write to the database.
 claim never uses Db.write except [
+  // These end by releasing whatever has become ready.
   intake.submit,
   intake.replace_held,
   merges.save,
   upgrades.finish,
+
+  // These can't make a record ready.
   quota.enforce,
   intake.note_uploaded,
   discards.discard,

@@ -50,7 +50,8 @@ pub data Dispute { stored_code: Text, conflicting_code: Text }
 pub Dispute is Json { is_saved = true }
 
 // A record as far as it could be read. `values` is none if any of them is bad, and a reference that
-// can't be read is a problem instead of being in `references`. Only `read` makes one.
+// can't be read is a problem instead of being in `references`. Only this module can make one, which
+// `read` does from a record, and `with_dispute` from another Draft.
 pub type Draft {
   pub readonly kind: Kind?,
   pub readonly values: Values?,

@@ -24,6 +24,6 @@ pub fn take_merge_turn(edit tx: Tx, take coordinator: Coordinator) -> MergeTurn 
 pub fn MergeTurn.for_device(self, take device: Device) -> Turn { Turn { device, id: @id } }
 
 fn wait_for_turn(edit tx: Tx) -> Uuid {
-  _ = row.required(tx.one<Int>("select id from {access.intake_lock()} for update"))
+  _ = row.required(tx.one<Int>("select id from {access.turn_lock()} for update"))
   uuid.v4(Random.bytes(16))
 }

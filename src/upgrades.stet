@@ -12,7 +12,7 @@ pub fn finish(edit tx: Tx) {
   claim before intake.accept_and_save(_, _, _) { turns.take_turn(_, _) returned _ }
 
   // An ordinary start only reads, as it may find a database that takes no writes just now.
-  due = access.intake_lock().where("is_release_due")
+  due = access.due_release()
   if tx.one<Int>("select id from {due}") is none { return }
   if tx.execute_and_count("update {due} set is_release_due = false") == 0 { return }
 
