@@ -88,6 +88,10 @@ Records is tables.Shared {
   fixed = ["device_id", "temp_id", "sent"]
 }
 
+// Nothing changes what was first sent, so accepting a record keeps that without loading it.
+// `stet test` refuses any update or upsert that sets a fixed column, even one that no test sends.
+claim Records.fixed.has("sent")
+
 pub fn records_of(device: Device) -> sql.Writable<Records, sql.Everyone> {
   Records.rows().restrict_to("device_id = {device.id}")
 }

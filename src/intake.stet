@@ -96,7 +96,8 @@ pub fn settle(edit tx: Tx, turn: Turn) -> List<Stored> {
 }
 
 // An upsert gives each of many rows its own id without a join. They all exist, so the columns with
-// defaults here are never saved, and are only sent because an insert needs them.
+// defaults here are never saved, and are only sent because an insert needs them. `sent` is one of
+// access.Records's fixed columns, so the upsert can't set that.
 data Acceptance is Row {
   device_id: Int,
   temp_id: Text,
