@@ -8,20 +8,25 @@ import uuid { Uuid }
 import server/access_test { Customer }
 import server/db { Schema }
 import server/request_search
-import server/scenarios {
-  Reply, TestClient, anonymous, as_user, becomes_true, kill, move_clock, start, wait,
-}
+import server/scenarios { TestClient, anonymous, becomes_true, kill, move_clock, start, wait }
 import server/test_db
 import server/two_worlds
 import ./audit
 import ./batch { Entry }
 import ./comparison
 import ./model
-import ./samples { inspection, tap, village, water_system }
+import ./samples {
+  inspection, practice_survey, survey_at, survey_of, tap, village, water_system, with_households,
+  without_district,
+}
+import ./scenes/helpers {
+  Twins, add_account, add_device, add_tap, admin, admin_token, all_lists, column, device_with_id,
+  discard, discard_losing, execute, expect_conflict, expect_merged, expect_refusal, four_villages,
+  id_at, listed, merge, registered, registered_codes, repair_district, show, statuses, stored_rows,
+  suggestion, suggestions, supply, upload, upload_twins, waits_of, with_key, with_token,
+}
 
 with scenarios
-
-const admin_token: Str = "the admin's token for tests"
 
 // The test database accepts any client, so its password is empty.
 with Keys, KeyChecks =
@@ -37,54 +42,6 @@ fn with_server(scene: fn()) {
 
 // This is for a scene that writes to the tables by hand.
 fn with_unaudited_server(scene: fn()) { test_db.run(main, database.Migrations.steps, scene) }
-
-fn with_token(name: Str, token: Str) -> TestClient {
-  as_user(name).with_header("authorization", "Bearer {token}")
-}
-
-fn admin() -> TestClient { with_token("admin", admin_token) }
-
-// The admin is account 1, so the first account that a test adds is 2.
-fn add_account(name: Str, role: Str) -> TestClient {
-  body = json.object().text("name", name).text("role", role).finish()
-  id = admin().post("/accounts", body).int_at("id")
-  with_token(name, admin().post("/accounts/{id}/token", "").text_at("token"))
-}
-
-fn add_device(name: Str) -> TestClient { add_account(name, "device") }
-
-fn upload(device: TestClient, records: [Text]) -> Reply {
-  device.post("/batches", "\{\"records\": [{records.join(", ")}]}")
-}
-
-// Joins one field from each item of a list in a reply, as in "held accepted".
-fn column(reply: Reply, list: Str, field: Str) -> Text {
-  var values = List<Text>()
-  for index in 0..reply.int_at("{list}.size") {
-    values.push(reply.text_at("{list}.{index}.{field}"))
-  }
-
-  values.join(" ")
-}
-
-// How many villages, systems, taps and inspections are registered.
-fn registered() -> List<Int> {
-  lists = ["villages", "water-systems", "taps", "inspections"]
-  lists.map(list => admin().get("/{list}").int_at("items.size"))
-}
-
-fn registered_codes() -> List<Text> {
-  column(admin().get("/taps?limit=500"), "items", "code").words().map(code => Text(code)).sorted()
-}
-
-fn stored_rows() -> List<List<Text?>> {
-  test_db.rows("select * from record order by arrival")
-    + test_db.rows("select record_conflict::text from record_conflict order by id")
-    + test_db.rows("select discard::text from discard order by arrival")
-    + test_db.rows("select discarded_version::text from discarded_version order by 1")
-}
-
-fn statuses(reply: Reply) -> Text { column(reply, "records", "status") }
 
 // ## Accounts
 
@@ -115,11 +72,6 @@ test "an account needs a name of 1 to 100 characters and a known role, and a tok
 }
 
 // ## Uploads
-
-// A village, its system, a tap and an inspection, with the children first.
-fn survey_of(code: Str, name: Str = "Sikles") -> List<Text> {
-  [inspection("i", "t"), tap("t", "v", "s", code), water_system("s", "v"), village("v", name)]
-}
 
 test "a batch's sound records are accepted, and its faulty ones held with their dependents" {
   with_server(() => {
@@ -192,8 +144,6 @@ test "a name or a district with no letter or digit is held" {
       == [[some("गोर्\u{200D}खा")], [some("५")]]
   })
 }
-
-fn with_households(record: Str, count: Str) -> Text { "\{\"households\":{count},{record[1..]}" }
 
 test "a whole number of households is accepted however it's written, and repeats go by spelling" {
   with_server(() => {
@@ -623,10 +573,6 @@ test "a coordinator can supply a parent that's being waited for" {
   })
 }
 
-fn supply(temp_id: Str, record: Str) -> Reply {
-  admin().post("/devices/2/records/{temp_id}", record)
-}
-
 test "a parent can't be supplied as a kind that nothing awaits, and the real one still gets in" {
   with_server(() => {
     phone = add_device("phone")
@@ -747,37 +693,6 @@ test "mending a misspelled kind frees nothing while the record's own parent is h
 }
 
 // ## Discards
-
-fn discard(temp_id: Str, by: TestClient = admin()) -> Reply {
-  by.delete("/devices/2/records/{temp_id}")
-}
-
-fn discard_losing(conflicts: Int, temp_id: Str, by: TestClient = admin()) -> Reply {
-  by.delete("/devices/2/records/{temp_id}?conflicts={conflicts}")
-}
-
-fn with_key(key: Str) -> TestClient { admin().with_header("idempotency-key", key) }
-
-fn show(temp_id: Str) -> Reply { admin().get("/devices/2/records/{temp_id}") }
-
-fn repair_district(temp_id: Str) -> Reply {
-  admin().patch("/devices/2/records/{temp_id}", `{"district":"Kaski"}`)
-}
-
-fn without_district(temp_id: Str, name: Str) -> Text {
-  village(temp_id, name).replace(`,"district":"Kaski"`, "")
-}
-
-// A village that's held, and a system and a tap that wait for it.
-fn practice_survey() -> List<Text> {
-  [without_district("v", "Test"), water_system("s", "v"), tap("t", "v", "s", "K1")]
-}
-
-// What a record is waiting for, as in "v s: missing held".
-fn waits_of(temp_id: Str) -> Text {
-  shown = show(temp_id)
-  "{column(shown, "waiting_for", "temp_id")}: {column(shown, "waiting_for", "state")}"
-}
 
 test "a discarded record leaves the lists, and can't be shown, repaired or discarded again" {
   with_server(() => {
@@ -1158,62 +1073,6 @@ test "two taps under one new temporary id hold its inspection, even once the tap
 
 // ## Merges
 
-fn merge(list: Str, id: Str, into: Str, by: TestClient = admin()) -> Reply {
-  by.post("/{list}/{id}/merge", json.object().text("into", into).finish())
-}
-
-fn expect_merged(reply: Reply, id: Str, into: Str) {
-  expect reply.status() == 200
-  expect reply.body == "\{\"id\":\"{id}\",\"into\":\"{into}\",\"released\":[]}"
-}
-
-fn expect_conflict(reply: Reply, code: Str) {
-  expect reply.status() == 409 and reply.text_at("code") == code
-}
-
-fn id_at(reply: Reply, index: Int) -> Text { reply.text_at("records.{index}.id") }
-
-// One field from each item of the list at `path`.
-fn listed(path: Str, field: Str) -> List<Text> {
-  column(admin().get(path), "items", field).words().map(word => Text(word))
-}
-
-fn all_lists() -> List<Text> {
-  ["villages", "water-systems", "taps", "inspections"].map(list => admin().get("/{list}").body)
-}
-
-// Two devices have each registered Sikles and its system, and the second's K4 is held.
-data Twins { tablet: TestClient, batch: List<Text>, va: Text, sa: Text, vb: Text, sb: Text }
-
-fn upload_twins() -> Twins {
-  first = upload(add_device("phone"), [
-    with_households(village("v"), "80"),
-    water_system("s", "v"),
-    tap("k1", "v", "s", "K1"),
-    tap("k2", "v", "s", "K2"),
-  ])
-
-  tablet = add_device("tablet")
-  batch = [
-    with_households(village("v", name: "SIKLES"), "95"),
-    water_system("s", "v").replace("Upper", "upper"),
-    tap("k2", "v", "s", "K2"),
-    tap("k3", "v", "s", "K3"),
-    tap("k4", "v", "s", "K4", latitude: 0.0),
-  ]
-
-  second = upload(tablet, batch)
-  expect statuses(second) == "accepted accepted accepted accepted held"
-  Twins {
-    tablet,
-    batch,
-    va: id_at(first, 0),
-    sa: id_at(first, 1),
-    vb: id_at(second, 0),
-    sb: id_at(second, 1),
-  }
-}
-
 test "a merged village or system leaves its list, and what's under it moves to the kept one" {
   with_server(() => {
     Twins { va, sa, vb, sb, .. } = upload_twins()
@@ -1260,11 +1119,6 @@ test "old ids go on working after a merge" {
     expect listed("/taps", "water_system_id") == List.filled(6, sa)
     expect suggestions() == []
   })
-}
-
-fn four_villages() -> (Text, Text, Text, Text) {
-  reply = upload(add_device("phone"), ["P", "Q", "R", "S"].map(name => village(name, name)))
-  (id_at(reply, 0), id_at(reply, 1), id_at(reply, 2), id_at(reply, 3))
 }
 
 test "an id follows later merges, and can't be merged elsewhere or into itself" {
@@ -1358,16 +1212,6 @@ test "a merge with another field beside `into` is refused" {
   })
 }
 
-// A device's own village and system, and a tap `t` with an inspection `i`.
-fn survey_at(code: Str, latitude: F64) -> List<Text> {
-  [inspection("i", "t"), tap("t", "v", "s", code, latitude), water_system("s", "v"), village("v")]
-}
-
-// Registers a tap from a new device, and returns its id.
-fn add_tap(code: Str, latitude: F64) -> Text {
-  id_at(upload(add_device(code), survey_at(code, latitude)), 1)
-}
-
 test "a merged tap's code is judged by the kept tap, which releases records on every device" {
   with_server(() => {
     (kept, duplicate) = (add_tap("KV-017", 28.0), add_tap("KV-17", 28.0008))
@@ -1432,20 +1276,6 @@ test "a code follows its tap through later merges, and a retry shows where ids l
 }
 
 // ## Finding duplicates
-
-fn suggestion(kind: Str, reason: Str, ids: [Text]) -> Text {
-  json.object().text("kind", kind).text("reason", reason).put("ids", ids.sorted()).finish()
-}
-
-// Reads them a page of one at a time.
-fn suggestions() -> List<Text> {
-  var found = List<Text>(), after = ""
-  loop {
-    page = admin().get("/duplicates?limit=1&after={after}")
-    if page.int_at("items.size") > 0 { found.push(page.json_at("items.0")) }
-    after = json.parse(page.body).at("next").as_text() else return found
-  }
-}
 
 test "all the villages with one name and district are suggested, whatever the case of A to Z" {
   with_server(() => {
@@ -1813,15 +1643,6 @@ test "whatever fails, a discard is saved whole or not at all, and its retry gets
 
 // ## What the database refuses, whichever route tries
 
-// Sends a statement that no route does, and returns how many rows it wrote.
-fn execute(statement: sql.Statement) -> Int {
-  with db.Pool = db.new_pool(), db.Db = test_db.of_scene() { db.execute(statement) }
-}
-
-fn expect_refusal(rule: Str, statement: sql.Statement) {
-  expect execute(statement) fails e and "{e.detail()}".contains(rule)
-}
-
 // Registers a village whose id no record has, and returns that id.
 fn add_spare_village() -> Text {
   expect execute("insert into village values ({uuid.max_value}, 'Sikles', 'Kaski')") == 1
@@ -2022,10 +1843,6 @@ fn is_serving() -> Bool { anonymous().get("/healthz").end is :status(200) }
 fn upgrade() {
   start([])
   expect becomes_true(1m, is_serving)
-}
-
-fn device_with_id(id: Int) -> TestClient {
-  with_token("device {id}", admin().post("/accounts/{id}/token", "").text_at("token"))
 }
 
 test "the upgrade gives a tap its hyphens, and releases the tap that was held for its code" {

@@ -51,6 +51,27 @@ pub fn inspection(temp_id: Str, of_tap: Str, on_day: Str = "2000-01-01") -> Text
     .finish()
 }
 
+pub fn with_households(record: Str, count: Str) -> Text { "\{\"households\":{count},{record[1..]}" }
+
+pub fn without_district(temp_id: Str, name: Str) -> Text {
+  village(temp_id, name).replace(`,"district":"Kaski"`, "")
+}
+
+// A village, its system, a tap and an inspection, with the children first.
+pub fn survey_of(code: Str, name: Str = "Sikles") -> List<Text> {
+  [inspection("i", "t"), tap("t", "v", "s", code), water_system("s", "v"), village("v", name)]
+}
+
+// A device's own village and system, and a tap `t` with an inspection `i`.
+pub fn survey_at(code: Str, latitude: F64) -> List<Text> {
+  [inspection("i", "t"), tap("t", "v", "s", code, latitude), water_system("s", "v"), village("v")]
+}
+
+// A village that's held, and a system and a tap that wait for it.
+pub fn practice_survey() -> List<Text> {
+  [without_district("v", "Test"), water_system("s", "v"), tap("t", "v", "s", "K1")]
+}
+
 // Every way to type up to `most` characters of a code, from one or two of each sort.
 pub fn spellings(most: Size) -> List<Text> {
   if most == 0 { return [""] }
