@@ -16,14 +16,14 @@ import ./batch { Entry }
 import ./comparison
 import ./model
 import ./samples {
-  inspection, practice_survey, survey_at, survey_of, tap, village, water_system, with_households,
+  inspection, practice_survey, survey_of, tap, village, water_system, with_households,
   without_district,
 }
 import ./scenes/helpers {
   Twins, add_account, add_device, add_tap, admin, admin_token, all_lists, column, device_with_id,
   discard, discard_losing, execute, expect_conflict, expect_merged, expect_refusal, four_villages,
   id_at, listed, merge, registered, registered_codes, repair_district, show, statuses, stored_rows,
-  suggestion, suggestions, supply, upload, upload_twins, waits_of, with_key, with_token,
+  suggestion, suggestions, supply, upload, upload_twins, waits_of, with_key,
 }
 
 with scenarios
@@ -78,7 +78,7 @@ test "a batch's sound records are accepted, and its faulty ones held with their 
     records = survey_of("K1", name: "\u{0}") + [village("v2"), `{"kind":"village"}`]
     reply = upload(add_device("phone"), records)
     expect statuses(reply) == "held held held held accepted"
-    expect reply.text_at("records.4.id").size == 36
+    expect id_at(reply, 4).size == 36
     expect column(reply, "rejected", "index") == "5"
     expect upload(admin(), []).status() == 403
   })
@@ -295,9 +295,9 @@ test "a batch that's uploaded twice creates nothing new" {
 test "other content under a used temporary id is a conflict, and the first record stands" {
   with_server(() => {
     phone = add_device("phone")
-    id = upload(phone, [village("v")]).text_at("records.0.id")
+    id = id_at(upload(phone, [village("v")]), 0)
     reply = upload(phone, [village("v", name: "Tangting")])
-    expect reply.text_at("records.0.upload") == "conflict" and reply.text_at("records.0.id") == id
+    expect reply.text_at("records.0.upload") == "conflict" and id_at(reply, 0) == id
   })
 }
 
@@ -346,7 +346,7 @@ test "two devices can use the same temporary id" {
 
     on_tablet = upload(tablet, [village("v")])
     expect column(on_tablet, "released", "temp_id") == "s"
-    expect on_tablet.text_at("records.0.id") != on_phone.text_at("records.0.id")
+    expect id_at(on_tablet, 0) != id_at(on_phone, 0)
   })
 }
 
@@ -357,7 +357,7 @@ test "accepted records are registered, and point to each other by permanent ids"
     phone = add_device("phone")
     reply = upload(phone, survey_of("k-1") + [village("v2"), water_system("s2", "v3")])
     [_, tap_id, system_id, village_id, other_id] =
-      [0, 1, 2, 3, 4].map(index => reply.text_at("records.{index}.id")) else panic("five ids")
+      [0, 1, 2, 3, 4].map(index => id_at(reply, index)) else panic("five ids")
     expect registered() == [2, 1, 1, 1]
 
     expect phone.get("/taps?village_id={village_id}").json_at("items.0")
@@ -403,7 +403,7 @@ test "each value is registered as it was sent" {
 
 test "any device can refer to a permanent id, if it's registered as the right kind" {
   with_server(() => {
-    village_id = upload(add_device("phone"), [village("v")]).text_at("records.0.id")
+    village_id = id_at(upload(add_device("phone"), [village("v")]), 0)
     reply = upload(add_device("tablet"), [
       water_system("good", village_id),
       water_system("unknown", "7b0c3a1e-52f4-4c8e-9d67-0a1b2c3d4e5f"),
@@ -419,8 +419,8 @@ test "a tap that two devices record is registered once, with both inspections" {
   with_server(() => {
     first = upload(add_device("phone"), survey_of("KV-17"))
     second = upload(add_device("tablet"), survey_of("kv १७"))
-    id = first.text_at("records.1.id")
-    expect second.text_at("records.1.id") == id
+    id = id_at(first, 1)
+    expect id_at(second, 1) == id
     expect column(first, "records", "recognized") == "false false false false"
     expect column(second, "records", "recognized") == "false true false false"
     expect registered() == [2, 2, 1, 2]
@@ -457,7 +457,7 @@ test "neighbors whose codes differ in a break between digits are two taps" {
         + parents,
     )
     expect column(second, "records", "recognized") == "true false true false false"
-    expect second.text_at("records.0.id") == first.text_at("records.0.id")
+    expect id_at(second, 0) == id_at(first, 0)
     expect registered_codes() == ["KV017", "W1-12", "W11-2", "W112"]
   })
 }
@@ -473,7 +473,7 @@ test "a held record says what's wrong with it, and what it's waiting for" {
     expect column(reply, "records.0.waiting_for", "state") == "held missing"
     expect column(reply, "records.2.problems", "field") == "village"
 
-    shown = admin().get("/devices/2/records/t")
+    shown = show("t")
     expect shown.json_at("waiting_for") == reply.json_at("records.0.waiting_for")
     expect shown.text_at("content.code") == "?"
   })
@@ -519,7 +519,7 @@ test "a repair releases the record's dependents, and a repeat of the batch doesn
 
 test "a record can be repaired a step at a time, including its kind and its references" {
   with_server(() => {
-    id = upload(add_device("phone"), [village("v")]).text_at("records.0.id")
+    id = id_at(upload(add_device("phone"), [village("v")]), 0)
     _ = upload(add_device("tablet"), [`{"temp_id":"s","kind":"system","name":"A","note":1}`])
     path = "/devices/3/records/s"
     first = admin().patch(path, `{"kind":"water_system","note":null}`)
@@ -560,15 +560,15 @@ test "a coordinator can supply a parent that's being waited for" {
     phone = add_device("phone")
     _ = upload(phone, survey_of("K1")[..3])
     expect phone.post("/devices/2/records/v", village("v")).status() == 403
-    expect admin().post("/devices/2/records/s", village("s")).status() == 409
-    expect admin().post("/devices/2/records/other", village("other")).status() == 409
+    expect supply("s", village("s")).status() == 409
+    expect supply("other", village("other")).status() == 409
 
-    reply = admin().post("/devices/2/records/v", village("v"))
+    reply = supply("v", village("v"))
     expect reply.status() == 201 and column(reply, "released", "temp_id") == "v s t i"
 
     // The device's own copy turns up after all.
     late = upload(phone, [village("v", name: "Siklis")])
-    expect late.text_at("records.0.id") == reply.text_at("record.id")
+    expect id_at(late, 0) == reply.text_at("record.id")
     expect registered() == [1, 1, 1, 1]
   })
 }
@@ -585,7 +585,7 @@ test "a parent can't be supplied as a kind that nothing awaits, and the real one
     }
 
     expect stored_rows() == before and registered() == [1, 0, 0, 0]
-    expect admin().get("/devices/2/records/s").status() == 404
+    expect show("s").status() == 404
 
     own = upload(phone, [water_system("s", "v")])
     expect own.text_at("records.0.upload") == "new" and statuses(own) == "accepted"
@@ -1172,7 +1172,7 @@ test "a record keeps its id, and shows where that now leads" {
     expect_merged(merge("villages", p, q), p, q)
     expect_merged(merge("villages", q, r), q, r)
 
-    expect admin().get("/devices/2/records/P").text_at("merged_into") == r
+    expect show("P").text_at("merged_into") == r
     expect listed("/records?device_id=2", "id") == [p, q, r, s]
     shown = admin().get("/records?device_id=2")
     expect [0, 1, 2, 3].map(index => shown.json_at("items.{index}.merged_into"))
@@ -1217,10 +1217,11 @@ test "a merged tap's code is judged by the kept tap, which releases records on e
     (kept, duplicate) = (add_tap("KV-017", 28.0), add_tap("KV-17", 28.0008))
     (third, fourth) = (add_device("third"), add_device("fourth"))
     for device in [copy fourth, copy third] {
-      expect statuses(upload(device, survey_at("KV-17", 27.9995))) == "held held accepted accepted"
+      expect statuses(upload(device, survey_of("KV-17", latitude: 27.9995)))
+        == "held held accepted accepted"
     }
 
-    sita = admin().with_header("idempotency-key", "k")
+    sita = with_key("k")
     reply = merge("taps", duplicate, kept, by: sita)
     expect reply.text_at("id") == duplicate and reply.text_at("into") == kept
     expect column(reply, "released", "temp_id") == "t t i i"
@@ -1260,8 +1261,11 @@ test "a code follows its tap through later merges, and a retry shows where ids l
   with_server(() => {
     (a, b, c) = (add_tap("A", 28.0), add_tap("B", 28.0008), add_tap("C", 28.0016))
     phone = add_device("phone")
-    _ = upload(phone, survey_at("A", 28.0012) + [tap("further", "v", "s", "A", latitude: 28.002)])
-    sita = admin().with_header("idempotency-key", "k")
+    _ = upload(
+      phone,
+      survey_of("A", latitude: 28.0012) + [tap("further", "v", "s", "A", latitude: 28.002)],
+    )
+    sita = with_key("k")
     expect column(merge("taps", a, b, by: sita), "released", "temp_id") == "t i"
     expect column(merge("taps", b, c), "released", "id") == c
 
@@ -1416,7 +1420,7 @@ test "a batch that's sent twice at once, as another device sends its tap, regist
     phone = add_device("phone")
     devices = [copy phone, phone, add_device("tablet")]
     replies = simulate(only: [], () => tasks.map_index(3, i => upload(devices[i], survey_of("K1"))))
-    expect replies.all(reply => reply.text_at("records.1.id") == replies[0].text_at("records.1.id"))
+    expect replies.all(reply => id_at(reply, 1) == id_at(replies[0], 1))
     expect registered() == [2, 2, 1, 2]
   })
 }
@@ -1444,7 +1448,7 @@ test "a parent that's supplied just as the device's own copy arrives is stored o
     (supplied, uploaded) = simulate(
       only: [],
       () => tasks.all(
-        () => admin().post("/devices/2/records/v", village("v", name: "Supplied")),
+        () => supply("v", village("v", name: "Supplied")),
         () => upload(phone, [village("v", name: "Uploaded")]),
       ),
     )
@@ -1493,7 +1497,7 @@ test "whatever fails, a batch is saved whole or not at all, and sending it again
 test "a repair's retry shows what it released, even if the reply was lost" {
   with_server(() => {
     _ = upload(add_device("phone"), survey_of("K1", name: ""))
-    (sita, name) = (admin().with_header("idempotency-key", "k"), `{"name":"Sikles"}`)
+    (sita, name) = (with_key("k"), `{"name":"Sikles"}`)
     _ = simulate(only: [:lost_reply], () => sita.patch("/devices/2/records/v", name))
     expect column(sita.patch("/devices/2/records/v", name), "released", "temp_id") == "v s t i"
   })
@@ -1540,7 +1544,7 @@ test "a tap that arrives just as its code's tap is merged isn't left held" {
       only: [],
       () => tasks.all(
         () => merge("taps", duplicate, kept),
-        () => upload(phone, survey_at("KV-17", 27.9995)),
+        () => upload(phone, survey_of("KV-17", latitude: 27.9995)),
       ),
     )
 
@@ -1554,8 +1558,8 @@ test "whatever fails, a merge is saved whole or not at all, and its retry shows 
   set_time_limit(5m)
   with_server(() => {
     (kept, duplicate) = (add_tap("KV-017", 28.0), add_tap("KV-17", 28.0008))
-    _ = upload(add_device("phone"), survey_at("KV-17", 27.9995))
-    sita = admin().with_header("idempotency-key", "k")
+    _ = upload(add_device("phone"), survey_of("KV-17", latitude: 27.9995))
+    sita = with_key("k")
     _ = simulate(() => merge("taps", duplicate, kept, by: sita))
     expect becomes_true(1m, () => admin().get("/merges").end is :status(200))
     expect registered() == [3, 3, 2, 2] or registered() == [3, 3, 1, 3]
@@ -1726,7 +1730,7 @@ test "the database refuses to give one id to two records, unless it's a tap that
   with_server(() => {
     reply = upload(add_device("phone"), survey_of("K1").reversed() + [village("held", name: "")])
     for index, kind in kinds {
-      id = reply.text_at("records.{index}.id")
+      id = id_at(reply, index)
       expect_refusal("id_is_given_once", accept_held(kind, id))
       if kind != "tap" {
         expect_refusal("only_taps_are_recognized", accept_held(kind, id, is_recognized: true))
@@ -1771,32 +1775,48 @@ test "the database refuses a merge that leaves an id with no listed entry of its
   })
 }
 
-const old_rows: Sql = """
-  insert into account (name, role) values ('phone', 'device');
-  insert into village values ('00000000-0000-0000-0000-000000000001', 'Sikles', 'Kaski');
-  insert into record (device_id, temp_id, sent, content, written_at, kind, permanent_id)
-  select 2, 'v', body, body, now(), 'village', id
-  from village, (select '\{"district":"Kaski","kind":"village","name":"Sikles"}' as body) sent
-  """
+// ## Upgrades
 
-test "records from before these rules are kept, and come under them" {
-  test_db.run(main, database.Migrations.steps[..9], inserts: [old_rows], () => {
-    expect_refusal("record_as_village_fkey", "delete from village")
-    phone = with_token("phone", admin().post("/accounts/2/token", "").text_at("token"))
-    reply = upload(phone, [village("v"), water_system("s", "v")])
-    expect column(reply, "records", "upload") == "repeat new" and registered() == [1, 1, 0, 0]
+// An earlier build, named for what it lacked, and how many of the migrations it had.
+table OldBuild            | steps: Size {
+  before_id_rules         | 9   // The next is accepted_or_repaired_record_is_kept.
+  before_hyphens          | 17  // The next is shut_out_builds_that_drop_hyphens.
+  before_merges           | 21  // The next is shut_out_builds_that_cannot_merge.
+  before_discards         | 27  // The next is create_discard.
+  before_whole_households | 34  // The next is shut_out_builds_that_discard_unseen.
+}
+
+fn OldBuild.migrations(self) -> List<db.Step> { copy database.Migrations.steps[..@steps] }
+
+// How it took its turn.
+fn OldBuild.lock(self) -> sql.Statement {
+  match self {
+    :before_id_rules | :before_hyphens => "select id from intake_lock for update"
+    :before_merges => "select id from intake_turn for update"
+    :before_discards => "select id from registry_turn for update"
+    :before_whole_households => "select id from record_turn for update"
+  }
+}
+
+// The scene stores what that build did for devices 2 and 3, and then calls `upgrade`.
+fn with_database_from(build: OldBuild, scene: fn()) {
+  test_db.run(main, build.migrations(), autostart: false, () => {
+    _ = execute("insert into account (name, role) values ('phone', 'device'), ('tablet', 'device')")
+
+    // That build had finished its own upgrade, so only a later migration can ask for a release.
+    if build == :before_whole_households {
+      _ = execute("update record_turn set is_release_due = false")
+    }
+
+    scene()
   })
 }
 
-// ## Upgrading from when no hyphen in a code counted
-
-// The scene stores what the old program did, and then starts the server. Devices 2 and 3 each have
-// an accepted village `v` and system `s`.
-fn with_old_database(scene: fn()) {
-  test_db.run(main, database.Migrations.steps[..17], autostart: false, () => {
+// Each device has an accepted village `v` and system `s`.
+fn with_parents_from_before_hyphens(scene: fn()) {
+  with_database_from(:before_hyphens, () => {
     for device in [2, 3] {
       (village_id, system_id) = (new_id(), new_id())
-      _ = execute("insert into account (name, role) values ('phone', 'device')")
       _ = execute("insert into village values ({village_id}, 'Sikles', 'Kaski')")
       _ = execute("insert into water_system values ({system_id}, {village_id}, 'Upper', 'spring')")
       store_old(device, village("v"), village_id)
@@ -1845,8 +1865,42 @@ fn upgrade() {
   expect becomes_true(1m, is_serving)
 }
 
+fn old_id(device: Int, temp_id: Str) -> Text {
+  admin().get("/devices/{device}/records/{temp_id}").text_at("id")
+}
+
+test "a copy of an older build can't take its turn after the upgrade" {
+  build = each(OldBuild.all)
+  with_database_from(build, () => {
+    expect execute(build.lock()) == 1
+    upgrade()
+    expect execute(build.lock()) fails error.Error { code: "42P01", .. }  // There's no such table.
+  })
+}
+
+// ## Upgrading from before the database had rules about ids
+
+const old_rows: Sql = """
+  insert into account (name, role) values ('phone', 'device');
+  insert into village values ('00000000-0000-0000-0000-000000000001', 'Sikles', 'Kaski');
+  insert into record (device_id, temp_id, sent, content, written_at, kind, permanent_id)
+  select 2, 'v', body, body, now(), 'village', id
+  from village, (select '\{"district":"Kaski","kind":"village","name":"Sikles"}' as body) sent
+  """
+
+test "records from before the database had rules about ids are kept, and come under them" {
+  test_db.run(main, OldBuild.before_id_rules.migrations(), inserts: [old_rows], () => {
+    expect_refusal("record_as_village_fkey", "delete from village")
+    phone = device_with_id(2)
+    reply = upload(phone, [village("v"), water_system("s", "v")])
+    expect column(reply, "records", "upload") == "repeat new" and registered() == [1, 1, 0, 0]
+  })
+}
+
+// ## Upgrading from when no hyphen in a code counted
+
 test "the upgrade gives a tap its hyphens, and releases the tap that was held for its code" {
-  with_old_database(() => {
+  with_parents_from_before_hyphens(() => {
     id = register_old(tap("a", "v", "s", "W1-12"), "W112")
     store_old(2, tap("b", "v", "s", "W11-2", latitude: 28.1))
     store_old(2, inspection("i", "b"))
@@ -1855,7 +1909,7 @@ test "the upgrade gives a tap its hyphens, and releases the tap that was held fo
     expect admin().get("/records?status=held").int_at("items.size") == 0
     expect registered() == [2, 2, 2, 1] and registered_codes() == ["W1-12", "W11-2"]
     reply = upload(device_with_id(3), [tap("a", "v", "s", "W1-12")])
-    expect reply.text_at("records.0.id") == "{id}"
+    expect id_at(reply, 0) == "{id}"
     audit.expect_rules_hold()
   })
 }
@@ -1873,7 +1927,7 @@ test "after the upgrade, each old tap is recognized from the spelling that regis
     taps.push(odd + tap("t{n}", "v", "s", typed)[1..])
   }
 
-  with_old_database(() => {
+  with_parents_from_before_hyphens(() => {
     ids = List.filled_by(taps.size, n => "{register_old(taps[n], old_codes[n])}")
     upgrade()
     expect registered_codes() == expected.sorted()
@@ -1883,7 +1937,7 @@ test "after the upgrade, each old tap is recognized from the spelling that regis
 }
 
 test "the upgrade goes by a tap's repaired code, and a record that was recognized keeps its id" {
-  with_old_database(() => {
+  with_parents_from_before_hyphens(() => {
     id = register_old(tap("a", "v", "s", "W1-12"), "W112", sent: `{"code":"W11-2?"}`)
     store_old(3, tap("merged", "v", "s", "W11-2"), id, is_recognized: true)
     upgrade()
@@ -1892,12 +1946,12 @@ test "the upgrade goes by a tap's repaired code, and a record that was recognize
     reply =
       upload(device_with_id(3), [tap("merged", "v", "s", "W11-2"), tap("b", "v", "s", "W11-2")])
     expect column(reply, "records", "upload") == "repeat new"
-    expect reply.text_at("records.0.id") == "{id}" and registered_codes() == ["W1-12", "W11-2"]
+    expect id_at(reply, 0) == "{id}" and registered_codes() == ["W1-12", "W11-2"]
   })
 }
 
 test "of the taps that the upgrade frees, the first that was uploaded has the code" {
-  with_old_database(() => {
+  with_parents_from_before_hyphens(() => {
     _ = register_old(tap("a", "v", "s", "W1-1-2"), "W112")
     store_old(2, tap("still-far", "v", "s", "W1-1-2", latitude: 29.0))
     store_old(2, tap("first", "v", "s", "W1-12", latitude: 28.1))
@@ -1915,7 +1969,7 @@ test "of the taps that the upgrade frees, the first that was uploaded has the co
 }
 
 test "a blank name that was accepted stays, and one that was waiting is now held for it" {
-  with_old_database(() => {
+  with_parents_from_before_hyphens(() => {
     id = new_id()
     _ = execute("insert into village values ({id}, '-', 'Kaski')")
     store_old(2, village("blank", name: "-"), id)
@@ -1924,13 +1978,13 @@ test "a blank name that was accepted stays, and one that was waiting is now held
 
     records = [village("blank", name: "-"), water_system("s2", "blank"), village("late")]
     expect statuses(upload(device_with_id(2), records)) == "accepted accepted accepted"
-    expect column(admin().get("/devices/2/records/waiting"), "problems", "field") == "name"
+    expect column(show("waiting"), "problems", "field") == "name"
   })
 }
 
 test "an upgrade that fails partway is finished by the next start" {
   set_time_limit(5m)
-  with_old_database(() => {
+  with_parents_from_before_hyphens(() => {
     _ = register_old(tap("a", "v", "s", "W1-12"), "W112")
     store_old(2, tap("b", "v", "s", "W11-2", latitude: 28.1))
     store_old(2, inspection("i", "b"))
@@ -1946,7 +2000,7 @@ test "an upgrade that fails partway is finished by the next start" {
 }
 
 test "of two copies that finish the upgrade at once, neither goes on until it's done" {
-  with_old_database(() => {
+  with_parents_from_before_hyphens(() => {
     _ = register_old(tap("a", "v", "s", "W1-12"), "W112")
     store_old(2, tap("b", "v", "s", "W11-2", latitude: 28.1))
     store_old(2, inspection("i", "b"))
@@ -1969,24 +2023,11 @@ test "of two copies that finish the upgrade at once, neither goes on until it's 
   })
 }
 
-test "a copy of the old program can't take its turn after the upgrade" {
-  with_old_database(() => {
-    old_turn: sql.Statement = "select id from intake_lock for update"
-    expect execute(old_turn) == 1
-    upgrade()
-    expect execute(old_turn) fails error.Error { code: "42P01", .. }  // There's no such table.
-  })
-}
-
 // ## Upgrading from before merges
-
-fn old_id(device: Int, temp_id: Str) -> Text {
-  admin().get("/devices/{device}/records/{temp_id}").text_at("id")
-}
 
 test "a tap that was recognized before the upgrade is shared, however it named its parents" {
   by_permanent_id = each(false, true)
-  with_old_database(() => {
+  with_parents_from_before_hyphens(() => {
     [[some(village_id)], [some(system_id)]] = test_db.rows(
       "select permanent_id from record where device_id = 3 order by arrival"
     ) else panic("it has a village and a system")
@@ -2021,19 +2062,10 @@ test "a tap that was recognized before the upgrade is shared, however it named i
   })
 }
 
-test "a copy that can't merge can't take its turn after the upgrade" {
-  test_db.run(main, database.Migrations.steps[..21], autostart: false, () => {
-    old_turn: sql.Statement = "select id from intake_turn for update"
-    expect execute(old_turn) == 1
-    upgrade()
-    expect execute(old_turn) fails error.Error { code: "42P01", .. }
-  })
-}
-
 // ## Upgrading from before discards
 
 test "a record from before the upgrade can be discarded, and its batch doesn't bring it back" {
-  with_old_database(() => {
+  with_parents_from_before_hyphens(() => {
     sent = village("junk", name: "")
     store_old(2, sent)
     _ = execute("update record set repaired_by = 1 where temp_id = 'junk'")
@@ -2044,25 +2076,7 @@ test "a record from before the upgrade can be discarded, and its batch doesn't b
   })
 }
 
-test "a copy that can't discard can't take its turn after the upgrade" {
-  test_db.run(main, database.Migrations.steps[..27], autostart: false, () => {
-    old_turn: sql.Statement = "select id from registry_turn for update"
-    expect execute(old_turn) == 1
-    upgrade()
-    expect execute(old_turn) fails error.Error { code: "42P01", .. }
-  })
-}
-
-// ## Upgrading from when 42.0 wasn't whole, and a discard didn't count conflicts
-
-// The database is as that build left it, so its own upgrade is done.
-fn with_previous_database(scene: fn()) {
-  test_db.run(main, database.Migrations.steps[..34], autostart: false, () => {
-    _ = execute("update record_turn set is_release_due = false")
-    _ = execute("insert into account (name, role) values ('phone', 'device'), ('tablet', 'device')")
-    scene()
-  })
-}
+// ## Upgrading from when 42.0 wasn't whole
 
 test "the upgrade releases a village that was only held for its 42.0, and all that waited for it" {
   records = survey_of("K1")[..3] + [
@@ -2070,7 +2084,7 @@ test "the upgrade releases a village that was only held for its 42.0, and all th
     with_households(without_district("w", "Tangting"), "42.0"),
   ]
 
-  with_previous_database(() => {
+  with_database_from(:before_whole_households, () => {
     for record in records { store_old(2, record) }
     upgrade()
     expect registered() == [1, 1, 1, 1] and listed("/villages", "households") == ["42"]
@@ -2084,7 +2098,7 @@ test "the upgrade releases a village that was only held for its 42.0, and all th
 
 test "of the taps that such villages free, the first that was uploaded has the code" {
   (first, second) = each((2, 3), (3, 2))
-  with_previous_database(() => {
+  with_database_from(:before_whole_households, () => {
     store_old(first, tap("a", "v", "s", "A"))
     store_old(second, tap("a", "v", "s", "A", latitude: 29.0))
     store_old(second, tap("b", "v", "s", "B"))
@@ -2099,15 +2113,6 @@ test "of the taps that such villages free, the first that was uploaded has the c
     expect listed("/records?status=held&device_id={first}", "temp_id") == ["b", "ib"]
     expect listed("/records?status=held&device_id={second}", "temp_id") == ["a", "ia"]
     audit.expect_rules_hold()
-  })
-}
-
-test "a copy that discards conflicts unseen can't take its turn after the upgrade" {
-  with_previous_database(() => {
-    old_turn: sql.Statement = "select id from record_turn for update"
-    expect execute(old_turn) == 1
-    upgrade()
-    expect execute(old_turn) fails error.Error { code: "42P01", .. }
   })
 }
 

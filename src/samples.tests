@@ -58,13 +58,13 @@ pub fn without_district(temp_id: Str, name: Str) -> Text {
 }
 
 // A village, its system, a tap and an inspection, with the children first.
-pub fn survey_of(code: Str, name: Str = "Sikles") -> List<Text> {
-  [inspection("i", "t"), tap("t", "v", "s", code), water_system("s", "v"), village("v", name)]
-}
-
-// A device's own village and system, and a tap `t` with an inspection `i`.
-pub fn survey_at(code: Str, latitude: F64) -> List<Text> {
-  [inspection("i", "t"), tap("t", "v", "s", code, latitude), water_system("s", "v"), village("v")]
+pub fn survey_of(code: Str, name: Str = "Sikles", latitude: F64 = 28.0) -> List<Text> {
+  [
+    inspection("i", "t"),
+    tap("t", "v", "s", code, latitude),
+    water_system("s", "v"),
+    village("v", name),
+  ]
 }
 
 // A village that's held, and a system and a tap that wait for it.

@@ -4,7 +4,7 @@ import sql
 import server/db
 import server/scenarios { Reply, TestClient, as_user }
 import server/test_db
-import ../samples { survey_at, tap, village, water_system, with_households }
+import ../samples { survey_of, tap, village, water_system, with_households }
 
 // ## Callers
 
@@ -153,7 +153,7 @@ pub fn four_villages() -> (Text, Text, Text, Text) {
 
 // Registers a tap from a new device, and returns its id.
 pub fn add_tap(code: Str, latitude: F64) -> Text {
-  id_at(upload(add_device(code), survey_at(code, latitude)), 1)
+  id_at(upload(add_device(code), survey_of(code, latitude: latitude)), 1)
 }
 
 // Two devices have each registered Sikles and its system, and the second's K4 is held.
