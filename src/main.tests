@@ -1,7 +1,6 @@
 // These tests run the real server beside an empty database, on a simulated network and clock.
 import error
 import json
-import keys { FakeKeys }
 import sql
 import tasks
 import uuid { Uuid }
@@ -20,20 +19,16 @@ import ./samples {
   without_district,
 }
 import ./scenes/helpers {
-  Twins, add_account, add_device, add_tap, admin, admin_token, all_lists, column, device_with_id,
-  discard, discard_losing, execute, expect_conflict, expect_merged, expect_refusal, four_villages,
-  id_at, listed, merge, registered, registered_codes, repair_district, show, statuses, stored_rows,
+  Twins, add_account, add_device, add_tap, admin, all_lists, column, device_with_id, discard,
+  discard_losing, execute, expect_conflict, expect_merged, expect_refusal, four_villages, id_at,
+  listed, merge, registered, registered_codes, repair_district, show, statuses, stored_rows,
   suggestion, suggestions, supply, upload, upload_twins, waits_of, with_key,
 }
 
-with scenarios
-
-// The test database accepts any client, so its password is empty.
-with Keys, KeyChecks =
-  FakeKeys.with_keys([("DATABASE_URL", "".bytes), ("ADMIN_TOKEN", admin_token.bytes)])
+with main
 
 // Whatever the scene does, it has to leave tables that keep the rules.
-fn with_server(scene: fn()) {
+pub fn with_server(scene: fn()) {
   with_unaudited_server(() => {
     scene()
     audit.expect_rules_hold()
@@ -41,656 +36,7 @@ fn with_server(scene: fn()) {
 }
 
 // This is for a scene that writes to the tables by hand.
-fn with_unaudited_server(scene: fn()) { test_db.run(main, database.Migrations.steps, scene) }
-
-// ## Accounts
-
-test "only coordinators hand out tokens, and a new token ends the last one" {
-  with_server(() => {
-    (phone, sita) = (add_device("phone"), add_account("sita", "coordinator"))
-    expect anonymous().post("/accounts/2/token", "").status() == 401
-    expect phone.post("/accounts/2/token", "").status() == 403
-    expect sita.post("/accounts/2/token", "").status() == 201
-    expect phone.post("/accounts/2/token", "").status() == 401
-  })
-}
-
-test "an account needs a name of 1 to 100 characters and a known role, and a token needs an account" {
-  with_server(() => {
-    for (name, role, status) in [
-      (Text(""), "device", 400),
-      ("क".repeat(101), "device", 400),
-      (Text("phone"), "admin", 400),
-      ("क".repeat(100), "device", 201),
-    ] {
-      body = json.object().text("name", name).text("role", role).finish()
-      expect admin().post("/accounts", body).status() == status
-    }
-
-    expect admin().post("/accounts/999/token", "").status() == 404
-  })
-}
-
-// ## Uploads
-
-test "a batch's sound records are accepted, and its faulty ones held with their dependents" {
-  with_server(() => {
-    records = survey_of("K1", name: "\u{0}") + [village("v2"), `{"kind":"village"}`]
-    reply = upload(add_device("phone"), records)
-    expect statuses(reply) == "held held held held accepted"
-    expect id_at(reply, 4).size == 36
-    expect column(reply, "rejected", "index") == "5"
-    expect upload(admin(), []).status() == 403
-  })
-}
-
-test "JSON that's odd in one record doesn't spoil the batch, or that record's own page" {
-  with_server(() => {
-    phone = add_device("phone")
-    var records: List<Text> = [
-      `{"temp_id":"a","temp_id":"b"}`,
-      `{"temp_id":"half","kind":"village","name":"\ud83d","district":"\u0000","\u0000":1e999}`,
-      village("v"),
-    ]
-
-    for depth in [98, 99, 100, 101, 5000] {
-      nested = "[".repeat(depth) + "]".repeat(depth)
-      records.push("\{\"temp_id\":\"d{depth}\",\"x\":{nested}}")
-      records.push("\{\"temp_id\":\"v\",\"x\":{nested}}")
-    }
-
-    reply = upload(phone, records)
-    expect statuses(reply).starts_with("held accepted held")
-    expect reply.int_at("records.size") + reply.int_at("rejected.size") == records.size
-    for temp_id in column(reply, "records", "temp_id").split(' ') {
-      expect phone.get("/devices/2/records/{temp_id}").status() == 200
-    }
-
-    expect admin().get("/conflicts").status() == 200 and admin().get("/repairs").status() == 200
-  })
-}
-
-test "a name that was cut in the middle of a character is held, and doesn't spoil the batch" {
-  with_server(() => {
-    phone = add_device("phone")
-    cut = concat([
-      `{"temp_id":"cut","kind":"village","district":"K","name":"`,
-      "घान".bytes[..8],
-      `"}`,
-    ])
-    body = concat([`{"records":[`, cut, ",", village("v"), "]}"])
-    for arrivals in ["new new", "repeat repeat"] {
-      reply = phone.call_with_bytes("POST", "/batches", body)
-      expect reply.status() == 200 and column(reply, "records", "upload") == arrivals
-      expect statuses(reply) == "held accepted"
-      expect column(reply, "records.0.problems", "field") == "name"
-    }
-  })
-}
-
-test "a name or a district with no letter or digit is held" {
-  with_server(() => {
-    reply = upload(add_device("phone"), [
-      village("blank", name: "\u{200B}"),
-      village("dash").replace("Kaski", "-"),
-      village("five", name: "५"),
-      village("joined", name: "गोर्\u{200D}खा"),
-    ])
-
-    expect statuses(reply) == "held held accepted accepted"
-    expect column(reply, "records.0.problems", "field") == "name"
-    expect column(reply, "records.1.problems", "field") == "district"
-    expect test_db.rows("select name from village order by name")
-      == [[some("गोर्\u{200D}खा")], [some("५")]]
-  })
-}
-
-test "a whole number of households is accepted however it's written, and repeats go by spelling" {
-  with_server(() => {
-    phone = add_device("phone")
-    for (written, count) in [("42.0", "42"), ("4.2e1", "42"), ("0.0", "0"), ("1e5", "100000")] {
-      reply = upload(phone, [with_households(village(written.replace(".", "_")), written)])
-      expect statuses(reply) == "accepted"
-      place = listed("/villages", "id").find(id_at(reply, 0)) else panic("it isn't listed")
-      expect phone.get("/villages").json_at("items.{place}.households") == count
-    }
-
-    for index, written in ["42.5", "100001.0", `"42"`] {
-      reply = upload(phone, [with_households(village("bad{index}"), written)])
-      expect statuses(reply) == "held"
-        and column(reply, "records.0.problems", "field") == "households"
-    }
-
-    again = upload(phone, ["42.0", "42"].map(written => with_households(village("42_0"), written)))
-    expect column(again, "records", "upload") == "repeat conflict"
-  })
-}
-
-type Field = temp_id | kind | name | households | code | latitude | notes | village | tap | other
-type Damage = List<(Field, json.Sample)> where it.size <= 6
-
-test "no value in any field costs the rest of the batch, or makes a repeat new" (damage: Damage) {
-  set_time_limit(5m)
-  var records = survey_of("K1")
-  for (field, value) in damage {
-    for sound in survey_of("K2") {
-      var tree = json.parse(sound).root().tree()
-      _ = tree.put("temp_id", :text("damaged{records.size}"))
-      _ = tree.put(field.name, value.tree())
-      records.push(tree.root().json())
-    }
-  }
-
-  with_server(() => {
-    phone = add_device("phone")
-    reply = upload(phone, records)
-    expect statuses(reply).starts_with("accepted accepted accepted accepted")
-    expect reply.int_at("records.size") + reply.int_at("rejected.size") == records.size
-
-    before = stored_rows()
-    expect not column(upload(phone, records), "records", "upload").contains("new")
-    expect stored_rows() == before
-    expect admin().get("/repairs").status() == 200
-  })
-}
-
-test "a body that isn't a batch, or was cut short, is refused whole" {
-  with_server(() => {
-    phone = add_device("phone")
-    for body in ["", "[]", `{}`, `{"records":{}}`, "\{\"records\":[{village("v")}"[..]] {
-      expect phone.post("/batches", body).status() == 400
-    }
-
-    expect upload(phone, []).status() == 200 and registered() == [0, 0, 0, 0]
-  })
-}
-
-test "a bare NaN or Infinity in a batch is read as null" {
-  with_server(() => {
-    phone = add_device("phone")
-    records: List<Text> = [
-      `{"temp_id":"v","kind":"village","name":"NaN","district":"Kaski","households": NaN}`,
-      water_system("s", "v"),
-      """
-        \{"temp_id": "t", "kind": "tap", "code": "K1", "latitude": NaN, "longitude": -Infinity,
-        "village": \{"temp_id": "v"}, "water_system": \{"temp_id": "s"}}
-        """,
-    ]
-
-    reply = upload(phone, records)
-    expect reply.status() == 200 and statuses(reply) == "accepted accepted held"
-    expect column(reply, "records.2.problems", "field") == "latitude longitude"
-    expect test_db.rows("select name from village where households is null") == [[some("NaN")]]
-
-    with_nulls = records.map(text => text.replace(" NaN", " null").replace("-Infinity", "null"))
-    for again in [records, with_nulls] {
-      expect column(upload(phone, again), "records", "upload") == "repeat repeat repeat"
-    }
-  })
-}
-
-test "a batch that's broken in another way is told where" {
-  with_server(() => {
-    refusal = add_device("phone").post("/batches", `{"records":[{"temp_id":"n5"},oops]}`)
-    expect refusal.status() == 400 and stored_rows() == []
-    expect refusal.text_at("error") == `the body isn't JSON, near: ":[{"temp_id":"n5"},oops]}`
-  })
-}
-
-test "a repair or a supplied parent can't have a NaN or an Infinity" {
-  with_server(() => {
-    _ = upload(add_device("phone"), [village("bad", name: ""), water_system("s", "v")])
-    before = stored_rows()
-    for word in ["NaN", "Infinity", "-Infinity"] {
-      body = "\{\"kind\":\"village\",\"name\":\"A\",\"district\":\"B\",\"households\":{word}}"
-      expect admin().patch("/devices/2/records/bad", body).status() == 400
-      expect supply("v", body).status() == 400
-    }
-
-    expect stored_rows() == before
-  })
-}
-
-test "a batch can take ten minutes over a slow link, and holds up nobody meanwhile" {
-  with_server(() => {
-    slow = add_device("phone").with_slow_body(10m).with_timeout(15m)
-    tablet = add_device("tablet")
-    records = survey_of("K1") + List.filled_by(500, n => village("v{n}", name: "x".repeat(200)))
-    (first, second) = tasks.all(
-      () => upload(slow, records),
-      () => {
-        wait(1m)
-        upload(tablet, survey_of("K1"))
-      },
-    )
-
-    expect second.text_at("records.1.recognized") == "false"
-    expect first.text_at("records.1.recognized") == "true"
-  })
-}
-
-test "a parent that comes late releases what was waiting for it" {
-  with_server(() => {
-    phone = add_device("phone")
-    expect statuses(upload(phone, survey_of("K1")[..3])) == "held held held"
-    expect column(upload(phone, [village("v")]), "released", "temp_id") == "s t i"
-  })
-}
-
-test "a batch that's uploaded twice creates nothing new" {
-  with_server(() => {
-    (phone, records) = (add_device("phone"), survey_of("K1") + [village("v")])
-    first = upload(phone, records)
-    expect column(first, "records", "upload") == "new new new new repeat"
-
-    before = test_db.rows("select * from record order by arrival")
-    again = upload(phone, records)
-    expect column(again, "records", "upload") == "repeat repeat repeat repeat repeat"
-    expect column(again, "records", "id") == column(first, "records", "id")
-    expect test_db.rows("select * from record order by arrival") == before
-    expect registered() == [1, 1, 1, 1]
-  })
-}
-
-test "other content under a used temporary id is a conflict, and the first record stands" {
-  with_server(() => {
-    phone = add_device("phone")
-    id = id_at(upload(phone, [village("v")]), 0)
-    reply = upload(phone, [village("v", name: "Tangting")])
-    expect reply.text_at("records.0.upload") == "conflict" and id_at(reply, 0) == id
-  })
-}
-
-test "each conflicting version is kept once, for a coordinator to see" {
-  with_server(() => {
-    phone = add_device("phone")
-    records = [
-      village("v"),
-      village("v", name: "B"),
-      village("v", name: "B"),
-      village("v", name: "C"),
-    ]
-    expect column(upload(phone, records), "records", "upload") == "new conflict conflict conflict"
-    before = stored_rows()
-    _ = upload(phone, records)
-    expect stored_rows() == before
-    expect column(admin().get("/conflicts"), "items", "content.name") == "C B"
-    expect phone.get("/conflicts").status() == 403
-  })
-}
-
-test "a long batch's receipt has every sort of outcome, in the batch's order" {
-  with_server(() => {
-    (phone, junk) = (add_device("phone"), village("junk", name: ""))
-    _ = upload(phone, [junk, water_system("s", "late")])
-    expect discard("junk").status() == 204
-
-    temp_ids = List.filled_by(600, n => Text("v{n}"))
-    rest: List<Text> = [junk, "7", village("v0"), village("v0", name: "Tangting"), village("late")]
-    reply = upload(phone, temp_ids.map(temp_id => village(temp_id)) + rest)
-    expect column(reply, "records", "temp_id") == "{temp_ids.join(" ")} v0 v0 late"
-    expect column(reply, "records", "upload") == "new ".repeat(600) + "repeat conflict new"
-    expect statuses(reply) == "accepted ".repeat(603).trim()
-    expect column(reply, "rejected", "index") == "600 601"
-    expect column(reply, "released", "temp_id") == "s" and listed("/conflicts", "temp_id") == ["v0"]
-  })
-}
-
-test "two devices can use the same temporary id" {
-  with_server(() => {
-    (phone, tablet) = (add_device("phone"), add_device("tablet"))
-    expect statuses(upload(tablet, [water_system("s", "v")])) == "held"
-
-    on_phone = upload(phone, [village("v")])
-    expect on_phone.int_at("released.size") == 0
-
-    on_tablet = upload(tablet, [village("v")])
-    expect column(on_tablet, "released", "temp_id") == "s"
-    expect id_at(on_tablet, 0) != id_at(on_phone, 0)
-  })
-}
-
-// ## The registry
-
-test "accepted records are registered, and point to each other by permanent ids" {
-  with_server(() => {
-    phone = add_device("phone")
-    reply = upload(phone, survey_of("k-1") + [village("v2"), water_system("s2", "v3")])
-    [_, tap_id, system_id, village_id, other_id] =
-      [0, 1, 2, 3, 4].map(index => id_at(reply, index)) else panic("five ids")
-    expect registered() == [2, 1, 1, 1]
-
-    expect phone.get("/taps?village_id={village_id}").json_at("items.0")
-      == """
-        \{"id":"{tap_id}","village_id":"{village_id}","water_system_id":"{system_id}",
-        "code":"K1","latitude":28.000000,"longitude":84.000000}
-        """.replace("\n", "")
-    expect phone.get("/water-systems?village_id={village_id}").text_at("items.0.id") == system_id
-    expect phone.get("/inspections?tap_id={tap_id}").text_at("items.0.condition") == "working"
-    expect phone.get("/taps?village_id={other_id}").int_at("items.size") == 0
-    expect phone.get("/water-systems?village_id={other_id}").int_at("items.size") == 0
-    expect phone.get("/inspections?tap_id={other_id}").int_at("items.size") == 0
-  })
-}
-
-test "each value is registered as it was sent" {
-  with_server(() => {
-    phone = add_device("phone")
-    _ = upload(phone, [
-      `{"temp_id":"v","kind":"village","name":"Sikles","district":"Kaski","households":120}`,
-      water_system("s", "v", source: "borehole"),
-      tap("t", "v", "s", "K1", latitude: 28.376543),
-      inspection("i", "t", on_day: "2026-12-31").replace(`"working"`, `"leaking","notes":"Drips"`),
-    ])
-
-    for (list, field, value) in [
-      ("villages", "name", `"Sikles"`),
-      ("villages", "district", `"Kaski"`),
-      ("villages", "households", "120"),
-      ("water-systems", "name", `"Upper"`),
-      ("water-systems", "source", `"borehole"`),
-      ("taps", "code", `"K1"`),
-      ("taps", "latitude", "28.376543"),
-      ("taps", "longitude", "84.000000"),
-      ("inspections", "inspected_on", `"2026-12-31"`),
-      ("inspections", "condition", `"leaking"`),
-      ("inspections", "notes", `"Drips"`),
-    ] {
-      expect phone.get("/{list}").json_at("items.0.{field}") == value
-    }
-  })
-}
-
-test "any device can refer to a permanent id, if it's registered as the right kind" {
-  with_server(() => {
-    village_id = id_at(upload(add_device("phone"), [village("v")]), 0)
-    reply = upload(add_device("tablet"), [
-      water_system("good", village_id),
-      water_system("unknown", "7b0c3a1e-52f4-4c8e-9d67-0a1b2c3d4e5f"),
-      inspection("wrong-kind", village_id),
-    ])
-    expect statuses(reply) == "accepted held held"
-    expect reply.text_at("records.1.problems.0.message") == "isn't a registered id"
-    expect reply.text_at("records.2.problems.0.message") == "refers to a record of kind village"
-  })
-}
-
-test "a tap that two devices record is registered once, with both inspections" {
-  with_server(() => {
-    first = upload(add_device("phone"), survey_of("KV-17"))
-    second = upload(add_device("tablet"), survey_of("kv १७"))
-    id = id_at(first, 1)
-    expect id_at(second, 1) == id
-    expect column(first, "records", "recognized") == "false false false false"
-    expect column(second, "records", "recognized") == "false true false false"
-    expect registered() == [2, 2, 1, 2]
-    expect admin().get("/inspections?tap_id={id}").int_at("items.size") == 2
-  })
-}
-
-test "a registered code at another place is held, and isn't merged" {
-  with_server(() => {
-    phone = add_device("phone")
-    _ = upload(phone, survey_of("K1"))
-    reply = upload(phone, [tap("far", "v", "s", "K1", latitude: 28.1), inspection("i2", "far")])
-    expect statuses(reply) == "held held"
-    expect reply.text_at("records.0.problems.0.message").contains("over 100 m away at 28.0")
-  })
-}
-
-test "neighbors whose codes differ in a break between digits are two taps" {
-  with_server(() => {
-    parents = [village("v"), water_system("s", "v")]
-    first = upload(
-      add_device("phone"),
-      [
-        tap("a", "v", "s", "W1-12"),
-        tap("b", "v", "s", "W11-2", latitude: 28.0005),
-        tap("c", "v", "s", "kv-017"),
-      ] + parents,
-    )
-    expect column(first, "records", "recognized") == "false false false false false"
-
-    second = upload(
-      add_device("tablet"),
-      [tap("a", "v", "s", "w 1 - १२"), tap("b", "v", "s", "W112"), tap("c", "v", "s", "KV 017")]
-        + parents,
-    )
-    expect column(second, "records", "recognized") == "true false true false false"
-    expect id_at(second, 0) == id_at(first, 0)
-    expect registered_codes() == ["KV017", "W1-12", "W11-2", "W112"]
-  })
-}
-
-// ## Held records
-
-test "a held record says what's wrong with it, and what it's waiting for" {
-  with_server(() => {
-    records = [tap("t", "v", "s", "?"), village("v", name: ""), water_system("self", "self")]
-    reply = upload(add_device("phone"), records)
-    expect column(reply, "records.0.problems", "field") == "code"
-    expect column(reply, "records.0.waiting_for", "temp_id") == "v s"
-    expect column(reply, "records.0.waiting_for", "state") == "held missing"
-    expect column(reply, "records.2.problems", "field") == "village"
-
-    shown = show("t")
-    expect shown.json_at("waiting_for") == reply.json_at("records.0.waiting_for")
-    expect shown.text_at("content.code") == "?"
-  })
-}
-
-test "a coordinator sees every device's records, and a device only its own" {
-  with_server(() => {
-    (phone, tablet) = (add_device("phone"), add_device("tablet"))
-    _ = upload(phone, [village("a"), village("b", name: "")])
-    _ = upload(tablet, [water_system("c", "a")])
-    expect column(admin().get("/records?status=held"), "items", "temp_id") == "b c"
-    expect column(admin().get("/records?status=accepted"), "items", "temp_id") == "a"
-    expect column(admin().get("/records?device_id=2"), "items", "temp_id") == "a b"
-    next = admin().get("/records?limit=2").text_at("next")
-    expect admin().get("/records?after={next}").text_at("items.0.waiting_for.0.state") == "missing"
-
-    expect column(tablet.get("/records"), "items", "temp_id") == "c"
-    expect tablet.get("/records?device_id=2").int_at("items.size") == 0
-    expect tablet.get("/devices/2/records/a").status() == 404
-    expect phone.get("/devices/2/records/a").status() == 200
-  })
-}
-
-// ## Repairs
-
-test "a repair releases the record's dependents, and a repeat of the batch doesn't undo it" {
-  with_server(() => {
-    (phone, records) = (add_device("phone"), survey_of("K1", name: ""))
-    _ = upload(phone, records + [inspection("late", "t", on_day: "2083-11-17")])
-    reply = admin().patch("/devices/2/records/v", `{"name":"Sikles"}`)
-    expect reply.text_at("record.status") == "accepted"
-    expect column(reply, "released", "temp_id") == "v s t i"
-
-    again = upload(phone, records)
-    expect column(again, "records", "upload") == "repeat repeat repeat repeat"
-    expect statuses(again) == "accepted accepted accepted accepted"
-
-    shown = phone.get("/devices/2/records/v")
-    expect shown.text_at("content.name") == "Sikles" and shown.text_at("sent.name") == ""
-    expect shown.int_at("repaired_by") == 1
-  })
-}
-
-test "a record can be repaired a step at a time, including its kind and its references" {
-  with_server(() => {
-    id = id_at(upload(add_device("phone"), [village("v")]), 0)
-    _ = upload(add_device("tablet"), [`{"temp_id":"s","kind":"system","name":"A","note":1}`])
-    path = "/devices/3/records/s"
-    first = admin().patch(path, `{"kind":"water_system","note":null}`)
-    expect column(first, "record.problems", "field") == "source village"
-    expect admin().get(path).json_at("content") == `{"kind":"water_system","name":"A"}`
-
-    changes = json.object().text("source", "well").put("village", samples.reference(id)).finish()
-    expect column(admin().patch(path, changes), "released", "kind") == "water_system"
-  })
-}
-
-test "only a coordinator repairs, and only a held record" {
-  with_server(() => {
-    phone = add_device("phone")
-    _ = upload(phone, [village("good"), village("bad", name: "")])
-    name = `{"name":"Tangting"}`
-    expect phone.patch("/devices/2/records/bad", name).status() == 403
-    expect admin().patch("/devices/2/records/good", name).status() == 409
-    expect admin().patch("/devices/2/records/none", name).status() == 404
-    expect admin().patch("/devices/9/records/bad", name).status() == 404
-    expect admin().patch("/devices/2/records/bad", "[]").status() == 400
-    expect admin().patch("/devices/2/records/bad", `{"temp_id":"other"}`).status() == 400
-  })
-}
-
-test "a future date stays bad until a coordinator confirms it" {
-  with_server(() => {
-    phone = add_device("phone")
-    _ = upload(phone, survey_of("K1") + [inspection("early", "t", on_day: "2027-03-02")])
-    move_clock(48h)
-    expect upload(phone, [village("v2")]).int_at("released.size") == 0
-    expect column(admin().patch("/devices/2/records/early", `{}`), "released", "temp_id") == "early"
-  })
-}
-
-test "a coordinator can supply a parent that's being waited for" {
-  with_server(() => {
-    phone = add_device("phone")
-    _ = upload(phone, survey_of("K1")[..3])
-    expect phone.post("/devices/2/records/v", village("v")).status() == 403
-    expect supply("s", village("s")).status() == 409
-    expect supply("other", village("other")).status() == 409
-
-    reply = supply("v", village("v"))
-    expect reply.status() == 201 and column(reply, "released", "temp_id") == "v s t i"
-
-    // The device's own copy turns up after all.
-    late = upload(phone, [village("v", name: "Siklis")])
-    expect id_at(late, 0) == reply.text_at("record.id")
-    expect registered() == [1, 1, 1, 1]
-  })
-}
-
-test "a parent can't be supplied as a kind that nothing awaits, and the real one still gets in" {
-  with_server(() => {
-    phone = add_device("phone")
-    _ = upload(phone, [village("v"), tap("t", "v", "s", "K1")])
-    _ = upload(add_device("tablet"), [water_system("other", "s")])
-    before = stored_rows()
-    for name in ["Sikles", ""] {
-      refusal = supply("s", village("s", name))
-      expect refusal.status() == 409 and refusal.text_at("code") == "wrong_kind"
-    }
-
-    expect stored_rows() == before and registered() == [1, 0, 0, 0]
-    expect show("s").status() == 404
-
-    own = upload(phone, [water_system("s", "v")])
-    expect own.text_at("records.0.upload") == "new" and statuses(own) == "accepted"
-    expect column(own, "released", "temp_id") == "t"
-  })
-}
-
-test "a supplied parent with bad values is refused, and is told of each" {
-  with_server(() => {
-    _ = upload(add_device("phone"), [water_system("s", "v")])
-    refusal = supply("v", `{"kind":"village","name":"Sikles","district":"","households":-1}`)
-    expect refusal.status() == 400
-    expect refusal.text_at("error").starts_with("district: must be one line of 1 to 200")
-    expect refusal.text_at("error")
-      .ends_with("; households: must be a whole number from 0 to 100000")
-
-    misspelled = supply("v", village("v").replace("village", "vilage"))
-    expect misspelled.status() == 400 and misspelled.text_at("error").starts_with("kind: must be")
-
-    reply = supply("v", village("v"))
-    expect reply.status() == 201 and column(reply, "released", "temp_id") == "v s"
-  })
-}
-
-test "a supplied tap can't have a far tap's code or be its own parent, but may wait for one" {
-  with_server(() => {
-    _ = upload(add_device("phone"), survey_of("K1") + [inspection("i2", "t2")])
-    far = supply("t2", tap("t2", "v", "s", "K1", latitude: 28.009))
-    expect far.status() == 400 and far.text_at("error").starts_with("code: belongs to tap")
-
-    circular = supply("t2", tap("t2", "v", "t2", "K2"))
-    expect circular.status() == 400
-    expect circular.text_at("error") == "water_system: refers to a record of kind tap"
-
-    reply = supply("t2", tap("t2", "v", "s2", "K2"))
-    expect reply.status() == 201 and reply.text_at("record.status") == "held"
-    expect reply.int_at("record.problems.size") == 0
-    expect column(reply, "record.waiting_for", "temp_id") == "s2"
-  })
-}
-
-test "a supplied parent leaves out its nulls, and counts as what was first sent" {
-  with_server(() => {
-    (phone, sita) = (add_device("phone"), add_account("sita", "coordinator"))
-    _ = upload(phone, [water_system("s", "v")])
-    body = `{"kind":"village","name":"Sikles","district":"Kaski","households":null}`
-    expect sita.post("/devices/2/records/v", body).status() == 201
-
-    shown = show("v")
-    for member in ["sent", "content"] {
-      expect shown.json_at(member) == `{"district":"Kaski","kind":"village","name":"Sikles"}`
-    }
-
-    expect shown.int_at("repaired_by") == 3 and shown.int_at("conflicts") == 0
-    expect column(upload(phone, [village("v")]), "records", "upload") == "repeat"
-    with_null = with_households(village("v"), "null")
-    expect column(upload(phone, [with_null]), "records", "upload") == "conflict"
-  })
-}
-
-test "a coordinator sees the best repairs across devices, and each frees what it said" {
-  with_server(() => {
-    phone = add_device("phone")
-    _ = upload(phone, [village("v", name: ""), water_system("s", "v")])
-    _ = upload(add_device("tablet"), survey_of("K1")[..3])
-    best = admin().get("/repairs")
-    expect column(best, "items", "device_id") == "3 2" and column(best, "items", "frees") == "4 2"
-    expect column(best, "items", "action") == "supply repair"
-    expect column(best, "items.1.problems", "field") == "name"
-    expect column(admin().get("/repairs?limit=1"), "items", "device_id") == "3"
-    expect column(admin().get("/repairs?device_id=2"), "items", "device_id") == "2"
-    expect phone.get("/repairs").status() == 403
-
-    expect admin().post("/devices/3/records/v", village("v")).int_at("released.size") == 4
-    expect admin().patch("/devices/2/records/v", `{"name":"A"}`).int_at("released.size") == 2
-    expect admin().get("/repairs").int_at("items.size") == 0
-  })
-}
-
-test "the ranking lists 20 unless it's asked for 1 to 500, and ties go by temporary id" {
-  with_server(() => {
-    _ = upload(add_device("phone"), List.filled_by(25, n => village("v{34 - n}", name: "")))
-    expect listed("/repairs", "temp_id") == List.filled_by(20, n => Text("v{10 + n}"))
-    for limit in [0, 501] { expect admin().get("/repairs?limit={limit}").status() == 400 }
-
-    nobody = admin().get("/repairs?device_id=999")
-    expect nobody.status() == 200 and nobody.int_at("items.size") == 0
-  })
-}
-
-test "mending a misspelled kind frees nothing while the record's own parent is held" {
-  with_server(() => {
-    _ = upload(add_device("phone"), [
-      village("bad", name: ""),
-      village("good"),
-      water_system("s", "bad").replace("water_system", "water system"),
-      tap("t", "good", "s", "K1"),
-    ])
-
-    best = admin().get("/repairs")
-    expect column(best, "items", "temp_id") == "bad s" and column(best, "items", "frees") == "1 0"
-    expect admin().patch("/devices/2/records/s", `{"kind":"water_system"}`).int_at("released.size")
-      == 0
-  })
-}
+pub fn with_unaudited_server(scene: fn()) { test_db.run(main, database.Migrations.steps, scene) }
 
 // ## Discards
 
