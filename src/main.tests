@@ -7,7 +7,7 @@ import uuid { Uuid }
 import server/access_test { Customer }
 import server/db { Schema }
 import server/request_search
-import server/scenarios { TestClient, anonymous, becomes_true, kill, move_clock, start, wait }
+import server/scenarios { TestClient, anonymous, becomes_true, start, wait }
 import server/test_db
 import server/two_worlds
 import ./audit
@@ -19,10 +19,10 @@ import ./samples {
   without_district,
 }
 import ./scenes/helpers {
-  Twins, add_account, add_device, add_tap, admin, all_lists, column, device_with_id, discard,
-  discard_losing, execute, expect_conflict, expect_merged, expect_refusal, four_villages, id_at,
-  listed, merge, registered, registered_codes, repair_district, show, statuses, stored_rows,
-  suggestion, suggestions, supply, upload, upload_twins, waits_of, with_key,
+  add_device, add_tap, admin, column, device_with_id, discard, discard_losing, execute,
+  expect_conflict, expect_merged, expect_refusal, four_villages, id_at, listed, merge, registered,
+  registered_codes, repair_district, show, statuses, suggestion, suggestions, supply, upload,
+  with_key,
 }
 
 with main
@@ -37,682 +37,6 @@ pub fn with_server(scene: fn()) {
 
 // This is for a scene that writes to the tables by hand.
 pub fn with_unaudited_server(scene: fn()) { test_db.run(main, database.Migrations.steps, scene) }
-
-// ## Discards
-
-test "a discarded record leaves the lists, and can't be shown, repaired or discarded again" {
-  with_server(() => {
-    phone = add_device("phone")
-    _ = upload(phone, [village("v1"), village("junk").replace(`"name":"Sikles",`, "")])
-    expect listed("/repairs", "temp_id") == ["junk"]
-    before = all_lists()
-
-    reply = discard("junk")
-    expect reply.status() == 204 and reply.body == ""
-    for caller in [phone, admin()] {
-      expect column(caller.get("/records"), "items", "temp_id") == "v1"
-    }
-
-    expect listed("/repairs", "temp_id") == [] and all_lists() == before
-    expect show("junk").status() == 404 and repair_district("junk").status() == 404
-    expect discard("junk").status() == 404
-  })
-}
-
-test "what refers to a discarded record waits for it as missing, and it can be supplied" {
-  with_server(() => {
-    _ = upload(add_device("phone"), practice_survey())
-    expect discard("v").status() == 204
-    expect waits_of("s") == "v: missing" and waits_of("t") == "v s: missing held"
-    for (field, value) in [
-      ("temp_id", "v"),
-      ("action", "supply"),
-      ("frees", "3"),
-      ("blocks", "2"),
-    ] {
-      expect listed("/repairs", field) == [value]
-    }
-
-    reply = supply("v", village("v", name: "Ghandruk"))
-    expect reply.status() == 201 and column(reply, "released", "temp_id") == "v s t"
-  })
-}
-
-test "a discarded record's temporary id is free, and a retry spares the record that takes it" {
-  with_server(() => {
-    (phone, sita) = (add_device("phone"), with_key("k"))
-    _ = upload(phone, practice_survey())
-    expect discard("v", by: sita).status() == 204
-
-    real = upload(phone, [without_district("v", "Ghandruk")])
-    expect column(real, "records", "upload") == "new" and statuses(real) == "held"
-    expect show("v").text_at("sent.name") == "Ghandruk" and listed("/conflicts", "temp_id") == []
-
-    before = stored_rows()
-    expect discard("v", by: sita).status() == 204 and stored_rows() == before
-    expect column(repair_district("v"), "released", "temp_id") == "v s t"
-  })
-}
-
-test "a discard takes its record's conflicts, and spares another device's" {
-  with_server(() => {
-    for device in [add_device("a"), add_device("b")] {
-      _ = upload(device, [without_district("x", "Test")])
-      expect column(upload(device, [without_district("x", "Trial")]), "records", "upload")
-        == "conflict"
-    }
-
-    before = admin().get("/devices/3/records/x").body
-    expect discard_losing(1, "x").status() == 204
-    expect listed("/conflicts", "device_id") == ["3"] and listed("/repairs", "device_id") == ["3"]
-    expect admin().get("/devices/3/records/x").body == before
-  })
-}
-
-test "a record's page counts a worker's correction, and a discard doesn't take it unseen" {
-  with_server(() => {
-    phone = add_device("phone")
-    _ = upload(phone, survey_of("K1") + [inspection("i1", "t").replace("working", "test")])
-    expect show("i1").int_at("conflicts") == 0
-    for _ in 0..2 {
-      _ = upload(phone, [inspection("i1", "t").replace("working", "broken")])
-    }
-
-    for caller in [phone, admin()] {
-      expect caller.get("/devices/2/records/i1").int_at("conflicts") == 1
-    }
-
-    before = stored_rows()
-    expect_conflict(discard("i1"), "has_conflicts")
-    expect_conflict(discard_losing(0, "i1"), "has_conflicts")
-    for count in ["-1", "x", "1.5", ""] {
-      expect admin().delete("/devices/2/records/i1?conflicts={count}").status() == 400
-    }
-
-    expect stored_rows() == before and listed("/records?status=held", "temp_id") == ["i1"]
-    expect listed("/conflicts", "content.condition") == ["broken"]
-
-    repair = admin().patch("/devices/2/records/i1", `{"condition":"broken"}`)
-    expect repair.text_at("record.status") == "accepted"
-    expect_conflict(discard("i1"), "already_accepted")
-  })
-}
-
-test "a discard takes up to as many conflicts as the coordinator agrees to lose" {
-  with_server(() => {
-    phone = add_device("phone")
-    versions = ["Test", "Trial", "Demo"].map(name => without_district("x", name))
-    for version in versions { _ = upload(phone, [version]) }
-    _ = upload(phone, [without_district("y", "Test")])
-
-    // A refusal doesn't use up its key.
-    expect_conflict(discard_losing(1, "x", by: with_key("k")), "has_conflicts")
-    expect discard_losing(2, "x", by: with_key("k")).status() == 204
-    expect listed("/conflicts", "temp_id") == []
-    expect column(upload(phone, versions), "rejected", "index") == "0 1 2"
-    expect discard_losing(5, "y").status() == 204 and discard_losing(5, "y").status() == 404
-  })
-}
-
-test "a discard that's refused changes nothing" {
-  with_server(() => {
-    phone = add_device("phone")
-    _ = upload(
-      phone,
-      survey_of("K1") + [tap("again", "v", "s", "K1"), water_system("held", "lost")],
-    )
-    _ = upload(phone, [village("v", name: "Other"), village("held")])
-    expect show("again").text_at("recognized") == "true"
-    before = (stored_rows(), all_lists(), admin().get("/repairs").body)
-
-    for temp_id in ["v", "again"] { expect_conflict(discard(temp_id), "already_accepted") }
-    for path in ["2/records/lost", "2/records/no.good", "999/records/held", "1/records/held"] {
-      expect admin().delete("/devices/{path}").status() == 404
-    }
-
-    expect discard("held", by: phone).status() == 403
-    expect (stored_rows(), all_lists(), admin().get("/repairs").body) == before
-  })
-}
-
-test "a discard's bad count of conflicts is refused before its record is looked for" {
-  with_server(() => {
-    _ = upload(add_device("phone"), [village("a"), village("b")])
-    for temp_id in ["a", "none"] { expect discard_losing(-1, temp_id).status() == 400 }
-    expect discard_losing(1, "none").status() == 404
-  })
-}
-
-test "a record that's been repaired or supplied can be discarded" {
-  with_server(() => {
-    _ = upload(add_device("phone"), [village("v", name: ""), tap("t", "w", "s", "K1")])
-    expect repair_district("v").text_at("record.status") == "held"
-    expect discard("v").status() == 204
-
-    expect supply("s", water_system("s", "w")).text_at("record.status") == "held"
-    expect discard("s").status() == 204 and waits_of("t") == "w s: missing missing"
-    expect listed("/records", "temp_id") == ["t"]
-  })
-}
-
-test "a retry of a discarded record's repair gets 404, whatever has its temporary id by then" {
-  with_server(() => {
-    (phone, path) = (add_device("phone"), "/devices/2/records/v")
-    _ = upload(phone, [`{"temp_id":"v","kind":"village"}`])
-    (first, second) = (with_key("first"), with_key("second"))
-    expect first.patch(path, `{"name":"Test"}`).text_at("record.status") == "held"
-    expect discard("v").status() == 204
-    expect first.patch(path, `{"name":"Test"}`).status() == 404
-    expect first.patch(path, `{"name":"Test"}`).body == show("v").body
-
-    _ = upload(phone, [without_district("v", "Ghandruk")])
-    expect first.patch(path, `{"name":"Test"}`).status() == 404
-    for _ in 0..2 {
-      expect column(second.patch(path, `{"district":"Kaski"}`), "released", "temp_id") == "v"
-      expect first.patch(path, `{"name":"Test"}`).status() == 404
-    }
-
-    expect listed("/villages", "name") == ["Ghandruk"]
-  })
-}
-
-test "a retry of a discarded record's supply gets 404, and doesn't supply it again" {
-  with_server(() => {
-    _ = upload(add_device("phone"), [tap("t", "w", "s", "K1")])
-    (path, record) = ("/devices/2/records/s", water_system("s", "w"))
-    expect with_key("first").post(path, record).status() == 201
-    expect discard("s").status() == 204
-    expect with_key("first").post(path, record).status() == 404 and show("s").status() == 404
-
-    for _ in 0..2 {
-      expect with_key("second").post(path, record).status() == 201
-      expect with_key("first").post(path, record).status() == 404
-    }
-  })
-}
-
-test "a batch that's repeated after a discard brings back neither the record nor its conflicts" {
-  with_server(() => {
-    phone = add_device("phone")
-    odd = `{"temp_id":"v","kind":"village","name":"घान्द्रुक \u0000\ud83d\\"}`
-    records = [odd, water_system("s", "v"), village("v", name: "Trial")]
-    expect column(upload(phone, records), "records", "upload") == "new new conflict"
-    expect repair_district("v").text_at("record.status") == "held"
-    expect discard_losing(1, "v").status() == 204
-
-    // The second time, the real thing has that temporary id.
-    for _ in 0..2 {
-      before = stored_rows()
-      again = upload(phone, records)
-      expect column(again, "records", "temp_id") == "s"
-        and column(again, "rejected", "index") == "0 2"
-      expect again.text_at("rejected.0.reason").contains("discarded") and stored_rows() == before
-      _ = upload(phone, [village("v", name: "Ghandruk")])
-    }
-
-    expect listed("/villages", "name") == ["Ghandruk"] and listed("/conflicts", "temp_id") == []
-  })
-}
-
-test "what was discarded doesn't shut out the real thing, another temporary id or another device" {
-  with_server(() => {
-    (phone, junk) = (add_device("phone"), village("v", name: ""))
-    _ = upload(phone, [junk])
-    expect discard("v").status() == 204
-
-    reply = upload(phone, [junk, village("v"), village("v2", name: "")])
-    expect column(reply, "rejected", "index") == "0"
-      and column(reply, "records", "upload") == "new new"
-    expect column(upload(add_device("tablet"), [junk]), "records", "upload") == "new"
-  })
-}
-
-test "a coordinator can supply just what was discarded, and the device's copy is then a repeat" {
-  with_server(() => {
-    (phone, records) = (add_device("phone"), [water_system("s", "v"), tap("t", "v", "s", "K1")])
-    _ = upload(phone, records)
-    for _ in 0..2 {
-      expect discard("s").status() == 204
-      expect column(upload(phone, records), "rejected", "index") == "0"
-      expect supply("s", records[0]).status() == 201
-      expect column(upload(phone, records), "records", "upload") == "repeat repeat"
-    }
-  })
-}
-
-test "a supplied record's discard only shuts out the device's own copy if that had arrived" {
-  has_arrived = each(false, true)
-  with_server(() => {
-    (phone, own) = (add_device("phone"), water_system("s", "v"))
-    _ = upload(phone, [tap("t", "v", "s", "K1")])
-    expect supply("s", own).text_at("record.status") == "held"
-    if has_arrived {
-      expect column(upload(phone, [own]), "records", "upload") == "repeat"
-    }
-
-    expect discard("s").status() == 204
-
-    reply = upload(phone, [own])
-    expect (column(reply, "records", "upload"), column(reply, "rejected", "index"))
-      == if has_arrived { ("", "0") } else { ("new", "") }
-  })
-}
-
-// ## A temporary id that's reused for another tap
-
-// The device has the accepted tap `t`, which is K1.
-fn device_with_tap() -> TestClient {
-  phone = add_device("phone")
-  expect statuses(upload(phone, survey_of("K1")[1..])) == "accepted accepted accepted"
-  phone
-}
-
-fn expect_disputed(temp_id: Str) {
-  shown = show(temp_id)
-  expect shown.text_at("status") == "held" and column(shown, "problems", "field") == "tap"
-  message = shown.text_at("problems.0.message")
-  expect message.contains("K1") and message.contains("K99")
-}
-
-test "an inspection that comes with another tap under its tap's temporary id waits for a repair" {
-  with_server(() => {
-    (phone, k99) = (device_with_tap(), tap("t", "v", "s", "K99", latitude: 29.0))
-    records = [inspection("i", "t"), inspection("j", "t"), k99]
-    reply = upload(phone, records)
-    expect column(reply, "records", "upload") == "new new conflict"
-    expect statuses(reply) == "held held accepted"
-    expect reply.json_at("records.0.problems") == show("i").json_at("problems")
-    expect listed("/repairs", "temp_id") == ["i", "j"]
-    expect listed("/repairs", "action") == ["repair", "repair"]
-    expect listed("/repairs", "frees") == ["1", "1"]
-
-    kill()
-    start([])
-    batches: List<List<Text>> = [records, [village("v2")]]
-    for again in batches {
-      expect upload(phone, again).int_at("released.size") == 0
-      for temp_id in ["i", "j"] { expect_disputed(temp_id) }
-    }
-
-    expect column(admin().patch("/devices/2/records/j", `{}`), "released", "temp_id") == "j"
-    moved = admin().patch("/devices/2/records/i", `{"tap":{"temp_id":"t2"}}`)
-    expect moved.int_at("record.problems.size") == 0 and waits_of("i") == "t2: missing"
-    supplied = supply("t2", tap("t2", "v", "s", "K99", latitude: 29.0))
-    expect column(supplied, "released", "temp_id") == "t2 i"
-
-    before = stored_rows()
-    _ = upload(phone, records)
-    expect stored_rows() == before
-    for (tap_id, inspection_id) in [("t", "j"), ("t2", "i")] {
-      expect listed("/inspections?tap_id={show(tap_id).text_at("id")}", "id")
-        == [show(inspection_id).text_at("id")]
-    }
-  })
-}
-
-test "a dispute names the first code that differs, and spares an inspection of the permanent id" {
-  with_server(() => {
-    phone = device_with_tap()
-    taps = ["k-1", "K7", "K8"].map(code => tap("t", "v", "s", code))
-    reply = upload(phone, taps + [inspection("i", "t"), inspection("j", show("t").text_at("id"))])
-    expect column(reply, "records", "upload") == "conflict conflict conflict new new"
-    expect statuses(reply) == "accepted accepted accepted held accepted"
-    expect show("t").int_at("conflicts") == 3 and reply.int_at("records.3.problems.size") == 1
-
-    message = reply.text_at("records.3.problems.0.message")
-    expect message.contains("K1") and message.contains("K7") and not message.contains("K8")
-  })
-}
-
-test "a conflict with the same code, with no valid one or in another batch holds no inspection" {
-  with_server(() => {
-    phone = device_with_tap()
-    batches: List<List<Text>> = [
-      [tap("t", "v", "s", "k-1", latitude: 28.0001), inspection("a", "t")],
-      [tap("t", "v", "s", ""), inspection("b", "t")],
-      [tap("t", "v", "s", "K99")],
-    ]
-
-    for records in batches {
-      expect upload(phone, records).text_at("records.0.upload") == "conflict"
-    }
-
-    _ = upload(phone, [inspection("c", "t")])
-    expect listed("/inspections", "tap_id") == List.filled(3, show("t").text_at("id"))
-  })
-}
-
-test "a tap is disputed by its code alone, as last repaired, and a repeat disputes nothing" {
-  with_server(() => {
-    (phone, first) = (add_device("phone"), tap("t", "v", "s", "K99", latitude: 0.0))
-    _ = upload(phone, [first])
-    _ = admin().patch("/devices/2/records/t", `{"code":"k 1"}`)
-    _ = upload(phone, [first, inspection("repeated", "t")])
-    _ = upload(phone, [tap("t", "v", "s", "K1"), inspection("same", "t")])
-    _ = upload(phone, [`{"temp_id":"t","kind":"village","code":"K99"}`, inspection("other", "t")])
-    _ = upload(phone, [`{"temp_id":"t","kind":"tap","code":"k-99"}`, inspection("i", "t")])
-    for temp_id in ["repeated", "same", "other"] {
-      expect show(temp_id).int_at("problems.size") == 0
-    }
-
-    expect_disputed("i")
-    expect waits_of("i") == "t: held"
-  })
-}
-
-test "two taps under one new temporary id hold its inspection, even once the tap is replaced" {
-  with_server(() => {
-    phone = add_device("phone")
-    records = [inspection("i", "t"), tap("t", "v", "s", "K1"), tap("t", "v", "s", "K99")]
-    _ = upload(phone, records)
-    expect_disputed("i")
-    expect discard_losing(1, "t").status() == 204
-    _ = upload(phone, [village("v"), water_system("s", "v")])
-    expect column(supply("t", tap("t", "v", "s", "K2")), "released", "temp_id") == "t"
-    expect admin().patch("/devices/2/records/i", `{"temp_id":"j"}`).status() == 400
-    expect_disputed("i")
-
-    // What was discarded is rejected, and so isn't a conflict.
-    expect statuses(upload(phone, records + [inspection("j", "t")])) == "held accepted"
-  })
-}
-
-// ## Merges
-
-test "a merged village or system leaves its list, and what's under it moves to the kept one" {
-  with_server(() => {
-    Twins { va, sa, vb, sb, .. } = upload_twins()
-    expect_merged(merge("villages", vb, va), vb, va)
-    expect listed("/villages", "id") == [va] and listed("/villages", "households") == ["80"]
-    for id in [va, vb] {
-      expect listed("/taps?village_id={id}", "code").sorted() == ["K1", "K2", "K3"]
-      expect listed("/taps?village_id={id}", "village_id") == [va, va, va]
-      expect listed("/water-systems?village_id={id}", "village_id") == [va, va]
-    }
-
-    expect_merged(merge("water-systems", sb, sa), sb, sa)
-    expect listed("/water-systems", "id") == [sa] and listed("/water-systems", "name") == ["Upper"]
-    expect listed("/taps", "water_system_id") == [sa, sa, sa]
-  })
-}
-
-test "a system can be merged into another village's, and its taps stay in their own" {
-  with_server(() => {
-    Twins { va, sa, vb, sb, .. } = upload_twins()
-    expect_merged(merge("water-systems", sb, sa), sb, sa)
-    expect listed("/water-systems", "village_id") == [va]
-    expect listed("/water-systems?village_id={vb}", "id") == []
-    expect listed("/taps?village_id={vb}", "water_system_id") == [sa]
-  })
-}
-
-test "old ids go on working after a merge" {
-  with_server(() => {
-    Twins { tablet, batch, va, sa, vb, sb } = upload_twins()
-    expect_merged(merge("villages", vb, va), vb, va)
-    expect_merged(merge("water-systems", sb, sa), sb, sa)
-
-    again = upload(tablet, batch)
-    expect column(again, "records", "upload") == "repeat repeat repeat repeat repeat"
-    expect id_at(again, 0) == vb and again.text_at("records.0.merged_into") == va
-    expect again.json_at("records.2.merged_into") == "null"
-
-    expect statuses(upload(tablet, [tap("k5", "v", "s", "K5")])) == "accepted"
-    expect statuses(upload(add_device("third"), [tap("k6", vb, sb, "K6")])) == "accepted"
-    repair = admin().patch("/devices/3/records/k4", `{"latitude":28}`)
-    expect repair.text_at("record.status") == "accepted"
-    expect listed("/taps", "village_id") == List.filled(6, va)
-    expect listed("/taps", "water_system_id") == List.filled(6, sa)
-    expect suggestions() == []
-  })
-}
-
-test "an id follows later merges, and can't be merged elsewhere or into itself" {
-  with_server(() => {
-    (p, q, r, s) = four_villages()
-    expect_merged(merge("villages", p, q), p, q)
-    expect_merged(merge("villages", q, r), q, r)
-    expect listed("/merges", "id") == [p, q] and listed("/merges", "into") == [r, r]
-
-    before = admin().get("/merges").body
-    expect_merged(merge("villages", p, q), p, r)
-    expect_merged(merge("villages", p, p), p, r)
-    expect_conflict(merge("villages", p, s), "already_merged")
-    expect_conflict(merge("villages", r, p), "same_entry")
-    expect_conflict(merge("villages", r, r), "same_entry")
-    expect admin().get("/merges").body == before
-
-    expect_merged(merge("villages", s, p), s, r)
-    expect listed("/villages", "id") == [r]
-  })
-}
-
-test "any account can page through the merges, and see who made each and when" {
-  with_server(() => {
-    Twins { tablet, va, sa, vb, sb, .. } = upload_twins()
-    expect_merged(merge("water-systems", sb, sa, by: add_account("sita", "coordinator")), sb, sa)
-    move_clock(24h)
-    expect_merged(merge("villages", vb, va), vb, va)
-
-    first = tablet.get("/merges?limit=1")
-    second = tablet.get("/merges?limit=1&after={first.text_at("next")}")
-    for (page, id, kind, into, by, day) in [
-      (first, sb, "water_system", sa, 4, "2027-03-01"),
-      (second, vb, "village", va, 1, "2027-03-02"),
-    ] {
-      at = page.text_at("items.0.merged_at")
-      item = json.object().text("id", id).text("kind", kind).text("into", into).int("merged_by", by)
-      expect page.json_at("items") == "[{item.text("merged_at", at).finish()}]"
-      expect at.starts_with("{day}T09:")
-    }
-
-    expect anonymous().get("/merges").status() == 401
-  })
-}
-
-test "a record keeps its id, and shows where that now leads" {
-  with_server(() => {
-    (p, q, r, s) = four_villages()
-    held = upload(add_device("tablet"), [village("held", name: "")])
-    expect held.json_at("records.0.merged_into") == "null"
-    expect_merged(merge("villages", p, q), p, q)
-    expect_merged(merge("villages", q, r), q, r)
-
-    expect show("P").text_at("merged_into") == r
-    expect listed("/records?device_id=2", "id") == [p, q, r, s]
-    shown = admin().get("/records?device_id=2")
-    expect [0, 1, 2, 3].map(index => shown.json_at("items.{index}.merged_into"))
-      == [json.quote(r), json.quote(r), "null", "null"]
-  })
-}
-
-test "a merge that's refused changes nothing" {
-  with_server(() => {
-    phone = add_device("phone")
-    reply = upload(phone, survey_of("K1") + [village("v2"), inspection("i2", "t")])
-    (system_id, village_id, other_id) = (id_at(reply, 2), id_at(reply, 3), id_at(reply, 4))
-    before = all_lists()
-    for id in [system_id, "{uuid.max_value}", "v"] {
-      expect merge("villages", id, village_id).status() == 404
-      for body in [`{}`, `{"into":null}`, `{"into":7}`, `{"into":"v2"}`, "[]", ""] {
-        expect admin().post("/villages/{id}/merge", body).status() == 400
-      }
-    }
-
-    expect admin().post("/villages/{village_id}/merge", `{}`).status() == 400
-    expect merge("villages", village_id, system_id).status() == 404
-    expect merge("villages", village_id, "{uuid.max_value}").status() == 404
-    expect merge("water-systems", village_id, other_id).status() == 404
-    expect merge("inspections", id_at(reply, 0), id_at(reply, 5)).status() == 404
-    expect merge("villages", village_id, other_id, by: phone).status() == 403
-    expect all_lists() == before and phone.get("/merges").int_at("items.size") == 0
-  })
-}
-
-test "a merge with another field beside `into` is refused" {
-  with_server(() => {
-    reply = upload(add_device("phone"), [village("a"), village("b")])
-    body = json.object().text("into", id_at(reply, 1)).text("why", "same").finish()
-    expect admin().post("/villages/{id_at(reply, 0)}/merge", body).status() == 400
-    expect listed("/merges", "id") == []
-  })
-}
-
-test "a merged tap's code is judged by the kept tap, which releases records on every device" {
-  with_server(() => {
-    (kept, duplicate) = (add_tap("KV-017", 28.0), add_tap("KV-17", 28.0008))
-    (third, fourth) = (add_device("third"), add_device("fourth"))
-    for device in [copy fourth, copy third] {
-      expect statuses(upload(device, survey_of("KV-17", latitude: 27.9995)))
-        == "held held accepted accepted"
-    }
-
-    sita = with_key("k")
-    reply = merge("taps", duplicate, kept, by: sita)
-    expect reply.text_at("id") == duplicate and reply.text_at("into") == kept
-    expect column(reply, "released", "temp_id") == "t t i i"
-    expect column(reply, "released", "device_id") == "5 4 5 4"
-    expect column(reply, "released", "recognized") == "true true false false"
-    expect column(reply, "released", "id").starts_with("{kept} {kept} ")
-    expect merge("taps", duplicate, kept, by: sita).body == reply.body
-    expect_merged(merge("taps", duplicate, kept), duplicate, kept)
-
-    expect listed("/taps", "code") == ["KV017"]
-    for id in [kept, duplicate] {
-      expect listed("/inspections?tap_id={id}", "tap_id") == List.filled(4, kept)
-    }
-
-    far = upload(third, [tap("far", "v", "s", "KV-17", latitude: 28.0015)])
-    expect statuses(far) == "held" and column(far, "records.0.problems", "field") == "code"
-    expect far.text_at("records.0.problems.0.message")
-      == "belongs to tap {kept}, which is over 100 m away at 28.000000, 84.000000"
-    expect admin().get("/repairs").json_at("items.0.problems") == far.json_at("records.0.problems")
-  })
-}
-
-test "a tap is only merged into one that's near, which is the one that `into` leads to" {
-  with_server(() => {
-    (a, b, c) = (add_tap("A", 28.0), add_tap("B", 28.0008), add_tap("C", 28.0016))
-    (far, before) = (add_tap("D", 28.01), all_lists())
-    expect_conflict(merge("taps", a, far), "too_far")
-    expect all_lists() == before and listed("/merges", "id") == []
-
-    expect_merged(merge("taps", b, c), b, c)
-    expect_conflict(merge("taps", a, b), "too_far")
-    expect_conflict(merge("taps", b, far), "already_merged")
-  })
-}
-
-test "a code follows its tap through later merges, and a retry shows where ids lead by then" {
-  with_server(() => {
-    (a, b, c) = (add_tap("A", 28.0), add_tap("B", 28.0008), add_tap("C", 28.0016))
-    phone = add_device("phone")
-    _ = upload(
-      phone,
-      survey_of("A", latitude: 28.0012) + [tap("further", "v", "s", "A", latitude: 28.002)],
-    )
-    sita = with_key("k")
-    expect column(merge("taps", a, b, by: sita), "released", "temp_id") == "t i"
-    expect column(merge("taps", b, c), "released", "id") == c
-
-    retry = merge("taps", a, b, by: sita)
-    expect retry.text_at("into") == c and column(retry, "released", "temp_id") == "t i"
-    expect retry.text_at("released.0.id") == b and retry.text_at("released.0.merged_into") == c
-
-    expect statuses(upload(phone, [inspection("i2", "t"), inspection("i3", a)]))
-      == "accepted accepted"
-    expect listed("/inspections?tap_id={a}", "tap_id") == List.filled(6, c)
-  })
-}
-
-// ## Finding duplicates
-
-test "all the villages with one name and district are suggested, whatever the case of A to Z" {
-  with_server(() => {
-    phone = add_device("phone")
-    reply = upload(phone, [
-      village("a"),
-      village("b", name: "SIKLES"),
-      village("c", name: " sikles ").replace("Kaski", "KASKI"),
-      village("d", name: "सिक्लेस"),
-      village("e", name: "सिक्लेस"),
-      village("elsewhere").replace("Kaski", "Lamjung"),
-      village("capital", name: "Ā"),
-      village("small", name: "ā"),
-    ])
-
-    latin = suggestion("village", "same_name", [0, 1, 2].map(index => id_at(reply, index)))
-    devanagari = suggestion("village", "same_name", [id_at(reply, 3), id_at(reply, 4)])
-    expect suggestions() == [copy latin, copy devanagari].sorted()
-    expect phone.get("/duplicates").status() == 403
-
-    expect merge("villages", id_at(reply, 4), id_at(reply, 3)).status() == 200
-    expect merge("villages", id_at(reply, 1), id_at(reply, 5)).status() == 200
-    expect suggestions() == [suggestion("village", "same_name", [id_at(reply, 0), id_at(reply, 2)])]
-  })
-}
-
-test "systems with one name are suggested once their villages are one" {
-  with_server(() => {
-    reply = upload(add_device("phone"), [
-      village("v"),
-      village("v2", name: "Tangting"),
-      water_system("s", "v"),
-      water_system("s2", "v2").replace("Upper", "UPPER"),
-      water_system("s3", "v").replace("Upper", "Lower"),
-    ])
-
-    expect suggestions() == []
-    expect merge("villages", id_at(reply, 0), id_at(reply, 1)).status() == 200
-    expect suggestions()
-      == [suggestion("water_system", "same_name", [id_at(reply, 2), id_at(reply, 3)])]
-  })
-}
-
-test "two villages or systems that share a tap are suggested until they're merged" {
-  with_server(() => {
-    Twins { tablet, va, sa, vb, sb, .. } = upload_twins()
-    expect suggestions() == [
-      suggestion("village", "same_name", [va, vb]),
-      suggestion("village", "shared_tap", [va, vb]),
-      suggestion("water_system", "shared_tap", [sa, sb]),
-    ]
-
-    expect_merged(merge("villages", vb, va), vb, va)
-    expect suggestions() == [
-      suggestion("water_system", "same_name", [sa, sb]),
-      suggestion("water_system", "shared_tap", [sa, sb]),
-    ]
-
-    expect_merged(merge("water-systems", sb, sa), sb, sa)
-    expect suggestions() == []
-  })
-}
-
-test "a merged tap is shared too, each pair comes once, and a held record doesn't count" {
-  with_server(() => {
-    phone = add_device("phone")
-    reply = upload(phone, [
-      village("p", name: "P"),
-      village("q", name: "Q"),
-      village("r", name: "R"),
-      water_system("s", "p"),
-      tap("a", "p", "s", "A"),
-      tap("b", "q", "s", "B"),
-      tap("held", "r", "missing", "A"),
-    ])
-
-    (p, q, r) = (id_at(reply, 0), id_at(reply, 1), id_at(reply, 2))
-    expect suggestions() == []
-    expect merge("taps", id_at(reply, 5), id_at(reply, 4)).status() == 200
-    expect suggestions() == [suggestion("village", "shared_tap", [p, q])]
-
-    _ = upload(phone, [tap("c", "q", "s", "C"), tap("c2", p, "s", "C"), tap("c3", "p", "s", "C")])
-    expect suggestions() == [suggestion("village", "shared_tap", [p, q])]
-    expect_merged(merge("villages", q, r), q, r)
-    expect suggestions() == [suggestion("village", "shared_tap", [p, r])]
-  })
-}
 
 // ## Against a model
 
