@@ -5,11 +5,11 @@ import server/db
 import server/scenarios { Reply, TestClient, as_user }
 import server/test_db
 import ../main { admin_token }
-import ../samples { survey_of, tap, village, water_system, with_households }
+import ../samples { survey_of, village }
 
 // ## Callers
 
-pub fn with_token(name: Str, token: Str) -> TestClient {
+fn with_token(name: Str, token: Str) -> TestClient {
   as_user(name).with_header("authorization", "Bearer {token}")
 }
 
@@ -153,36 +153,4 @@ pub fn four_villages() -> (Text, Text, Text, Text) {
 // Registers a tap from a new device, and returns its id.
 pub fn add_tap(code: Str, latitude: F64) -> Text {
   id_at(upload(add_device(code), survey_of(code, latitude: latitude)), 1)
-}
-
-// Two devices have each registered Sikles and its system, and the second's K4 is held.
-pub data Twins { tablet: TestClient, batch: List<Text>, va: Text, sa: Text, vb: Text, sb: Text }
-
-pub fn upload_twins() -> Twins {
-  first = upload(add_device("phone"), [
-    with_households(village("v"), "80"),
-    water_system("s", "v"),
-    tap("k1", "v", "s", "K1"),
-    tap("k2", "v", "s", "K2"),
-  ])
-
-  tablet = add_device("tablet")
-  batch = [
-    with_households(village("v", name: "SIKLES"), "95"),
-    water_system("s", "v").replace("Upper", "upper"),
-    tap("k2", "v", "s", "K2"),
-    tap("k3", "v", "s", "K3"),
-    tap("k4", "v", "s", "K4", latitude: 0.0),
-  ]
-
-  second = upload(tablet, batch)
-  expect statuses(second) == "accepted accepted accepted accepted held"
-  Twins {
-    tablet,
-    batch,
-    va: id_at(first, 0),
-    sa: id_at(first, 1),
-    vb: id_at(second, 0),
-    sb: id_at(second, 1),
-  }
 }

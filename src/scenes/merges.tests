@@ -1,16 +1,47 @@
 // Merging what was registered twice, and finding it.
 import json
 import uuid
-import server/scenarios { anonymous, move_clock }
+import server/scenarios { TestClient, anonymous, move_clock }
 import ../main { with_server }
-import ../samples { inspection, survey_of, tap, village, water_system }
+import ../samples { inspection, survey_of, tap, village, water_system, with_households }
 import ./helpers {
-  Twins, add_account, add_device, add_tap, admin, all_lists, column, expect_conflict, expect_merged,
-  four_villages, id_at, listed, merge, show, statuses, suggestion, suggestions, upload,
-  upload_twins, with_key,
+  add_account, add_device, add_tap, admin, all_lists, column, expect_conflict, expect_merged,
+  four_villages, id_at, listed, merge, show, statuses, suggestion, suggestions, upload, with_key,
 }
 
 with main
+
+// Two devices have each registered Sikles and its system, and the second's K4 is held.
+data Twins { tablet: TestClient, batch: List<Text>, va: Text, sa: Text, vb: Text, sb: Text }
+
+fn upload_twins() -> Twins {
+  first = upload(add_device("phone"), [
+    with_households(village("v"), "80"),
+    water_system("s", "v"),
+    tap("k1", "v", "s", "K1"),
+    tap("k2", "v", "s", "K2"),
+  ])
+
+  tablet = add_device("tablet")
+  batch = [
+    with_households(village("v", name: "SIKLES"), "95"),
+    water_system("s", "v").replace("Upper", "upper"),
+    tap("k2", "v", "s", "K2"),
+    tap("k3", "v", "s", "K3"),
+    tap("k4", "v", "s", "K4", latitude: 0.0),
+  ]
+
+  second = upload(tablet, batch)
+  expect statuses(second) == "accepted accepted accepted accepted held"
+  Twins {
+    tablet,
+    batch,
+    va: id_at(first, 0),
+    sa: id_at(first, 1),
+    vb: id_at(second, 0),
+    sb: id_at(second, 1),
+  }
+}
 
 // ## Merges
 
