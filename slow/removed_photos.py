@@ -10,16 +10,15 @@ import sys
 
 sys.dont_write_bytecode = True
 sys.path.insert(0, os.path.join(os.path.dirname(__file__), "..", "test"))
-from service import ADMIN, add_device, call, running, statuses, system, upload, village
-
-PHOTO = "x" * 65000
+from service import (ADMIN, PHOTO, PHOTOS_PER_BATCH, add_device, call, hold_all, running, system, upload,
+                     village)
 
 
 def repaired_backlog():
     device, token = add_device()
     for batch in range(61):
-        records = [system(f"s{batch}-{n}", "v") | {"name": "", "photo": PHOTO} for n in range(60)]
-        assert statuses(upload(token, records)) == ["held"] * 60
+        records = [system(f"s{batch}-{n}", "v", name="", photo=PHOTO) for n in range(PHOTOS_PER_BATCH)]
+        hold_all(token, records)
         for record in records:
             call(ADMIN, "PATCH", f"/devices/{device}/records/{record['temp_id']}", {"photo": None, "name": "a"})
     [best] = call(ADMIN, "GET", f"/repairs?device_id={device}")["items"]

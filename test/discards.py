@@ -4,7 +4,8 @@ import sys
 from concurrent.futures import ThreadPoolExecutor
 
 sys.dont_write_bytecode = True
-from service import ADMIN, add_device, call, running, statuses, system, tap, upload, village
+from service import (ADMIN, LARGEST_PHOTO, PHOTOS_PER_BATCH, add_device, call, hold_all, in_batches,
+                     running, system, tap, upload, village)
 
 
 def discard(device, temp_id, status=204, copy=0, conflicts=0):
@@ -43,8 +44,7 @@ def a_discard_races_a_correction():
 
 def a_discard_makes_room_for_one_record():
     device, token = add_device()
-    for start in range(0, 20000, 5000):
-        upload(token, [village(f"v{n}", name="") for n in range(start, start + 5000)])
+    hold_all(token, [village(f"v{n}", name="") for n in range(20000)])
     assert len(upload(token, [village("a", name="")])["rejected"]) == 1
     discard(device, "v7")
 
@@ -60,10 +60,10 @@ def a_discard_makes_room_for_one_record():
 def a_record_with_many_conflicts_stays_discarded():
     """No quota covers conflicts."""
     device, token = add_device()
-    batches = [[village("v", name="", n=n) for n in range(start, start + 5000)] for start in range(0, 50000, 5000)]
-    batches += [[village("v", name="", photo="x" * 65400, n=n) for n in range(60)]]
+    batches = in_batches([village("v", name="", n=n) for n in range(50000)])
+    batches += [[village("v", name="", photo=LARGEST_PHOTO, n=n) for n in range(PHOTOS_PER_BATCH)]]
     for records in batches:
-        assert statuses(upload(token, records)) == ["held"] * len(records)
+        hold_all(token, records)
     assert call(ADMIN, "GET", f"/devices/{device}/records/v")["conflicts"] == 50059
     assert discard(device, "v", 409, conflicts=50058)["code"] == "has_conflicts"
     discard(device, "v", conflicts=50059)

@@ -4,7 +4,8 @@ import json
 import sys
 
 sys.dont_write_bytecode = True
-from service import add_device, call, inspection, running, statuses, system, tap, upload, village
+from service import (LONG_NOTES, add_device, call, inspection, running, statuses, system, tap, upload,
+                     village)
 
 
 def a_full_batch_disputes_the_largest_taps():
@@ -15,10 +16,12 @@ def a_full_batch_disputes_the_largest_taps():
     for start in range(0, 2500, 50):
         taps = [numbers + json.dumps(tap(f"t{n}", "v", "s", f"C{n}")).encode()[1:] for n in range(start, start + 50)]
         call(token, "POST", "/batches", b'{"records":[' + b",".join(taps) + b"]}")
-    receipt = upload(token, [record for n in range(2500)
-                             for record in (tap(f"t{n}", "v", "s", f"D{n}"), inspection(f"i{n}", f"t{n}"))])
+    records = []
+    for n in range(2500):
+        records += [tap(f"t{n}", "v", "s", f"D{n}"), inspection(f"i{n}", f"t{n}", notes=LONG_NOTES)]
+    receipt = upload(token, records)
     assert statuses(receipt) == ["accepted", "held"] * 2500
-    receipt = upload(token, [tap("t0", "v", "s", "C0") | {"n": n} for n in range(4999)] + [inspection("j", "t0")])
+    receipt = upload(token, [tap("t0", "v", "s", "C0", n=n) for n in range(4999)] + [inspection("j", "t0")])
     assert statuses(receipt) == ["accepted"] * 5000
 
 

@@ -7,32 +7,30 @@ for a whole backlog goes over its memory limit. Getting there by repairs would t
 import sys
 
 sys.dont_write_bytecode = True
-from service import (ADMIN, add_device, call, inspection, running, sql, statuses, system, tap, upload,
-                     village)
-
-PHOTO_SIZE = 65000
+from service import (ADMIN, PHOTO, add_device, call, hold_all, inspection, running, sql, system, tap,
+                     upload, village)
 
 
 def full_backlog(records):
     device, token = add_device()
     upload(token, [village("v"), system("s", "v")])
-    for start in range(0, 20000, 5000):
-        assert statuses(upload(token, records[start:start + 5000])) == ["held"] * 5000
+    assert len(records) == 20000
+    hold_all(token, records)
 
     # Copying a stored value is quicker than compressing it for each row.
-    sql(f"""create temporary table large as select '{{"photo":"' || repeat('x', {PHOTO_SIZE}) || '"}}' as sent;
+    sql(f"""create temporary table large as select '{{"photo":"' || repeat('x', {len(PHOTO)}) || '"}}' as sent;
         update record set sent = (select sent from large) where device_id = {device} and permanent_id is null""")
     return device, token
 
 
 def children_of_t():
-    return [inspection(f"i{n}", "t") | {"notes": None} for n in range(20000)]
+    return [inspection(f"i{n}", "t") for n in range(20000)]
 
 
 def check_released(device, reply, count):
     assert len(reply["released"]) == count
     assert call(ADMIN, "GET", f"/records?device_id={device}&status=held")["items"] == []
-    assert len(call(ADMIN, "GET", f"/devices/{device}/records/i0")["sent"]["photo"]) == PHOTO_SIZE
+    assert call(ADMIN, "GET", f"/devices/{device}/records/i0")["sent"]["photo"] == PHOTO
 
 
 def an_upload_releases_it():
@@ -56,9 +54,9 @@ def a_repair_releases_it():
 
 
 def a_merge_releases_it():
-    taps = [tap("kept", "v", "s", "B017"), tap("duplicate", "v", "s", "B17") | {"latitude": 28.0008}]
+    taps = [tap("kept", "v", "s", "B017"), tap("duplicate", "v", "s", "B17", latitude=28.0008)]
     registered = upload(add_device()[1], taps + [village("v"), system("s", "v")])["records"]
-    device, _ = full_backlog([tap("t", "v", "s", "B17") | {"latitude": 27.9995}] + children_of_t()[:-1])
+    device, _ = full_backlog([tap("t", "v", "s", "B17", latitude=27.9995)] + children_of_t()[:-1])
     check_released(device, call(ADMIN, "POST", f"/taps/{registered[1]['id']}/merge", {"into": registered[0]["id"]}), 20000)
 
 

@@ -4,17 +4,17 @@ import sys
 from concurrent.futures import ThreadPoolExecutor
 
 sys.dont_write_bytecode = True
-from service import (ADMIN, add_device, call, change, inspection, running, statuses, system, tap,
-                     upload, village)
+from service import (ADMIN, LARGEST_PHOTO, LONG_NOTES, PHOTOS_PER_BATCH, add_device, call,
+                     change_and_retry, hold_all, inspection, running, statuses, system, tap, upload,
+                     upload_all, village)
 
 
 def one_repair_frees_a_full_backlog():
     device, token = add_device()
     records = [village("v", name=""), system("s", "v")]
     for n in range(9999):
-        records += [inspection(f"i{n}", f"t{n}"), tap(f"t{n}", "v", "s", f"A{n}")]
-    for start in range(0, 20000, 5000):
-        assert statuses(upload(token, records[start:start + 5000])) == ["held"] * 5000
+        records += [inspection(f"i{n}", f"t{n}", notes=LONG_NOTES), tap(f"t{n}", "v", "s", f"A{n}")]
+    hold_all(token, records)
     upload(token, records[:5001], status=400)
 
     # The backlog is full, but a sound record still gets in.
@@ -30,24 +30,23 @@ def one_repair_frees_a_full_backlog():
 
     [best] = call(ADMIN, "GET", f"/repairs?device_id={device}")["items"]
     assert (best["frees"], best["blocks"]) == (20000, 19999)
-    outcome = change("PATCH", device, "v", {"name": "Sikles"})
+    outcome = change_and_retry("PATCH", f"/devices/{device}/records/v", {"name": "Sikles"})
     assert len({record["id"] for record in outcome["released"]}) == 20000
     assert {record["upload"] for record in upload(token, records[:5000])["records"]} == {"repeat"}
 
 
 def a_supplied_parent_gets_the_longest_reply():
     device, token = add_device()
-    for start in range(0, 20000, 5000):
-        upload(token, [system(f"{n:0100}", "v") for n in range(start, start + 5000)])
-    assert len(change("POST", device, "v", village("v"), 201)["released"]) == 20001
+    hold_all(token, [system(f"{n:0100}", "v") for n in range(20000)])
+    outcome = change_and_retry("POST", f"/devices/{device}/records/v", village("v"), 201)
+    assert len(outcome["released"]) == 20001
 
 
 def a_full_backlog_of_separate_faults_is_ranked():
     device, token = add_device()
-    for start in range(0, 20000, 5000):
-        upload(token, [tap(f"t{n}", f"v{n}", f"s{n}", "?") for n in range(start, start + 5000)])
+    hold_all(token, [tap(f"t{n}", f"v{n}", f"s{n}", "?") for n in range(20000)])
     assert len(call(ADMIN, "GET", "/repairs?limit=500")["items"]) == 500
-    change("POST", device, "v19999", village("v19999"), 201)
+    change_and_retry("POST", f"/devices/{device}/records/v19999", village("v19999"), 201)
 
 
 def the_largest_records_fill_the_quota_of_bytes():
@@ -66,9 +65,7 @@ def the_largest_records_fill_the_quota_of_bytes():
 def a_small_batch_names_many_large_records():
     """No quota covers accepted records, so a request can meet the most of them at their largest."""
     device, token = add_device()
-    for start in range(0, 4999, 60):
-        end = min(start + 60, 4999)
-        upload(token, [village(f"v{n}", photo="x" * 65400) for n in range(start, end)])
+    upload_all(token, [village(f"v{n}", photo=LARGEST_PHOTO) for n in range(4999)], PHOTOS_PER_BATCH)
     receipt = upload(token, [village(f"v{n}") for n in range(5000)])
     assert [record["upload"] for record in receipt["records"]] == ["conflict"] * 4999 + ["new"]
     assert [record["temp_id"] for record in receipt["records"]] == [f"v{n}" for n in range(5000)]

@@ -2,12 +2,11 @@
 """Merges at full size, just after an upgrade, and on two real copies at once."""
 import sys
 import time
-import uuid
 from concurrent.futures import ThreadPoolExecutor
 
 sys.dont_write_bytecode = True
-from service import (ADMIN, add_device, call, inspection, running, sql, statuses, system, tap,
-                     upload, village)
+from service import (ADMIN, LONG_NOTES, add_device, call, change_and_retry, inspection, running, sql,
+                     statuses, system, tap, upload, upload_all, village)
 
 
 def quickly(*request, **options):
@@ -23,11 +22,6 @@ def listed(path):
         page = quickly("GET", f"{path}{'&' if '?' in path else '?'}after={after}")
         items, after = items + page["items"], page.get("next")
     return items
-
-
-def upload_all(token, records):
-    return [record for start in range(0, len(records), 5000)
-            for record in upload(token, records[start:start + 5000])["records"]]
 
 
 def survey_20000_taps(name):
@@ -52,7 +46,7 @@ def two_copies_of_a_large_village_are_merged(first, second):
 def opposite_merges_race_an_upload():
     _, token = add_device()
     x, y = [record["id"] for record in upload(token, [village("x", "X"), village("y", "Y")])["records"]]
-    systems = [{**system(f"s{n}", ""), "name": f"S{n}", "village": {"id": id}} for n, id in enumerate([x, y] * 50)]
+    systems = [system(f"s{n}", "", name=f"S{n}", village={"id": id}) for n, id in enumerate([x, y] * 50)]
     with ThreadPoolExecutor(3) as pool:
         merges = [pool.submit(call, ADMIN, "POST", f"/villages/{id}/merge", {"into": into}, (200, 409), copy)
                   for copy, (id, into) in enumerate([(x, y), (y, x)])]
@@ -65,18 +59,15 @@ def opposite_merges_race_an_upload():
 
 def a_merge_of_taps_frees_two_full_backlogs():
     parents = [village("v", "Taps"), system("s", "v")]
-    taps = [tap("kept", "v", "s", "B017"), {**tap("duplicate", "v", "s", "B17"), "latitude": 28.0008}]
+    taps = [tap("kept", "v", "s", "B017"), tap("duplicate", "v", "s", "B17", latitude=28.0008)]
     kept, duplicate = [record["id"] for record in upload(add_device()[1], taps + parents)["records"][:2]]
-    backlog = [{**tap(f"t{n}", "v", "s", "B17"), "latitude": 27.9995} for n in range(10000)]
-    backlog += [inspection(f"i{n}", f"t{n}") for n in range(10000)]
+    backlog = [tap(f"t{n}", "v", "s", "B17", latitude=27.9995) for n in range(10000)]
+    backlog += [inspection(f"i{n}", f"t{n}", notes=LONG_NOTES) for n in range(10000)]
     devices = [add_device() for _ in range(2)]
     for _, token in devices:
         assert [record["status"] for record in upload_all(token, parents + backlog)[2:]] == ["held"] * 20000
 
-    request = (ADMIN, "POST", f"/taps/{duplicate}/merge", {"into": kept})
-    key = {"idempotency-key": str(uuid.uuid4())}
-    outcome = call(*request, headers=key)
-    assert call(*request, copy=1, headers=key) == outcome
+    outcome = change_and_retry("POST", f"/taps/{duplicate}/merge", {"into": kept})
     assert [(record["device_id"], record["temp_id"]) for record in outcome["released"]] == [
         (device, f"{initial}{n}") for initial in "ti" for device, _ in devices for n in range(10000)]
     assert [each["tap_id"] for each in listed(f"/inspections?tap_id={duplicate}")] == [kept] * 20000

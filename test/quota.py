@@ -6,15 +6,15 @@ import sys
 from concurrent.futures import ThreadPoolExecutor
 
 sys.dont_write_bytecode = True
-from service import ADMIN, add_device, call, running, sql, statuses, system, tap, upload, village
+from service import (ADMIN, PHOTO, PHOTOS_PER_BATCH, add_device, call, hold_all, running, sql, system,
+                     tap, upload, village)
 
 QUOTA = 16 << 20
-PHOTO = "x" * 65000
 
 
 def repairs_stop_at_the_quota():
     device, token = add_device()
-    upload(token, [system(f"s{n}", "v") | {"name": ""} for n in range(2500)])
+    upload(token, [system(f"s{n}", "v", name="") for n in range(2500)])
     path = f"/devices/{device}/records"
     for n in range(255):
         call(ADMIN, "PATCH", f"{path}/s{n}", {"name": "a", "photo": PHOTO})
@@ -47,11 +47,10 @@ def held_bytes(records):
 def nearly_full_backlog():
     """Returns a new device, its token and its records, which leave room for about one photo."""
     device, token = add_device()
-    records = [system(f"full{n}", "lost") | {"photo": PHOTO} for n in range(257)]
+    records = [system(f"full{n}", "lost", photo=PHOTO) for n in range(257)]
     for n in range(12):
         records += [village(f"v{n}", name=""), system(f"s{n}", f"v{n}"), tap(f"t{n}", f"w{n}", f"u{n}", f"K{device}x{n}")]
-    for start in range(0, len(records), 60):
-        assert set(statuses(upload(token, records[start:start + 60]))) == {"held"}
+    hold_all(token, records, PHOTOS_PER_BATCH)
     return device, token, {record["temp_id"]: record for record in records}
 
 
@@ -77,8 +76,8 @@ def any_change_is_refused_just_if_it_adds_too_much(seed, starts_over):
         # The photo often takes the backlog to just where a refusal begins, or to a byte short of that.
         before = held_bytes(records)
         room = max(QUOTA, before) - held_bytes(records | {temp_id: record | {"photo": ""}})
-        size = rng.choice([room, room + 1, rng.randrange(65000), 65000])
-        record = record | {"photo": "x" * min(max(size, 0), 65000)}
+        size = rng.choice([room, room + 1, rng.randrange(len(PHOTO)), len(PHOTO)])
+        record = record | {"photo": PHOTO[:max(size, 0)]}
         changed = records | {temp_id: record}
         is_refused = held_bytes(changed) > max(QUOTA, before)
 
@@ -114,7 +113,7 @@ def repairs_race_for_the_last_room():
 
 def a_supplys_other_refusals_come_first():
     device, _, _ = nearly_full_backlog()
-    path, large = f"/devices/{device}/records", system("u0", "w0") | {"photo": PHOTO}
+    path, large = f"/devices/{device}/records", system("u0", "w0", photo=PHOTO)
     assert call(ADMIN, "POST", f"{path}/u0", large, 409)["code"] == "over_quota"
     assert call(ADMIN, "POST", f"{path}/u0", large | {"name": ""}, 400)["error"].startswith("name:")
     for temp_id, code in [("s0", "not_missing"), ("other", "not_awaited"), ("w1", "wrong_kind")]:
@@ -123,8 +122,7 @@ def a_supplys_other_refusals_come_first():
 
 def a_supply_may_pass_the_count():
     device, token = add_device()
-    for start in range(0, 20000, 5000):
-        upload(token, [tap(f"t{n}", "v", "s", f"A{n}") for n in range(start, start + 5000)])
+    hold_all(token, [tap(f"t{n}", "v", "s", f"A{n}") for n in range(20000)])
     assert call(ADMIN, "POST", f"/devices/{device}/records/s", system("s", "v"), 201)["record"]["status"] == "held"
     assert len(upload(token, [village("v")])["released"]) == 20001
 

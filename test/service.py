@@ -11,6 +11,16 @@ from contextlib import contextmanager
 ADMIN = "a token for this test alone"
 PORTS = [int(os.environ["PORT"]), int(os.environ["PORT"]) + 1]
 
+# A record may have 64 KiB. The first of these leaves a repair room to add other fields.
+PHOTO = "x" * 65000
+LARGEST_PHOTO = "x" * 65400
+
+# A batch may have 5,000 records in 4 MiB, which is room for this many with a photo.
+PHOTOS_PER_BATCH = 60
+
+# These bring an inspection near 16 MiB / 20,000, so that a backlog has weight as well as length.
+LONG_NOTES = "n" * 600
+
 
 def call(token, method, path, body=None, status=200, copy=0, headers={}):
     request = urllib.request.Request(
@@ -71,33 +81,49 @@ def upload(token, records, **options):
     return call(token, "POST", "/batches", {"records": records}, **options)
 
 
-def change(method, device, temp_id, body, status=200):
-    """Repairs or supplies a record, and retries on the other copy as if the reply had been lost."""
-    request = (ADMIN, method, f"/devices/{device}/records/{temp_id}", body, status)
+def statuses(receipt):
+    return [record["status"] for record in receipt["records"]]
+
+
+def in_batches(records, per_batch=5000):
+    return [records[start:start + per_batch] for start in range(0, len(records), per_batch)]
+
+
+def upload_all(token, records, per_batch=5000):
+    """Uploads any number of records, and returns the `records` of all the receipts."""
+    return [record for batch in in_batches(records, per_batch) for record in upload(token, batch)["records"]]
+
+
+def hold_all(token, records, per_batch=5000):
+    """Uploads any number of records, all of which have to be held."""
+    assert [record["status"] for record in upload_all(token, records, per_batch)] == ["held"] * len(records)
+
+
+def change_and_retry(method, path, body, status=200):
+    """Makes a coordinator's change, and retries on the other copy as if the reply had been lost."""
+    request = (ADMIN, method, path, body, status)
     key = {"idempotency-key": str(uuid.uuid4())}
     outcome = call(*request, headers=key)
     assert call(*request, copy=1, headers=key) == outcome
     return outcome
 
 
+# Each of these makes a sound record, and `more` adds fields to it or replaces them.
+
 def village(temp_id, name="Sikles", **more):
     return {"temp_id": temp_id, "kind": "village", "name": name, "district": "Kaski", **more}
 
 
-def system(temp_id, village):
+def system(temp_id, village, /, **more):
     return {"temp_id": temp_id, "kind": "water_system", "name": "Upper", "source": "spring",
-            "village": {"temp_id": village}}
+            "village": {"temp_id": village}, **more}
 
 
-def tap(temp_id, village, system, code):
+def tap(temp_id, village, system, code, /, **more):
     return {"temp_id": temp_id, "kind": "tap", "code": code, "latitude": 28, "longitude": 84,
-            "village": {"temp_id": village}, "water_system": {"temp_id": system}}
+            "village": {"temp_id": village}, "water_system": {"temp_id": system}, **more}
 
 
-def inspection(temp_id, tap):
+def inspection(temp_id, tap, /, **more):
     return {"temp_id": temp_id, "kind": "inspection", "inspected_on": "2020-01-01",
-            "condition": "working", "notes": "n" * 600, "tap": {"temp_id": tap}}
-
-
-def statuses(receipt):
-    return [record["status"] for record in receipt["records"]]
+            "condition": "working", "tap": {"temp_id": tap}, **more}

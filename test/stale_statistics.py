@@ -8,16 +8,16 @@ import sys
 import time
 
 sys.dont_write_bytecode = True
-from service import ADMIN, add_device, call, inspection, running, sql, statuses, tap, upload, village
+from service import (ADMIN, LONG_NOTES, add_device, call, hold_all, inspection, running, sql, statuses,
+                     tap, upload, village)
 
 
 def seconds_to_rank_a_new_backlog():
     device, token = add_device()
     records = []
     for n in range(10000):
-        records += [tap(f"t{n}", "v", "s", f"A{n}"), inspection(f"i{n}", f"t{n}")]
-    for start in range(0, 20000, 5000):
-        assert statuses(upload(token, records[start:start + 5000])) == ["held"] * 5000
+        records += [tap(f"t{n}", "v", "s", f"A{n}"), inspection(f"i{n}", f"t{n}", notes=LONG_NOTES)]
+    hold_all(token, records)
 
     # Each connection has its own plans, so one quick answer would show little.
     started = time.monotonic()
