@@ -19,7 +19,7 @@ pub fn backlog_of(edit tx: Tx, turn: Turn) -> Backlog {
 }
 
 // If the device is now over its quota, takes back those of the records just `added` that are held.
-// The accepted ones stay, so a full backlog never keeps out the parent that would clear it.
+// The accepted ones stay, so a full backlog never keeps out a sound parent that would clear it.
 pub fn enforce(edit tx: Tx, turn: Turn, added: [Text]) {
   backlog = backlog_of(edit tx, turn)
   if backlog.records > max_held_records or backlog.bytes > max_held_bytes {
