@@ -133,7 +133,7 @@ pub Migrations is db.Schema {
     db_rules.on_update("water_system_is_final", "water_system", "false"),
     db_rules.on_update("tap_is_final", "tap", "false"),
     db_rules.on_update("inspection_is_final", "inspection", "false"),
-    // This is the id of an turns.Turn. It's null in records that were accepted before this step.
+    // This is the id of a turns.Turn. It's null in records that were accepted before this step.
     db.step("note_accepting_turn", "alter table record add column accepted_in uuid"),
     // An older build drops every hyphen from a code, so from here on it would merge two taps or
     // register one again. One that's still running can't find its lock, and so changes no record.
